@@ -1,0 +1,20 @@
+# Notes
+
+## Open questions about the spec
+- **Where does a packet's kind come from?** A packet has to decode on its own, so the kind is taken
+  to be one of its bytes: the first, unless the trainer is given another offset.
+- **Does the budget cover only the Huffman tables?** It's taken to cover the whole model, since the
+  map from contexts to tables has to be in the cache too. A full map wouldn't fit (16 kinds of 64
+  bytes would need 256 KiB). So before clustering, the trainer decides which contexts to tell apart:
+  the busiest positions, and at each one the bits of the preceding byte that predict best. The rule
+  about merges is taken to be about the clustering that follows.
+- **Which pairs are candidates for a merge?** Every pair of clusters.
+
+## Rules that must always hold
+1. A packet decodes to exactly what was sent, whichever other packets were lost or reordered.
+2. Any packet can be encoded, even one unlike all the samples, and it grows by one byte at most.
+3. A model never takes more memory than the budget that I gave.
+4. Encoding and decoding never allocate.
+5. Each merge joins the pair of clusters that adds the fewest estimated bits.
+6. Nothing that arrives from the network, or in a model's file, can crash my program.
+7. A model that I export and load again codes every packet as the original does.
