@@ -1,0 +1,64 @@
+// One prefix code for bytes, laid out so that encoding or decoding a byte takes a single lookup.
+//
+// A common byte has a code of its own, of 1 to 8 bits. Any other byte is written as the escape code
+// and then its 8 bits, so every table can encode every byte.
+//
+// The escape code is always all zeros, and the rest of the package relies on that in two ways. An
+// escaped byte's bits, read as a number, are just the byte, so they fit in an entry. And fewer than
+// 8 zeros are never a whole code, so they can pad a packet, which then needs no length.
+
+pub const max_length = 8
+
+// How many different windows of max_length bits there are.
+const code_space = 1 << max_length
+
+// The bytes of memory that a CodeTable takes.
+pub const table_size = 2 * (256 + code_space)
+
+pub type Length = u8 where it <= max_length
+
+// The lengths decide the codes. A byte whose length is 0 is escaped. If they all are, the escape
+// code's length is 0 too, and each byte stands for itself.
+pub data Lengths { escape: Length, bytes: [Length; 256] }
+
+// The length of all that's written for one byte, including any escape code.
+type FullLength = u8 where 1 <= it <= max_length + 8
+
+pub data Code { bits: u8, length: FullLength }
+
+// If the length is over max_length, the byte is escaped, and has to be read from the last 8 bits.
+pub data Match { byte: u8, length: FullLength }
+
+pub type CodeTable {
+  pub readonly codes: [Code; 256],            // By the byte to encode.
+  pub readonly matches: [Match; code_space],  // By the next max_length bits to decode.
+}
+
+// Returns none unless the lengths make a complete code, in which any bits have exactly one meaning.
+pub fn CodeTable.of(lengths: Lengths) -> CodeTable? {
+  escaped_length = lengths.escape + 8
+  var codes = [Code { bits: 0, length: escaped_length }; 256]
+  var matches = [Match { byte: 0, length: escaped_length }; code_space]
+  for byte in 0..256 {
+    codes[byte].bits = u8(byte)
+    if lengths.escape == 0 { matches[byte].byte = u8(byte) }
+  }
+
+  // The escape code has the first windows. The other codes are dealt from the far end, shortest
+  // first, so that each one starts at a multiple of its span.
+  escape_end = code_space >> lengths.escape
+  var free_end = code_space
+  for length in 1..=max_length {
+    span = code_space >> length
+    for byte in 0..256 {
+      if lengths.bytes[byte] != length { continue }
+      start = free_end - span
+      if start < escape_end { return none }
+      codes[byte] = Code { bits: u8(start >> (max_length - length)), length: u8(length) }
+      matches[start..free_end].fill(Match { byte: u8(byte), length: u8(length) })
+      free_end = start
+    }
+  }
+
+  if free_end == escape_end { CodeTable { codes, matches } } else { none }
+}
