@@ -1,0 +1,190 @@
+import random
+
+import ../tests/helpers { decoded, encoded }
+import ../training/huffman
+import ./code_table { Length, Lengths }
+import ./context_map { Field, Row, Slot }
+
+fn table_of(escape: Length, first_bytes: [Length]) -> CodeTable {
+  var lengths = Lengths { escape, bytes: [0; 256] }
+  for byte, length in first_bytes { lengths.bytes[byte] = length }
+  CodeTable.of(lengths) else panic("the code is complete")
+}
+
+// In the first table 0 is `1`, 1 is `01` and the escape is `00`. In the second 2 is `1` and the
+// escape is `0`. Only kind 1 uses the second, from its third byte on, after a byte with bit 1 set.
+fn small_model() -> Model {
+  var rows = [Row { first: 0, last: 0 }; 256]
+  rows[1] = Row { first: 0, last: 1 }
+  slots: List<Slot> = [
+    Slot { first_context: 0, field: Field { shift: 0, mask: 0 } },
+    Slot { first_context: 0, field: Field { shift: 1, mask: 1 } },
+  ]
+  map = ContextMap { kind_offset: 0, rows, slots, contexts: [0, 1] }
+  assemble(map, [table_of(2, [1, 2]), table_of(1, [0, 0, 1])]) else panic("the map is valid")
+}
+
+// Its tables favor small bytes, and the first has no codes at all.
+fn random_model(seed: u32) -> Model {
+  var rng = random.new(seed)
+  tables = List.filled_by(4, number => {
+    var counts: [Size; 256] = [0; 256]
+    for byte in 0..number * 4 { counts[byte] = 1 << rng.below(12) }
+    CodeTable.of(huffman.best_lengths(counts)) else panic("the code is complete")
+  })
+
+  var rows = [Row { first: 0, last: 0 }; 256]
+  for edit row in rows {
+    first = rng.below(8)
+    row = Row { first: u16(first), last: u16(first + rng.below(8)) }
+  }
+
+  slots = List.filled_by(16, _ => {
+    field = Field { shift: u8(rng.below(8)), mask: u8(255 >> rng.below(9)) }
+    Slot { first_context: u16(rng.below(45)), field }
+  })
+
+  contexts = List.filled_by(300, _ => u8(rng.below(4)))
+  map = ContextMap { kind_offset: u8(rng.below(4)), rows, slots, contexts }
+  assemble(map, tables) else panic("the map is valid")
+}
+
+// The code for a byte that comes after `before`, as text.
+fn plain_code(model: Model, before: [u8], byte: u8) -> Text {
+  map = model.map
+  var index = before.size
+  if before.size > map.kind_offset {
+    row = map.rows[before[map.kind_offset]]
+    index = min(row.first + (before.size - map.kind_offset - 1), Int(row.last))
+  }
+
+  slot = map.slots[index]
+  previous = Int(before.last() else 0)
+  context = slot.first_context + previous / 2.pow(slot.field.shift) % (Int(slot.field.mask) + 1)
+  code = model.tables[map.contexts[context]].codes[byte]
+  Int(code.bits).to_radix(2, code.length)
+}
+
+// Follows the format's description, with the bits as text.
+fn plain_encode(model: Model, packet: [u8]) -> List<u8> {
+  var bits = "1"
+  for position, byte in packet { bits.add(plain_code(model, packet[..position], byte)) }
+  while bits.size % 8 != 0 { bits.add("0") }
+  if bits.size / 8 > packet.size { return concat([[0], packet]) }
+  bits.bytes.chunks(8).map(digits => u8(digits.parse_digits(2) else panic("they're binary")))
+}
+
+// Searches for the byte that the bits start with, and returns it with the length of its code. A
+// byte may be escaped even if it has a code.
+fn plain_next(model: Model, before: [u8], bits: Str) -> (u8, Size)? {
+  codes = List.filled_by(256, byte => plain_code(model, before, u8(byte)))
+  escape = "0".repeat(codes[255].size - 8)  // No table here has a code for 255.
+  for byte, code in codes {
+    if bits.starts_with(code) { return (u8(byte), code.size) }
+    if bits.starts_with(escape + byte.to_radix(2, 8)) { return (u8(byte), escape.size + 8) }
+  }
+
+  none
+}
+
+fn plain_decode(model: Model, wire: [u8]) -> List<u8>? {
+  if wire.first() == 0 { return copy wire[1..] }
+  all_bits = wire.map(byte => Int(byte).to_radix(2, 8)).join("")
+  var bits = try all_bits.strip_prefix("1")
+  var packet = List<u8>()
+  while plain_next(model, packet, bits) is some((byte, length)) {
+    packet.push(byte)
+    bits = bits[length..]
+  }
+
+  if bits.size < 8 and not bits.has('1') { packet } else { none }
+}
+
+fn expect_decodes_plainly(model: Model, wire: [u8]) {
+  if plain_decode(model, wire) is some(packet) {
+    expect decoded(model, wire, 8 * wire.size) == packet
+  } else {
+    expect decoded(model, wire, 8 * wire.size) fails :malformed
+  }
+}
+
+test "the format, worked by hand" {
+  model = small_model()
+  expect encoded(model, [0, 0, 0]) == [0b1_1_1_1_0000]
+  expect encoded(model, [1, 2, 2, 2, 2, 2]) == [0b1_01_00_000, 0b00010_1_1_1, 0b1_0000000]
+  expect encoded(model, [0, 2, 2]) == [0b1_1_00_0000, 0b0010_00_00, 0b000010_00]
+  expect encoded(model, [2, 2, 2]) == [0, 2, 2, 2]
+  expect encoded(model, []) == [0]
+}
+
+test "any model's encoding matches the plain version, and decodes" (seed: u32, bytes: List<u8>) {
+  model = random_model(seed)
+
+  // Smaller bytes are coded, and larger ones make the packet stored.
+  for mask in [u8(3), 7, 15, 255] {
+    packet = bytes.map(byte => byte & mask)
+    wire = encoded(model, packet)
+    expect wire == plain_encode(model, packet)
+    expect decoded(model, wire, packet.size) == packet
+  }
+}
+
+test "every size works, whatever the output's size and old contents" {
+  model = random_model(each(1, 2, 3))
+  var rng = random.new(1)
+  for size in 0..70 {
+    packet = List.filled_by(size, _ => u8(rng.below(6)))
+    expected = plain_encode(model, packet)
+    expect decoded(model, expected, size) == packet
+    for spare in [1, 2, 7, 8, 9, 16, 200] {
+      var output = List.filled(size + spare, u8(0xff))
+      used = model.encode(packet, edit output)
+      expect output[..used] == expected
+    }
+  }
+}
+
+test "escaped zeros at the end aren't taken for padding" {
+  packet = concat([[1], List.filled(each(8..16), u8(2)), [0]])
+  model = small_model()
+  wire = encoded(model, packet)
+  expect wire.size < packet.size and decoded(model, wire, 99) == packet
+}
+
+test "a bad first byte or a bad ending is refused" {
+  model = small_model()
+  expect decoded(model, [], 99) fails :malformed
+  expect decoded(model, [0x7f], 99) fails :malformed
+  expect decoded(model, [0xff, 0], 99) fails :malformed        // A whole byte of padding.
+  expect decoded(model, [0b1_1_00_0001], 99) fails :malformed  // Half of an escaped byte.
+}
+
+test "a packet that doesn't fit in the output is refused" {
+  model = small_model()
+  expect decoded(model, [0xff], 6) fails :output_too_small
+  expect decoded(model, [0, 5, 5], 1) fails :output_too_small
+}
+
+test "any bytes decode as the plain version says" (seed: u32, first: u8, rest: List<u8>) {
+  expect_decodes_plainly(random_model(seed), concat([[first], rest]))
+  expect_decodes_plainly(random_model(seed), concat([[first | 0x80], rest]))
+}
+
+test "a needless escape is accepted, since it has only one meaning" {
+  expect decoded(small_model(), [0b1_00_00000, 0b001_00000], 9) == [1]
+  expect_decodes_plainly(random_model(0), [0xa0, 0x31, 0, 0, 0])
+}
+
+test "a map that refers to something missing is refused" {
+  Model { map: valid, tables } = small_model()
+  var map = copy valid
+  match each(0..5) {
+    0 => map.kind_offset = 2
+    1 => map.rows[255].last = 2
+    2 => map.rows[255].first = 2
+    3 => map.slots[1].first_context = 1
+    else => map.contexts[1] = 2
+  }
+
+  expect assemble(map, tables) is none
+}
