@@ -1,0 +1,81 @@
+// Counts of bytes, with an estimate of the bits that one table would spend on them.
+//
+// The estimate is their entropy, except that no prefix code spends less than a bit on a byte. So a
+// byte that makes up more than half of the counts costs exactly one, and the rest share the other
+// half of the codes.
+
+import arrays
+
+// Estimates are whole numbers of this fraction of a bit. Sums of them are exact, so a shortcut
+// gives the same answer as adding everything up again.
+pub const units_per_bit = 1 << 16
+
+pub type Histogram {
+  pub readonly counts: [Size; 256],
+  seen: [u64; 4],  // A bit for each byte whose count isn't 0.
+  summary: Summary,
+  estimate: Int,
+}
+
+// All that an estimate depends on. log_sum adds up the weighted_log of each count.
+data Summary { total: Size, largest: Size, log_sum: Int }
+
+pub fn Histogram.of(counts: [Size; 256]) -> Histogram {
+  var seen = [u64(0); 4]
+  var summary = Summary { total: 0, largest: 0, log_sum: 0 }
+  for byte, count in counts {
+    if count == 0 { continue }
+    seen[byte / 64] |= u64(1) << (byte % 64)
+    summary.total += count
+    summary.largest = max(summary.largest, count)
+    summary.log_sum += weighted_log(count)
+  }
+
+  Histogram { counts, seen, summary, estimate: summary.estimate() }
+}
+
+pub fn Histogram.merged(self, other: Histogram) -> Histogram {
+  var counts = @counts
+  for byte, count in other.counts { counts[byte] += count }
+  Histogram.of(counts)
+}
+
+// How much more the two would cost with one table than with one each. Training spends most of its
+// time here, so this only visits the bytes that both have seen.
+pub fn Histogram.merge_cost(self, other: Histogram) -> Int {
+  var largest = max(@summary.largest, other.summary.largest)
+  var log_sum = @summary.log_sum + other.summary.log_sum
+  for word in 0..4 {
+    var in_both = @seen[word] & other.seen[word]
+    while in_both != 0 {
+      byte = 64 * word + in_both.trailing_zeros()
+      in_both &= in_both - 1
+      (ours, theirs) = (@counts[byte], other.counts[byte])
+      largest = max(largest, ours + theirs)
+      log_sum += weighted_log(ours + theirs) - weighted_log(ours) - weighted_log(theirs)
+    }
+  }
+
+  together = Summary { total: @summary.total + other.summary.total, largest, log_sum }
+  together.estimate() - @estimate - other.estimate
+}
+
+fn Summary.estimate(self) -> Int {
+  if 2 * @largest <= @total { return weighted_log(@total) - @log_sum }
+  entropy_of_rest = weighted_log(@total - @largest) - (@log_sum - weighted_log(@largest))
+  @total * units_per_bit + entropy_of_rest
+}
+
+const small_weighted_logs: [Int; 4096] = arrays.filled_by(count => compute_weighted_log(count))
+
+// Returns count * log2(count), in units.
+inline fn weighted_log(count: Size) -> Int {
+  if count < small_weighted_logs.size { return small_weighted_logs[count] }
+  compute_weighted_log(count)
+}
+
+fn compute_weighted_log(count: Size) -> Int {
+  if count == 0 { return 0 }
+  units = F64(count) * F64(count).log2() * F64(units_per_bit)
+  (units + 0.5).to_int() else panic("the samples fit in memory, so they're under 2^41 bytes")
+}
