@@ -74,10 +74,12 @@ fn expected_saving(
     slot_chance = (F64(in_slot[entry.pair.byte] - 1) + 0.5) / (F64(total - 1) + 128.0)
     others = F64(context_totals[entry.pair.previous] - 1)
     context_chance = (F64(entry.count - 1) + prior_weight * slot_chance) / (others + prior_weight)
-
-    // A code takes at least a bit, so a chance of over a half gains nothing.
-    saving += F64(entry.count) * (min(context_chance, 0.5) / min(slot_chance, 0.5)).log2()
+    saving += F64(entry.count) * (code_length(slot_chance) - code_length(context_chance))
   }
 
   saving
 }
+
+// About how many bits a byte with this chance costs. A likely byte costs more than its entropy: a
+// certain one takes a bit, and two even ones take 1.5 each, since the escape needs room too.
+fn code_length(chance: F64) -> F64 { max(-chance.log2(), 2.0 - chance) }

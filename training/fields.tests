@@ -22,6 +22,11 @@ test "a slot looks at the whole preceding byte if all of it matters" {
   expect choose([slot_of(20_000, (previous, noise) => previous +% (noise & 1))], 256) == [all_bits]
 }
 
+test "a slot doesn't settle for narrowing its byte down to two" {
+  expect choose([slot_of(3000, (previous, _) => previous & 3)], 1000)
+    == [Field { shift: 0, mask: 3 }]
+}
+
 test "noise gets no contexts, however few the samples" {
   expect choose([slot_of(each(0, 1, 30, 300, 3000), (_, noise) => noise)], 1000) == [no_bits]
 }

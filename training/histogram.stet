@@ -1,8 +1,9 @@
 // Counts of bytes, with an estimate of the bits that one table would spend on them.
 //
-// The estimate is their entropy, except that no prefix code spends less than a bit on a byte. So a
-// byte that makes up more than half of the counts costs exactly one, and the rest share the other
-// half of the codes.
+// The estimate is their entropy, corrected in two ways that matter for fields that barely change:
+// - No code is shorter than a bit. So a byte that makes up more than half of the counts costs
+//   exactly one, and the rest share the other half of the codes.
+// - The escape always needs room, so all bytes but one cost at least two bits.
 
 import arrays
 
@@ -61,9 +62,14 @@ pub fn Histogram.merge_cost(self, other: Histogram) -> Int {
 }
 
 fn Summary.estimate(self) -> Int {
-  if 2 * @largest <= @total { return weighted_log(@total) - @log_sum }
-  entropy_of_rest = weighted_log(@total - @largest) - (@log_sum - weighted_log(@largest))
-  @total * units_per_bit + entropy_of_rest
+  rest = @total - @largest
+  ideal = if @largest <= rest {
+    weighted_log(@total) - @log_sum
+  } else {
+    @total * units_per_bit + weighted_log(rest) - (@log_sum - weighted_log(@largest))
+  }
+
+  max(ideal, (@largest + 2 * rest) * units_per_bit)
 }
 
 const small_weighted_logs: [Int; 4096] = arrays.filled_by(count => compute_weighted_log(count))

@@ -19,20 +19,24 @@ fn plain_bits(counts: [Size]) -> F64 {
     bits += F64(count) * length
   }
 
-  bits
+  commonest = F64(counts.max() else 0)
+  max(bits, commonest + 2.0 * (total - commonest))
 }
 
 test "estimates, worked by hand" {
   expect histogram_of([]).estimate == 0
   expect histogram_of([(7, 100)]).estimate == 100 * units_per_bit
+  expect histogram_of([(7, 64), (8, 64)]).estimate == 192 * units_per_bit
   expect histogram_of([(0, 4), (64, 4), (128, 4), (255, 4)]).estimate == 32 * units_per_bit
   expect histogram_of([(1, 90), (2, 4), (3, 4)]).estimate == 106 * units_per_bit
 }
 
-test "like counts merge for free, and unlike ones cost a bit for each byte" {
+test "like counts merge for free, and unlike ones don't" {
   low = histogram_of([(1, 8), (2, 8)])
   expect low.merge_cost(low) == 0
-  expect low.merge_cost(histogram_of([(3, 8), (4, 8)])) == 32 * units_per_bit
+
+  // Each of the 32 bytes goes from 1.5 bits to 2.
+  expect low.merge_cost(histogram_of([(3, 8), (4, 8)])) == 16 * units_per_bit
 }
 
 test "an estimate is the sum of ideal lengths" (seen: List<(u8, u16)>) {
