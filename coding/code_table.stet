@@ -62,3 +62,10 @@ pub fn CodeTable.of(lengths: Lengths) -> CodeTable? {
 
   if free_end == escape_end { CodeTable { codes, matches } } else { none }
 }
+
+// The bits that the table spends on bytes with these counts.
+pub fn CodeTable.bits_for(self, counts: [Size; 256]) -> i128 {
+  var bits = i128(0)
+  for byte, count in counts { bits += count * @codes[byte].length }
+  bits
+}

@@ -6,11 +6,9 @@ fn counts_of(first_counts: [Size]) -> [Size; 256] {
   counts
 }
 
-fn bits_spent(counts: [Size; 256]) -> Int {
+fn bits_spent(counts: [Size; 256]) -> i128 {
   made = CodeTable.of(best_lengths(counts)) else panic("the code isn't complete")
-  var bits = 0
-  for byte, count in counts { bits += count * made.codes[byte].length }
-  bits
+  made.bits_for(counts)
 }
 
 // Tries every way to fit codes of rising lengths for these falling weights into some of the 256

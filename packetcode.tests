@@ -1,0 +1,88 @@
+import random
+
+import ./tests/helpers { decoded, encoded }
+
+const smallest_budget = 2186
+
+fn trained(samples: [List<u8>], budget: Size = 16_384, kind_offset: u8 = 0) -> Model {
+  var learner = Trainer.new(kind_offset)
+  for sample in samples { learner.add(sample) }
+  learner.train(budget)
+}
+
+fn expect_round_trip(codec: Model, packet: [u8]) {
+  wire = encoded(codec, packet)
+  expect wire.size <= packet.size + 1
+  expect decoded(codec, wire, packet.size) == packet
+}
+
+type Offset = u8 where it <= 4
+type Packet = List<u8> where it.size <= 40
+type Packets = List<Packet> where it.size <= 12
+
+test "any samples give a model within the budget, which codes any packet" (
+  samples: Packets,
+  unseen: List<u8>,
+  spare: u16,
+  kind_offset: Offset,
+) {
+  budget = smallest_budget + 5 * Int(kind_offset) + spare
+  codec = trained(samples + samples + samples, budget, kind_offset)
+  expect codec.memory_size() <= budget
+  for packet in samples { expect_round_trip(codec, packet) }
+  expect_round_trip(codec, unseen)
+}
+
+test "a budget that can't hold one table is refused" {
+  expect trained([[1, 2]], each(0, 2185)) fails BudgetTooSmall { minimum: 2186 }
+  expect trained([[1, 2]], 2186).memory_size() == 2186
+  expect trained([[1, 2]], 2186, 255) fails BudgetTooSmall { minimum: 3461 }
+}
+
+test "with no samples, every packet is stored" {
+  expect encoded(trained([]), "hello") == concat([[0], "hello"])
+}
+
+test "every unseen byte can be coded at every position" {
+  sample = copy "the only packet ever seen".bytes
+  codec = trained(List.filled(50, sample))
+  for position in 0..sample.size {
+    for byte in 0..256 {
+      var packet = copy sample
+      packet[position] = u8(byte)
+      expect_round_trip(codec, packet)
+
+      // One surprise doesn't spoil the rest of a known kind of packet.
+      if position > 0 { expect encoded(codec, packet).size <= 7 }
+    }
+  }
+}
+
+test "a packet that never changes takes a bit for each byte, and one more" {
+  expect encoded(trained([[9, 8, 7, 6, 5, 4, 3]]), [9, 8, 7, 6, 5, 4, 3]).size == 1
+}
+
+test "a byte that follows from the one before takes a bit" {
+  runs =
+    List.filled_by(400, i => List.filled_by(14, at => if at == 0 { 9 } else { u8((i + at) % 4) }))
+  codec = trained(runs)
+  for run in runs[..4] { expect encoded(codec, run[..13]).size == 2 }
+}
+
+test "the kind can come after a sequence number" {
+  var rng = random.new(1)
+  shapes =
+    List.filled_by(4, kind => List.filled_by(21, at => u8(if at % 2 == 0 { kind } else { 7 })))
+  samples = List.filled_by(2000, i => rng.bytes(1) + shapes[i % 4])
+  (told, untold) = (trained(samples, kind_offset: 1), trained(samples))
+  fresh = List.filled_by(200, i => rng.bytes(1) + shapes[i % 4])
+  expect fresh.sum(packet => encoded(told, packet).size) <= 200 * 4 + 20
+  expect fresh.sum(packet => encoded(untold, packet).size) >= 200 * 5
+}
+
+test "a huge budget gives no more tables than a byte can number" {
+  samples = List.filled_by(150, kind => concat([[u8(kind), u8(kind), u8(255 - kind)]]))
+  codec = trained(samples, 1 << 56)
+  expect codec.table_count() == 256
+  for packet in samples { expect_round_trip(codec, packet) }
+}

@@ -1,0 +1,95 @@
+// Turns sample packets into a model that fits a memory budget.
+
+import ../coding/code_table { CodeTable, table_size }
+import ../coding/context_map {
+  ContextMap, Field, Slot, max_contexts, max_slots, max_tables, slot_size,
+}
+import ../coding/model { Model, memory_for }
+import ./clustering
+import ./fields
+import ./histogram { Histogram }
+import ./huffman
+import ./pairs { PairCount }
+import ./samples { Samples }
+
+// Half of a typical L1 data cache, which leaves room for the packets and the caller's own data.
+pub const default_budget = 16 * 1024
+
+pub data BudgetTooSmall { minimum: Int }
+
+BudgetTooSmall is Shown {
+  fn text(self) -> Text { "a model needs a budget of at least {@minimum} bytes" }
+}
+
+// Collects sample packets. It keeps two bytes for each byte that it's given.
+pub type Trainer { samples: Samples }
+
+// A packet's kind is its byte at kind_offset.
+pub fn Trainer.new(kind_offset: u8 = 0) -> Trainer { Trainer { samples: Samples.new(kind_offset) } }
+
+pub fn Trainer.add(edit self, packet: [u8]) { @samples.add(packet) }
+
+// Returns a model of the samples so far, which takes at most `budget` bytes of memory.
+pub fn Trainer.train(self, budget: Size = default_budget) -> Model fails BudgetTooSmall {
+  tested claim if succeeds { result.memory_size() <= budget }
+
+  fewest_slots = @samples.fewest_slots()
+  minimum = memory_for(fewest_slots, fewest_slots, 1)
+  if budget < minimum { fail BudgetTooSmall { minimum } }
+
+  // More slots, with a context each, may take a quarter of the spare room, and so may more
+  // contexts. The tables get all that's left.
+  share = (budget - minimum) / 4
+  layout = @samples.lay_out(min(fewest_slots + share / (slot_size + 1), max_slots))
+  chosen = fields.choose(layout.slots, min(layout.slots.size + share, max_contexts))
+
+  var slots = List<Slot>(), histograms = List<Histogram>(), sources = List<Source>()
+  for slot, field in chosen {
+    slots.push(Slot { first_context: u16(sources.size), field })
+    for counts in split_by_context(layout.slots[slot], field) {
+      if counts.is_empty() {
+        sources.push(:whole_slot(slot))
+      } else {
+        sources.push(:histogram(histograms.size))
+        histograms.push(Histogram.of(pairs.byte_counts(counts)))
+      }
+    }
+  }
+
+  // A model needs a table even if there were no samples.
+  if histograms.is_empty() { histograms.push(Histogram.of([0; 256])) }
+
+  table_room = (budget - memory_for(slots.size, sources.size, 0)) / table_size
+  clusters = clustering.cluster(histograms, min(table_room, max_tables))
+  tables = clusters.histograms.map(merged => table_for(merged.counts))
+
+  fallbacks = layout.slots.map(counts => cheapest_table(tables, counts))
+  contexts = sources.map(source => match source {
+    :histogram(index) => u8(clusters.cluster_of[index])
+    :whole_slot(slot) => u8(fallbacks[slot])
+  })
+
+  map = ContextMap { kind_offset: @samples.kind_offset, rows: layout.rows, slots, contexts }
+  model.assemble(map, tables) else panic("the map refers only to what was built here")
+}
+
+// The counts that decide a context's table. One that no sample reached goes by its whole slot.
+type Source = histogram(Size) | whole_slot(Size)
+
+fn split_by_context(counts: [PairCount], field: Field) -> List<List<PairCount>> {
+  var by_context = List.filled(field.context_count(), List<PairCount>())
+  for entry in counts { by_context[field.read(entry.pair.previous)].push(entry) }
+  by_context
+}
+
+fn table_for(counts: [Size; 256]) -> CodeTable {
+  CodeTable.of(huffman.best_lengths(counts)) else panic("a Huffman code is complete")
+}
+
+// If nothing was counted, every byte is taken to be as likely as any other.
+fn cheapest_table(tables: [CodeTable], counts: [PairCount]) -> Size {
+  require not tables.is_empty()
+
+  weights: [Size; 256] = if counts.is_empty() { [1; 256] } else { pairs.byte_counts(counts) }
+  tables.find_min_by(candidate => candidate.bits_for(weights)) else never
+}
