@@ -17,3 +17,4 @@ pub type BudgetTooSmall = trainer.BudgetTooSmall
 
 pub type Model = model.Model
 pub type DecodeError = model.DecodeError
+pub type LoadError = model.LoadError

@@ -69,3 +69,14 @@ pub fn CodeTable.bits_for(self, counts: [Size; 256]) -> i128 {
   for byte, count in counts { bits += count * @codes[byte].length }
   bits
 }
+
+// The lengths that the table was made from.
+pub fn CodeTable.lengths(self) -> Lengths {
+  var lengths = Lengths { escape: @matches[0].length - 8, bytes: [0; 256] }
+  if lengths.escape == 0 { return lengths }
+  for byte, code in @codes {
+    if code.length <= max_length { lengths.bytes[byte] = code.length }
+  }
+
+  lengths
+}

@@ -45,6 +45,7 @@ test "lengths that leave a gap or overlap are refused" {
 test "a window matches the one code that it starts with" (splits: List<(u8, u8)>) {
   lengths = grown_lengths(splits)
   made = CodeTable.of(lengths) else panic("the code is complete")
+  expect made.lengths() == lengths
   for window, found in made.matches {
     if window >> (8 - lengths.escape) == 0 {
       expect found.length == lengths.escape + 8

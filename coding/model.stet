@@ -5,8 +5,12 @@
 //
 // A packet is stored only if coding would make it longer.
 
-import ./code_table { CodeTable, max_length, table_size }
-import ./context_map { ContextMap, rows_size, slot_size }
+part saved_model
+
+import crc
+
+import ./code_table { CodeTable, Length, Lengths, max_length, table_size }
+import ./context_map { ContextMap, Field, Row, Shift, Slot, rows_size, slot_size }
 
 const stored_marker = u8(0)
 

@@ -188,3 +188,67 @@ test "a map that refers to something missing is refused" {
 
   expect assemble(map, tables) is none
 }
+
+// Adds a checksum that matches, as an attacker would.
+fn sealed(body: [u8]) -> List<u8> { concat([body, crc.crc32(0, body).le_bytes()]) }
+
+test "the saved format, worked by hand" {
+  var rows = List.filled(1024, u8(0))
+  rows[6] = 1
+  body = concat([
+    "PKC\x01",
+    [0, 2, 0, 0, 0, 2, 0, 0, 0, 2, 0, 0, 0],
+    rows,
+    [0, 0, 0, 0, 0, 0, 1, 1],
+    [0, 1],
+    [2, 1, 2],
+    List.filled(254, u8(0)),
+    [1, 0, 0, 1],
+    List.filled(253, u8(0)),
+  ])
+  expect small_model().to_bytes() == sealed(body)
+}
+
+test "a saved model loads as the same model" (seed: u32) {
+  model = random_model(seed)
+  expect Model.from_bytes(model.to_bytes()) == model
+}
+
+test "a saved model that's cut short or changed anywhere is refused" {
+  saved = small_model().to_bytes()
+  for at in 0..saved.size {
+    var changed = copy saved
+    changed[at] ^= 1
+    for bad in [changed, copy saved[..at]] {
+      if at < 4 {
+        expect Model.from_bytes(bad) fails :unknown_format
+      } else {
+        expect Model.from_bytes(bad) fails :damaged
+      }
+    }
+  }
+}
+
+test "a matching checksum doesn't let in a number that's out of range" {
+  saved = small_model().to_bytes()
+  for at in 4..saved.size - 4 {
+    var body = copy saved[..saved.size - 4]
+    body[at] = 255
+    expect Model.from_bytes(sealed(body)) fails :damaged
+  }
+
+  expect Model.from_bytes(sealed(saved)) fails :damaged
+}
+
+test "a forged model that loads still decodes what it encodes" (
+  seed: u32,
+  changes: [(u16, u8); 2],
+  bytes: List<u8>,
+) {
+  var body = random_model(seed).to_bytes()
+  body.truncate(body.size - 4)
+  for (at, byte) in changes { body[4 + Int(at) % (body.size - 4)] = byte }
+  model = Model.from_bytes(sealed(body)) catch :damaged { return }
+  packet = bytes.map(byte => byte & 7)
+  expect decoded(model, encoded(model, packet), packet.size) == packet
+}
