@@ -18,7 +18,7 @@ pub fn best_lengths(counts: [Size; 256]) -> Lengths {
     weights.push(counts[byte])
     escaped -= counts[byte]
 
-    with_escape = weights + [escaped]
+    with_escape = (copy weights) + [escaped]
     lengths = limited_lengths(with_escape)
     var bits = 8 * escaped
     for i, weight in with_escape { bits += weight * lengths[i] }
