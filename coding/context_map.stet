@@ -3,6 +3,8 @@
 // A packet's kind picks a row of slots, the byte's position picks a slot in that row, and the
 // preceding byte picks one of the slot's contexts. Each context has the number of its table.
 
+import hint
+
 // Slots and contexts are numbered in 16 bits, and tables in 8.
 pub const max_slots = 1 << 16
 pub const max_contexts = 1 << 16
@@ -40,21 +42,24 @@ pub fn ContextMap.is_valid(self, table_count: Size) -> Bool {
 }
 
 // A place in a packet, as the encoder or the decoder walks through it.
-pub data Walk { position: Size = 0, slot: u16 = 0, last_slot: u16, previous: u8 = 0 }
+pub data Walk { position: Size = 0, slot: Size = 0, last_slot: Size, previous: u8 = 0 }
 
 pub inline fn ContextMap.start(self) -> Walk { Walk { last_slot: @kind_offset } }
 
 pub inline fn ContextMap.table_at(self, walk: Walk) -> u8 {
   slot = @slots[walk.slot]
+
+  // This gives the same answer, but lets the decoder look ahead of the preceding byte.
+  if slot.field.mask == 0 { return @contexts[slot.first_context] }
   @contexts[Int(slot.first_context) + slot.field.read(walk.previous)]
 }
 
 // Moves past a byte.
 pub inline fn ContextMap.advance(self, edit walk: Walk, byte: u8) {
+  walk.slot = min(walk.slot + 1, walk.last_slot)
   if walk.position == @kind_offset {
+    hint.cold_path()
     (walk.slot, walk.last_slot) = (@rows[byte].first, @rows[byte].last)
-  } else {
-    walk.slot += u16(walk.slot < walk.last_slot)
   }
 
   walk.position += 1

@@ -8,6 +8,7 @@
 part saved_model
 
 import crc
+import hint
 
 import ./code_table { CodeTable, Length, Lengths, max_length, table_size }
 import ./context_map { ContextMap, Field, Row, Shift, Slot, rows_size, slot_size }
@@ -18,7 +19,7 @@ const stored_marker = u8(0)
 const bookkeeping_size = 128
 
 // A trained compressor. It never changes, so any number of connections and threads can share one.
-pub type Model { map: ContextMap, tables: List<CodeTable> }
+pub type Model { map: ContextMap, tables: List<CodeTable> } where map.is_valid(tables.size)
 
 // Returns none if the map refers to something that doesn't exist.
 pub fn assemble(take map: ContextMap, take tables: List<CodeTable>) -> Model? {
@@ -46,38 +47,54 @@ pub fn Model.encode(self, packet: [u8], edit output: [u8]) -> Size {
   tested claim 1 <= result <= packet.size + 1
   claim never allocates
 
-  if @write_codes(packet, edit output) is some(size) and size <= packet.size { return size }
+  // Codes are stored a word at a time, so an output that's smaller than a word needs a stand-in.
+  if output.size >= 8 {
+    size = @write_codes(packet, edit output)
+    if size <= packet.size { return size }
+  } else {
+    var word = [u8(0); 8]
+    size = @write_codes(packet, edit word)
+    if size <= packet.size {
+      output[..size].copy_from(word[..size])
+      return size
+    }
+  }
+
   output[0] = stored_marker
   output[1..packet.size + 1].copy_from(packet)
   packet.size + 1
 }
 
-// Returns the size of the coded form, or none if it doesn't fit.
-inline fn Model.write_codes(self, packet: [u8], edit output: [u8]) -> Size? {
+// Returns the size of the coded form. If that's more than the output's, what it wrote is garbage.
+fn Model.write_codes(self, packet: [u8], edit output: [u8]) -> Int {
+  require output.size >= 8
+
   var walk = @map.start()
-  var pending = u64(1), pending_bits = 1
-  var size: Size = 0
-  for byte in packet {
-    code = @tables[@map.table_at(walk)].codes[byte]
-    @map.advance(edit walk, byte)
-    pending = (pending <<% code.length) | code.bits
-    pending_bits += code.length
-    if pending_bits >= 32 {
-      if size + 4 > output.size { return none }
-      pending_bits -= 32
-      output.store_be32(size, u32.wrap(pending >> pending_bits))
-      size += 4
+  var recent = u64(1), bit_count = 1  // `recent` has the last 64 bits.
+  loop {
+    // The word from here has room for the unfinished byte and three of the longest codes. Storing
+    // it every time is faster than a branch on how full it is.
+    start = min(bit_count >> 3, output.size - 8)
+    for _ in 0..3 {
+      if walk.position >= packet.size {
+        store_recent(edit output, start, recent, bit_count)
+        return (bit_count + 7) >> 3
+      }
+
+      byte = packet[walk.position]
+      code = @tables[@map.table_at(walk)].codes[byte]
+      @map.advance(edit walk, byte)
+      recent = (recent <<% code.length) | code.bits
+      bit_count += code.length
     }
-  }
 
-  while pending_bits > 0 {
-    if size == output.size { return none }
-    output[size] = u8.wrap((pending <<% 8) >> pending_bits)
-    size += 1
-    pending_bits -= 8
+    store_recent(edit output, start, recent, bit_count)
   }
+}
 
-  size
+// Stores the word at `start`, so that the recent bits end at bit_count and zeros finish their byte.
+inline fn store_recent(edit output: [u8], start: Size, recent: u64, bit_count: Int) {
+  output.store_be64(start, recent <<% ((8 * start - bit_count) & 63))
 }
 
 // `malformed` means that no packet encodes to these bytes.
@@ -107,21 +124,27 @@ pub fn Model.decode(self, encoded: [u8], edit output: [u8]) -> Size fails Decode
   }
 
   if first < 0x80 { fail :malformed }
-  @read_codes(encoded, edit output)
+
+  // Codes are loaded a word at a time, so less than a word has to be padded.
+  if encoded.size >= 8 { return @read_codes(encoded, 8 * encoded.size, edit output) }
+  @read_codes(encoded.load_le64_padded().le_bytes(), 8 * encoded.size, edit output)
 }
 
-inline fn Model.read_codes(self, encoded: [u8], edit output: [u8]) -> Size fails DecodeError {
-  end = 8 * encoded.size
+// Decodes the bits before `end`. Any after it are zeros.
+fn Model.read_codes(self, encoded: [u8], end: Int, edit output: [u8]) -> Size fails DecodeError {
+  require encoded.size >= 8, 8 <= end <= 8 * encoded.size
+
   var walk = @map.start()
   var at = 1
   var window = bits_at(encoded, at)
-  while at < end {
+  loop {
     found = @tables[@map.table_at(walk)].matches[Int(window >> (64 - max_length))]
     if at + found.length > end { break }
-    byte = if found.length > max_length {
-      u8.wrap(window >> (64 - found.length))
-    } else {
-      found.byte
+
+    var byte = found.byte
+    if found.length > max_length {
+      hint.cold_path()  // As a branch, this doesn't hold up the next byte's lookup.
+      byte = u8.wrap(window >> (64 - found.length))
     }
 
     if walk.position >= output.size { fail :output_too_small }
@@ -139,9 +162,8 @@ inline fn Model.read_codes(self, encoded: [u8], edit output: [u8]) -> Size fails
 
 // Returns at least 57 bits from a bit offset, in the top of the result. Those past the end are 0.
 inline fn bits_at(bytes: [u8], at: Int) -> u64 {
-  require 0 <= at < 8 * bytes.size
+  require bytes.size >= 8, 0 <= at < 8 * bytes.size
 
-  if bytes.size < 8 { return bytes.load_le64_padded().swap_bytes() <<% at }
   start = min(at >> 3, bytes.size - 8)
   bytes.load_be64(start) <<% (at - 8 * start)
 }
