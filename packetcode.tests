@@ -86,3 +86,15 @@ test "a huge budget gives no more tables than a byte can number" {
   expect codec.table_count() == 256
   for packet in samples { expect_round_trip(codec, packet) }
 }
+
+test "contexts give way to a table that saves more" {
+  // Kind 1 could use hundreds of contexts. The busier kind 2 needs a table for each of its bytes.
+  var rng = random.new(1)
+  steady = List.filled_by(23, at => u8(2 + at % 3))
+  var samples = List.filled(3000, steady)
+  for byte in rng.bytes(3000) { samples.push([1, byte, byte, byte, byte, byte]) }
+
+  codec = trained(samples, 5800)
+  expect codec.table_count() == 4
+  expect encoded(codec, steady[..22]).size == 3
+}

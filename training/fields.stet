@@ -15,17 +15,22 @@ const lowest_price = 8.0
 // How many samples a context needs before they count for as much as the rest of its slot.
 const prior_weight = 16.0
 
-// Returns a field for each slot, with at most context_limit contexts among them.
-pub fn choose(slots: [List<PairCount>], context_limit: Size) -> List<Field> {
-  require context_limit >= slots.size
+// For each slot, its best field of each width from 0 to 8.
+pub type Survey { offers: List<[Offer; 9]> }
 
+pub fn Survey.of(slots: [List<PairCount>]) -> Survey {
   var tally = Tally.new()
-  offers = slots.map(counts => best_of_each_width(counts, edit tally))
+  Survey { offers: slots.map(counts => best_of_each_width(counts, edit tally)) }
+}
+
+// Returns a field for each slot, with at most context_limit contexts among them.
+pub fn Survey.choose(self, context_limit: Size) -> List<Field> {
+  require context_limit >= @offers.size
 
   // Raises the price of a context, in bits, until the slots ask for few enough of them.
   var price = lowest_price
   loop {
-    fields = offers.map(slot_offers => best_at_price(slot_offers, price))
+    fields = @offers.map(slot_offers => best_at_price(slot_offers, price))
     if fields.sum(field => field.context_count()) <= context_limit { return fields }
     price *= 1.1
   }

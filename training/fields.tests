@@ -13,6 +13,10 @@ fn slot_of(samples: Size, next: fn(u8, u8) -> u8) -> List<PairCount> {
   tally.drain()
 }
 
+fn choose(slots: [List<PairCount>], context_limit: Size) -> List<Field> {
+  Survey.of(slots).choose(context_limit)
+}
+
 test "a slot looks at just the bits that predict its byte" {
   slot = slot_of(3000, (previous, noise) => (previous & 0b11000) | (noise & 3))
   expect choose([slot], 1000) == [Field { shift: 3, mask: 3 }]

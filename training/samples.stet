@@ -7,7 +7,7 @@ import ./pairs { Pair, PairCount, Tally }
 type Column = List<Pair>
 
 // `header` has the columns up to and including the kind, and `bodies` each kind's later columns.
-pub type Samples { pub readonly kind_offset: u8, header: List<Column>, bodies: List<List<Column>> }
+pub type Samples { kind_offset: u8, header: List<Column>, bodies: List<List<Column>> }
   where header.size == Int(kind_offset) + 1 and bodies.size == 256
 
 pub fn Samples.new(kind_offset: u8) -> Samples {
@@ -39,7 +39,7 @@ pub fn Samples.add(edit self, packet: [u8]) {
 pub fn Samples.fewest_slots(self) -> Size { @header.size + 1 }
 
 // Each kind's row, and the counts for each slot.
-pub data Layout { rows: [Row; 256], slots: List<List<PairCount>> }
+pub data Layout { kind_offset: u8, rows: [Row; 256], slots: List<List<PairCount>> }
 
 pub fn Samples.lay_out(self, slot_limit: Size) -> Layout {
   require @fewest_slots() <= slot_limit <= max_slots
@@ -73,7 +73,7 @@ pub fn Samples.lay_out(self, slot_limit: Size) -> Layout {
     slots.push(tally.drain())
   }
 
-  Layout { rows, slots }
+  Layout { kind_offset: @kind_offset, rows, slots }
 }
 
 // Shares out slots among the kinds, by how many samples reach each position. Early positions count

@@ -6,11 +6,11 @@ import ../coding/context_map {
 }
 import ../coding/model { Model, memory_for }
 import ./clustering
-import ./fields
+import ./fields { Survey }
 import ./histogram { Histogram }
 import ./huffman
 import ./pairs { PairCount }
-import ./samples { Samples }
+import ./samples { Layout, Samples }
 
 // Half of a typical L1 data cache, which leaves room for the packets and the caller's own data.
 pub const default_budget = 16 * 1024
@@ -37,12 +37,36 @@ pub fn Trainer.train(self, budget: Size = default_budget) -> Model fails BudgetT
   minimum = memory_for(fewest_slots, fewest_slots, 1)
   if budget < minimum { fail BudgetTooSmall { minimum } }
 
-  // More slots, with a context each, may take a quarter of the spare room, and so may more
-  // contexts. The tables get all that's left.
-  share = (budget - minimum) / 4
-  layout = @samples.lay_out(min(fewest_slots + share / (slot_size + 1), max_slots))
-  chosen = fields.choose(layout.slots, min(layout.slots.size + share, max_contexts))
+  // More slots, with a context each, may take a quarter of the spare room.
+  spare = budget - minimum
+  layout = @samples.lay_out(min(fewest_slots + spare / 4 / (slot_size + 1), max_slots))
+  survey = Survey.of(layout.slots)
 
+  // More contexts may take up to half of it, and the tables get what's left. Which is the better
+  // use depends on the traffic, so this keeps halving the contexts while that could free a table.
+  slot_count = layout.slots.size
+  most_tables = table_room(budget, slot_count, slot_count)
+  var chosen = survey.choose(min(slot_count + spare / 2, max_contexts))
+  var best = fit(layout, chosen, budget)
+  loop {
+    context_count = chosen.sum(field => field.context_count())
+    if table_room(budget, slot_count, context_count) == most_tables { return best.model }
+    chosen = survey.choose((slot_count + context_count) / 2)
+    attempt = fit(layout, chosen, budget)
+    if attempt.sample_bits <= best.sample_bits { best = attempt }
+  }
+}
+
+// How many tables fit beside so many slots and contexts.
+fn table_room(budget: Size, slots: Size, contexts: Size) -> Int {
+  min((budget - memory_for(slots, contexts, 0)) / table_size, max_tables)
+}
+
+// A model, and the bits that its codes spend on the samples.
+data Attempt { model: Model, sample_bits: i128 }
+
+// Clusters the contexts that the chosen fields give, until their tables fit in the budget.
+fn fit(layout: Layout, chosen: [Field], budget: Size) -> Attempt {
   var slots = List<Slot>(), histograms = List<Histogram>(), sources = List<Source>()
   for slot, field in chosen {
     slots.push(Slot { first_context: u16(sources.size), field })
@@ -59,8 +83,7 @@ pub fn Trainer.train(self, budget: Size = default_budget) -> Model fails BudgetT
   // A model needs a table even if there were no samples.
   if histograms.is_empty() { histograms.push(Histogram.of([0; 256])) }
 
-  table_room = (budget - memory_for(slots.size, sources.size, 0)) / table_size
-  clusters = clustering.cluster(histograms, min(table_room, max_tables))
+  clusters = clustering.cluster(histograms, table_room(budget, slots.size, sources.size))
   tables = clusters.histograms.map(merged => table_for(merged.counts))
 
   fallbacks = layout.slots.map(counts => cheapest_table(tables, counts))
@@ -69,8 +92,14 @@ pub fn Trainer.train(self, budget: Size = default_budget) -> Model fails BudgetT
     :whole_slot(slot) => u8(fallbacks[slot])
   })
 
-  map = ContextMap { kind_offset: @samples.kind_offset, rows: layout.rows, slots, contexts }
-  model.assemble(map, tables) else panic("the map refers only to what was built here")
+  var sample_bits = i128(0)
+  for number, merged in clusters.histograms {
+    sample_bits += tables[number].bits_for(merged.counts)
+  }
+
+  map = ContextMap { kind_offset: layout.kind_offset, rows: layout.rows, slots, contexts }
+  fitted = model.assemble(map, tables) else panic("the map refers only to what was built here")
+  Attempt { model: fitted, sample_bits }
 }
 
 // The counts that decide a context's table. One that no sample reached goes by its whole slot.
