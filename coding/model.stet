@@ -44,8 +44,10 @@ pub fn Model.table_count(self) -> Size { @tables.size }
 // least a byte longer than the packet. The rest of it may be overwritten.
 pub fn Model.encode(self, packet: [u8], edit output: [u8]) -> Size {
   require output.size > packet.size
-  tested claim 1 <= result <= packet.size + 1
+  claim 1 <= result <= packet.size + 1
   claim never allocates
+  claim never panics
+  claim terminates
 
   // Codes are stored a word at a time, so an output that's smaller than a word needs a stand-in.
   if output.size >= 8 {
@@ -68,14 +70,24 @@ pub fn Model.encode(self, packet: [u8], edit output: [u8]) -> Size {
 // Returns the size of the coded form. If that's more than the output's, what it wrote is garbage.
 fn Model.write_codes(self, packet: [u8], edit output: [u8]) -> Int {
   require output.size >= 8
+  claim result >= 1
 
   var walk = @map.start()
   var recent = u64(1), bit_count = 1  // `recent` has the last 64 bits.
   loop {
+    invariant walk.slot <= walk.last_slot < @map.slots.size
+    invariant 1 <= bit_count <= 1 + 16 * walk.position and walk.position <= packet.size
+    decreases packet.size - walk.position
+
     // The word from here has room for the unfinished byte and three of the longest codes. Storing
     // it every time is faster than a branch on how full it is.
     start = min(bit_count >> 3, output.size - 8)
-    for _ in 0..3 {
+    spec first = walk.position
+    for step in 0..3 {
+      invariant walk.slot <= walk.last_slot < @map.slots.size
+      invariant 1 <= bit_count <= 1 + 16 * walk.position and walk.position <= packet.size
+      invariant walk.position == first + step
+
       if walk.position >= packet.size {
         store_recent(edit output, start, recent, bit_count)
         return (bit_count + 7) >> 3
@@ -112,8 +124,10 @@ DecodeError is Shown {
 // Writes the original packet at the start of `output`, and returns its size. There's no checksum,
 // so damaged bytes, or those from another model, may decode to a wrong packet.
 pub fn Model.decode(self, encoded: [u8], edit output: [u8]) -> Size fails DecodeError {
-  tested claim if succeeds { result <= output.size }
+  claim if succeeds { result <= output.size }
   claim never allocates
+  claim never panics
+  claim terminates
 
   first = encoded.first() else fail :malformed
   if first == stored_marker {
@@ -138,6 +152,9 @@ fn Model.read_codes(self, encoded: [u8], end: Int, edit output: [u8]) -> Size fa
   var at = 1
   var window = bits_at(encoded, at)
   loop {
+    invariant walk.slot <= walk.last_slot < @map.slots.size
+    decreases end - at
+
     found = @tables[@map.table_at(walk)].matches[Int(window >> (64 - max_length))]
     if at + found.length > end { break }
 

@@ -57,6 +57,9 @@ pub fn Model.to_bytes(self) -> List<u8> {
 
 // Loads what `to_bytes` returned. The model takes less than four times the bytes' size in memory.
 pub fn Model.from_bytes(saved: [u8]) -> Model fails LoadError {
+  claim never panics
+  claim terminates
+
   if not saved.starts_with(signature) { fail :unknown_format }
   if saved.size < header_size + checksum_size { fail :damaged }
   body = saved[..saved.size - checksum_size]

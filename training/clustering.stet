@@ -12,6 +12,7 @@ pub data Clusters { histograms: List<Histogram>, cluster_of: List<Size> }
 // Merges until at most `limit` clusters are left.
 pub fn cluster(take histograms: List<Histogram>, limit: Size) -> Clusters {
   require limit >= 1
+  claim result.histograms.size <= limit
 
   var merger = Merger.new(histograms)
   while merger.live.size > limit { merger.merge_cheapest() }

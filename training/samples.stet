@@ -7,7 +7,7 @@ import ./pairs { Pair, PairCount, Tally }
 type Column = List<Pair>
 
 // `header` has the columns up to and including the kind, and `bodies` each kind's later columns.
-pub type Samples { kind_offset: u8, header: List<Column>, bodies: List<List<Column>> }
+pub type Samples { pub readonly kind_offset: u8, header: List<Column>, bodies: List<List<Column>> }
   where header.size == Int(kind_offset) + 1 and bodies.size == 256
 
 pub fn Samples.new(kind_offset: u8) -> Samples {

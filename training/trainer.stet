@@ -31,7 +31,8 @@ pub fn Trainer.add(edit self, packet: [u8]) { @samples.add(packet) }
 
 // Returns a model of the samples so far, which takes at most `budget` bytes of memory.
 pub fn Trainer.train(self, budget: Size = default_budget) -> Model fails BudgetTooSmall {
-  tested claim if succeeds { result.memory_size() <= budget }
+  claim fails == (budget < 2186 + 5 * @samples.kind_offset)
+  claim if succeeds { result.memory_size() <= budget }
 
   fewest_slots = @samples.fewest_slots()
   minimum = memory_for(fewest_slots, fewest_slots, 1)
@@ -49,6 +50,8 @@ pub fn Trainer.train(self, budget: Size = default_budget) -> Model fails BudgetT
   var chosen = survey.choose(min(slot_count + spare / 2, max_contexts))
   var best = fit(layout, chosen, budget)
   loop {
+    invariant best.model.memory_size() <= budget
+
     context_count = chosen.sum(field => field.context_count())
     if table_room(budget, slot_count, context_count) == most_tables { return best.model }
     chosen = survey.choose((slot_count + context_count) / 2)
@@ -67,6 +70,8 @@ data Attempt { model: Model, sample_bits: i128 }
 
 // Clusters the contexts that the chosen fields give, until their tables fit in the budget.
 fn fit(layout: Layout, chosen: [Field], budget: Size) -> Attempt {
+  claim result.model.memory_size() <= budget
+
   var slots = List<Slot>(), histograms = List<Histogram>(), sources = List<Source>()
   for slot, field in chosen {
     slots.push(Slot { first_context: u16(sources.size), field })
