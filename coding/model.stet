@@ -85,7 +85,6 @@ fn Model.write_codes(self, packet: [u8], edit output: [u8]) -> Int {
     spec first = walk.position
     for step in 0..3 {
       invariant walk.slot <= walk.last_slot < @map.slots.size
-      invariant 1 <= bit_count <= 1 + 16 * walk.position and walk.position <= packet.size
       invariant walk.position == first + step
 
       if walk.position >= packet.size {

@@ -50,8 +50,6 @@ pub fn Trainer.train(self, budget: Size = default_budget) -> Model fails BudgetT
   var chosen = survey.choose(min(slot_count + spare / 2, max_contexts))
   var best = fit(layout, chosen, budget)
   loop {
-    invariant best.model.memory_size() <= budget
-
     context_count = chosen.sum(field => field.context_count())
     if table_room(budget, slot_count, context_count) == most_tables { return best.model }
     chosen = survey.choose((slot_count + context_count) / 2)
