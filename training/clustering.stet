@@ -4,6 +4,8 @@
 // merge with a later cluster. If that partner changes, the old cost is still a lower bound, and the
 // search is put off until that bound is the lowest of all. This is Müllner's generic algorithm.
 
+import parallel
+
 import ./histogram { Histogram }
 
 // cluster_of has an index into `histograms` for each of the original histograms.
@@ -53,13 +55,13 @@ fn Merger.merge_cheapest(edit self) {
 }
 
 fn Merger.cheapest_partner(self, index: Size, others: [Size]) -> Candidate {
-  var best = Candidate { cost: Int.max_value(), partner: none }
-  for other in others {
-    cost = @histograms[index].merge_cost(@histograms[other])
-    if cost < best.cost { best = Candidate { cost, partner: other } }
-  }
+  costs = @merge_costs(index, others)
+  cheapest = costs.find_min_by(cost => cost) else panic("there's a later cluster")
+  Candidate { cost: costs[cheapest], partner: others[cheapest] }
+}
 
-  best
+fn Merger.merge_costs(self, index: Size, others: [Size]) -> List<Int> {
+  parallel.map(others, other => @histograms[index].merge_cost(@histograms[other]))
 }
 
 fn Merger.merge(edit self, first: Size, second: Size) {
@@ -68,10 +70,9 @@ fn Merger.merge(edit self, first: Size, second: Size) {
   @live.retain(index => index != first)
   @candidates[second] = Candidate { cost: Int.min_value(), partner: none }
 
-  for earlier in @live {
-    if earlier == second { break }
-    cost = @histograms[earlier].merge_cost(@histograms[second])
-    edit candidate = @candidates[earlier]
+  earlier_count = @live.partition_point(index => index < second)
+  for rank, cost in @merge_costs(second, @live[..earlier_count]) {
+    edit candidate = @candidates[@live[rank]]
     if cost <= candidate.cost {
       candidate = Candidate { cost, partner: second }
     } else if candidate.partner == first or candidate.partner == second {
