@@ -23,6 +23,10 @@ pub type Model { map: ContextMap, tables: List<CodeTable> } where map.is_valid(t
 
 // Returns none if the map refers to something that doesn't exist.
 pub fn assemble(take map: ContextMap, take tables: List<CodeTable>) -> Model? {
+  // A list's spare room would be memory that the budget doesn't count.
+  map.slots.shrink_to_fit()
+  map.contexts.shrink_to_fit()
+  tables.shrink_to_fit()
   if map.is_valid(tables.size) { Model { map, tables } } else { none }
 }
 
