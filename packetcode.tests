@@ -1,5 +1,7 @@
+import parallel
 import random
 
+import ./demo/traffic
 import ./tests/helpers { decoded, encoded }
 
 const smallest_budget = 2186
@@ -97,4 +99,17 @@ test "contexts give way to a table that saves more" {
   codec = trained(samples, 5800)
   expect codec.table_count() == 4
   expect encoded(codec, steady[..22]).size == 3
+}
+
+test "threads that share a loaded model decode whichever packets arrive, in any order" {
+  sender = trained(traffic.capture(seed: 1, count: 300))
+  receiver = Model.from_bytes(sender.to_bytes())
+  var in_flight =
+    traffic.capture(seed: 2, count: 300).map(packet => (packet, encoded(sender, packet)))
+  var rng = random.new(1)
+  rng.shuffle(edit in_flight)
+  in_flight.truncate(200)
+
+  received = parallel.map(in_flight, ((_, wire)) => decoded(receiver, wire, 1200))
+  expect received == in_flight.map(((packet, _)) => packet)
 }
