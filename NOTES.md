@@ -18,3 +18,12 @@
 5. Each merge joins the pair of clusters that adds the fewest estimated bits.
 6. Nothing that arrives from the network, or in a model's file, can crash my program.
 7. A model that I export and load again codes every packet as the original does.
+
+## Other rules
+- The same samples, in the same order and with the same budget, always give the same model.
+- Training with no samples succeeds, and its model adds a byte to every packet.
+- A packet that's too short to have a kind is still encoded. An empty one takes one byte.
+- `decode` accepts any bytes that have one meaning, even if `encode` would have written them shorter.
+- A `decode` that fails may have written to its output.
+- A trained model has at most 256 tables and 65,536 contexts, so a huge budget isn't all used.
+- A model that's loaded isn't held to any budget. It takes less than four times its file's size.
