@@ -3,8 +3,6 @@
 // A packet's kind picks a row of slots, the byte's position picks a slot in that row, and the
 // preceding byte picks one of the slot's contexts. Each context has the number of its table.
 
-import hint
-
 // Slots and contexts are numbered in 16 bits, and tables in 8.
 pub const max_slots = 1 << 16
 pub const max_contexts = 1 << 16
@@ -54,14 +52,17 @@ pub inline fn ContextMap.table_at(self, walk: Walk) -> u8 {
   @contexts[Int(slot.first_context) + slot.field.read(walk.previous)]
 }
 
-// Moves past a byte.
-pub inline fn ContextMap.advance(self, edit walk: Walk, byte: u8) {
-  walk.slot = min(walk.slot + 1, walk.last_slot)
-  if walk.position == @kind_offset {
-    hint.cold_path()
-    (walk.slot, walk.last_slot) = (@rows[byte].first, @rows[byte].last)
-  }
+// Moves past a byte. If that was the kind, the caller has to call enter_row next.
+pub inline fn Walk.advance(edit self, byte: u8) {
+  @slot = min(@slot + 1, @last_slot)
+  @position += 1
+  @previous = byte
+}
 
-  walk.position += 1
-  walk.previous = byte
+pub inline fn ContextMap.has_just_passed_kind(self, walk: Walk) -> Bool {
+  walk.position == Int(@kind_offset) + 1
+}
+
+pub inline fn ContextMap.enter_row(self, edit walk: Walk) {
+  (walk.slot, walk.last_slot) = (@rows[walk.previous].first, @rows[walk.previous].last)
 }

@@ -8,7 +8,6 @@
 part saved_model
 
 import crc
-import hint
 
 import ./code_table { CodeTable, Length, Lengths, max_length, table_size }
 import ./context_map { ContextMap, Field, Row, Shift, Slot, rows_size, slot_size }
@@ -98,9 +97,14 @@ fn Model.write_codes(self, packet: [u8], edit output: [u8]) -> Int {
 
       byte = packet[walk.position]
       code = @tables[@map.table_at(walk)].codes[byte]
-      @map.advance(edit walk, byte)
       recent = (recent <<% code.length) | code.bits
       bit_count += code.length
+
+      walk.advance(byte)
+      if @map.has_just_passed_kind(walk) {
+        @map.enter_row(edit walk)
+        break  // This keeps the test a branch, as in read_codes.
+      }
     }
 
     store_recent(edit output, start, recent, bit_count)
@@ -154,26 +158,37 @@ fn Model.read_codes(self, encoded: [u8], end: Int, edit output: [u8]) -> Size fa
   var walk = @map.start()
   var at = 1
   var window = bits_at(encoded, at)
-  loop {
+
+  // The first pass reads up to the kind, and the second reads the rest. In a single loop, the test
+  // for the kind compiles to a conditional move, so every slot waits for the byte before it, and
+  // decoding takes twice as long.
+  for _ in 0..2 {
     invariant walk.slot <= walk.last_slot < @map.slots.size
-    decreases end - at
 
-    found = @tables[@map.table_at(walk)].matches[Int(window >> (64 - max_length))]
-    if at + found.length > end { break }
+    loop {
+      invariant walk.slot <= walk.last_slot < @map.slots.size
+      decreases end - at
 
-    var byte = found.byte
-    if found.length > max_length {
-      hint.cold_path()  // As a branch, this doesn't hold up the next byte's lookup.
-      byte = u8.wrap(window >> (64 - found.length))
+      found = @tables[@map.table_at(walk)].matches[Int(window >> (64 - max_length))]
+      next = at + found.length
+      if next > end { break }
+
+      // An escaped byte is in the window too, but loading it again keeps this rare case a branch.
+      var byte = found.byte
+      if found.length > max_length { byte = u8(bits_at(encoded, next - 8) >> 56) }
+      if walk.position >= output.size { fail :output_too_small }
+      output[walk.position] = byte
+
+      // Loading from the old place means that the load doesn't wait for the lookup.
+      window = bits_at(encoded, at) <<% found.length
+      at = next
+
+      walk.advance(byte)
+      if @map.has_just_passed_kind(walk) {
+        @map.enter_row(edit walk)
+        break
+      }
     }
-
-    if walk.position >= output.size { fail :output_too_small }
-    output[walk.position] = byte
-    @map.advance(edit walk, byte)
-
-    // Loading from the old place means that the load doesn't wait for the lookup.
-    window = bits_at(encoded, at) <<% found.length
-    at += found.length
   }
 
   if end - at >= 8 or window != 0 { fail :malformed }

@@ -5,8 +5,6 @@
 //   exactly one, and the rest share the other half of the codes.
 // - The escape always needs room, so all bytes but one cost at least two bits.
 
-import arrays
-
 // Estimates are whole numbers of this fraction of a bit. Sums of them are exact, so a shortcut
 // gives the same answer as adding everything up again.
 pub const units_per_bit = 1 << 16
@@ -72,7 +70,7 @@ fn Summary.estimate(self) -> Int {
   max(ideal, (@largest + 2 * rest) * units_per_bit)
 }
 
-const small_weighted_logs: [Int; 4096] = arrays.filled_by(count => compute_weighted_log(count))
+const small_weighted_logs: List<Int> = List.filled_by(4096, count => compute_weighted_log(count))
 
 // Returns count * log2(count), in units.
 inline fn weighted_log(count: Size) -> Int {

@@ -38,7 +38,8 @@ test "each byte is counted in the slot that will code it" (
     var walk = map.start()
     for byte in packet {
       expected.increment((Int(walk.slot), Pair { previous: walk.previous, byte }))
-      map.advance(edit walk, byte)
+      walk.advance(byte)
+      if map.has_just_passed_kind(walk) { map.enter_row(edit walk) }
     }
   }
 
