@@ -166,7 +166,6 @@ fn Model.read_codes(self, encoded: [u8], end: Int, edit output: [u8]) -> Size fa
     invariant walk.slot <= walk.last_slot < @map.slots.size
 
     loop {
-      invariant walk.slot <= walk.last_slot < @map.slots.size
       decreases end - at
 
       found = @tables[@map.table_at(walk)].matches[Int(window >> (64 - max_length))]
