@@ -1,0 +1,81 @@
+// Times a busy server's load: training on a million packets, and then coding 20 million others, one
+// to a call. It prints checksums too, so that two builds can be seen to give the same answers.
+
+import crc
+import packetcode { Model, Trainer }
+
+import ./server_traffic { Server, max_packet_size }
+
+const sample_count = 1_000_000
+const pool_size = 200_000
+const rounds = 100
+
+fn main() {
+  exports = trained_models([16 * 1024, 32 * 1024])
+
+  var server = Server.new(seed: 2), packet = List<u8>()
+  pool = List.filled_by(pool_size, _ => {
+    server.next(edit packet)
+    copy packet
+  })
+
+  for exported in exports {
+    model = Model.from_bytes(exported)
+    Console.print(
+      "{model.context_count()} contexts, {model.table_count()} tables, checksum {crc.crc32(0, exported[..exported.size - 4])}"
+    )
+    measure(model, pool)
+  }
+}
+
+fn trained_models(budgets: [Size]) -> List<List<u8>> {
+  var server = Server.new(seed: 1), trainer = Trainer.new()
+
+  // Samples are made in batches, so that only adding them is timed.
+  var batch = List.filled(1000, List<u8>()), adding = 0s
+  for _ in 0..sample_count / batch.size {
+    for edit packet in batch { server.next(edit packet) }
+    start = Clock.monotonic()
+    for packet in batch { trainer.add(packet) }
+    adding += Clock.monotonic() - start
+  }
+
+  Log.line("added the samples in {adding.ms()} ms")
+  budgets.map(budget => {
+    start = Clock.monotonic()
+    exported = trainer.train(budget).to_bytes()
+    Log.line("trained at {budget} bytes in {(Clock.monotonic() - start).ms()} ms")
+    exported
+  })
+}
+
+fn measure(model: Model, pool: [List<u8>]) {
+  var wire = [u8(0); max_packet_size + 1], received = [u8(0); max_packet_size], checksum = u32(0)
+  datagrams = pool.map(packet => {
+    datagram = copy wire[..model.encode(packet, edit wire)]
+    if received[..model.decode(datagram, edit received)] != packet { panic("a packet changed") }
+    checksum = crc.crc32(checksum, datagram)
+    datagram
+  })
+
+  var encoded_size = 0, decoded_size = 0
+  start = Clock.monotonic()
+  for _ in 0..rounds {
+    for packet in pool { encoded_size += model.encode(packet, edit wire) }
+  }
+
+  middle = Clock.monotonic()
+  for _ in 0..rounds {
+    for datagram in datagrams { decoded_size += model.decode(datagram, edit received) }
+  }
+
+  end = Clock.monotonic()
+  Console.print("{decoded_size} bytes were sent as {encoded_size}, checksum {checksum}")
+  Log.line(
+    "a packet takes {each_ns(middle - start)} ns to encode and {each_ns(end - middle)} to decode"
+  )
+}
+
+fn each_ns(total: Duration) -> Text {
+  (total.float_seconds() * 1e9 / F64(rounds * pool_size)).to_fixed(1)
+}
