@@ -26,8 +26,18 @@ type FullLength = u8 where 1 <= it <= max_length + 8
 
 pub data Code { bits: u8, length: FullLength }
 
-// If the length is over max_length, the byte is escaped, and has to be read from the last 8 bits.
-pub data Match { byte: u8, length: FullLength }
+// What the decoder finds for the bits at the top of a 64-bit window. Each byte's lookup waits for
+// the one before it, so a match holds just what the next instructions need:
+// - Its low byte is how far to shift the window down, to leave the code and the 8 bits after it.
+// - Its high byte is what to XOR the code with, to get the byte. That's 0 for an escaped byte, so
+//   an escape needs no branch.
+pub type Match = u16 where 40 <= (it & 0xff) <= 55
+
+fn match_for(length: FullLength, flipped_bits: u8) -> Match {
+  (u16(flipped_bits) << 8) | u16(56 - length)
+}
+
+pub inline fn length_of(found: Match) -> Int { 56 - Int(found & 0xff) }
 
 pub type CodeTable {
   pub readonly codes: [Code; 256],            // By the byte to encode.
@@ -38,11 +48,8 @@ pub type CodeTable {
 pub fn CodeTable.of(lengths: Lengths) -> CodeTable? {
   escaped_length = lengths.escape + 8
   var codes = [Code { bits: 0, length: escaped_length }; 256]
-  var matches = [Match { byte: 0, length: escaped_length }; code_space]
-  for byte in 0..256 {
-    codes[byte].bits = u8(byte)
-    if lengths.escape == 0 { matches[byte].byte = u8(byte) }
-  }
+  var matches = [match_for(escaped_length, 0); code_space]
+  for byte in 0..256 { codes[byte].bits = u8(byte) }
 
   // The escape code has the first windows. The other codes are dealt from the far end, shortest
   // first, so that each one starts at a multiple of its span.
@@ -55,7 +62,7 @@ pub fn CodeTable.of(lengths: Lengths) -> CodeTable? {
       start = free_end - span
       if start < escape_end { return none }
       codes[byte] = Code { bits: u8(start >> (max_length - length)), length: u8(length) }
-      matches[start..free_end].fill(Match { byte: u8(byte), length: u8(length) })
+      matches[start..free_end].fill(match_for(u8(length), u8(byte) ^ codes[byte].bits))
       free_end = start
     }
   }
@@ -72,7 +79,7 @@ pub fn CodeTable.bits_for(self, counts: [Size; 256]) -> i128 {
 
 // The lengths that the table was made from.
 pub fn CodeTable.lengths(self) -> Lengths {
-  var lengths = Lengths { escape: @matches[0].length - 8, bytes: [0; 256] }
+  var lengths = Lengths { escape: u8(length_of(@matches[0]) - 8), bytes: [0; 256] }
   if lengths.escape == 0 { return lengths }
   for byte, code in @codes {
     if code.length <= max_length { lengths.bytes[byte] = code.length }

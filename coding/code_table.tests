@@ -22,6 +22,9 @@ fn grown_lengths(splits: [(u8, u8)]) -> Lengths {
 
 fn spelling(code: Code) -> Text { Int(code.bits).to_radix(2, code.length) }
 
+// The byte that a match gives, for a code whose bits are this number.
+fn byte_of(found: Match, code: Int) -> u8 { u8(found >> 8) ^ u8(code) }
+
 test "the codes, worked by hand" {
   made = CodeTable.of(lengths_of(2, [3, 1, 3])) else panic("the code is complete")
   expect made.codes[..4].map(spelling) == ["011", "1", "010", "0000000011"]
@@ -31,7 +34,7 @@ test "with no codes of their own, bytes stand for themselves" {
   made = CodeTable.of(lengths_of(0, [])) else panic("the code is complete")
   for byte in 0..256 {
     expect made.codes[byte] == Code { bits: u8(byte), length: 8 }
-    expect made.matches[byte] == Match { byte: u8(byte), length: 8 }
+    expect length_of(made.matches[byte]) == 8 and byte_of(made.matches[byte], byte) == byte
   }
 }
 
@@ -48,10 +51,11 @@ test "a window matches the one code that it starts with" (splits: List<(u8, u8)>
   expect made.lengths() == lengths
   for window, found in made.matches {
     if window >> (8 - lengths.escape) == 0 {
-      expect found.length == lengths.escape + 8
+      expect length_of(found) == lengths.escape + 8 and byte_of(found, 77) == 77
     } else {
-      expect found.length == lengths.bytes[found.byte]
-      expect made.codes[found.byte].bits == window >> (8 - found.length)
+      code = window >> (8 - length_of(found))
+      expect length_of(found) == lengths.bytes[byte_of(found, code)]
+      expect made.codes[byte_of(found, code)].bits == code
     }
   }
 
@@ -60,7 +64,7 @@ test "a window matches the one code that it starts with" (splits: List<(u8, u8)>
       expect code == Code { bits: u8(byte), length: lengths.escape + 8 }
     } else {
       expect code.length == lengths.bytes[byte]
-      expect made.matches[Int(code.bits) << (8 - code.length)].byte == byte
+      expect byte_of(made.matches[Int(code.bits) << (8 - code.length)], code.bits) == byte
     }
   }
 }

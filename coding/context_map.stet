@@ -31,38 +31,44 @@ pub data Row { first: u16, last: u16 }
 // to kind_offset. The byte that precedes a packet is taken to be 0.
 pub data ContextMap { kind_offset: u8, rows: [Row; 256], slots: List<Slot>, contexts: List<u8> }
 
-// Whether every slot, context and table that the map refers to exists.
-pub fn ContextMap.is_valid(self, table_count: Size) -> Bool {
-  @kind_offset < @slots.size
-    and @rows.all(row => row.first <= row.last < @slots.size)
-    and @slots.all(slot => Int(slot.first_context) + slot.field.mask < @contexts.size)
-    and @contexts.all(number => number < table_count)
+// A slot as a model keeps it. Above the field's shift, `control` says how much its contexts differ,
+// so that the decoder knows if it has to wait for the preceding byte.
+pub data PackedSlot { first_context: u16, control: u8, mask: u8 }
+
+const first_differs_flag = 0x40
+const others_differ_flag = 0x80
+
+// Returns none if some of the slot's contexts don't exist.
+pub fn Slot.pack(self, contexts: [u8]) -> PackedSlot? {
+  own = try contexts.slice(@first_context, Int(@first_context) + @field.context_count())
+  last = own[@field.mask]
+  var control: u8 = @field.shift
+  if own[0] != last { control |= first_differs_flag }
+  if own[1..].any(number => number != last) { control |= others_differ_flag }
+  PackedSlot { first_context: @first_context, control, mask: @field.mask }
 }
 
-// A place in a packet, as the encoder or the decoder walks through it.
+pub fn PackedSlot.unpack(self) -> Slot {
+  Slot { first_context: @first_context, field: Field { shift: @control & 7, mask: @mask } }
+}
+
+// Whether all of the slot's contexts have the same table.
+pub inline fn PackedSlot.has_one_table(self) -> Bool { @control < first_differs_flag }
+
+// Whether they all do, apart from the first.
+pub inline fn PackedSlot.has_two_tables(self) -> Bool { @control < others_differ_flag }
+
+// The bits of the preceding byte that the slot looks at.
+pub inline fn PackedSlot.field_of(self, previous: u64) -> Int {
+  Int((previous >> (@control & 63)) & u64(@mask))
+}
+
+// A place in a packet, as the encoder walks through it.
 pub data Walk { position: Size = 0, slot: Size = 0, last_slot: Size, previous: u8 = 0 }
 
-pub inline fn ContextMap.start(self) -> Walk { Walk { last_slot: @kind_offset } }
-
-pub inline fn ContextMap.table_at(self, walk: Walk) -> u8 {
-  slot = @slots[walk.slot]
-
-  // This gives the same answer, but lets the decoder look ahead of the preceding byte.
-  if slot.field.mask == 0 { return @contexts[slot.first_context] }
-  @contexts[Int(slot.first_context) + slot.field.read(walk.previous)]
-}
-
-// Moves past a byte. If that was the kind, the caller has to call enter_row next.
+// Moves past a byte. If that was the kind, the caller has to move to its row next.
 pub inline fn Walk.advance(edit self, byte: u8) {
   @slot = min(@slot + 1, @last_slot)
   @position += 1
   @previous = byte
-}
-
-pub inline fn ContextMap.has_just_passed_kind(self, walk: Walk) -> Bool {
-  walk.position == Int(@kind_offset) + 1
-}
-
-pub inline fn ContextMap.enter_row(self, edit walk: Walk) {
-  (walk.slot, walk.last_slot) = (@rows[walk.previous].first, @rows[walk.previous].last)
 }

@@ -24,12 +24,13 @@ fn small_model() -> Model {
   assemble(map, [table_of(2, [1, 2]), table_of(1, [0, 0, 1])]) else panic("the map is valid")
 }
 
-// Its tables favor small bytes, and the first has no codes at all.
+// Its tables favor small bytes, often 0 most of all, and the first has no codes at all.
 fn random_model(seed: u32) -> Model {
   var rng = random.new(seed)
   tables = List.filled_by(4, number => {
     var counts: [Size; 256] = [0; 256]
     for byte in 0..number * 4 { counts[byte] = 1 << rng.below(12) }
+    if number > 0 and rng.chance(0.5) { counts[0] = 1 << 14 }
     CodeTable.of(huffman.best_lengths(counts)) else panic("the code is complete")
   })
 
@@ -44,24 +45,28 @@ fn random_model(seed: u32) -> Model {
     Slot { first_context: u16(rng.below(45)), field }
   })
 
-  contexts = List.filled_by(300, _ => u8(rng.below(4)))
+  // Contexts come in runs, so that some slots have one table, some two and some more.
+  var contexts = List<u8>()
+  while contexts.size < 300 {
+    contexts.grow_by(1 + rng.below(1 << rng.below(5)), u8(rng.below(4)))
+  }
+
   map = ContextMap { kind_offset: u8(rng.below(4)), rows, slots, contexts }
   assemble(map, tables) else panic("the map is valid")
 }
 
 // The code for a byte that comes after `before`, as text.
 fn plain_code(model: Model, before: [u8], byte: u8) -> Text {
-  map = model.map
   var index = before.size
-  if before.size > map.kind_offset {
-    row = map.rows[before[map.kind_offset]]
-    index = min(row.first + (before.size - map.kind_offset - 1), Int(row.last))
+  if before.size > model.kind_offset {
+    row = model.rows[before[model.kind_offset]]
+    index = min(row.first + (before.size - model.kind_offset - 1), Int(row.last))
   }
 
-  slot = map.slots[index]
+  slot = model.slots[index].unpack()
   previous = Int(before.last() else 0)
   context = slot.first_context + previous / 2.pow(slot.field.shift) % (Int(slot.field.mask) + 1)
-  code = model.tables[map.contexts[context]].codes[byte]
+  code = model.tables[model.contexts[context]].codes[byte]
   Int(code.bits).to_radix(2, code.length)
 }
 
@@ -144,6 +149,44 @@ test "every size works, whatever the output's size and old contents" {
   }
 }
 
+// Small bytes, with runs of zeros and a few bytes that have no code.
+fn packet_with_runs(edit rng: random.Rng, size: Size) -> List<u8> {
+  var packet = List<u8>()
+  while packet.size < size {
+    match rng.below(8) {
+      0 | 1 => packet.grow_by(rng.below(20), 0)
+      2 => packet.push(u8(rng.below(256)))
+      else => packet.push(u8(rng.below(6)))
+    }
+  }
+
+  packet.truncate(size)
+  packet
+}
+
+test "a decoded packet needs just its own size, and nothing after it is written" (seed: u32) {
+  var rng = random.new(seed)
+  model = random_model(seed)
+  packet = packet_with_runs(edit rng, rng.below(1 << rng.below(10)))
+  wire = encoded(model, packet)
+  expect wire == plain_encode(model, packet)
+
+  var output = List.filled(packet.size + 20, u8(0xee))
+  expect model.decode(wire, edit output) == packet.size
+  expect output == packet + List.filled(20, u8(0xee))
+  for room in [0, 1, 5, packet.size / 2, packet.size - 1] {
+    if 0 <= room < packet.size { expect decoded(model, wire, room) fails :output_too_small }
+  }
+}
+
+test "a run of zeros may end anywhere, even at the last bit" {
+  model = small_model()
+  for size in 0..300 {
+    packet = List.filled(size, u8(0))
+    expect decoded(model, encoded(model, packet), size) == packet
+  }
+}
+
 test "escaped zeros at the end aren't taken for padding" {
   packet = concat([[1], List.filled(each(8..16), u8(2)), [0]])
   model = small_model()
@@ -170,14 +213,23 @@ test "any bytes decode as the plain version says" (seed: u32, first: u8, rest: L
   expect_decodes_plainly(random_model(seed), concat([[first | 0x80], rest]))
 }
 
+test "a packet that's cut short or changed decodes as the plain version says" (seed: u32) {
+  var rng = random.new(seed)
+  model = random_model(seed)
+  var wire = encoded(model, packet_with_runs(edit rng, 40))
+  expect_decodes_plainly(model, wire[..rng.below(wire.size)])
+  wire[rng.below(wire.size)] = rng.choice([u8(0), 1, 0x80, 0xff]) else never
+  expect_decodes_plainly(model, wire)
+}
+
 test "a needless escape is accepted, since it has only one meaning" {
   expect decoded(small_model(), [0b1_00_00000, 0b001_00000], 9) == [1]
   expect_decodes_plainly(random_model(0), [0xa0, 0x31, 0, 0, 0])
 }
 
 test "a map that refers to something missing is refused" {
-  Model { map: valid, tables } = small_model()
-  var map = copy valid
+  Model { kind_offset, rows, slots, contexts, tables } = small_model()
+  var map = ContextMap { kind_offset, rows, slots: slots.map(slot => slot.unpack()), contexts }
   match each(0..5) {
     0 => map.kind_offset = 2
     1 => map.rows[255].last = 2

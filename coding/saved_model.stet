@@ -31,20 +31,21 @@ LoadError is Shown {
 // The model as bytes, to save or to send to the other end of a connection.
 pub fn Model.to_bytes(self) -> List<u8> {
   var saved = copy signature.bytes
-  saved.push(@map.kind_offset)
-  for count in [@map.slots.size, @map.contexts.size, @tables.size] { saved.put_le32(u32(count)) }
+  saved.push(@kind_offset)
+  for count in [@slots.size, @contexts.size, @tables.size] { saved.put_le32(u32(count)) }
 
-  for row in @map.rows {
+  for row in @rows {
     saved.put_le16(row.first)
     saved.put_le16(row.last)
   }
 
-  for slot in @map.slots {
+  for packed in @slots {
+    slot = packed.unpack()
     saved.put_le16(slot.first_context)
     saved.extend([slot.field.shift, slot.field.mask])
   }
 
-  saved.extend(@map.contexts)
+  saved.extend(@contexts)
   for code_set in @tables {
     lengths = code_set.lengths()
     saved.push(lengths.escape)

@@ -1,5 +1,3 @@
-import ../coding/context_map { ContextMap }
-
 fn samples_of(kind_offset: u8, packets: [List<u8>]) -> Samples {
   var samples = Samples.new(kind_offset)
   for packet in packets { samples.add(packet) }
@@ -32,14 +30,16 @@ test "each byte is counted in the slot that will code it" (
   layout = samples.lay_out(slot_limit)
   expect layout.slots.size <= slot_limit
 
-  map = ContextMap { kind_offset, rows: layout.rows, slots: [], contexts: [] }
   var expected = Map<(Int, Pair), Int>(), counted = Map<(Int, Pair), Int>()
   for packet in packets {
-    var walk = map.start()
-    for byte in packet {
-      expected.increment((Int(walk.slot), Pair { previous: walk.previous, byte }))
-      walk.advance(byte)
-      if map.has_just_passed_kind(walk) { map.enter_row(edit walk) }
+    for position, byte in packet {
+      var slot = position
+      if position > kind_offset {
+        row = layout.rows[packet[kind_offset]]
+        slot = min(row.first + (position - kind_offset - 1), Int(row.last))
+      }
+
+      expected.increment((slot, Pair { previous: packet[..position].last() else 0, byte }))
     }
   }
 
