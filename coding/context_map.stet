@@ -62,13 +62,3 @@ pub inline fn PackedSlot.has_two_tables(self) -> Bool { @control < others_differ
 pub inline fn PackedSlot.field_of(self, previous: u64) -> Int {
   Int((previous >> (@control & 63)) & u64(@mask))
 }
-
-// A place in a packet, as the encoder walks through it.
-pub data Walk { position: Size = 0, slot: Size = 0, last_slot: Size, previous: u8 = 0 }
-
-// Moves past a byte. If that was the kind, the caller has to move to its row next.
-pub inline fn Walk.advance(edit self, byte: u8) {
-  @slot = min(@slot + 1, @last_slot)
-  @position += 1
-  @previous = byte
-}

@@ -6,9 +6,9 @@ part of model
 // least a byte longer than the packet. The rest of it may be overwritten.
 pub fn Model.encode(self, packet: [u8], edit output: [u8]) -> Size {
   require output.size > packet.size
-  claim 1 <= result <= packet.size + 1
+  tested claim 1 <= result <= packet.size + 1
   claim never allocates
-  claim never panics
+  tested claim never panics
   claim terminates
 
   // Codes are stored a word at a time, so an output that's smaller than a word needs a stand-in.
@@ -30,47 +30,69 @@ pub fn Model.encode(self, packet: [u8], edit output: [u8]) -> Size {
 }
 
 // Returns the size of the coded form. If that's more than the output's, what it wrote is garbage.
-fn Model.write_codes(self, packet: [u8], edit output: [u8]) -> Int {
+// It has no vectors, but `simd` gives it newer processors' shifts, and registers of its own.
+simd fn Model.write_codes(self, packet: [u8], edit output: [u8]) -> Int {
   require output.size >= 8
-  claim result >= 1
+  tested claim result >= 1
 
-  var walk = Walk { last_slot: @kind_offset }
-  var recent = u64(1), bit_count = 1  // `recent` has the last 64 bits.
-  loop {
-    invariant walk.slot <= walk.last_slot < @slots.size
-    invariant 1 <= bit_count <= 1 + 16 * walk.position and walk.position <= packet.size
-    decreases packet.size - walk.position
+  var writer = CodeWriter.new(), previous = u8(0)
+  header = packet.first_items(Int(@kind_offset) + 1)
+  for at, byte in header {
+    invariant writer.bit_count <= 1 + 16 * at
 
-    // The word from here has room for the unfinished byte and three of the longest codes. Storing
-    // it every time is faster than a branch on how full it is.
-    start = min(bit_count >> 3, output.size - 8)
-    spec first = walk.position
-    for step in 0..3 {
-      invariant walk.slot <= walk.last_slot < @slots.size
-      invariant walk.position == first + step
-
-      if walk.position >= packet.size {
-        store_recent(edit output, start, recent, bit_count)
-        return (bit_count + 7) >> 3
-      }
-
-      byte = packet[walk.position]
-      code = @table_for(@slots[walk.slot], walk.previous).codes[byte]
-      recent = (recent <<% code.length) | code.bits
-      bit_count += code.length
-
-      walk.advance(byte)
-      if walk.position == Int(@kind_offset) + 1 {
-        (walk.slot, walk.last_slot) = (@rows[byte].first, @rows[byte].last)
-        break  // This keeps the test a branch.
-      }
-    }
-
-    store_recent(edit output, start, recent, bit_count)
+    writer.write_short(Group.of(@table_for(@slots[at], previous).codes[byte]), edit output)
+    previous = byte
   }
+
+  if packet.size == header.size { return writer.byte_count() }
+  row = @rows[previous]
+  slots = @slots[row.first..Int(row.last) + 1]
+  row_end = min(header.size + slots.size, packet.size)
+  @write_after_first(packet[@kind_offset..row_end], at => slots[at], edit writer, edit output)
+
+  // The bytes past the row have a loop of their own, which needn't load a slot for each one.
+  if row_end < packet.size {
+    last_slot = @slots[row.last]
+    @write_after_first(packet[row_end - 1..], _ => last_slot, edit writer, edit output)
+  }
+
+  writer.byte_count()
 }
 
-// Stores the word at `start`, so that the recent bits end at bit_count and zeros finish their byte.
-inline fn store_recent(edit output: [u8], start: Size, recent: u64, bit_count: Int) {
-  output.store_be64(start, recent <<% ((8 * start - bit_count) & 63))
+// Writes a code for each byte but the first, which is only there to precede the second.
+inline fn Model.write_after_first(
+  self,
+  bytes: [u8],
+  slot_after: fn(Size) -> PackedSlot,
+  edit writer: CodeWriter,
+  edit output: [u8],
+) {
+  spec bits_before = writer.bit_count
+  var at: Size = 0
+  while at < bytes.size - 4 {
+    invariant writer.bit_count <= bits_before + 16 * at and at < bytes.size
+
+    group = Group.of(@code_after(bytes, at, slot_after(at)))
+      .then(@code_after(bytes, at + 1, slot_after(at + 1)))
+      .then(@code_after(bytes, at + 2, slot_after(at + 2)))
+      .then(@code_after(bytes, at + 3, slot_after(at + 3)))
+    writer.write(group, edit output)
+    at += 4
+  }
+
+  if at + 1 == bytes.size { return }
+  var rest = Group.of(@code_after(bytes, at, slot_after(at)))
+  if at + 2 < bytes.size {
+    rest = rest.then(@code_after(bytes, at + 1, slot_after(at + 1)))
+    if at + 3 < bytes.size {
+      rest = rest.then(@code_after(bytes, at + 2, slot_after(at + 2)))
+    }
+  }
+
+  writer.write_short(rest, edit output)
+}
+
+// The code for the byte after the one at `at`.
+inline fn Model.code_after(self, bytes: [u8], at: Size, slot: PackedSlot) -> Code {
+  @table_for(slot, bytes[at]).codes[bytes[at + 1]]
 }

@@ -10,8 +10,9 @@ part decoder, encoder, saved_model
 import crc
 
 import ./code_reader { CodeReader, RunLimit, full_runs, longest_run, no_runs }
-import ./code_table { CodeTable, Length, Lengths, Match, table_size }
-import ./context_map { ContextMap, Field, PackedSlot, Row, Shift, Slot, rows_size, slot_size, Walk }
+import ./code_table { Code, CodeTable, Length, Lengths, Match, table_size }
+import ./code_writer { CodeWriter, Group }
+import ./context_map { ContextMap, Field, PackedSlot, Row, Shift, Slot, rows_size, slot_size }
 
 const stored_marker = u8(0)
 

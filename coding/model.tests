@@ -149,6 +149,20 @@ test "every size works, whatever the output's size and old contents" {
   }
 }
 
+test "the longest codes may come in a row, from any bit of a byte" {
+  slots: List<Slot> = [Slot { first_context: 0, field: Field { shift: 0, mask: 0 } }]
+  map = ContextMap { kind_offset: 0, rows: [Row { first: 0, last: 0 }; 256], slots, contexts: [0] }
+  model = assemble(map, [table_of(8, [1, 2, 3, 4, 5, 6, 7, 8])]) else panic("the map is valid")
+  for zeros in 0..16 {
+    for escapes in 1..10 {
+      packet = List.filled(zeros, u8(0)) + List.filled(escapes, u8(0xa5)) + List.filled(20, u8(0))
+      wire = encoded(model, packet)
+      expect wire == plain_encode(model, packet) and wire.size < packet.size
+      expect decoded(model, wire, packet.size) == packet
+    }
+  }
+}
+
 // Small bytes, with runs of zeros and a few bytes that have no code.
 fn packet_with_runs(edit rng: random.Rng, size: Size) -> List<u8> {
   var packet = List<u8>()
