@@ -1,7 +1,7 @@
 // Reads codes from a packet's bits. It counts back from the packet's end, so that the test for the
 // end is just a subtraction's sign.
 
-import ./code_table { Match, length_of }
+import ./code_table { Match }
 
 // The most zero bytes that one call of read_zeros reads.
 pub const longest_run = 8
@@ -48,11 +48,10 @@ pub inline fn CodeReader.refill(edit self) {
 pub inline fn CodeReader.read_code(edit self, found: Match) -> Bool {
   require @held() >= 16 + 8
 
-  length = length_of(found)
+  length = found.length()
   if @left - length < 0 { return false }
-  passed = @window >> (found & 63)
-  @next = u8.wrap(passed)
-  @previous = (passed ^ found) >> 8
+  @next = u8.wrap(@window >> found.shift)
+  @previous = (@window >> 8 >> found.shift) ^ found.flipped_bits
   @window = @window <<% length
   @left -= length
   true

@@ -28,27 +28,34 @@ pub data Code { bits: u8, length: FullLength }
 
 // What the decoder finds for the bits at the top of a 64-bit window. Each byte's lookup waits for
 // the one before it, so a match holds just what the next instructions need:
-// - Its low byte is how far to shift the window down, to leave the code and the 8 bits after it.
-// - Its high byte is what to XOR the code with, to get the byte. That's 0 for an escaped byte, so
+// - `shift` is how far to shift the window down, to leave the code and the 8 bits after it.
+// - `flipped_bits` is what to XOR the code with, to get the byte. That's 0 for an escaped byte, so
 //   an escape needs no branch.
-pub type Match = u16 where 40 <= (it & 0xff) <= 55
+pub data Match { shift: MatchShift, flipped_bits: u8 }
 
-fn match_for(length: FullLength, flipped_bits: u8) -> Match {
-  (u16(flipped_bits) << 8) | u16(56 - length)
-}
+type MatchShift = u8 where 40 <= it <= 55
 
-pub inline fn length_of(found: Match) -> Int { 56 - Int(found & 0xff) }
+pub inline fn Match.length(self) -> Int { 56 - Int(@shift) }
 
 pub type CodeTable {
-  pub readonly codes: [Code; 256],            // By the byte to encode.
-  pub readonly matches: [Match; code_space],  // By the next max_length bits to decode.
+  // The matches, by the next max_length bits to decode. An array of whole ones would need a scaled
+  // index, and a lookup would take a cycle longer.
+  shifts: [MatchShift; code_space],
+  flipped_bits: [u8; code_space],
+
+  pub readonly codes: [Code; 256],  // By the byte to encode.
+}
+
+pub inline fn CodeTable.match_for(self, next: u8) -> Match {
+  Match { shift: @shifts[next], flipped_bits: @flipped_bits[next] }
 }
 
 // Returns none unless the lengths make a complete code, in which any bits have exactly one meaning.
 pub fn CodeTable.of(lengths: Lengths) -> CodeTable? {
   escaped_length = lengths.escape + 8
   var codes = [Code { bits: 0, length: escaped_length }; 256]
-  var matches = [match_for(escaped_length, 0); code_space]
+  var shifts: [MatchShift; code_space] = [56 - escaped_length; code_space]
+  var flipped_bits = [u8(0); code_space]
   for byte in 0..256 { codes[byte].bits = u8(byte) }
 
   // The escape code has the first windows. The other codes are dealt from the far end, shortest
@@ -62,12 +69,13 @@ pub fn CodeTable.of(lengths: Lengths) -> CodeTable? {
       start = free_end - span
       if start < escape_end { return none }
       codes[byte] = Code { bits: u8(start >> (max_length - length)), length: u8(length) }
-      matches[start..free_end].fill(match_for(u8(length), u8(byte) ^ codes[byte].bits))
+      shifts[start..free_end].fill(u8(56 - length))
+      flipped_bits[start..free_end].fill(u8(byte) ^ codes[byte].bits)
       free_end = start
     }
   }
 
-  if free_end == escape_end { CodeTable { codes, matches } } else { none }
+  if free_end == escape_end { CodeTable { shifts, flipped_bits, codes } } else { none }
 }
 
 // The bits that the table spends on bytes with these counts.
@@ -79,7 +87,7 @@ pub fn CodeTable.bits_for(self, counts: [Size; 256]) -> i128 {
 
 // The lengths that the table was made from.
 pub fn CodeTable.lengths(self) -> Lengths {
-  var lengths = Lengths { escape: u8(length_of(@matches[0]) - 8), bytes: [0; 256] }
+  var lengths = Lengths { escape: u8(@match_for(0).length() - 8), bytes: [0; 256] }
   if lengths.escape == 0 { return lengths }
   for byte, code in @codes {
     if code.length <= max_length { lengths.bytes[byte] = code.length }

@@ -23,7 +23,7 @@ fn grown_lengths(splits: [(u8, u8)]) -> Lengths {
 fn spelling(code: Code) -> Text { Int(code.bits).to_radix(2, code.length) }
 
 // The byte that a match gives, for a code whose bits are this number.
-fn byte_of(found: Match, code: Int) -> u8 { u8(found >> 8) ^ u8(code) }
+fn byte_of(found: Match, code: Int) -> u8 { found.flipped_bits ^ u8(code) }
 
 test "the codes, worked by hand" {
   made = CodeTable.of(lengths_of(2, [3, 1, 3])) else panic("the code is complete")
@@ -34,7 +34,8 @@ test "with no codes of their own, bytes stand for themselves" {
   made = CodeTable.of(lengths_of(0, [])) else panic("the code is complete")
   for byte in 0..256 {
     expect made.codes[byte] == Code { bits: u8(byte), length: 8 }
-    expect length_of(made.matches[byte]) == 8 and byte_of(made.matches[byte], byte) == byte
+    found = made.match_for(u8(byte))
+    expect found.length() == 8 and byte_of(found, byte) == byte
   }
 }
 
@@ -49,12 +50,13 @@ test "a window matches the one code that it starts with" (splits: List<(u8, u8)>
   lengths = grown_lengths(splits)
   made = CodeTable.of(lengths) else panic("the code is complete")
   expect made.lengths() == lengths
-  for window, found in made.matches {
+  for window in 0..256 {
+    found = made.match_for(u8(window))
     if window >> (8 - lengths.escape) == 0 {
-      expect length_of(found) == lengths.escape + 8 and byte_of(found, 77) == 77
+      expect found.length() == lengths.escape + 8 and byte_of(found, 77) == 77
     } else {
-      code = window >> (8 - length_of(found))
-      expect length_of(found) == lengths.bytes[byte_of(found, code)]
+      code = window >> (8 - found.length())
+      expect found.length() == lengths.bytes[byte_of(found, code)]
       expect made.codes[byte_of(found, code)].bits == code
     }
   }
@@ -64,7 +66,7 @@ test "a window matches the one code that it starts with" (splits: List<(u8, u8)>
       expect code == Code { bits: u8(byte), length: lengths.escape + 8 }
     } else {
       expect code.length == lengths.bytes[byte]
-      expect byte_of(made.matches[Int(code.bits) << (8 - code.length)], code.bits) == byte
+      expect byte_of(made.match_for(code.bits << (8 - code.length)), code.bits) == byte
     }
   }
 }

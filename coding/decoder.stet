@@ -90,25 +90,26 @@ inline fn Model.read_row(
   require output.size == slots.size, reader.held() >= 56
 
   var at: Size = 0
-  while at + 3 <= slots.size {
-    invariant reader.held() >= 56
+  loop {
+    invariant reader.held() >= 56 and at <= slots.size
 
-    // The window holds three of the longest codes. As a loop, they take a few percent longer.
+    // The window holds three of the longest codes. As a loop, they take several percent longer.
+    if at >= slots.size { break }
     if not reader.read_code(@early_match(slots[at], reader)) { return at }
     output[at] = reader.byte()
-    if not reader.read_code(@early_match(slots[at + 1], reader)) { return at + 1 }
-    output[at + 1] = reader.byte()
-    if not reader.read_code(@early_match(slots[at + 2], reader)) { return at + 2 }
-    output[at + 2] = reader.byte()
+    at += 1
+
+    if at >= slots.size { break }
+    if not reader.read_code(@early_match(slots[at], reader)) { return at }
+    output[at] = reader.byte()
+    at += 1
+
+    if at >= slots.size { break }
+    if not reader.read_code(@early_match(slots[at], reader)) { return at }
+    output[at] = reader.byte()
+    at += 1
+
     reader.refill()
-    at += 3
-  }
-
-  for last in at..slots.size {
-    invariant reader.held() >= 56 - 16 * (last - at)
-
-    if not reader.read_code(@match_after(slots[last], reader)) { return last }
-    output[last] = reader.byte()
   }
 
   slots.size
@@ -116,19 +117,20 @@ inline fn Model.read_row(
 
 // The match for the next code, whose table depends on the byte before it.
 inline fn Model.match_after(self, slot: PackedSlot, reader: CodeReader) -> Match {
-  @table_for(slot, reader.previous).matches[reader.next]
+  @table_for(slot, reader.previous).match_for(reader.next)
 }
 
-// Gives what match_after does. But most slots have just one or two tables, and those can be looked
-// in without waiting for the preceding byte's context, which takes less than half as long.
+// Gives what match_after does. But most slots have just one or two tables, and those can be found
+// without waiting for the preceding byte's context, which takes about half as long.
 inline fn Model.early_match(self, slot: PackedSlot, reader: CodeReader) -> Match {
   first = Int(slot.first_context)
-  if slot.has_one_table() { return @tables[@contexts[first]].matches[reader.next] }
+  if slot.has_one_table() { return @tables[@contexts[first]].match_for(reader.next) }
   if not slot.has_two_tables() { return @match_after(slot, reader) }
 
-  in_first = @tables[@contexts[first]].matches[reader.next]
-  in_other = @tables[@contexts[first + slot.mask]].matches[reader.next]
-  if slot.field_of(reader.previous) == 0 { in_first } else { in_other }
+  first_table = @tables[@contexts[first]]
+  other_table = @tables[@contexts[first + slot.mask]]
+  chosen = if slot.field_of(reader.previous) == 0 { first_table } else { other_table }
+  chosen.match_for(reader.next)
 }
 
 const chunk_size = 128
