@@ -1,3 +1,5 @@
+import random { Rng }
+
 import ../coding/model { Model }
 
 // Encodes into the smallest output that's allowed.
@@ -11,4 +13,22 @@ pub fn decoded(model: Model, wire: [u8], room: Size) -> List<u8> {
   var output = List.filled(room, u8(0))
   size = model.decode(wire, edit output)
   copy output[..size]
+}
+
+// Counts of one of the shapes that traffic has: even, mostly one byte, or falling off. They cover
+// from none of the bytes to all of them, and each is under 2^bits.
+pub fn random_counts(edit rng: Rng, bits: Size) -> [Size; 256] {
+  var counts: [Size; 256] = [0; 256]
+  (first, width) = (64 * rng.below(2), rng.choice([0, 1, 2, 5, 40, 127, 128, 256]) else never)
+  (top, shape) = (1 << rng.between(1, bits), rng.below(4))
+  for rank in 0..width {
+    counts[(first + rank) % 256] = match shape {
+      0 => top - 1
+      1 => rng.below(top)
+      2 => if rank == 0 { top - 1 } else { rng.below(top / 256 + 2) }
+      else => rng.below(top) / (rank + 1)
+    }
+  }
+
+  counts
 }

@@ -9,15 +9,17 @@
 // gives the same answer as adding everything up again.
 pub const units_per_bit = 1 << 16
 
-pub type Histogram {
-  pub readonly counts: [Size; 256],
-  seen: [u64; 4],  // A bit for each byte whose count isn't 0.
-  summary: Summary,
-  estimate: Int,
+pub type Histogram { pub readonly counts: [Size; 256], pub readonly outline: Outline }
+
+// What's worked out from a histogram's counts.
+pub type Outline {
+  pub readonly seen: [u64; 4],  // A bit for each byte whose count isn't 0.
+  pub readonly summary: Summary,
+  pub readonly estimate: Int,
 }
 
 // All that an estimate depends on. log_sum adds up the weighted_log of each count.
-data Summary { total: Size, largest: Size, log_sum: Int }
+pub data Summary { total: Size, largest: Size, log_sum: Int }
 
 pub fn Histogram.of(counts: [Size; 256]) -> Histogram {
   var seen = [u64(0); 4]
@@ -30,7 +32,7 @@ pub fn Histogram.of(counts: [Size; 256]) -> Histogram {
     summary.log_sum += weighted_log(count)
   }
 
-  Histogram { counts, seen, summary, estimate: summary.estimate() }
+  Histogram { counts, outline: Outline { seen, summary, estimate: summary.estimate() } }
 }
 
 pub fn Histogram.merged(self, other: Histogram) -> Histogram {
@@ -39,24 +41,28 @@ pub fn Histogram.merged(self, other: Histogram) -> Histogram {
   Histogram.of(counts)
 }
 
-// How much more the two would cost with one table than with one each. Training spends most of its
-// time here, so this only visits the bytes that both have seen.
+// How much more the two would cost with one table than with one each.
 pub fn Histogram.merge_cost(self, other: Histogram) -> Int {
-  var largest = max(@summary.largest, other.summary.largest)
-  var log_sum = @summary.log_sum + other.summary.log_sum
+  @merge_cost_by(other.outline, byte => other.counts[byte])
+}
+
+// The same, wherever the other's counts are kept. It only asks for the bytes that both have seen.
+pub inline fn Histogram.merge_cost_by(self, other: Outline, other_count: fn(u8) -> Size) -> Int {
+  var largest = max(@outline.summary.largest, other.summary.largest)
+  var log_sum = @outline.summary.log_sum + other.summary.log_sum
   for word in 0..4 {
-    var in_both = @seen[word] & other.seen[word]
+    var in_both = @outline.seen[word] & other.seen[word]
     while in_both != 0 {
-      byte = 64 * word + in_both.trailing_zeros()
+      byte = u8(64 * word + in_both.trailing_zeros())
       in_both &= in_both - 1
-      (ours, theirs) = (@counts[byte], other.counts[byte])
+      (ours, theirs) = (@counts[byte], other_count(byte))
       largest = max(largest, ours + theirs)
       log_sum += weighted_log(ours + theirs) - weighted_log(ours) - weighted_log(theirs)
     }
   }
 
-  together = Summary { total: @summary.total + other.summary.total, largest, log_sum }
-  together.estimate() - @estimate - other.estimate
+  together = Summary { total: @outline.summary.total + other.summary.total, largest, log_sum }
+  together.estimate() - @outline.estimate - other.estimate
 }
 
 fn Summary.estimate(self) -> Int {

@@ -24,11 +24,11 @@ fn plain_bits(counts: [Size]) -> F64 {
 }
 
 test "estimates, worked by hand" {
-  expect histogram_of([]).estimate == 0
-  expect histogram_of([(7, 100)]).estimate == 100 * units_per_bit
-  expect histogram_of([(7, 64), (8, 64)]).estimate == 192 * units_per_bit
-  expect histogram_of([(0, 4), (64, 4), (128, 4), (255, 4)]).estimate == 32 * units_per_bit
-  expect histogram_of([(1, 90), (2, 4), (3, 4)]).estimate == 106 * units_per_bit
+  expect histogram_of([]).outline.estimate == 0
+  expect histogram_of([(7, 100)]).outline.estimate == 100 * units_per_bit
+  expect histogram_of([(7, 64), (8, 64)]).outline.estimate == 192 * units_per_bit
+  expect histogram_of([(0, 4), (64, 4), (128, 4), (255, 4)]).outline.estimate == 32 * units_per_bit
+  expect histogram_of([(1, 90), (2, 4), (3, 4)]).outline.estimate == 106 * units_per_bit
 }
 
 test "like counts merge for free, and unlike ones don't" {
@@ -44,11 +44,11 @@ test "an estimate is the sum of ideal lengths" (seen: List<(u8, u16)>) {
   exact = plain_bits(histogram.counts) * F64(units_per_bit)
 
   // Each count's term is rounded by up to half a unit, and so is the total's.
-  expect (F64(histogram.estimate) - exact).abs() <= F64(seen.size + 2) / 2.0
+  expect (F64(histogram.outline.estimate) - exact).abs() <= F64(seen.size + 2) / 2.0
 }
 
 test "a merge costs the rise in the estimate" (seen: List<(u8, u16, u16)>) {
   a = histogram_of(seen.map(((byte, count, _)) => (byte, count)))
   b = histogram_of(seen.map(((byte, _, count)) => (byte, count)))
-  expect a.merge_cost(b) == a.merged(b).estimate - a.estimate - b.estimate
+  expect a.merge_cost(b) == a.merged(b).outline.estimate - a.outline.estimate - b.outline.estimate
 }
