@@ -1,6 +1,7 @@
 import random { Rng }
 
 import ../coding/model { Model }
+import ../training/histogram { Histogram }
 
 // Encodes into the smallest output that's allowed.
 pub fn encoded(model: Model, packet: [u8]) -> List<u8> {
@@ -13,6 +14,12 @@ pub fn decoded(model: Model, wire: [u8], room: Size) -> List<u8> {
   var output = List.filled(room, u8(0))
   size = model.decode(wire, edit output)
   copy output[..size]
+}
+
+pub fn merged(a: Histogram, b: Histogram) -> Histogram {
+  var counts = a.counts
+  for byte, count in b.counts { counts[byte] += count }
+  Histogram.of(counts)
 }
 
 // Counts of one of the shapes that traffic has: even, mostly one byte, or falling off. They cover

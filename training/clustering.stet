@@ -1,94 +1,192 @@
 // Merges histograms two at a time, always the pair that adds the fewest estimated bits.
 //
-// A table of every pair's cost would be too large, so each cluster remembers only its cheapest
-// merge with a later cluster. If that partner changes, the old cost is still a lower bound, and the
-// search is put off until that bound is the lowest of all. This is Müllner's generic algorithm.
+// A table of every pair's cost would be too large, so each cluster has as its candidate its
+// cheapest merge with a later cluster. If that partner changes, the old cost is still a lower
+// bound, and the search is put off until that bound is the lowest of all. This is Müllner's generic
+// algorithm. Shortlists and the pool's bounds make its searches quicker, and don't change what they
+// find.
 
 import parallel
 
 import ./histogram { Histogram }
+import ./pool { Pool }
+import ./shelf { Section, section_count }
+import ./shortlist { Entry, Shortlist }
 
 // cluster_of has an index into `histograms` for each of the original histograms.
 pub data Clusters { histograms: List<Histogram>, cluster_of: List<Size> }
 
 // Merges until at most `limit` clusters are left.
-pub fn cluster(take histograms: List<Histogram>, limit: Size) -> Clusters {
+pub fn cluster(take histograms: Pool, limit: Size) -> Clusters {
   require limit >= 1
-  claim result.histograms.size <= limit
+  tested claim result.histograms.size <= limit
 
   var merger = Merger.new(histograms)
-  while merger.live.size > limit { merger.merge_cheapest() }
+  while merger.pool.count > limit { merger.merge_cheapest() }
   merger.clusters()
 }
 
-// `partner` is none if the cost is only a lower bound.
-data Candidate { cost: Int, partner: Size? }
+// Time is counted in merges. What was found out about a partner holds until the partner changes.
+type Prospects {
+  partner: Size = 0,
+  chosen_at: Size = 0,
+  shortlists: [Shortlist; section_count],
+  listed_at: [Size; section_count] = [0; section_count],
+}
 
 // A cluster has the index of its last member.
 type Merger {
-  histograms: List<Histogram>,
-  candidates: List<Candidate>,
+  pool: Pool,
+  costs: Tournament,  // Each candidate's cost.
+  prospects: List<Prospects>,
+  changed_at: List<Size>,
   merged_into: List<Size?>,
-  live: List<Size>,  // The clusters that haven't been merged into another, in order.
+  now: Size = 0,
 }
 
-fn Merger.new(take histograms: List<Histogram>) -> Merger {
-  count = histograms.size
-  Merger {
-    histograms,
-    candidates: List.filled(count, Candidate { cost: Int.min_value(), partner: none }),
+const no_merge = Int.max_value()
+
+fn Merger.new(take histograms: Pool) -> Merger {
+  count = histograms.count
+  prospects =
+    parallel.filled_by(count, index => Prospects { shortlists: search_all(histograms, index) })
+  var merger = Merger {
+    pool: histograms,
+    costs: Tournament.new(count),
+    prospects,
+    changed_at: List.filled(count, 0),
     merged_into: List.filled(count, none),
-    live: List.filled_by(count, index => index),
   }
+
+  for index in 0..count - 1 { merger.choose_partner(index) }
+  merger
+}
+
+fn search_all(histograms: Pool, index: Size) -> [Shortlist; section_count] {
+  [search(histograms, index, 0), search(histograms, index, 1)]
+}
+
+// Lists the cheapest merges of a cluster with later ones. The first entry's cost is exact.
+fn search(histograms: Pool, index: Size, section: Section) -> Shortlist {
+  var found = Shortlist.new()
+  histograms.visit_later(index, section, lead => {
+    var entry = Entry { cost: lead.bound, partner: u32(lead.index), is_exact: false }
+    if found.is_beaten_by(entry) {
+      (entry.cost, entry.is_exact) = (histograms.merge_cost(index, lead.index), true)
+    }
+
+    found.add(entry)
+    found.limit.cost
+  })
+
+  found
 }
 
 fn Merger.merge_cheapest(edit self) {
-  require @live.size >= 2
+  require @pool.count >= 2
 
   loop {
-    // The last cluster has no later one to merge with.
-    rank = @live[..@live.size - 1].find_min_by(index => @candidates[index].cost) else never
-    first = @live[rank]
-    if @candidates[first].partner is some(second) { return @merge(first, second) }
-    @candidates[first] = @cheapest_partner(first, @live[rank + 1..])
+    first = @costs.winner()
+    second = @prospects[first].partner
+    if @changed_at[second] <= @prospects[first].chosen_at { return @merge(first, second) }
+    @choose_partner(first)
   }
 }
 
-fn Merger.cheapest_partner(self, index: Size, others: [Size]) -> Candidate {
-  costs = @merge_costs(index, others)
-  cheapest = costs.find_min_by(cost => cost) else panic("there's a later cluster")
-  Candidate { cost: costs[cheapest], partner: others[cheapest] }
+// Finds the candidate for a cluster that isn't the last.
+fn Merger.choose_partner(edit self, index: Size) {
+  for section in 0..section_count { @drop_changed_partners(index, section) }
+  edit own = @prospects[index]
+  loop {
+    section = Int(own.shortlists[1].front().is_before(own.shortlists[0].front()))
+    edit leading = own.shortlists[section]
+    if leading.is_empty() {
+      leading = search(@pool, index, section)
+    } else if not leading.front().is_exact {
+      leading.correct_front(@pool.merge_cost(index, leading.front().partner))
+    } else {
+      (own.partner, own.chosen_at) = (leading.front().partner, @now)
+      @costs.set(index, leading.front().cost)
+      break
+    }
+  }
+
+  for section, list in own.shortlists { @pool.set_reach(index, section, list.limit.cost) }
 }
 
-fn Merger.merge_costs(self, index: Size, others: [Size]) -> List<Int> {
-  parallel.map(others, other => @histograms[index].merge_cost(@histograms[other]))
+fn Merger.drop_changed_partners(edit self, index: Size, section: Section) {
+  edit own = @prospects[index]
+  listed_at = replace(edit own.listed_at[section], @now)
+  own.shortlists[section].retain(entry => @changed_at[entry.partner] <= listed_at)
 }
 
 fn Merger.merge(edit self, first: Size, second: Size) {
-  @histograms[second] = @histograms[second].merged(@histograms[first])
+  @pool.merge(first, second)
   @merged_into[first] = second
-  @live.retain(index => index != first)
-  @candidates[second] = Candidate { cost: Int.min_value(), partner: none }
+  @now += 1
+  (@changed_at[first], @changed_at[second]) = (@now, @now)
+  @costs.set(first, no_merge)
 
-  earlier_count = @live.partition_point(index => index < second)
-  for rank, cost in @merge_costs(second, @live[..earlier_count]) {
-    edit candidate = @candidates[@live[rank]]
-    if cost <= candidate.cost {
-      candidate = Candidate { cost, partner: second }
-    } else if candidate.partner == first or candidate.partner == second {
-      candidate.partner = none
+  section = @pool.section(second)
+  for lead in @pool.earlier_leads(second) {
+    @drop_changed_partners(lead.index, section)
+    edit earlier = @prospects[lead.index]
+    var entry = Entry { cost: lead.bound, partner: u32(second), is_exact: false }
+    if entry.cost <= @costs.get(lead.index) {
+      (entry.cost, entry.is_exact) = (@pool.merge_cost(second, lead.index), true)
     }
+
+    if entry.cost <= @costs.get(lead.index) {
+      (earlier.partner, earlier.chosen_at) = (second, @now)
+      @costs.set(lead.index, entry.cost)
+    }
+
+    earlier.shortlists[section].add(entry)
+    @pool.set_reach(lead.index, section, earlier.shortlists[section].limit.cost)
+  }
+
+  if second < @prospects.size - 1 {
+    @prospects[second] = Prospects {
+      shortlists: search_all(@pool, second),
+      listed_at: [@now; section_count],
+    }
+
+    @choose_partner(second)
   }
 }
 
 fn Merger.clusters(self) -> Clusters {
-  var cluster_of: List<Size> = List.filled(@histograms.size, 0)
-  for number, index in @live { cluster_of[index] = number }
+  var live = List.filled_by(@merged_into.size, index => index)
+  live.retain(index => @merged_into[index] is none)
+  var cluster_of: List<Size> = List.filled(@merged_into.size, 0)
+  for number, index in live { cluster_of[index] = number }
 
   // A cluster is always merged into a later one, which this has already numbered.
   for index, target in reverse @merged_into {
     if target is some(later) { cluster_of[index] = cluster_of[later] }
   }
 
-  Clusters { histograms: @live.map(index => @histograms[index]), cluster_of }
+  Clusters { histograms: live.map(index => Histogram.of(@pool.counts(index))), cluster_of }
+}
+
+// Finds the first of the lowest costs. The second half of `nodes` has each cost with its index, and
+// each node before that is the lesser of the nodes at twice its place.
+type Tournament { nodes: List<(Int, Size)> }
+
+fn Tournament.new(count: Size) -> Tournament {
+  Tournament { nodes: List.filled(2 * count, (no_merge, 0)) }
+}
+
+fn Tournament.winner(self) -> Size { @nodes[1].1 }
+
+fn Tournament.get(self, index: Size) -> Int { @nodes[@nodes.size / 2 + index].0 }
+
+fn Tournament.set(edit self, index: Size, cost: Int) {
+  var at = @nodes.size / 2 + index
+  @nodes[at] = (cost, index)
+  while at > 1 {
+    at /= 2
+    (left, right) = (@nodes[2 * at], @nodes[2 * at + 1])
+    @nodes[at] = if right < left { right } else { left }
+  }
 }

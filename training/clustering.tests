@@ -1,5 +1,13 @@
 import random
 
+import ../tests/helpers { merged, random_counts }
+
+fn pool_of(histograms: [Histogram]) -> Pool {
+  var all = Pool.new()
+  for one in histograms { all.push(one) }
+  all
+}
+
 fn histogram_of(first_counts: [u16]) -> Histogram {
   var counts: [Size; 256] = [0; 256]
   for byte, count in first_counts { counts[byte] = count }
@@ -8,8 +16,8 @@ fn histogram_of(first_counts: [u16]) -> Histogram {
 
 // Merges all the way down, and compares each merge with every pair that it could have chosen.
 fn expect_cheapest_merges(histograms: List<Histogram>) {
-  var merger = Merger.new(histograms)
-  while merger.live.size > 1 {
+  var merger = Merger.new(pool_of(histograms))
+  while merger.pool.count > 1 {
     before = merger.clusters()
     merger.merge_cheapest()
     after = merger.clusters()
@@ -32,7 +40,7 @@ fn expect_cheapest_merges(histograms: List<Histogram>) {
 
 test "like histograms end up together" {
   (low, high) = (histogram_of([9, 9, 0, 0]), histogram_of([0, 0, 9, 9]))
-  clusters = cluster([low, high, histogram_of([8, 9, 1, 0]), high], 2)
+  clusters = cluster(pool_of([low, high, histogram_of([8, 9, 1, 0]), high]), 2)
   expect clusters.cluster_of == [0, 1, 0, 1]
   expect clusters.histograms[0].counts[..4] == [17, 18, 1, 0]
 }
@@ -52,7 +60,7 @@ test "each merge is the cheapest in a long run, with many ties or few" {
 
 test "merging stops at the limit, and loses no count" (counts: FewCounts, extra: u8) {
   limit = Int(extra) + 1
-  clusters = cluster(counts.map(row => histogram_of(row)), limit)
+  clusters = cluster(pool_of(counts.map(row => histogram_of(row))), limit)
   expect clusters.histograms.size == min(counts.size, limit)
 
   var sums = List.filled(clusters.histograms.size, [0; 4])
@@ -61,4 +69,64 @@ test "merging stops at the limit, and loses no count" (counts: FewCounts, extra:
   }
 
   for number, histogram in clusters.histograms { expect histogram.counts[..4] == sums[number] }
+}
+
+// `partner` is none if the cost is only a lower bound.
+data Candidate { cost: Int = Int.min_value(), partner: Size? = none }
+
+// Müllner's algorithm with every cost worked out exactly. It returns the pairs that it merges.
+fn plain_merges(take histograms: List<Histogram>) -> List<(Size, Size)> {
+  var candidates = List.filled(histograms.size, Candidate {}), merges = List<(Size, Size)>()
+  var live: List<Size> = List.filled_by(histograms.size, index => index)
+  while live.size > 1 {
+    rank = live[..live.size - 1].find_min_by(index => candidates[index].cost) else never
+    first = live[rank]
+    second = candidates[first].partner else {
+      later = live[rank + 1..].map(other => Candidate {
+        cost: histograms[first].merge_cost(histograms[other]),
+        partner: other,
+      })
+
+      candidates[first] = later.min_by(found => found.cost) else panic("there's a later cluster")
+      continue
+    }
+
+    merges.push((first, second))
+    histograms[second] = merged(histograms[second], histograms[first])
+    live.retain(index => index != first)
+    candidates[second] = Candidate {}
+    for earlier in live.filter(index => index < second) {
+      cost = histograms[second].merge_cost(histograms[earlier])
+      edit candidate = candidates[earlier]
+      if cost <= candidate.cost {
+        candidate = Candidate { cost, partner: second }
+      } else if candidate.partner == first or candidate.partner == second {
+        candidate.partner = none
+      }
+    }
+  }
+
+  merges
+}
+
+// Few bits make many ties, and over 22 make some histograms too large for a tile.
+fn expect_plain_merges(edit rng: random.Rng, count: Size, bits: Size) {
+  histograms = List.filled_by(count, _ => Histogram.of(random_counts(edit rng, bits)))
+  var merger = Merger.new(pool_of(histograms))
+  for (first, second) in plain_merges(histograms) {
+    merger.merge_cheapest()
+    expect merger.merged_into[first] == second
+  }
+}
+
+test "the merges are the plain version's, even where costs tie" (seed: u32) {
+  var rng = random.new(seed)
+  (count, bits) = (rng.between(1, 30), rng.between(1, 30))
+  expect_plain_merges(edit rng, count, bits)
+}
+
+test "they still are once shortlists overflow and shelves have gaps" {
+  bits = each(1, 2, 4, 8, 14, 27)
+  var rng = random.new(bits)
+  expect_plain_merges(edit rng, 250, bits)
 }

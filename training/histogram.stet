@@ -35,35 +35,37 @@ pub fn Histogram.of(counts: [Size; 256]) -> Histogram {
   Histogram { counts, outline: Outline { seen, summary, estimate: summary.estimate() } }
 }
 
-pub fn Histogram.merged(self, other: Histogram) -> Histogram {
-  var counts = @counts
-  for byte, count in other.counts { counts[byte] += count }
-  Histogram.of(counts)
-}
-
 // How much more the two would cost with one table than with one each.
 pub fn Histogram.merge_cost(self, other: Histogram) -> Int {
-  @merge_cost_by(other.outline, byte => other.counts[byte])
+  @outline.merge_cost(other.outline, byte => (@counts[byte], other.counts[byte]))
 }
 
-// The same, wherever the other's counts are kept. It only asks for the bytes that both have seen.
-pub inline fn Histogram.merge_cost_by(self, other: Outline, other_count: fn(u8) -> Size) -> Int {
-  var largest = max(@outline.summary.largest, other.summary.largest)
-  var log_sum = @outline.summary.log_sum + other.summary.log_sum
+// The same, wherever the counts are kept. It only asks for those of the bytes that both have seen.
+pub inline fn Outline.merge_cost(self, other: Outline, counts_of: fn(u8) -> (Size, Size)) -> Int {
+  var largest = max(@summary.largest, other.summary.largest)
+  var log_sum = @summary.log_sum + other.summary.log_sum
   for word in 0..4 {
-    var in_both = @outline.seen[word] & other.seen[word]
+    var in_both = @seen[word] & other.seen[word]
     while in_both != 0 {
-      byte = u8(64 * word + in_both.trailing_zeros())
+      (ours, theirs) = counts_of(u8(64 * word + in_both.trailing_zeros()))
       in_both &= in_both - 1
-      (ours, theirs) = (@counts[byte], other_count(byte))
       largest = max(largest, ours + theirs)
       log_sum += weighted_log(ours + theirs) - weighted_log(ours) - weighted_log(theirs)
     }
   }
 
-  together = Summary { total: @outline.summary.total + other.summary.total, largest, log_sum }
-  together.estimate() - @outline.estimate - other.estimate
+  together = Summary { total: @summary.total + other.summary.total, largest, log_sum }
+  together.estimate() - @estimate - other.estimate
 }
+
+// A lower bound on a merge's cost, since their floor together is at least the sum of their floors.
+// Many contexts that barely change merge for exactly 0, and a rough bound can't show that they tie.
+pub inline fn Outline.least_cost(self, other: Outline) -> Int {
+  (@summary.floor() - @estimate) + (other.summary.floor() - other.estimate)
+}
+
+// A bit for the commonest byte, and two for each other.
+inline fn Summary.floor(self) -> Int { (2 * @total - @largest) * units_per_bit }
 
 fn Summary.estimate(self) -> Int {
   rest = @total - @largest
@@ -73,7 +75,7 @@ fn Summary.estimate(self) -> Int {
     @total * units_per_bit + weighted_log(rest) - (@log_sum - weighted_log(@largest))
   }
 
-  max(ideal, (@largest + 2 * rest) * units_per_bit)
+  max(ideal, @floor())
 }
 
 const small_weighted_logs: List<Int> = List.filled_by(4096, count => compute_weighted_log(count))

@@ -1,3 +1,5 @@
+import ../tests/helpers { merged }
+
 fn histogram_of(seen: [(u8, u16)]) -> Histogram {
   var counts: [Size; 256] = [0; 256]
   for (byte, count) in seen { counts[byte] += count }
@@ -50,5 +52,5 @@ test "an estimate is the sum of ideal lengths" (seen: List<(u8, u16)>) {
 test "a merge costs the rise in the estimate" (seen: List<(u8, u16, u16)>) {
   a = histogram_of(seen.map(((byte, count, _)) => (byte, count)))
   b = histogram_of(seen.map(((byte, _, count)) => (byte, count)))
-  expect a.merge_cost(b) == a.merged(b).outline.estimate - a.outline.estimate - b.outline.estimate
+  expect a.merge_cost(b) == merged(a, b).outline.estimate - a.outline.estimate - b.outline.estimate
 }

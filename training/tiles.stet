@@ -5,7 +5,7 @@
 // Here a histogram's weight is the sum of count * log2(count), as in histogram.stet, but in bits
 // and with a rough logarithm.
 
-import ./histogram { Histogram, units_per_bit }
+import ./histogram { Histogram, Outline, units_per_bit }
 
 pub const lane_count = 16
 
@@ -17,7 +17,7 @@ pub type Lanes = [F32; lane_count]
 type Count = i32 where 0 <= it < 1 << 30
 type Row = [Count; lane_count]
 
-pub fn fits(histogram: Histogram) -> Bool { histogram.outline.summary.total < 1 << 30 }
+pub fn fits(outline: Outline) -> Bool { outline.summary.total < 1 << 30 }
 
 // A band is the 16 bytes that share their high four bits.
 const band_count = 16
@@ -31,61 +31,89 @@ pub type Tile {
   counts: [Row; 256] = [[0; lane_count]; 256],
   band_counts: [Row; band_count] = [[0; lane_count]; band_count],
   total: Row = [0; lane_count],
-  largest: Row = [0; lane_count],
+  largest: [i32; lane_count] = [0; lane_count],
+  commonest: [u8; lane_count] = [0; lane_count],
   weight: Lanes = [0.0; lane_count],
   band_weight: Lanes = [0.0; lane_count],
   estimate: Lanes = [0.0; lane_count],
 }
 
-// A histogram, in the form that's stored in a tile or compared with one.
+// One lane's histogram, in the form that's compared with whole tiles.
 pub type Probe {
   counts: [Count; 256] = [0; 256],
   band_counts: [Count; band_count] = [0; band_count],
-  total: Count = 0,
-  commonest: u8 = 0,
-  seen: List<u8> = [],
-  weight: F32 = 0.0,
-  band_weight: F32 = 0.0,
+  total: Count,
+  commonest: u8,
+  seen: [u8; 256] = [0; 256],  // The first seen_count are the bytes whose count isn't 0.
+  pub readonly seen_count: Size = 0,
+  weight: F32,
+  band_weight: F32,
   estimate: F32,
 }
 
 pub inline fn in_bits(units: Int) -> F32 { F32(units) / F32(units_per_bit) }
 
-pub fn Probe.of(histogram: Histogram) -> Probe {
-  if not fits(histogram) { return Probe { estimate: F32.infinity() } }
-  outline = histogram.outline
+// A bound of minus infinity becomes one that's below any cost.
+pub inline fn in_units(bound: F32) -> Int {
+  (F64(bound) * F64(units_per_bit)).to_int() else Int.min_value()
+}
+
+pub fn Tile.new() -> Tile { Tile {} }
+
+pub fn Tile.store(edit self, lane: Lane, stored: Histogram) {
+  if not fits(stored.outline) {
+    @estimate[lane] = F32.infinity()
+    return
+  }
+
+  for byte, count in stored.counts {
+    @counts[byte][lane] = i32(count)
+    if count == stored.outline.summary.largest { @commonest[lane] = u8(byte) }
+  }
+
+  var band_weight = 0.0
+  for band in 0..band_count {
+    count = stored.counts[16 * band..16 * band + 16].sum()
+    @band_counts[band][lane] = i32(count)
+    if count > 0 { band_weight += F64(count) * F64(count).log2() }
+  }
+
+  @total[lane] = i32(stored.outline.summary.total)
+  @largest[lane] = i32(stored.outline.summary.largest)
+  @weight[lane] = in_bits(stored.outline.summary.log_sum)
+  @band_weight[lane] = F32(band_weight)
+  @estimate[lane] = in_bits(stored.outline.estimate)
+}
+
+pub fn Tile.probe(self, lane: Lane) -> Probe {
   var probe = Probe {
-    total: i32(outline.summary.total),
-    weight: in_bits(outline.summary.log_sum),
-    estimate: in_bits(outline.estimate),
+    total: @total[lane],
+    commonest: @commonest[lane],
+    weight: @weight[lane],
+    band_weight: @band_weight[lane],
+    estimate: @estimate[lane],
   }
 
-  probe.seen.reserve(256)
-  for byte, count in histogram.counts {
-    if count == 0 { continue }
-    probe.seen.push(u8(byte))
-    probe.counts[byte] = i32(count)
-    probe.band_counts[byte >> 4] += i32(count)
-    if count == outline.summary.largest { probe.commonest = u8(byte) }
-  }
-
-  for count in probe.band_counts {
-    if count > 0 { probe.band_weight += F32(F64(count) * F64(count).log2()) }
+  for band in 0..band_count { probe.band_counts[band] = @band_counts[band][lane] }
+  for byte in 0..256 {
+    count = @counts[byte][lane]
+    probe.counts[byte] = count
+    probe.seen[probe.seen_count] = u8(byte)
+    probe.seen_count += Int(count > 0)
   }
 
   probe
 }
 
-pub fn Tile.new() -> Tile { Tile {} }
-
-pub fn Tile.store(edit self, lane: Lane, probe: Probe) {
-  for byte in 0..256 { @counts[byte][lane] = probe.counts[byte] }
-  for band in 0..band_count { @band_counts[band][lane] = probe.band_counts[band] }
-  @total[lane] = probe.total
-  @largest[lane] = probe.counts[probe.commonest]
-  @weight[lane] = probe.weight
-  @band_weight[lane] = probe.band_weight
-  @estimate[lane] = probe.estimate
+pub fn Tile.copy_lane(edit self, lane: Lane, source: Tile, from: Lane) {
+  for byte in 0..256 { @counts[byte][lane] = source.counts[byte][from] }
+  for band in 0..band_count { @band_counts[band][lane] = source.band_counts[band][from] }
+  @total[lane] = source.total[from]
+  @largest[lane] = source.largest[from]
+  @commonest[lane] = source.commonest[from]
+  @weight[lane] = source.weight[from]
+  @band_weight[lane] = source.band_weight[from]
+  @estimate[lane] = source.estimate[from]
 }
 
 pub inline fn Tile.count(self, lane: Lane, byte: u8) -> Size { @counts[byte][lane] }
@@ -98,16 +126,20 @@ pub inline fn Tile.loose_bounds(self, probe: Probe) -> Lanes {
     weight[k] += (@weight[k] - @band_weight[k]) + (probe.weight - probe.band_weight)
   }
 
-  @bounds(probe, weight)
+  @bounds(probe, weight, @largest)
 }
 
 // Bounds from all the bytes.
 pub inline fn Tile.close_bounds(self, probe: Probe) -> Lanes {
-  if probe.seen.size >= 128 { return @bounds(probe, merged_weights(@counts, probe.counts)) }
+  var tops = [i32(0); lane_count]
+  for k in 0..lane_count { tops[k] = @largest[k] + probe.counts[@commonest[k]] }
+  if probe.seen_count >= 128 {
+    return @bounds(probe, merged_weights(@counts, probe.counts), tops)
+  }
 
   // With few bytes, it's quicker to find how much each of them adds.
   var added = [F32(0); lane_count]
-  for byte in probe.seen {
+  for byte in probe.seen[..probe.seen_count] {
     count = probe.counts[byte]
     for k in 0..lane_count {
       (before, after) = (F32(@counts[byte][k]), F32(@counts[byte][k] + count))
@@ -117,17 +149,17 @@ pub inline fn Tile.close_bounds(self, probe: Probe) -> Lanes {
 
   var weight = @weight
   for k in 0..lane_count { weight[k] += added[k] / log_scale }
-  @bounds(probe, weight)
+  @bounds(probe, weight, tops)
 }
 
 // Follows Summary.estimate. The largest merged count isn't known, so each part of the estimate
-// takes whichever end of its range gives less.
-inline fn Tile.bounds(self, probe: Probe, merged_weight: Lanes) -> Lanes {
+// takes whichever end of its range gives less. `tops` has a count that each lane's merge reaches.
+inline fn Tile.bounds(self, probe: Probe, merged_weight: Lanes, tops: [i32; lane_count]) -> Lanes {
   most = probe.counts[probe.commonest]
   var lowest = [F32(0); lane_count]
   for k in 0..lane_count {
     total = F32(@total[k] + probe.total)
-    at_least = F32(max(@largest[k], @counts[probe.commonest][k] + most))
+    at_least = F32(max(tops[k], @counts[probe.commonest][k] + most))
     major = larger(at_least, total / 2.0)
     ideal = total + rough_weight(major) + rough_weight(total - major) - merged_weight[k]
     floor = 2.0 * total - F32(@largest[k] + most)
@@ -138,15 +170,19 @@ inline fn Tile.bounds(self, probe: Probe, merged_weight: Lanes) -> Lanes {
 }
 
 inline fn merged_weights<n>(rows: [Row; n], counts: [Count; n]) -> Lanes {
-  // With four sums, an addition needn't wait for the one before it.
+  // With four sums, an addition needn't wait for the one before it. A `for` would be unrolled into
+  // too much code.
   var sums = [[F32(0); lane_count]; 4]
-  for first in 0..n / 4 {
+  var first: Size = 0
+  while first + 4 <= n {
     for part in 0..4 {
       for k in 0..lane_count {
-        merged = F32(rows[4 * first + part][k] + counts[4 * first + part])
+        merged = F32(rows[first + part][k] + counts[first + part])
         sums[part][k] = merged.mul_add(scaled_log(merged), sums[part][k])
       }
     }
+
+    first += 4
   }
 
   var weight = [F32(0); lane_count]

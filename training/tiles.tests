@@ -14,10 +14,10 @@ test "a bound is never above the exact cost" (seed: u32) {
   var rng = random.new(seed), tile = Tile.new()
   bits = rng.between(1, 32)
   stored = List.filled_by(lane_count, _ => Histogram.of(random_counts(edit rng, bits)))
-  for lane, other in stored { tile.store(lane, Probe.of(other)) }
+  for lane, other in stored { tile.store(lane, other) }
 
-  for one in stored {
-    probe = Probe.of(one)
+  for own_lane, one in stored {
+    probe = tile.probe(own_lane)
     (loose, close) = (tile.loose_bounds(probe), tile.close_bounds(probe))
     for lane, other in stored {
       cost = in_bits(one.merge_cost(other))
@@ -30,9 +30,10 @@ test "a close bound is close, and a loose one rules out unlike histograms" {
   var low: [Size; 256] = [0; 256], high: [Size; 256] = [0; 256], tile = Tile.new()
   low[..each(20, 140)].fill(10)
   high[130..].fill(7)
-  tile.store(3, Probe.of(Histogram.of(high)))
+  tile.store(0, Histogram.of(low))
+  tile.store(3, Histogram.of(high))
 
-  probe = Probe.of(Histogram.of(low))
+  probe = tile.probe(0)
   cost = in_bits(Histogram.of(low).merge_cost(Histogram.of(high)))
   expect tile.close_bounds(probe)[3] > cost - 2.0
   expect tile.loose_bounds(probe)[3] > 0.9 * cost

@@ -10,6 +10,7 @@ import ./fields { Survey }
 import ./histogram { Histogram }
 import ./huffman
 import ./pairs { PairCount }
+import ./pool { Pool }
 import ./samples { Layout, Samples }
 
 // Half of a typical L1 data cache, which leaves room for the packets and the caller's own data.
@@ -70,21 +71,21 @@ data Attempt { model: Model, sample_bits: i128 }
 fn fit(layout: Layout, chosen: [Field], budget: Size) -> Attempt {
   claim result.model.memory_size() <= budget
 
-  var slots = List<Slot>(), histograms = List<Histogram>(), sources = List<Source>()
+  var slots = List<Slot>(), histograms = Pool.new(), sources = List<Source>()
   for slot, field in chosen {
     slots.push(Slot { first_context: u16(sources.size), field })
     for counts in split_by_context(layout.slots[slot], field) {
       if counts.is_empty() {
         sources.push(:whole_slot(slot))
       } else {
-        sources.push(:histogram(histograms.size))
+        sources.push(:histogram(histograms.count))
         histograms.push(Histogram.of(pairs.byte_counts(counts)))
       }
     }
   }
 
   // A model needs a table even if there were no samples.
-  if histograms.is_empty() { histograms.push(Histogram.of([0; 256])) }
+  if histograms.count == 0 { histograms.push(Histogram.of([0; 256])) }
 
   clusters = clustering.cluster(histograms, table_room(budget, slots.size, sources.size))
   tables = clusters.histograms.map(merged => table_for(merged.counts))

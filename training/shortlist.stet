@@ -1,0 +1,77 @@
+// The few merges that look cheapest for one cluster. When its partner is merged away, the next one
+// can usually be found here, without searching all the clusters again.
+
+const capacity = 8
+
+// `cost` is only a lower bound unless it's exact.
+pub data Entry { cost: Int, partner: u32, is_exact: Bool }
+
+// The earlier partner wins a tie.
+pub inline fn Entry.is_before(self, other: Entry) -> Bool {
+  @cost < other.cost or (@cost == other.cost and @partner < other.partner)
+}
+
+const no_limit = Entry { cost: Int.max_value(), partner: 0, is_exact: false }
+
+// The entries are in order. No merge that was added and then left out comes before `limit`.
+pub type Shortlist {
+  entries: [Entry; capacity],
+  size: Int where 0 <= it <= capacity,
+  pub readonly limit: Entry,
+}
+
+pub fn Shortlist.new() -> Shortlist {
+  Shortlist { entries: [no_limit; capacity], size: 0, limit: no_limit }
+}
+
+// Whether the entry would come first.
+pub inline fn Shortlist.is_beaten_by(self, entry: Entry) -> Bool {
+  @size == 0 or entry.is_before(@entries[0])
+}
+
+pub fn Shortlist.add(edit self, entry: Entry) {
+  if not entry.is_before(@limit) { return }
+  if @size == capacity {
+    if @entries[capacity - 1].is_before(entry) {
+      @limit = entry
+      return
+    }
+
+    @size -= 1
+    @limit = @entries[@size]
+  }
+
+  var at = @size
+  while at > 0 and entry.is_before(@entries[at - 1]) {
+    @entries[at] = @entries[at - 1]
+    at -= 1
+  }
+
+  @entries[at] = entry
+  @size += 1
+}
+
+pub fn Shortlist.retain(edit self, is_kept: fn(Entry) -> Bool) {
+  var kept = 0
+  for at in 0..@size {
+    @entries[kept] = @entries[at]
+    kept += Int(is_kept(@entries[at]))
+  }
+
+  @size = kept
+}
+
+pub fn Shortlist.is_empty(self) -> Bool { @size == 0 }
+
+// No merge that was added comes before this, even if it was left out.
+pub inline fn Shortlist.front(self) -> Entry {
+  if @size == 0 { @limit } else { @entries[0] }
+}
+
+pub fn Shortlist.correct_front(edit self, exact_cost: Int) {
+  require not @is_empty()
+
+  partner = @entries[0].partner
+  @retain(entry => entry.partner != partner)
+  @add(Entry { cost: exact_cost, partner, is_exact: true })
+}
