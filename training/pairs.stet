@@ -3,27 +3,36 @@
 pub data Pair { previous: u8, byte: u8 }
 pub data PairCount { pair: Pair, count: Size }
 
+const pair_count = 256 * 256
+
 // Has a cell for every pair, but only visits those in use, so it's cheap to reuse for a few pairs.
-pub type Tally { cells: List<Size>, seen: List<Pair> } where cells.size == 256 * 256
+// The first seen_count of `seen` are the cells in use. It has room for one more.
+pub type Tally { cells: List<Size>, seen: List<u16>, seen_count: Size }
+  where cells.size == pair_count and seen.size == pair_count + 1
 
-pub fn Tally.new() -> Tally { Tally { cells: List.filled(256 * 256, 0), seen: [] } }
+pub fn Tally.new() -> Tally {
+  Tally { cells: List.filled(pair_count, 0), seen: List.filled(pair_count + 1, 0), seen_count: 0 }
+}
 
-pub fn Tally.add(edit self, pair: Pair, count: Size = 1) {
+pub inline fn Tally.add(edit self, pair: Pair, count: Size = 1) {
   require count > 0
 
-  if @cells[pair.cell()] == 0 { @seen.push(pair) }
-  @cells[pair.cell()] += count
+  // Whether a pair is new can't be predicted, so this has no branch.
+  cell = 256 * Int(pair.previous) + pair.byte
+  @seen[@seen_count] = u16(cell)
+  @seen_count += Int(@cells[cell] == 0)
+  @cells[cell] += count
 }
 
-// Returns the count of each pair that was added, and starts again from nothing.
+// Returns the count of each pair, in the order that they were first added, and starts again from
+// nothing.
 pub fn Tally.drain(edit self) -> List<PairCount> {
-  counts = @seen.map(pair => PairCount { pair, count: @cells[pair.cell()] })
-  for pair in @seen { @cells[pair.cell()] = 0 }
-  @seen.clear()
-  counts
+  edit cells = @cells
+  @seen[..replace(edit @seen_count, 0)].map(cell => PairCount {
+    pair: Pair { previous: u8(cell >> 8), byte: u8.wrap(cell) },
+    count: replace(edit cells[cell], 0),
+  })
 }
-
-fn Pair.cell(self) -> Size { 256 * Int(@previous) + @byte }
 
 // How often each byte occurs, whatever precedes it.
 pub fn byte_counts(counts: [PairCount]) -> [Size; 256] {

@@ -1,20 +1,18 @@
-// Keeps the samples' bytes by kind and position, and decides which positions get their own slots.
+// Keeps the samples' bytes by kind, and decides which positions get their own slots.
 
 import ../coding/context_map { Row, max_slots }
+import ./bodies { Bodies }
 import ./pairs { Pair, PairCount, Tally }
 
-// The bytes that were seen at one position.
-type Column = List<Pair>
-
-// `header` has the columns up to and including the kind, and `bodies` each kind's later columns.
-pub type Samples { pub readonly kind_offset: u8, header: List<Column>, bodies: List<List<Column>> }
-  where header.size == Int(kind_offset) + 1 and bodies.size == 256
+// `header` has the bytes at each position up to and including the kind.
+pub type Samples { pub readonly kind_offset: u8, header: List<List<Pair>>, kinds: List<Bodies> }
+  where header.size == Int(kind_offset) + 1 and kinds.size == 256
 
 pub fn Samples.new(kind_offset: u8) -> Samples {
   Samples {
     kind_offset,
     header: List.filled(Int(kind_offset) + 1, []),
-    bodies: List.filled(256, []),
+    kinds: List.filled_by(256, kind => Bodies.new(u8(kind))),
   }
 }
 
@@ -25,67 +23,68 @@ pub fn Samples.add(edit self, packet: [u8]) {
     previous = byte
   }
 
-  if packet.size <= @header.size { return }
-  body = packet[@header.size..]
-  edit columns = @bodies[packet[@kind_offset]]
-  if columns.size < body.size { columns.grow_to(body.size, []) }
-  for position, byte in body {
-    columns[position].push(Pair { previous, byte })
-    previous = byte
-  }
+  if packet.size > @header.size { @kinds[previous].add(packet[@header.size..]) }
 }
 
 // One for each position of the header, and one that's shared by the kinds that have none.
 pub fn Samples.fewest_slots(self) -> Size { @header.size + 1 }
 
-// Each kind's row, and the counts for each slot.
-pub data Layout { kind_offset: u8, rows: [Row; 256], slots: List<List<PairCount>> }
+// The bytes that a slot codes. A row's last slot has all the columns that are left.
+pub type Extent = header(Size) | kinds_without_rows | column(u8, Size) | columns_from(u8, Size)
+
+pub data Layout { kind_offset: u8, rows: [Row; 256], slots: List<Extent> }
 
 pub fn Samples.lay_out(self, slot_limit: Size) -> Layout {
   require @fewest_slots() <= slot_limit <= max_slots
 
-  row_sizes = @row_sizes(slot_limit - @fewest_slots())
-  var tally = Tally.new(), slots = List<List<PairCount>>()
-  for column in @header {
-    for pair in column { tally.add(pair) }
-    slots.push(tally.drain())
-  }
-
+  var slots = List.filled_by(@header.size, position => Extent.header(position))
   var rows = [Row { first: u16(slots.size), last: u16(slots.size) }; 256]
-  for kind, columns in @bodies {
-    if row_sizes[kind] > 0 { continue }
-    for column in columns {
-      for pair in column { tally.add(pair) }
-    }
-  }
-
-  slots.push(tally.drain())
-
-  for kind, columns in @bodies {
-    if row_sizes[kind] == 0 { continue }
-    rows[kind] = Row { first: u16(slots.size), last: u16(slots.size + row_sizes[kind] - 1) }
-    for position, column in columns {
-      for pair in column { tally.add(pair) }
-      if position < row_sizes[kind] - 1 { slots.push(tally.drain()) }
-    }
-
-    // The row's last slot has all the columns that were left.
-    slots.push(tally.drain())
+  slots.push(:kinds_without_rows)
+  for kind, row_size in @row_sizes(slot_limit - @fewest_slots()) {
+    if row_size == 0 { continue }
+    rows[kind] = Row { first: u16(slots.size), last: u16(slots.size + row_size - 1) }
+    for position in 0..row_size - 1 { slots.push(:column(u8(kind), position)) }
+    slots.push(:columns_from(u8(kind), row_size - 1))
   }
 
   Layout { kind_offset: @kind_offset, rows, slots }
 }
 
+// Counts a slot's bytes, by kind, then by position and then by sample. The order of the counts
+// decides how sums of floats are rounded, so another order could give another model.
+pub fn Samples.count(self, layout: Layout, slot: Size, edit tally: Tally) -> List<PairCount> {
+  match layout.slots[slot] {
+    :header(position) => {
+      for pair in @header[position] { tally.add(pair) }
+    }
+    :kinds_without_rows => {
+      for kind, row in layout.rows {
+        if row.first == slot { @kinds[kind].tally_columns_from(0, edit tally) }
+      }
+    }
+    :column(kind, position) => @kinds[kind].tally_column(position, edit tally)
+    :columns_from(kind, position) => @kinds[kind].tally_columns_from(position, edit tally)
+  }
+
+  tally.drain()
+}
+
 // Shares out slots among the kinds, by how many samples reach each position. Early positions count
 // for more, or one busy kind of long packet could take every slot.
 fn Samples.row_sizes(self, slot_count: Size) -> [Size; 256] {
-  var bids = List<(Size, F64)>()
-  for kind, columns in @bodies {
-    for position, column in columns { bids.push((kind, F64(column.size) / F64(position + 1))) }
+  columns = @kinds.map(kind => kind.column_sizes())
+  var sizes: [Size; 256] = [0; 256]
+  var bids = columns.map(own => bid(own, 0))
+  for _ in 0..min(slot_count, columns.sum(own => own.size)) {
+    kind = bids.find_min_by(amount => -amount) else panic("every kind has a bid")
+    sizes[kind] += 1
+    bids[kind] = bid(columns[kind], sizes[kind])
   }
 
-  bids.sort_by(((_, bid)) => -bid)
-  var sizes: [Size; 256] = [0; 256]
-  for (kind, _) in bids.first_items(slot_count) { sizes[kind] += 1 }
   sizes
+}
+
+fn bid(column_sizes: [Size], position: Size) -> F64 {
+  if position == column_sizes.size { return 0.0 }
+  F64(column_sizes[position]) / F64(position + 1)
 }

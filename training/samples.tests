@@ -1,3 +1,5 @@
+import random
+
 fn samples_of(kind_offset: u8, packets: [List<u8>]) -> Samples {
   var samples = Samples.new(kind_offset)
   for packet in packets { samples.add(packet) }
@@ -5,11 +7,15 @@ fn samples_of(kind_offset: u8, packets: [List<u8>]) -> Samples {
 }
 
 test "with room, every position of every kind has its own slot" {
-  layout = samples_of(0, [[7, 1, 2], [9, 3], [7, 1]]).lay_out(100)
+  samples = samples_of(0, [[7, 1, 2], [9, 3], [7, 1]])
+  layout = samples.lay_out(100)
   expect layout.slots.size == 5
   expect layout.rows[7] == Row { first: 2, last: 3 } and layout.rows[9] == Row { first: 4, last: 4 }
   expect layout.rows[8] == Row { first: 1, last: 1 }
-  expect layout.slots[2] == [PairCount { pair: Pair { previous: 7, byte: 1 }, count: 2 }]
+
+  var tally = Tally.new()
+  expect samples.count(layout, 2, edit tally)
+    == [PairCount { pair: Pair { previous: 7, byte: 1 }, count: 2 }]
 }
 
 test "a busy kind of long packet leaves slots for a rarer short one" {
@@ -20,32 +26,48 @@ test "a busy kind of long packet leaves slots for a rarer short one" {
 
 type Offset = u8 where it <= 3
 
-test "each byte is counted in the slot that will code it" (
-  packets: List<List<u8>>,
-  kind_offset: Offset,
-  extra_slots: u8,
-) {
+fn expect_counted_plainly(packets: [List<u8>], kind_offset: u8, extra_slots: Size) {
   samples = samples_of(kind_offset, packets)
   slot_limit = samples.fewest_slots() + extra_slots
   layout = samples.lay_out(slot_limit)
   expect layout.slots.size <= slot_limit
 
-  var expected = Map<(Int, Pair), Int>(), counted = Map<(Int, Pair), Int>()
+  // The order matters too: the header by position, and the rest by kind and then by position.
+  var bytes = List<(Int, Int, Pair)>()
   for packet in packets {
     for position, byte in packet {
-      var slot = position
-      if position > kind_offset {
-        row = layout.rows[packet[kind_offset]]
-        slot = min(row.first + (position - kind_offset - 1), Int(row.last))
-      }
-
-      expected.increment((slot, Pair { previous: packet[..position].last() else 0, byte }))
+      kind = if position > kind_offset { Int(packet[kind_offset]) } else { -1 }
+      bytes.push((kind, position, Pair { previous: packet[..position].last() else 0, byte }))
     }
   }
 
-  for slot, counts in layout.slots {
-    for entry in counts { counted[(slot, entry.pair)] = entry.count }
+  var expected = List.filled(layout.slots.size, Map<Pair, Int>()), tally = Tally.new()
+  for (kind, position, pair) in bytes.sorted_by(entry => (entry.0, entry.1)) {
+    var slot = position
+    if position > kind_offset {
+      row = layout.rows[kind]
+      slot = min(row.first + (position - kind_offset - 1), Int(row.last))
+    }
+
+    expected[slot].increment(pair)
   }
 
-  expect counted == expected
+  for slot, counts in expected {
+    expect samples.count(layout, slot, edit tally)
+      == counts.map((pair, count) => PairCount { pair, count })
+  }
+}
+
+test "each byte is counted in the slot that will code it" (
+  packets: List<List<u8>>,
+  kind_offset: Offset,
+  extra_slots: u8,
+) {
+  expect_counted_plainly(packets, kind_offset, extra_slots)
+}
+
+test "that holds for bodies that fill a block exactly, overflow it or need their own" {
+  var rng = random.new(1)
+  sizes = [32_769, 1, 32_767, 1, 2, 32_768, 7, 66_000, 3] + List.filled_by(99, _ => rng.below(700))
+  expect_counted_plainly(sizes.map(size => concat([[5], rng.bytes(size)])), 0, each(0, 20))
 }

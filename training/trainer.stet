@@ -9,7 +9,7 @@ import ./clustering
 import ./fields { Survey }
 import ./histogram { Histogram }
 import ./huffman
-import ./pairs { PairCount }
+import ./pairs { PairCount, Tally }
 import ./pool { Pool }
 import ./samples { Layout, Samples }
 
@@ -22,7 +22,7 @@ BudgetTooSmall is Shown {
   fn text(self) -> Text { "a model needs a budget of at least {@minimum} bytes" }
 }
 
-// Collects sample packets. It keeps two bytes for each byte that it's given.
+// Collects sample packets. It keeps a copy of each, with a few bytes more.
 pub type Trainer { samples: Samples }
 
 // A packet's kind is its byte at kind_offset.
@@ -42,19 +42,21 @@ pub fn Trainer.train(self, budget: Size = default_budget) -> Model fails BudgetT
   // More slots, with a context each, may take a quarter of the spare room.
   spare = budget - minimum
   layout = @samples.lay_out(min(fewest_slots + spare / 4 / (slot_size + 1), max_slots))
-  survey = Survey.of(layout.slots)
+  var tally = Tally.new()
+  counted = List.filled_by(layout.slots.size, slot => @samples.count(layout, slot, edit tally))
+  survey = Survey.of(counted)
 
   // More contexts may take up to half of it, and the tables get what's left. Which is the better
   // use depends on the traffic, so this keeps halving the contexts while that could free a table.
   slot_count = layout.slots.size
   most_tables = table_room(budget, slot_count, slot_count)
   var chosen = survey.choose(min(slot_count + spare / 2, max_contexts))
-  var best = fit(layout, chosen, budget)
+  var best = fit(layout, counted, chosen, budget)
   loop {
     context_count = chosen.sum(field => field.context_count())
     if table_room(budget, slot_count, context_count) == most_tables { return best.model }
     chosen = survey.choose((slot_count + context_count) / 2)
-    attempt = fit(layout, chosen, budget)
+    attempt = fit(layout, counted, chosen, budget)
     if attempt.sample_bits <= best.sample_bits { best = attempt }
   }
 }
@@ -68,13 +70,13 @@ fn table_room(budget: Size, slots: Size, contexts: Size) -> Int {
 data Attempt { model: Model, sample_bits: i128 }
 
 // Clusters the contexts that the chosen fields give, until their tables fit in the budget.
-fn fit(layout: Layout, chosen: [Field], budget: Size) -> Attempt {
+fn fit(layout: Layout, counted: [List<PairCount>], chosen: [Field], budget: Size) -> Attempt {
   claim result.model.memory_size() <= budget
 
   var slots = List<Slot>(), histograms = Pool.new(), sources = List<Source>()
   for slot, field in chosen {
     slots.push(Slot { first_context: u16(sources.size), field })
-    for counts in split_by_context(layout.slots[slot], field) {
+    for counts in split_by_context(counted[slot], field) {
       if counts.is_empty() {
         sources.push(:whole_slot(slot))
       } else {
@@ -90,7 +92,7 @@ fn fit(layout: Layout, chosen: [Field], budget: Size) -> Attempt {
   clusters = clustering.cluster(histograms, table_room(budget, slots.size, sources.size))
   tables = clusters.histograms.map(merged => table_for(merged.counts))
 
-  fallbacks = layout.slots.map(counts => cheapest_table(tables, counts))
+  fallbacks = counted.map(counts => cheapest_table(tables, counts))
   contexts = sources.map(source => match source {
     :histogram(index) => u8(clusters.cluster_of[index])
     :whole_slot(slot) => u8(fallbacks[slot])

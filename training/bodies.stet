@@ -1,0 +1,107 @@
+// Keeps the bodies of one kind's samples. A body is the bytes after the kind, and isn't empty.
+
+import ./pairs { Pair, Tally }
+
+// With blocks, nothing has to be moved as the samples grow, and little room is spare.
+const block_size = 1 << 15
+
+// Whole bodies, end to end. One that's over block_size has a block to itself.
+type Block { bytes: List<u8> = [], starts: List<u16> = [] }
+
+// `by_size` counts the bodies of each size.
+pub type Bodies { kind: u8, blocks: List<Block> = [], by_size: List<Size> = [] }
+
+pub fn Bodies.new(kind: u8) -> Bodies { Bodies { kind } }
+
+pub fn Bodies.add(edit self, body: [u8]) {
+  require not body.is_empty()
+
+  if @by_size.size <= body.size { @by_size.grow_to(body.size + 1, 0) }
+  @by_size[body.size] += 1
+  if @blocks.is_empty() { @blocks.push(Block {}) }
+
+  // A full block is kept as a copy of just the right size, and its lists are used again.
+  last = @blocks.size - 1
+  if @blocks[last].bytes.size + body.size > block_size {
+    @blocks.insert(last, copy @blocks[last])
+    @blocks[last + 1].bytes.clear()
+    @blocks[last + 1].starts.clear()
+  }
+
+  edit open = @blocks[@blocks.size - 1]
+  open.starts.push(u16(open.bytes.size))
+  open.bytes.extend(body)
+}
+
+// How many bodies have a byte at each position.
+pub fn Bodies.column_sizes(self) -> List<Size> {
+  var left: Size = @by_size.sum()
+  @by_size.first_items(max(@by_size.size - 1, 0)).map(count => {
+    left -= count
+    left
+  })
+}
+
+// Counts the bytes at one position.
+pub fn Bodies.tally_column(self, position: Size, edit tally: Tally) {
+  var found = List<Pair>()
+  for block in @blocks {
+    if position == 0 {
+      for start in block.starts {
+        tally.add(Pair { previous: @kind, byte: block.bytes[start] })
+      }
+    } else if position < block.bytes.size {
+      if found.size < block.starts.size {
+        found.grow_to(block.starts.size, Pair { previous: 0, byte: 0 })
+      }
+
+      count = block.copy_column(position, edit found)
+      for pair in found[..count] { tally.add(pair) }
+    }
+  }
+}
+
+// Whether a body reaches the position can't be predicted. So this copies some pair for every body,
+// and then keeps it or doesn't. It returns how many it kept.
+fn Block.copy_column(self, position: Size, edit found: [Pair]) -> Size {
+  require 1 <= position < @bytes.size
+
+  var count: Size = 0
+  @each_span((start, end) => {
+    at = min(start + position, @bytes.size - 1)
+    found[count] = Pair { previous: @bytes[at - 1], byte: @bytes[at] }
+    count += Int(start + position < end)
+  })
+
+  count
+}
+
+// Counts the bytes from a position on, a whole column at a time.
+pub fn Bodies.tally_columns_from(self, first: Size, edit tally: Tally) {
+  if first == 0 { @tally_column(0, edit tally) }
+  var position = max(first, 1), longer = List<[u8]>()
+  for block in @blocks {
+    for number, start in block.starts {
+      end = block.starts.get(number + 1).map(next => Int(next)) else block.bytes.size
+      if start + position < end { longer.push(block.bytes[start..end]) }
+    }
+  }
+
+  while not longer.is_empty() {
+    var kept: Size = 0
+    for number in 0..longer.size {
+      body = longer[number]
+      tally.add(Pair { previous: body[position - 1], byte: body[position] })
+      longer[kept] = body
+      kept += Int(position + 1 < body.size)
+    }
+
+    longer.truncate(kept)
+    position += 1
+  }
+}
+
+inline fn Block.each_span(self, visit: fn(Size, Size)) {
+  for number in 1..@starts.size { visit(@starts[number - 1], @starts[number]) }
+  if @starts.last() is some(start) { visit(start, @bytes.size) }
+}
