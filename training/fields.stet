@@ -3,6 +3,8 @@
 // Each bit doubles a slot's contexts. Often only one or two say anything, such as the sign of a
 // small number, and looking at the rest would fill the cache with the samples' noise.
 
+import parallel
+
 import ../coding/context_map { Field }
 import ./pairs { Pair, PairCount, Tally }
 
@@ -15,22 +17,76 @@ const lowest_price = 8.0
 // How many samples a context needs before they count for as much as the rest of its slot.
 const prior_weight = 16.0
 
-// For each slot, its best field of each width from 0 to 8.
-pub type Survey { offers: List<[Offer; 9]> }
+// A large count takes several of these.
+data SmallCount { pair: Pair, count: u16 }
 
-pub fn Survey.of(slots: [List<PairCount>]) -> Survey {
-  var tally = Tally.new()
-  Survey { offers: slots.map(counts => best_of_each_width(counts, edit tally)) }
+// A slot's best field of each width from 0 to 8. Its counts only tell apart the bits of the
+// preceding byte that could be chosen, which for most slots is none.
+type Findings { offers: [Offer; 9], counts: List<SmallCount> }
+
+pub type Survey { slots: List<Findings> }
+
+// Slots are taken in batches, which share a tally.
+const batch_size = 8
+
+pub fn Survey.of(slot_count: Size, count: pure fn(Size, edit Tally) -> List<PairCount>) -> Survey {
+  batches = parallel.filled_by(slot_count.ceil_div(batch_size), batch => {
+    var tally = Tally.new()
+    first = batch * batch_size
+    List.filled_by(min(slot_count - first, batch_size), number => {
+      counts = count(first + number, edit tally)
+      examine(counts, edit tally)
+    })
+  })
+
+  var slots = List<Findings>()
+  for batch in take batches { slots.append(batch) }
+  Survey { slots }
+}
+
+fn examine(counts: [PairCount], edit tally: Tally) -> Findings {
+  offers = best_of_each_width(counts, edit tally)
+
+  // A higher price never chooses a wider field.
+  widest = best_at_price(offers, lowest_price)
+  var useful_bits = u8(0)
+  for offer in offers {
+    if offer.field.mask <= widest.mask { useful_bits |= offer.field.mask << offer.field.shift }
+  }
+
+  var kept = List<SmallCount>()
+  for entry in narrowed(counts, Field { shift: 0, mask: useful_bits }, edit tally) {
+    for done in 0..entry.count by 0xffff {
+      kept.push(SmallCount { pair: entry.pair, count: u16(min(entry.count - done, 0xffff)) })
+    }
+  }
+
+  kept.shrink_to_fit()
+  Findings { offers, counts: kept }
+}
+
+// How often each byte occurs in each of a slot's contexts, for a field that `choose` gave it.
+pub fn Survey.context_counts(self, slot: Size, field: Field) -> List<[Size; 256]> {
+  var counts = List<[Size; 256]>.filled(field.context_count(), [0; 256])
+  for entry in @slots[slot].counts {
+    counts[field.read(entry.pair.previous)][entry.pair.byte] += entry.count
+  }
+
+  counts
+}
+
+pub fn Survey.slot_counts(self, slot: Size) -> [Size; 256] {
+  @context_counts(slot, Field { shift: 0, mask: 0 })[0]
 }
 
 // Returns a field for each slot, with at most context_limit contexts among them.
 pub fn Survey.choose(self, context_limit: Size) -> List<Field> {
-  require context_limit >= @offers.size
+  require context_limit >= @slots.size
 
   // Raises the price of a context, in bits, until the slots ask for few enough of them.
   var price = lowest_price
   loop {
-    fields = @offers.map(slot_offers => best_at_price(slot_offers, price))
+    fields = @slots.map(slot => best_at_price(slot.offers, price))
     if fields.sum(field => field.context_count()) <= context_limit { return fields }
     price *= 1.1
   }
@@ -45,41 +101,76 @@ fn best_of_each_width(counts: [PairCount], edit tally: Tally) -> [Offer; 9] {
   var best = [Offer { field: Field { shift: 0, mask: 0 }, saving: 0.0 }; 9]
   if counts.all(entry => entry.pair.previous == counts[0].pair.previous) { return best }
 
+  // Every byte is given half a sample, so that none is impossible.
   in_slot = pairs.byte_counts(counts)
-  for width in 1..=8 {
-    for shift in 0..=8 - width {
-      field = Field { shift: u8(shift), mask: u8((1 << width) - 1) }
-      saving = expected_saving(field, counts, in_slot, edit tally)
-      if saving > best[width].saving { best[width] = Offer { field, saving } }
+  total = in_slot.sum()
+  var odds = [Odds { chance: 0.0, length: 0.0 }; 256]
+  for byte, count in in_slot {
+    if count == 0 { continue }
+    chance = (F64(count - 1) + 0.5) / (F64(total - 1) + 128.0)
+    odds[byte] = Odds { chance, length: code_length(chance) }
+  }
+
+  // A field's counts come from those of one that's a bit wider, which are fewer than the slot's.
+  var shifted = copy counts
+  for shift in 0..8 {
+    if shift > 0 {
+      shifted = narrowed(shifted, Field { shift: 1, mask: 255 }, edit tally)
+    }
+
+    var by_context = copy shifted
+    for width in reverse 1..=8 - shift {
+      mask = u8((1 << width) - 1)
+      if width < 8 - shift {
+        by_context = narrowed(by_context, Field { shift: 0, mask }, edit tally)
+      }
+
+      saving = expected_saving(by_context, odds)
+      if saving > best[width].saving {
+        best[width] = Offer { field: Field { shift: u8(shift), mask }, saving }
+      }
     }
   }
 
   best
 }
 
-// Predicts each sample from all the others, with the field and without it. Leaving the sample
-// itself out is what stops a context with one sample from looking like a perfect predictor.
-fn expected_saving(
-  field: Field,
-  counts: [PairCount],
-  in_slot: [Size; 256],
-  edit tally: Tally,
-) -> F64 {
-  var context_totals = [0; 256], total = 0
+// The counts with just a field of each preceding byte.
+fn narrowed(counts: [PairCount], field: Field, edit tally: Tally) -> List<PairCount> {
   for entry in counts {
-    context = field.read(entry.pair.previous)
-    tally.add(Pair { previous: context, byte: entry.pair.byte }, entry.count)
-    context_totals[context] += entry.count
-    total += entry.count
+    tally.add(
+      Pair { previous: field.read(entry.pair.previous), byte: entry.pair.byte },
+      entry.count,
+    )
   }
 
-  var saving = 0.0
-  for entry in tally.drain() {
-    // Every byte is given half a sample, so that none is impossible.
-    slot_chance = (F64(in_slot[entry.pair.byte] - 1) + 0.5) / (F64(total - 1) + 128.0)
-    others = F64(context_totals[entry.pair.previous] - 1)
-    context_chance = (F64(entry.count - 1) + prior_weight * slot_chance) / (others + prior_weight)
-    saving += F64(entry.count) * (code_length(slot_chance) - code_length(context_chance))
+  tally.drain()
+}
+
+// A byte's chance in its whole slot, and the code length for that.
+data Odds { chance: F64, length: F64 }
+
+const run_size = 256
+
+// Predicts each sample from all the others, with its context and without it. Leaving the sample
+// itself out is what stops a context with one sample from looking like a perfect predictor.
+simd fn expected_saving(by_context: [PairCount], in_slot: [Odds; 256]) -> F64 {
+  var context_totals = [0; 256]
+  for entry in by_context { context_totals[entry.pair.previous] += entry.count }
+
+  // The logarithms have a loop to themselves, so that it can use vectors.
+  var saving = 0.0, values = [0.0; run_size]
+  for run in by_context.chunks(run_size) {
+    for at, entry in run {
+      others = F64(context_totals[entry.pair.previous] - 1)
+      slot_chance = in_slot[entry.pair.byte].chance
+      values[at] = (F64(entry.count - 1) + prior_weight * slot_chance) / (others + prior_weight)
+    }
+
+    for edit value in values[..run.size] { value = code_length(value) }
+    for at, entry in run {
+      saving += F64(entry.count) * (in_slot[entry.pair.byte].length - values[at])
+    }
   }
 
   saving
@@ -87,4 +178,4 @@ fn expected_saving(
 
 // About how many bits a byte with this chance costs. A likely byte costs more than its entropy: a
 // certain one takes a bit, and two even ones take 1.5 each, since the escape needs room too.
-fn code_length(chance: F64) -> F64 { max(-chance.log2(), 2.0 - chance) }
+inline fn code_length(chance: F64) -> F64 { max(-chance.log2(), 2.0 - chance) }

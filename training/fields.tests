@@ -13,8 +13,12 @@ fn slot_of(samples: Size, next: fn(u8, u8) -> u8) -> List<PairCount> {
   tally.drain()
 }
 
+fn survey_of(slots: [List<PairCount>]) -> Survey {
+  Survey.of(slots.size, (slot, edit _tally) => slots[slot])
+}
+
 fn choose(slots: [List<PairCount>], context_limit: Size) -> List<Field> {
-  Survey.of(slots).choose(context_limit)
+  survey_of(slots).choose(context_limit)
 }
 
 test "a slot looks at just the bits that predict its byte" {
@@ -42,4 +46,73 @@ test "when contexts are scarce, the busier slot gets them" {
   expect choose([rare, busy], 8) == [top_bits, top_bits]
   expect choose([rare, busy], 5) == [no_bits, top_bits]
   expect choose([rare, busy], 2) == [no_bits, no_bits]
+}
+
+// Counts every field afresh, and works out each term by itself.
+fn plain_offers(counts: [PairCount], edit tally: Tally) -> [Offer; 9] {
+  var best = [Offer { field: Field { shift: 0, mask: 0 }, saving: 0.0 }; 9]
+  if counts.all(entry => entry.pair.previous == counts[0].pair.previous) { return best }
+
+  in_slot = pairs.byte_counts(counts)
+  for width in 1..=8 {
+    for shift in 0..=8 - width {
+      field = Field { shift: u8(shift), mask: u8((1 << width) - 1) }
+      saving = plain_saving(field, counts, in_slot, edit tally)
+      if saving > best[width].saving { best[width] = Offer { field, saving } }
+    }
+  }
+
+  best
+}
+
+fn plain_saving(field: Field, counts: [PairCount], in_slot: [Size; 256], edit tally: Tally) -> F64 {
+  var context_totals = [0; 256], total = 0
+  for entry in counts {
+    context = field.read(entry.pair.previous)
+    tally.add(Pair { previous: context, byte: entry.pair.byte }, entry.count)
+    context_totals[context] += entry.count
+    total += entry.count
+  }
+
+  var saving = 0.0
+  for entry in tally.drain() {
+    slot_chance = (F64(in_slot[entry.pair.byte] - 1) + 0.5) / (F64(total - 1) + 128.0)
+    others = F64(context_totals[entry.pair.previous] - 1)
+    context_chance = (F64(entry.count - 1) + prior_weight * slot_chance) / (others + prior_weight)
+    saving += F64(entry.count) * (code_length(slot_chance) - code_length(context_chance))
+  }
+
+  saving
+}
+
+test "offers are exactly the plain version's, and a chosen field loses no count" (
+  added: List<(Pair, u8)>,
+  previous_bits: u8,
+  byte_bits: u8,
+) {
+  var tally = Tally.new()
+  for (pair, weight) in added {
+    tally.add(
+      Pair { previous: pair.previous & previous_bits, byte: pair.byte & byte_bits },
+      1 << (weight % 19),
+    )
+  }
+
+  counts = tally.drain()
+  survey = survey_of([counts])
+  expect survey.slots[0].offers == plain_offers(counts, edit tally)
+  expect survey.slot_counts(0) == pairs.byte_counts(counts)
+  for limit in [2, 8, 256] {
+    field = survey.choose(limit)[0]
+    for context, own in survey.context_counts(0, field) {
+      expect own
+        == pairs.byte_counts(counts.filter(entry => field.read(entry.pair.previous) == context))
+    }
+  }
+}
+
+test "they are for a slot with many pairs too" {
+  var tally = Tally.new()
+  counts = slot_of(3000, (previous, noise) => previous +% (noise & 7))
+  expect best_of_each_width(counts, edit tally) == plain_offers(counts, edit tally)
 }

@@ -9,7 +9,6 @@ import ./clustering
 import ./fields { Survey }
 import ./histogram { Histogram }
 import ./huffman
-import ./pairs { PairCount, Tally }
 import ./pool { Pool }
 import ./samples { Layout, Samples }
 
@@ -42,21 +41,20 @@ pub fn Trainer.train(self, budget: Size = default_budget) -> Model fails BudgetT
   // More slots, with a context each, may take a quarter of the spare room.
   spare = budget - minimum
   layout = @samples.lay_out(min(fewest_slots + spare / 4 / (slot_size + 1), max_slots))
-  var tally = Tally.new()
-  counted = List.filled_by(layout.slots.size, slot => @samples.count(layout, slot, edit tally))
-  survey = Survey.of(counted)
+  survey =
+    Survey.of(layout.slots.size, (slot, edit tally) => @samples.count(layout, slot, edit tally))
 
   // More contexts may take up to half of it, and the tables get what's left. Which is the better
   // use depends on the traffic, so this keeps halving the contexts while that could free a table.
   slot_count = layout.slots.size
   most_tables = table_room(budget, slot_count, slot_count)
   var chosen = survey.choose(min(slot_count + spare / 2, max_contexts))
-  var best = fit(layout, counted, chosen, budget)
+  var best = fit(layout, survey, chosen, budget)
   loop {
     context_count = chosen.sum(field => field.context_count())
     if table_room(budget, slot_count, context_count) == most_tables { return best.model }
     chosen = survey.choose((slot_count + context_count) / 2)
-    attempt = fit(layout, counted, chosen, budget)
+    attempt = fit(layout, survey, chosen, budget)
     if attempt.sample_bits <= best.sample_bits { best = attempt }
   }
 }
@@ -70,32 +68,33 @@ fn table_room(budget: Size, slots: Size, contexts: Size) -> Int {
 data Attempt { model: Model, sample_bits: i128 }
 
 // Clusters the contexts that the chosen fields give, until their tables fit in the budget.
-fn fit(layout: Layout, counted: [List<PairCount>], chosen: [Field], budget: Size) -> Attempt {
+fn fit(layout: Layout, survey: Survey, chosen: [Field], budget: Size) -> Attempt {
   claim result.model.memory_size() <= budget
 
   var slots = List<Slot>(), histograms = Pool.new(), sources = List<Source>()
   for slot, field in chosen {
     slots.push(Slot { first_context: u16(sources.size), field })
-    for counts in split_by_context(counted[slot], field) {
-      if counts.is_empty() {
+    for counts in survey.context_counts(slot, field) {
+      if counts == no_counts {
         sources.push(:whole_slot(slot))
       } else {
         sources.push(:histogram(histograms.count))
-        histograms.push(Histogram.of(pairs.byte_counts(counts)))
+        histograms.push(Histogram.of(counts))
       }
     }
   }
 
   // A model needs a table even if there were no samples.
-  if histograms.count == 0 { histograms.push(Histogram.of([0; 256])) }
+  if histograms.count == 0 { histograms.push(Histogram.of(no_counts)) }
 
   clusters = clustering.cluster(histograms, table_room(budget, slots.size, sources.size))
   tables = clusters.histograms.map(merged => table_for(merged.counts))
 
-  fallbacks = counted.map(counts => cheapest_table(tables, counts))
+  var fallbacks = Map<Size, Size>()
   contexts = sources.map(source => match source {
     :histogram(index) => u8(clusters.cluster_of[index])
-    :whole_slot(slot) => u8(fallbacks[slot])
+    :whole_slot(slot) =>
+      u8(fallbacks.get_or_insert_by(slot, () => cheapest_table(tables, survey.slot_counts(slot))))
   })
 
   var sample_bits = i128(0)
@@ -108,23 +107,19 @@ fn fit(layout: Layout, counted: [List<PairCount>], chosen: [Field], budget: Size
   Attempt { model: fitted, sample_bits }
 }
 
+const no_counts: [Size; 256] = [0; 256]
+
 // The counts that decide a context's table. One that no sample reached goes by its whole slot.
 type Source = histogram(Size) | whole_slot(Size)
-
-fn split_by_context(counts: [PairCount], field: Field) -> List<List<PairCount>> {
-  var by_context = List.filled(field.context_count(), List<PairCount>())
-  for entry in counts { by_context[field.read(entry.pair.previous)].push(entry) }
-  by_context
-}
 
 fn table_for(counts: [Size; 256]) -> CodeTable {
   CodeTable.of(huffman.best_lengths(counts)) else panic("a Huffman code is complete")
 }
 
 // If nothing was counted, every byte is taken to be as likely as any other.
-fn cheapest_table(tables: [CodeTable], counts: [PairCount]) -> Size {
+fn cheapest_table(tables: [CodeTable], counts: [Size; 256]) -> Size {
   require not tables.is_empty()
 
-  weights: [Size; 256] = if counts.is_empty() { [1; 256] } else { pairs.byte_counts(counts) }
+  weights: [Size; 256] = if counts == no_counts { [1; 256] } else { counts }
   tables.find_min_by(candidate => candidate.bits_for(weights)) else never
 }
