@@ -1,5 +1,7 @@
 // Turns sample packets into a model that fits a memory budget.
 
+import parallel
+
 import ../coding/code_table { CodeTable, table_size }
 import ../coding/context_map {
   ContextMap, Field, Slot, max_contexts, max_slots, max_tables, slot_size,
@@ -32,7 +34,7 @@ pub fn Trainer.add(edit self, packet: [u8]) { @samples.add(packet) }
 // Returns a model of the samples so far, which takes at most `budget` bytes of memory.
 pub fn Trainer.train(self, budget: Size = default_budget) -> Model fails BudgetTooSmall {
   claim fails == (budget < 2186 + 5 * @samples.kind_offset)
-  claim if succeeds { result.memory_size() <= budget }
+  tested claim if succeeds { result.memory_size() <= budget }
 
   fewest_slots = @samples.fewest_slots()
   minimum = memory_for(fewest_slots, fewest_slots, 1)
@@ -44,18 +46,32 @@ pub fn Trainer.train(self, budget: Size = default_budget) -> Model fails BudgetT
   survey =
     Survey.of(layout.slots.size, (slot, edit tally) => @samples.count(layout, slot, edit tally))
 
-  // More contexts may take up to half of it, and the tables get what's left. Which is the better
-  // use depends on the traffic, so this keeps halving the contexts while that could free a table.
-  slot_count = layout.slots.size
+  attempts = parallel.map(
+    choices(survey, layout.slots.size, budget, spare),
+    chosen => fit(layout, survey, chosen, budget),
+  )
+
+  // Of two that are as good, the later has fewer contexts.
+  var best = 0
+  for number, attempt in attempts {
+    if attempt.sample_bits <= attempts[best].sample_bits { best = number }
+  }
+
+  attempts[best].model
+}
+
+// More contexts may take up to half of the spare room, and the tables get what's left. Which is the
+// better use depends on the traffic, so this keeps halving the contexts while that could free a
+// table.
+fn choices(survey: Survey, slot_count: Size, budget: Size, spare: Size) -> List<List<Field>> {
+  var all = List<List<Field>>(), context_limit = min(slot_count + spare / 2, max_contexts)
   most_tables = table_room(budget, slot_count, slot_count)
-  var chosen = survey.choose(min(slot_count + spare / 2, max_contexts))
-  var best = fit(layout, survey, chosen, budget)
   loop {
+    chosen = survey.choose(context_limit)
     context_count = chosen.sum(field => field.context_count())
-    if table_room(budget, slot_count, context_count) == most_tables { return best.model }
-    chosen = survey.choose((slot_count + context_count) / 2)
-    attempt = fit(layout, survey, chosen, budget)
-    if attempt.sample_bits <= best.sample_bits { best = attempt }
+    all.push(chosen)
+    if table_room(budget, slot_count, context_count) == most_tables { return all }
+    context_limit = (slot_count + context_count) / 2
   }
 }
 
