@@ -46,18 +46,21 @@ pub fn Trainer.train(self, budget: Size = default_budget) -> Model fails BudgetT
   survey =
     Survey.of(layout.slots.size, (slot, edit tally) => @samples.count(layout, slot, edit tally))
 
-  attempts = parallel.map(
-    choices(survey, layout.slots.size, budget, spare),
-    chosen => fit(layout, survey, chosen, budget),
+  // The choice with the most contexts takes longer than all the rest. They run beside it, from the
+  // smallest, so that the two largest don't need all their memory at once.
+  all = choices(survey, layout.slots.size, budget, spare)
+  (largest, smaller) = parallel.both_complete(
+    () => fit(layout, survey, all[0], budget),
+    () => all[1..].reversed().map(chosen => fit(layout, survey, chosen, budget)),
   )
 
-  // Of two that are as good, the later has fewer contexts.
-  var best = 0
-  for number, attempt in attempts {
-    if attempt.sample_bits <= attempts[best].sample_bits { best = number }
+  // Of two that are as good, this keeps the one with fewer contexts.
+  var best = largest
+  for attempt in reverse smaller {
+    if attempt.sample_bits <= best.sample_bits { best = attempt }
   }
 
-  attempts[best].model
+  best.model
 }
 
 // More contexts may take up to half of the spare room, and the tables get what's left. Which is the
