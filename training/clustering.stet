@@ -6,8 +6,6 @@
 // algorithm. Shortlists and the pool's bounds make its searches quicker, and don't change what they
 // find.
 
-import parallel
-
 import ./histogram { Histogram }
 import ./pool { Pool }
 import ./shelf { Section, section_count }
@@ -48,8 +46,9 @@ const no_merge = Int.max_value()
 
 fn Merger.new(take histograms: Pool) -> Merger {
   count = histograms.count
-  prospects =
-    parallel.filled_by(count, index => Prospects { shortlists: search_all(histograms, index) })
+  var prospects = List.filled(count, Prospects { shortlists: [Shortlist.new(); section_count] })
+  prospects.parallel_each((index, edit own) => { own.shortlists = search_all(histograms, index) })
+
   var merger = Merger {
     pool: histograms,
     costs: Tournament.new(count),

@@ -44,7 +44,7 @@ pub fn Survey.of(slot_count: Size, count: pure fn(Size, edit Tally) -> List<Pair
   Survey { slots }
 }
 
-fn examine(counts: [PairCount], edit tally: Tally) -> Findings {
+fn examine(take counts: List<PairCount>, edit tally: Tally) -> Findings {
   offers = best_of_each_width(counts, edit tally)
 
   // A higher price never chooses a wider field.
@@ -54,14 +54,15 @@ fn examine(counts: [PairCount], edit tally: Tally) -> Findings {
     if offer.field.mask <= widest.mask { useful_bits |= offer.field.mask << offer.field.shift }
   }
 
+  narrow(edit counts, Field { shift: 0, mask: useful_bits }, edit tally)
   var kept = List<SmallCount>()
-  for entry in narrowed(counts, Field { shift: 0, mask: useful_bits }, edit tally) {
+  kept.reserve(counts.sum(entry => entry.count.ceil_div(0xffff)))
+  for entry in counts {
     for done in 0..entry.count by 0xffff {
       kept.push(SmallCount { pair: entry.pair, count: u16(min(entry.count - done, 0xffff)) })
     }
   }
 
-  kept.shrink_to_fit()
   Findings { offers, counts: kept }
 }
 
@@ -112,17 +113,18 @@ fn best_of_each_width(counts: [PairCount], edit tally: Tally) -> [Offer; 9] {
   }
 
   // A field's counts come from those of one that's a bit wider, which are fewer than the slot's.
-  var shifted = copy counts
+  var shifted = copy counts, by_context = List<PairCount>()
   for shift in 0..8 {
     if shift > 0 {
-      shifted = narrowed(shifted, Field { shift: 1, mask: 255 }, edit tally)
+      narrow(edit shifted, Field { shift: 1, mask: 255 }, edit tally)
     }
 
-    var by_context = copy shifted
+    by_context.clear()
+    by_context.extend(shifted)
     for width in reverse 1..=8 - shift {
       mask = u8((1 << width) - 1)
       if width < 8 - shift {
-        by_context = narrowed(by_context, Field { shift: 0, mask }, edit tally)
+        narrow(edit by_context, Field { shift: 0, mask }, edit tally)
       }
 
       saving = expected_saving(by_context, odds)
@@ -135,16 +137,13 @@ fn best_of_each_width(counts: [PairCount], edit tally: Tally) -> [Offer; 9] {
   best
 }
 
-// The counts with just a field of each preceding byte.
-fn narrowed(counts: [PairCount], field: Field, edit tally: Tally) -> List<PairCount> {
+// Keeps just a field of each preceding byte, and adds up the counts that are then alike.
+fn narrow(edit counts: List<PairCount>, field: Field, edit tally: Tally) {
   for entry in counts {
-    tally.add(
-      Pair { previous: field.read(entry.pair.previous), byte: entry.pair.byte },
-      entry.count,
-    )
+    tally.add(Pair { ..entry.pair, previous: field.read(entry.pair.previous) }, entry.count)
   }
 
-  tally.drain()
+  tally.drain_into(edit counts)
 }
 
 // A byte's chance in its whole slot, and the code length for that.

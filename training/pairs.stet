@@ -27,11 +27,20 @@ pub inline fn Tally.add(edit self, pair: Pair, count: Size = 1) {
 // Returns the count of each pair, in the order that they were first added, and starts again from
 // nothing.
 pub fn Tally.drain(edit self) -> List<PairCount> {
-  edit cells = @cells
-  @seen[..replace(edit @seen_count, 0)].map(cell => PairCount {
-    pair: Pair { previous: u8(cell >> 8), byte: u8.wrap(cell) },
-    count: replace(edit cells[cell], 0),
-  })
+  var counts = List<PairCount>()
+  @drain_into(edit counts)
+  counts
+}
+
+pub fn Tally.drain_into(edit self, edit counts: List<PairCount>) {
+  counts.clear()
+  counts.reserve(@seen_count)
+  for cell in @seen[..@seen_count] {
+    pair = Pair { previous: u8(cell >> 8), byte: u8.wrap(cell) }
+    counts.push(PairCount { pair, count: replace(edit @cells[cell], 0) })
+  }
+
+  @seen_count = 0
 }
 
 // How often each byte occurs, whatever precedes it.

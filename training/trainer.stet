@@ -107,7 +107,7 @@ fn fit(layout: Layout, survey: Survey, chosen: [Field], budget: Size) -> Attempt
   if histograms.count == 0 { histograms.push(Histogram.of(no_counts)) }
 
   clusters = clustering.cluster(histograms, table_room(budget, slots.size, sources.size))
-  tables = clusters.histograms.map(merged => table_for(merged.counts))
+  tables = parallel.map(clusters.histograms, merged => table_for(merged.counts))
 
   var fallbacks = Map<Size, Size>()
   contexts = sources.map(source => match source {
