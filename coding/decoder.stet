@@ -21,9 +21,9 @@ DecodeError is Shown {
 // Writes the original packet at the start of `output`, and returns its size. There's no checksum,
 // so damaged bytes, or those from another model, may decode to a wrong packet.
 pub fn Model.decode(self, encoded: [u8], edit output: [u8]) -> Size fails DecodeError {
-  tested claim if succeeds { result <= output.size }
+  claim if succeeds { result <= output.size }
   claim never allocates
-  tested claim never panics
+  claim never panics
   claim terminates
 
   first = encoded.first() else fail :malformed
@@ -48,7 +48,7 @@ pub fn Model.decode(self, encoded: [u8], edit output: [u8]) -> Size fails Decode
 simd fn Model.read_codes(self, encoded: [u8], size: Size, edit output: [u8]) -> Size
     fails DecodeError {
   require encoded.size >= 8, 1 <= size <= encoded.size
-  tested claim if succeeds { result <= output.size }
+  claim if succeeds { result <= output.size }
 
   var reader = CodeReader.new(encoded, size)
   count = @read_packet(edit reader, edit output) else fail :output_too_small
@@ -172,8 +172,11 @@ inline fn Model.read_chunk(
   edit reader: CodeReader,
   edit chunk: [u8; chunk_room],
 ) -> Size {
+  spec left_before = reader.left
   var at: Size = 0
   while at < chunk_size {
+    invariant at <= left_before - reader.left  // Each byte takes at least a bit.
+
     reader.refill()
     for _ in 0..2 {
       if not reader.read_code(@match_after(slot, reader)) { return at }

@@ -6,9 +6,9 @@ part of model
 // least a byte longer than the packet. The rest of it may be overwritten.
 pub fn Model.encode(self, packet: [u8], edit output: [u8]) -> Size {
   require output.size > packet.size
-  tested claim 1 <= result <= packet.size + 1
+  claim 1 <= result <= packet.size + 1
   claim never allocates
-  tested claim never panics
+  claim never panics
   claim terminates
 
   // Codes are stored a word at a time, so an output that's smaller than a word needs a stand-in.
@@ -33,7 +33,7 @@ pub fn Model.encode(self, packet: [u8], edit output: [u8]) -> Size {
 // It has no vectors, but `simd` gives it newer processors' shifts, and registers of its own.
 simd fn Model.write_codes(self, packet: [u8], edit output: [u8]) -> Int {
   require output.size >= 8
-  tested claim result >= 1
+  claim result >= 1
 
   var writer = CodeWriter.new(), previous = u8(0)
   header = packet.first_items(Int(@kind_offset) + 1)
@@ -67,6 +67,8 @@ inline fn Model.write_after_first(
   edit writer: CodeWriter,
   edit output: [u8],
 ) {
+  require not bytes.is_empty()
+
   spec bits_before = writer.bit_count
   var at: Size = 0
   while at < bytes.size - 4 {

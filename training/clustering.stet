@@ -17,10 +17,10 @@ pub data Clusters { histograms: List<Histogram>, cluster_of: List<Size> }
 // Merges until at most `limit` clusters are left.
 pub fn cluster(take histograms: Pool, limit: Size) -> Clusters {
   require limit >= 1
-  tested claim result.histograms.size <= limit
+  claim result.histograms.size <= limit
 
   var merger = Merger.new(histograms)
-  while merger.pool.count > limit { merger.merge_cheapest() }
+  while merger.live.size > limit { merger.merge_cheapest() }
   merger.clusters()
 }
 
@@ -39,6 +39,7 @@ type Merger {
   prospects: List<Prospects>,
   changed_at: List<Size>,
   merged_into: List<Size?>,
+  live: List<Size>,  // The clusters that haven't been merged into another, in order.
   now: Size = 0,
 }
 
@@ -55,6 +56,7 @@ fn Merger.new(take histograms: Pool) -> Merger {
     prospects,
     changed_at: List.filled(count, 0),
     merged_into: List.filled(count, none),
+    live: List.filled_by(count, index => index),
   }
 
   for index in 0..count - 1 { merger.choose_partner(index) }
@@ -82,7 +84,7 @@ fn search(histograms: Pool, index: Size, section: Section) -> Shortlist {
 }
 
 fn Merger.merge_cheapest(edit self) {
-  require @pool.count >= 2
+  require @live.size >= 2
 
   loop {
     first = @costs.winner()
@@ -122,6 +124,7 @@ fn Merger.drop_changed_partners(edit self, index: Size, section: Section) {
 fn Merger.merge(edit self, first: Size, second: Size) {
   @pool.merge(first, second)
   @merged_into[first] = second
+  _ = @live.remove(@live.partition_point(index => index < first))
   @now += 1
   (@changed_at[first], @changed_at[second]) = (@now, @now)
   @costs.set(first, no_merge)
@@ -155,17 +158,15 @@ fn Merger.merge(edit self, first: Size, second: Size) {
 }
 
 fn Merger.clusters(self) -> Clusters {
-  var live = List.filled_by(@merged_into.size, index => index)
-  live.retain(index => @merged_into[index] is none)
   var cluster_of: List<Size> = List.filled(@merged_into.size, 0)
-  for number, index in live { cluster_of[index] = number }
+  for number, index in @live { cluster_of[index] = number }
 
   // A cluster is always merged into a later one, which this has already numbered.
   for index, target in reverse @merged_into {
     if target is some(later) { cluster_of[index] = cluster_of[later] }
   }
 
-  Clusters { histograms: live.map(index => Histogram.of(@pool.counts(index))), cluster_of }
+  Clusters { histograms: @live.map(index => Histogram.of(@pool.counts(index))), cluster_of }
 }
 
 // Finds the first of the lowest costs. The second half of `nodes` has each cost with its index, and

@@ -17,7 +17,7 @@ fn histogram_of(first_counts: [u16]) -> Histogram {
 // Merges all the way down, and compares each merge with every pair that it could have chosen.
 fn expect_cheapest_merges(histograms: List<Histogram>) {
   var merger = Merger.new(pool_of(histograms))
-  while merger.pool.count > 1 {
+  while merger.live.size > 1 {
     before = merger.clusters()
     merger.merge_cheapest()
     after = merger.clusters()

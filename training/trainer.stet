@@ -34,7 +34,7 @@ pub fn Trainer.add(edit self, packet: [u8]) { @samples.add(packet) }
 // Returns a model of the samples so far, which takes at most `budget` bytes of memory.
 pub fn Trainer.train(self, budget: Size = default_budget) -> Model fails BudgetTooSmall {
   claim fails == (budget < 2186 + 5 * @samples.kind_offset)
-  tested claim if succeeds { result.memory_size() <= budget }
+  claim if succeeds { result.memory_size() <= budget }
 
   fewest_slots = @samples.fewest_slots()
   minimum = memory_for(fewest_slots, fewest_slots, 1)
