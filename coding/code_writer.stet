@@ -13,16 +13,6 @@ pub inline fn Group.then(self, code: Code) -> Group {
   Group { bits: (@bits <<% code.length) | code.bits, length: @length + code.length }
 }
 
-// The last `count` of three codes. The count can't be predicted, so this has no branch.
-pub inline fn Group.last_of(first: Code, second: Code, third: Code, count: Size) -> Group {
-  require count <= 3
-
-  all = Group.of(first).then(second).then(third)
-  lengths = (all.length << 24) | ((all.length - first.length) << 16) | (Int(third.length) << 8)
-  length = (lengths >> (8 * count)) & 63
-  Group { bits: all.bits & ((u64(1) << length) - 1), length }
-}
-
 pub type CodeWriter {
   recent: u64,  // The last 64 bits.
   pub readonly bit_count: Int where it >= 1,
