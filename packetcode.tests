@@ -1,6 +1,8 @@
+import crc
 import parallel
 import random
 
+import ./bench/server_traffic { Server }
 import ./demo/traffic
 import ./tests/helpers { decoded, encoded }
 
@@ -112,4 +114,19 @@ test "threads that share a loaded model decode whichever packets arrive, in any 
 
   received = parallel.map(in_flight, ((_, wire)) => decoded(receiver, wire, 1200))
   expect received == in_flight.map(((packet, _)) => packet)
+}
+
+// The checksums come from the first version, whose models and packets have to go on working.
+test "a server's traffic gives the same model and the same encoded packets as ever" {
+  var server = Server.new(seed: 1), packet = List<u8>()
+  packets = List.filled_by(3000, _ => {
+    server.next(edit packet)
+    copy packet
+  })
+
+  codec = trained(packets[..2000], 8192)
+  saved = codec.to_bytes()
+  sent = packets[2000..].flat_map(unseen => encoded(codec, unseen))
+  expect saved.load_le32(saved.size - 4) == 2_361_928_197
+  expect crc.crc32(0, sent) == 2_362_320_663
 }
