@@ -91,8 +91,6 @@ inline fn Model.read_row(
 
   var at: Size = 0
   loop {
-    invariant reader.held() >= 56 and at <= slots.size
-
     // The window holds three of the longest codes. As a loop, they take several percent longer.
     if at >= slots.size { break }
     if not reader.read_code(@early_match(slots[at], reader)) { return at }

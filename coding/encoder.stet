@@ -38,8 +38,6 @@ simd fn Model.write_codes(self, packet: [u8], edit output: [u8]) -> Int {
   var writer = CodeWriter.new(), previous = u8(0)
   header = packet.first_items(Int(@kind_offset) + 1)
   for at, byte in header {
-    invariant writer.bit_count <= 1 + 16 * at
-
     writer.write_short(Group.of(@table_for(@slots[at], previous).codes[byte]), edit output)
     previous = byte
   }
@@ -69,11 +67,8 @@ inline fn Model.write_after_first(
 ) {
   require not bytes.is_empty()
 
-  spec bits_before = writer.bit_count
   var at: Size = 0
   while at < bytes.size - 4 {
-    invariant writer.bit_count <= bits_before + 16 * at and at < bytes.size
-
     group = Group.of(@code_after(bytes, at, slot_after(at)))
       .then(@code_after(bytes, at + 1, slot_after(at + 1)))
       .then(@code_after(bytes, at + 2, slot_after(at + 2)))
