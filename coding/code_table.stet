@@ -7,6 +7,8 @@
 // escaped byte's bits, read as a number, are just the byte, so they fit in an entry. And fewer than
 // 8 zeros are never a whole code, so they can pad a packet, which then needs no length.
 
+part proofs/code_table
+
 pub const max_length = 8
 
 // How many different windows of max_length bits there are.
@@ -45,37 +47,115 @@ pub type CodeTable {
 
   pub readonly codes: [Code; 256],  // By the byte to encode.
 }
+  // The matches and the codes describe the same prefix code.
+  claim agree(@shifts, @flipped_bits, @codes)
 
 pub inline fn CodeTable.match_for(self, next: u8) -> Match {
   Match { shift: @shifts[next], flipped_bits: @flipped_bits[next] }
 }
 
+// The match for the bits at the top of a window.
+pub spec fn CodeTable.match_at(self, window: u64) -> Match { @match_for(u8(window >> 56)) }
+
+// The byte that a match finds in that window.
+pub spec fn Match.byte_in(self, window: u64) -> u64 { (window >> 8 >> @shift) ^ u64(@flipped_bits) }
+
+// Whatever follows a byte's code, its match gives that byte and that length.
+pub proof fn match_undoes_code(coder: CodeTable, byte: u8, window: u64) {
+  spec code = coder.codes[byte]
+
+  require window >> (64 - code.length) == code.bits
+
+  claim coder.match_at(window).length() == code.length
+  claim coder.match_at(window).byte_in(window) == byte
+
+  if code.length <= max_length { prefix_of_window(window, code.length) }
+  if code.length >= 8 { escape_comes_first(window, code.length - 8) }
+  shifts_add_up(window, coder.match_at(window).shift)
+}
+
+// Any bits give a byte, and those after its code make no difference.
+pub proof fn match_ignores_rest(coder: CodeTable, window: u64, other: u64) {
+  spec found = coder.match_at(window)
+
+  require window >> (64 - found.length()) == other >> (64 - found.length())
+
+  claim coder.match_at(other) == found
+  claim found.byte_in(other) == found.byte_in(window) and found.byte_in(window) < 256
+
+  shifts_add_up(window, found.shift)
+  shifts_add_up(other, found.shift)
+  if found.length() <= max_length {
+    prefix_of_window(window, found.length())
+    prefix_of_window(other, found.length())
+  }
+
+  if found.length() >= 8 {
+    escape_comes_first(window, found.length() - 8)
+    prove window >> 56 == other >> 56 by { cases found.shift }
+  }
+}
+
+// Fewer than 8 zeros are never a whole code.
+pub proof fn padding_is_no_code(coder: CodeTable) { claim coder.match_at(0).length() >= 8 }
+
 // Returns none unless the lengths make a complete code, in which any bits have exactly one meaning.
 pub fn CodeTable.of(lengths: Lengths) -> CodeTable? {
+  Arrays { shifts, flipped_bits, codes } = try deal(lengths)
+  CodeTable { shifts, flipped_bits, codes }
+}
+
+// A table's parts, without its claims.
+data Arrays { shifts: [MatchShift; code_space], flipped_bits: [u8; code_space], codes: [Code; 256] }
+
+fn deal(lengths: Lengths) -> Arrays? {
+  claim if result is some(dealt) { agree(dealt.shifts, dealt.flipped_bits, dealt.codes) }
+
   escaped_length = lengths.escape + 8
   var codes = [Code { bits: 0, length: escaped_length }; 256]
   var shifts: [MatchShift; code_space] = [56 - escaped_length; code_space]
   var flipped_bits = [u8(0); code_space]
-  for byte in 0..256 { codes[byte].bits = u8(byte) }
+  for byte in 0..256 {
+    invariant every b in 0..256 { codes[b].length == escaped_length }
+    invariant every b in 0..byte { codes[b].bits == b }
+
+    codes[byte].bits = u8(byte)
+  }
 
   // The escape code has the first windows. The other codes are dealt from the far end, shortest
   // first, so that each one starts at a multiple of its span.
   escape_end = code_space >> lengths.escape
   var free_end = code_space
-  for length in 1..=max_length {
+  for length in 1..max_length + 1 {
+    invariant escape_end <= free_end <= code_space and is_aligned(free_end, length - 1)
+    invariant is_dealt(shifts, flipped_bits, codes, escaped_length, free_end)
+
     span = code_space >> length
+    proof stays_aligned(free_end, length)
     for byte in 0..256 {
+      invariant escape_end <= free_end <= code_space and is_aligned(free_end, length)
+      invariant is_dealt(shifts, flipped_bits, codes, escaped_length, free_end)
+
       if lengths.bytes[byte] != length { continue }
       start = free_end - span
       if start < escape_end { return none }
+      spec before = Arrays { shifts, flipped_bits, codes }
       codes[byte] = Code { bits: u8(start >> (max_length - length)), length: u8(length) }
       shifts[start..free_end].fill(u8(56 - length))
       flipped_bits[start..free_end].fill(u8(byte) ^ codes[byte].bits)
+      proof deals_one(
+        before,
+        Arrays { shifts, flipped_bits, codes },
+        escaped_length,
+        u8(byte),
+        start,
+        free_end,
+      )
       free_end = start
     }
   }
 
-  if free_end == escape_end { CodeTable { shifts, flipped_bits, codes } } else { none }
+  if free_end == escape_end { Arrays { shifts, flipped_bits, codes } } else { none }
 }
 
 // The bits that the table spends on bytes with these counts.
