@@ -40,12 +40,24 @@ const others_differ_flag = 0x80
 
 // Returns none if some of the slot's contexts don't exist.
 pub fn Slot.pack(self, contexts: [u8]) -> PackedSlot? {
+  claim (result is none) == (Int(@first_context) + @field.mask >= contexts.size)
+  claim if result is some(packed) { packed.describes(contexts) and packed.unpack() == self }
+
   own = try contexts.slice(@first_context, Int(@first_context) + @field.context_count())
   last = own[@field.mask]
   var control: u8 = @field.shift
   if own[0] != last { control |= first_differs_flag }
   if own[1..].any(number => number != last) { control |= others_differ_flag }
   PackedSlot { first_context: @first_context, control, mask: @field.mask }
+}
+
+// Whether the slot's contexts exist, and its flags say just how they differ.
+pub spec fn PackedSlot.describes(self, contexts: [u8]) -> Bool {
+  (first, last) = (Int(@first_context), Int(@first_context) + @mask)
+  last < contexts.size
+    and @control & 63 < 8
+    and (@control & first_differs_flag == 0) == (contexts[first] == contexts[last])
+    and @has_two_tables() == every at in first + 1..last + 1 { contexts[at] == contexts[last] }
 }
 
 pub fn PackedSlot.unpack(self) -> Slot {

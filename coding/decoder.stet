@@ -88,6 +88,7 @@ inline fn Model.read_row(
   edit output: [u8],
 ) -> Size {
   require output.size == slots.size, reader.held() >= 56
+  proved require every slot in slots { slot.describes(@contexts) }
 
   var at: Size = 0
   loop {
@@ -121,6 +122,9 @@ inline fn Model.match_after(self, slot: PackedSlot, reader: CodeReader) -> Match
 // Gives what match_after does. But most slots have just one or two tables, and those can be found
 // without waiting for the preceding byte's context, which takes about half as long.
 inline fn Model.early_match(self, slot: PackedSlot, reader: CodeReader) -> Match {
+  proved require slot.describes(@contexts)
+  claim result == @match_after(slot, reader)
+
   first = Int(slot.first_context)
   if slot.has_one_table() { return @tables[@contexts[first]].match_for(reader.next) }
   if not slot.has_two_tables() { return @match_after(slot, reader) }

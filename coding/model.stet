@@ -27,6 +27,8 @@ pub type Model {
   contexts: List<u8>,
   tables: List<CodeTable>,
 } where is_complete(kind_offset, rows, slots, contexts, tables.size)
+  // The decoder's shortcuts trust a slot's flags.
+  claim every slot in @slots { slot.describes(@contexts) }
 
 // Whether every slot, context and table that's referred to exists.
 fn is_complete(
