@@ -60,6 +60,13 @@ pub spec fn CodeTable.match_at(self, window: u64) -> Match { @match_for(u8(windo
 // The byte that a match finds in that window.
 pub spec fn Match.byte_in(self, window: u64) -> u64 { (window >> 8 >> @shift) ^ u64(@flipped_bits) }
 
+// A code has no more bits than its length says.
+pub proof fn code_fits_length(coder: CodeTable, byte: u8) {
+  claim u64(coder.codes[byte].bits) >> coder.codes[byte].length == 0 by {
+    cases coder.codes[byte].length
+  }
+}
+
 // Whatever follows a byte's code, its match gives that byte and that length.
 pub proof fn match_undoes_code(coder: CodeTable, byte: u8, window: u64) {
   spec code = coder.codes[byte]

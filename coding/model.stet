@@ -5,10 +5,11 @@
 //
 // A packet is stored only if coding would make it longer.
 
-part decoder, encoder, saved_model
+part decoder, encoder, format, saved_model, proofs/encoder
 
 import crc
 
+import ./bits { digits, holds }
 import ./code_reader { CodeReader, RunLimit, full_runs, longest_run, no_runs }
 import ./code_table { Code, CodeTable, Length, Lengths, Match, table_size }
 import ./code_writer { CodeWriter, Group }

@@ -1,0 +1,71 @@
+// Words for claims about bits, which are always counted from the highest. None of this is compiled.
+
+// The bits past the end are zeros.
+pub spec fn bit_at(bytes: [u8], at: Int) -> Bool {
+  opaque
+  0 <= at < 8 * bytes.size and has_bit(bytes[at / 8], 7 - at % 8)
+}
+
+// Whether the first `count` bytes hold the bits, as far as those go, and then zeros.
+pub spec fn holds(bytes: [u8], count: Int, bits: [Bool]) -> Bool {
+  every at in 0..8 * count { bit_at(bytes, at) == (at < bits.size and bits[at]) }
+}
+
+// A number in binary, with so many digits.
+pub spec fn digits(number: u64, length: Int) -> List<Bool> {
+  opaque
+
+  require length >= 0
+  claim result.size == length
+  claim every k in 0..length { result[k] == has_bit(number, length - 1 - k) }
+
+  range_list(0, length).map(k => has_bit(number, length - 1 - k))
+}
+
+pub proof fn bits_of_shift_up(word: u64, count: Int) {
+  require 0 <= count < 64
+  claim every k in 0..64 { has_bit(word <<% count, k) == has_bit(word, k - count) }
+}
+
+pub proof fn bits_of_shift_down(word: u64, count: Int) {
+  require 0 <= count < 64
+  claim every k in 0..64 { has_bit(word >> count, k) == has_bit(word, k + count) }
+}
+
+pub proof fn bits_of_or(a: u64, b: u64) {
+  claim every k in 0..64 { has_bit(a | b, k) == (has_bit(a, k) or has_bit(b, k)) }
+}
+
+pub proof fn bits_of_word(bytes: [u8], start: Int) {
+  require 0 <= start, start + 8 <= bytes.size
+  claim every at in 8 * start..8 * start + 64 {
+    bit_at(bytes, at) == has_bit(bytes.load_be64(start), 8 * start + 63 - at)
+  } by {
+    unfold bit_at(bytes, at)
+    byte_of_word(bytes, start, at / 8 - start)
+    bit_of_byte(bytes.load_be64(start), at / 8 - start, at % 8)
+  }
+}
+
+proof fn byte_of_word(bytes: [u8], start: Int, place: Int) {
+  require 0 <= start, start + 8 <= bytes.size, 0 <= place < 8
+  claim u8.wrap(bytes.load_be64(start) >> (56 - 8 * place)) == bytes[start + place] by {
+    cases place
+  }
+}
+
+proof fn bit_of_byte(word: u64, place: Int, bit: Int) {
+  require 0 <= place < 8, 0 <= bit < 8
+  claim has_bit(u8.wrap(word >> (56 - 8 * place)), 7 - bit)
+    == has_bit(word, 63 - 8 * place - bit) by bits
+}
+
+pub proof fn bits_of_slice(bytes: [u8], from: Int, to: Int) {
+  require 0 <= from <= to <= bytes.size
+  claim every at in 0..8 * (to - from) {
+    bit_at(bytes[from..to], at) == bit_at(bytes, 8 * from + at)
+  } by {
+    unfold bit_at(bytes[from..to], at)
+    unfold bit_at(bytes, 8 * from + at)
+  }
+}
