@@ -1,7 +1,10 @@
 // Reads codes from a packet's bits. It counts back from the packet's end, so that the test for the
 // end is just a subtraction's sign.
 
-import ./code_table { Match }
+part proofs/code_reader
+
+import ./bits { bit_at, window_at }
+import ./code_table { CodeTable, Match }
 
 // The most zero bytes that one call of read_zeros reads.
 pub const longest_run = 8
@@ -17,12 +20,39 @@ pub type CodeReader {
   // The bits that haven't been read, and the bytes that haven't been loaded into the window.
   pub readonly left: Int,
   pub readonly unloaded: Int,
+
+  // The encoded packet, and how many codes have been read from it.
+  pub readonly wire: ProofOnly<List<u8>>,
+  pub readonly count: ProofOnly<Int>,
 } where bytes.size >= 8 and -longest_run <= left < 8 * bytes.size and 0 <= left - 8 * unloaded < 64
+  claim 1 <= @wire.size <= @bytes.size and @wire == @bytes[@bytes.size - @wire.size..]
+  claim 0 <= @count < 8 * @wire.size - max(@left, 0)
+  claim @left - 8 * @unloaded >= 8 and @next == @window >> 56
+  claim shows(@window, @left - 8 * @unloaded, @wire, @left)
+
+// Whether a window starts with the wire's last `left` bits. After the first `held`, some of its
+// ones may be missing.
+spec fn shows(window: u64, held: Int, wire: [u8], left: Int) -> Bool {
+  every k in max(64 - left, 0)..64 {
+    bit = bit_at(wire, 8 * wire.size - left + 63 - k)
+    if has_bit(window, k) { bit } else { not bit or k < 64 - held }
+  }
+}
+
+// The next 64 bits of the wire, with zeros past its end.
+pub spec fn CodeReader.ahead(self) -> u64 { window_at(@wire, 8 * @wire.size - @left) }
+
+// The byte that a match would give.
+pub spec fn CodeReader.byte_for(self, found: Match) -> u64 { found.byte_in(@window) }
 
 // Starts after the first bit of the last `size` bytes.
 pub inline fn CodeReader.new(bytes: [u8], size: Size) -> CodeReader {
   require bytes.size >= 8, 1 <= size <= bytes.size
+  claim result.wire == bytes[bytes.size - size..] and result.count == 0 and result.previous == 0
+  claim result.left == 8 * size - 1 and result.held() == 63
 
+  proof loads_word(bytes, bytes[bytes.size - size..], size)
+  proof skips(word_at(bytes, size), 64, bytes[bytes.size - size..], 8 * size, 1)
   window = word_at(bytes, size) <<% 1
   CodeReader {
     bytes,
@@ -31,6 +61,8 @@ pub inline fn CodeReader.new(bytes: [u8], size: Size) -> CodeReader {
     previous: 0,
     left: 8 * size - 1,
     unloaded: size - 8,
+    wire: proof_only(bytes[bytes.size - size..]),
+    count: proof_only(0),
   }
 }
 
@@ -40,6 +72,14 @@ pub inline fn CodeReader.held(self) -> Int { @left - 8 * @unloaded }
 // Fills the window to at least 56 bits. The load's address dates from the last refill, so it
 // doesn't wait for the codes since then.
 pub inline fn CodeReader.refill(edit self) {
+  claim @held() >= 56
+  claim @wire == old @wire
+    and @count == old @count
+    and @left == old @left
+    and @previous == old @previous
+
+  proof loads_word(@bytes, @wire, @unloaded)
+  proof fills(@window, word_at(@bytes, @unloaded), @held(), @wire, @left)
   @window |= word_at(@bytes, @unloaded) >> @held()
   @unloaded = (@left - 56) >> 3
 }
@@ -47,13 +87,25 @@ pub inline fn CodeReader.refill(edit self) {
 // Reads the code that `found` matches. Returns false, and reads nothing, if it runs past the end.
 pub inline fn CodeReader.read_code(edit self, found: Match) -> Bool {
   require @held() >= 16 + 8
+  claim result == (found.length() <= old @left)
+  claim @wire == old @wire and @unloaded == old @unloaded
+  claim if result {
+    @count == old @count + 1
+      and @left == old @left - found.length()
+      and @previous == (old self).byte_for(found)
+  } else {
+    identical(self, old self)
+  }
 
   length = found.length()
   if @left - length < 0 { return false }
+  proof skips(@window, @held(), @wire, @left, length)
+  proof finds_top_byte(@window, found.shift)
   @next = u8.wrap(@window >> found.shift)
   @previous = (@window >> 8 >> found.shift) ^ found.flipped_bits
   @window = @window <<% length
   @left -= length
+  @count = proof_only(@count + 1)
   true
 }
 
@@ -71,9 +123,17 @@ pub const full_runs: RunLimit = 1 << (63 - longest_run)
 pub inline fn CodeReader.read_zeros(edit self, limit: RunLimit) -> Size {
   require @left >= 0, @held() >= longest_run + 8
   claim result <= longest_run
+  claim if result > 0 and @previous < 256 { @previous == 0 and limit != no_runs }
+  claim every at in 8 * @wire.size - old @left..8 * @wire.size - max(@left, 0) { bit_at(@wire, at) }
+  claim @left == old @left - result and @count == old @count + min(result, old @left)
+  claim @wire == old @wire and @unloaded == old @unloaded and @previous == old @previous
 
   // Any other byte is negative once it's negated, so its top bit stops the run at once.
   run = (~@window | limit | (0 -% @previous)).leading_zeros()
+  proof run_is_ones(@window, limit, @previous)
+  proof ones_are_shown(@window, @held(), @wire, @left, run)
+  proof skips(@window, @held(), @wire, @left, run)
+  @count = proof_only(@count + min(run, @left))
   @window = @window <<% run
   @next = u8(@window >> 56)
   @left -= run
@@ -82,6 +142,11 @@ pub inline fn CodeReader.read_zeros(edit self, limit: RunLimit) -> Size {
 
 // Whether all that's left is the zeros that finish the last byte.
 pub inline fn CodeReader.is_at_padding(self) -> Bool {
+  claim result
+    == (@left <= 0
+      or @left < 8 and every at in 8 * @wire.size - @left..8 * @wire.size { not bit_at(@wire, at) })
+
+  proof if 0 < @left < 8 { ends_in_zeros(@wire, @left) }
   @left < 8 and @bytes[@bytes.size - 1].trailing_zeros() >= @left
 }
 
