@@ -103,6 +103,15 @@ pub proof fn match_ignores_rest(coder: CodeTable, window: u64, other: u64) {
   }
 }
 
+// A code of one bit is a 1, since the escape starts with 0.
+pub proof fn one_bit_code(coder: CodeTable, byte: u8) {
+  require coder.codes[byte].length == 1
+  claim coder.codes[byte].bits == 1
+
+  code_fits_length(coder, byte)
+  if coder.codes[byte].bits == 0 { match_undoes_code(coder, byte, 0) }
+}
+
 // Fewer than 8 zeros are never a whole code.
 pub proof fn padding_is_no_code(coder: CodeTable) { claim coder.match_at(0).length() >= 8 }
 

@@ -22,6 +22,24 @@ DecodeError is Shown {
 // so damaged bytes, or those from another model, may decode to a wrong packet.
 pub fn Model.decode(self, encoded: [u8], edit output: [u8]) -> Size fails DecodeError {
   claim if succeeds { result <= output.size }
+
+  // Whatever the bytes are, the shortcuts give what a plain decoding does.
+  claim match encoded.first() {
+    some(0) => if encoded.size - 1 <= output.size {
+      succeeds and output[..result] == encoded[1..]
+    } else {
+      fails :output_too_small
+    }
+    some(0x80..=0xff) => if succeeds {
+      @stand_for(encoded, 0, output, result) and @ends_after(encoded, result)
+    } else if fails :output_too_small {
+      @has_codes(encoded, output.size + 1)
+    } else {
+      every count: Size { not @ends_after(encoded, count) }
+    }
+    else => fails :malformed
+  }
+
   claim never allocates
   claim never panics
   claim terminates
@@ -40,6 +58,7 @@ pub fn Model.decode(self, encoded: [u8], edit output: [u8]) -> Size fails Decode
   if encoded.size >= 8 { return @read_codes(encoded, encoded.size, edit output) }
   var word = [u8(0); 8]
   word.store_le64(0, encoded.load_le64_padded() <<% (64 - 8 * encoded.size))
+  proof pads_in_front(encoded, word)
   @read_codes(word, encoded.size, edit output)
 }
 
@@ -48,10 +67,20 @@ pub fn Model.decode(self, encoded: [u8], edit output: [u8]) -> Size fails Decode
 simd fn Model.read_codes(self, encoded: [u8], size: Size, edit output: [u8]) -> Size
     fails DecodeError {
   require encoded.size >= 8, 1 <= size <= encoded.size
+  spec wire = encoded[encoded.size - size..]
   claim if succeeds { result <= output.size }
+  claim if succeeds {
+    @stand_for(wire, 0, output, result) and @ends_after(wire, result)
+  }
+
+  claim if fails :output_too_small { @has_codes(wire, output.size + 1) }
+  claim if fails :malformed {
+    every count: Size { not @ends_after(wire, count) }
+  }
 
   var reader = CodeReader.new(encoded, size)
   count = @read_packet(edit reader, edit output) else fail :output_too_small
+  proof ends_once(self, wire, count)
   if not reader.is_at_padding() { fail :malformed }
   count
 }
@@ -59,11 +88,22 @@ simd fn Model.read_codes(self, encoded: [u8], size: Size, edit output: [u8]) -> 
 // Reads all the whole codes, and returns their count, or none if the output is too small for them.
 inline fn Model.read_packet(self, edit reader: CodeReader, edit output: [u8]) -> Size? {
   require reader.held() >= 56
+  proved require @tracks(reader), reader.count == 0, reader.left >= 0
+  claim reader.wire == old reader.wire
+  claim if result is some(count) {
+    count == reader.count and @is_done(reader) and @stand_for(reader.wire, 0, output, count)
+  } else {
+    @has_codes(reader.wire, output.size + 1)
+  }
 
   row_start = Int(@kind_offset) + 1
   for at in 0..row_start {
-    invariant reader.held() >= 56 and at <= output.size
+    invariant reader.left >= 0 and reader.held() >= 56 and at <= output.size
+    invariant reader.wire == old reader.wire and reader.count == at and @tracks(reader)
+    invariant @stand_for(reader.wire, 0, output, at)
+    invariant if at == row_start { @kind_at(reader) == reader.previous }
 
+    proof reads_next(self, reader)
     if not reader.read_code(@match_after(@slots[at], reader)) { return at }
     if at >= output.size { return none }
     output[at] = reader.byte()
@@ -76,6 +116,7 @@ inline fn Model.read_packet(self, edit reader: CodeReader, edit output: [u8]) ->
   row_end = row_start + row_size
   count =
     @read_row(@slots[row.first..row.first + row_size], edit reader, edit output[row_start..row_end])
+  prove @stand_for(reader.wire, 0, output, row_start + count)
   if count < row_size { return row_start + count }
   row_end + try @read_rest(@slots[row.first + row_size], edit reader, edit output[row_end..])
 }
@@ -88,25 +129,37 @@ inline fn Model.read_row(
   edit output: [u8],
 ) -> Size {
   require output.size == slots.size, reader.held() >= 56
-  proved require every slot in slots { slot.describes(@contexts) }
+  proved require @tracks(reader), reader.count > @kind_offset, reader.left >= 0
+  proved require every at, slot in slots { slot == @slot_at(reader.count + at, @kind_at(reader)) }
+  claim result <= slots.size and reader.left >= 0
+  claim @has_read(old reader, reader, output, result)
+  claim if result < slots.size { @is_done(reader) }
 
   var at: Size = 0
   loop {
+    invariant reader.left >= 0 and reader.held() >= 56 and @has_read(old reader, reader, output, at)
+
     // The window holds three of the longest codes. As a loop, they take several percent longer.
     if at >= slots.size { break }
+    proof reads_next(self, reader)
     if not reader.read_code(@early_match(slots[at], reader)) { return at }
     output[at] = reader.byte()
     at += 1
+    prove @has_read(old reader, reader, output, at)
 
     if at >= slots.size { break }
+    proof reads_next(self, reader)
     if not reader.read_code(@early_match(slots[at], reader)) { return at }
     output[at] = reader.byte()
     at += 1
+    prove @has_read(old reader, reader, output, at)
 
     if at >= slots.size { break }
+    proof reads_next(self, reader)
     if not reader.read_code(@early_match(slots[at], reader)) { return at }
     output[at] = reader.byte()
     at += 1
+    prove @has_read(old reader, reader, output, at)
 
     reader.refill()
   }
@@ -116,6 +169,9 @@ inline fn Model.read_row(
 
 // The match for the next code, whose table depends on the byte before it.
 inline fn Model.match_after(self, slot: PackedSlot, reader: CodeReader) -> Match {
+  proved require slot.describes(@contexts)
+  claim never panics
+
   @table_for(slot, reader.previous).match_for(reader.next)
 }
 
@@ -149,9 +205,22 @@ inline fn Model.read_rest(
   edit reader: CodeReader,
   edit output: [u8],
 ) -> Size? {
+  proved require @tracks(reader),
+    reader.count > @kind_offset,
+    slot == @next_slot(reader),
+    reader.left >= 0
+  proved require output.is_empty() or @is_in_last_slot(reader)
+  claim reader.wire == old reader.wire
+  claim if result is some(count) {
+    @has_read(old reader, reader, output, count) and @is_done(reader)
+  } else {
+    @has_codes(reader.wire, old reader.count + output.size + 1)
+  }
+
   run_limit = if @table_for(slot, 0).codes[0].length == 1 { full_runs } else { no_runs }
   var count: Size = 0
   loop {
+    invariant reader.left >= 0 and @has_read(old reader, reader, output, count)
     decreases reader.left
 
     var chunk = [u8(0); chunk_room]
@@ -159,9 +228,15 @@ inline fn Model.read_rest(
 
     // The last run may have counted bits that are past the end.
     size = filled + min(reader.left, 0)
+    proof if @is_in_last_slot(old reader) and size > output.size - count {
+      bits_increase(self, reader.wire, old reader.count + output.size + 1, reader.count)
+    }
+
     if size > output.size - count { return none }
     output[count..count + size].copy_from(chunk[..size])
     count += size
+    prove @has_read(old reader, reader, output, count)
+    proof bits_increase(self, reader.wire, reader.count, reader.count + 1)
     if size < chunk_size or reader.left <= 0 { return count }
   }
 }
@@ -174,16 +249,36 @@ inline fn Model.read_chunk(
   edit reader: CodeReader,
   edit chunk: [u8; chunk_room],
 ) -> Size {
-  spec left_before = reader.left
+  proved require @tracks(reader),
+    reader.count > @kind_offset,
+    slot == @next_slot(reader),
+    reader.left >= 0
+  proved require run_limit == no_runs or @table_for(slot, 0).codes[0].length == 1
+  proved require every byte in chunk { byte == 0 }
+  claim result <= chunk_room and result <= old reader.left - reader.left
+  claim @has_filled(old reader, reader, chunk, result)
+  claim if result < chunk_size and (result == 0 or @is_in_last_slot(old reader)) {
+    @is_done(reader)
+  }
+
   var at: Size = 0
   while at < chunk_size {
-    invariant at <= left_before - reader.left  // Each byte takes at least a bit.
+    invariant at <= old reader.left - reader.left  // Each byte takes at least a bit.
+    invariant at <= chunk_room and @has_filled(old reader, reader, chunk, at)
 
     reader.refill()
-    for _ in 0..2 {
+    for round in 0..2 {
+      invariant at < chunk_size + 9 * round and reader.held() >= 56 - 24 * round
+      invariant at <= old reader.left - reader.left and @has_filled(old reader, reader, chunk, at)
+
+      spec is_right = at == 0 or @is_in_last_slot(old reader)
+      proof if is_right { reads_next(self, reader) }
       if not reader.read_code(@match_after(slot, reader)) { return at }
       chunk[at] = reader.byte()
+      prove if is_right { @has_read(old reader, reader, chunk, at + 1) }
+      spec before_run = reader
       at += 1 + reader.read_zeros(run_limit)
+      proof if @is_in_last_slot(old reader) { reads_run(self, before_run, reader.count) }
     }
   }
 

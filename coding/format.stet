@@ -39,8 +39,44 @@ spec fn Model.coded_bits(self, packet: [u8], count: Int) -> List<Bool> {
 }
 
 // Whether `wire` is the packet's encoded form.
-pub spec fn Model.is_encoding(self, packet: [u8], wire: [u8]) -> Bool {
+spec fn Model.is_encoding(self, packet: [u8], wire: [u8]) -> Bool {
   coded = @coded_bits(packet, packet.size)
   if coded.size > 8 * packet.size { return wire == [0] + packet }
   wire.size == (coded.size + 7) / 8 and holds(wire, wire.size, coded)
+}
+
+// How far decoding has got: the bits that it has used, the last byte, and the kind once it's known.
+spec data Progress { bit_count: Int, byte: u8, kind: u8 }
+
+// Decodes so many bytes, with no shortcuts, as if zeros followed the wire for ever.
+spec fn Model.progress(self, wire: [u8], count: Int) -> Progress {
+  opaque
+
+  claim result.bit_count > count and result.bit_count >= 1
+  claim if count == 0 { result.bit_count == 1 and result.byte == 0 }
+
+  if count <= 0 { return Progress { bit_count: 1, byte: 0, kind: 0 } }
+  before = @progress(wire, count - 1)
+  window = window_at(wire, before.bit_count)
+  found = @table_at(count - 1, before.kind, before.byte).match_at(window)
+  byte = u8.wrap(found.byte_in(window))
+  kind = if count - 1 == @kind_offset { byte } else { before.kind }
+  Progress { bit_count: before.bit_count + found.length(), byte, kind }
+}
+
+// Whether the wire has at least so many whole codes.
+spec fn Model.has_codes(self, wire: [u8], count: Int) -> Bool {
+  @progress(wire, count).bit_count <= 8 * wire.size
+}
+
+// Whether the bytes are what the wire's codes stand for, once `skipped` of those have been read.
+spec fn Model.stand_for(self, wire: [u8], skipped: Int, bytes: [u8], count: Int) -> Bool {
+  0 <= count <= bytes.size
+    and every at in 0..count { bytes[at] == @progress(wire, skipped + at + 1).byte }
+}
+
+// Whether so many codes are followed by just the zeros that finish a byte.
+spec fn Model.ends_after(self, wire: [u8], count: Int) -> Bool {
+  end = @progress(wire, count).bit_count
+  0 <= 8 * wire.size - end < 8 and every at in end..8 * wire.size { not bit_at(wire, at) }
 }

@@ -5,11 +5,11 @@
 //
 // A packet is stored only if coding would make it longer.
 
-part decoder, encoder, format, saved_model, proofs/encoder
+part decoder, encoder, format, saved_model, proofs/decoder, proofs/encoder
 
 import crc
 
-import ./bits { digits, holds }
+import ./bits { bit_at, digits, holds, window_at }
 import ./code_reader { CodeReader, RunLimit, full_runs, longest_run, no_runs }
 import ./code_table { Code, CodeTable, Length, Lengths, Match, table_size }
 import ./code_writer { CodeWriter, Group }
