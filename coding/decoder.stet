@@ -23,6 +23,19 @@ DecodeError is Shown {
 pub fn Model.decode(self, encoded: [u8], edit output: [u8]) -> Size fails DecodeError {
   claim if succeeds { result <= output.size }
 
+  // A packet's encoding gives that packet, unless it doesn't fit.
+  claim every packet: List<u8> {
+    if @is_encoding(packet, encoded) {
+      if packet.size <= output.size {
+        succeeds and output[..result] == packet
+      } else {
+        fails :output_too_small
+      }
+    }
+  } by {
+    decodes_back(self, packet, encoded, output.size)
+  }
+
   // Whatever the bytes are, the shortcuts give what a plain decoding does.
   claim match encoded.first() {
     some(0) => if encoded.size - 1 <= output.size {

@@ -5,7 +5,7 @@
 //
 // A packet is stored only if coding would make it longer.
 
-part decoder, encoder, format, saved_model, proofs/decoder, proofs/encoder
+part decoder, encoder, format, saved_model, proofs/decoder, proofs/encoder, proofs/round_trip
 
 import crc
 
