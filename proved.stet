@@ -19,3 +19,12 @@ pub fn decodes_to_what_was_sent(
   size = model.decode(wire[..wire_size], edit received)
   received[..size] == packet and wire_size <= packet.size + 1
 }
+
+// An exported model loads again, as the same model in every part.
+pub fn loads_as_exported(model: Model) -> Bool {
+  claim succeeds and result
+  claim never panics
+  claim terminates
+
+  Model.from_bytes(model.to_bytes()) == model
+}

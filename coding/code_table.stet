@@ -49,6 +49,9 @@ pub type CodeTable {
 }
   // The matches and the codes describe the same prefix code.
   claim agree(@shifts, @flipped_bits, @codes)
+  // Its lengths are all that it takes to make it again.
+  claim deal(lengths_in(@shifts[0], @codes))
+    == Arrays { shifts: @shifts, flipped_bits: @flipped_bits, codes: @codes }
 
 pub inline fn CodeTable.match_for(self, next: u8) -> Match {
   Match { shift: @shifts[next], flipped_bits: @flipped_bits[next] }
@@ -117,6 +120,11 @@ pub proof fn padding_is_no_code(coder: CodeTable) { claim coder.match_at(0).leng
 
 // Returns none unless the lengths make a complete code, in which any bits have exactly one meaning.
 pub fn CodeTable.of(lengths: Lengths) -> CodeTable? {
+  claim if result is some(made) { made.lengths() == lengths }
+  claim every other: CodeTable {
+    if other.lengths() == lengths { result == other }
+  }
+
   Arrays { shifts, flipped_bits, codes } = try deal(lengths)
   CodeTable { shifts, flipped_bits, codes }
 }
@@ -126,6 +134,8 @@ data Arrays { shifts: [MatchShift; code_space], flipped_bits: [u8; code_space], 
 
 fn deal(lengths: Lengths) -> Arrays? {
   claim if result is some(dealt) { agree(dealt.shifts, dealt.flipped_bits, dealt.codes) }
+  claim if result is some(dealt) { lengths_in(dealt.shifts[0], dealt.codes) == lengths }
+  claim never panics
 
   escaped_length = lengths.escape + 8
   var codes = [Code { bits: 0, length: escaped_length }; 256]
@@ -144,12 +154,17 @@ fn deal(lengths: Lengths) -> Arrays? {
   var free_end = code_space
   for length in 1..max_length + 1 {
     invariant escape_end <= free_end <= code_space and is_aligned(free_end, length - 1)
+    invariant every b in 0..256 { has_length(codes[b], lengths, b, length - 1) }
     invariant is_dealt(shifts, flipped_bits, codes, escaped_length, free_end)
 
     span = code_space >> length
     proof stays_aligned(free_end, length)
     for byte in 0..256 {
       invariant escape_end <= free_end <= code_space and is_aligned(free_end, length)
+      invariant every b in 0..256 {
+        has_length(codes[b], lengths, b, if b < byte { length } else { length - 1 })
+      }
+
       invariant is_dealt(shifts, flipped_bits, codes, escaped_length, free_end)
 
       if lengths.bytes[byte] != length { continue }
@@ -182,10 +197,21 @@ pub fn CodeTable.bits_for(self, counts: [Size; 256]) -> i128 {
 }
 
 // The lengths that the table was made from.
-pub fn CodeTable.lengths(self) -> Lengths {
-  var lengths = Lengths { escape: u8(@match_for(0).length() - 8), bytes: [0; 256] }
+pub fn CodeTable.lengths(self) -> Lengths { lengths_in(@shifts[0], @codes) }
+
+fn lengths_in(escape_shift: MatchShift, codes: [Code; 256]) -> Lengths {
+  require escape_shift <= 48
+  claim result.escape == 48 - escape_shift
+  claim every byte, code in codes {
+    result.bytes[byte]
+      == if result.escape > 0 and code.length <= max_length { code.length } else { 0 }
+  }
+
+  claim never panics
+
+  var lengths = Lengths { escape: 48 - escape_shift, bytes: [0; 256] }
   if lengths.escape == 0 { return lengths }
-  for byte, code in @codes {
+  for byte, code in codes {
     if code.length <= max_length { lengths.bytes[byte] = code.length }
   }
 

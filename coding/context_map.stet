@@ -42,6 +42,9 @@ const others_differ_flag = 0x80
 pub fn Slot.pack(self, contexts: [u8]) -> PackedSlot? {
   claim (result is none) == (Int(@first_context) + @field.mask >= contexts.size)
   claim if result is some(packed) { packed.describes(contexts) and packed.unpack() == self }
+  claim every packed: PackedSlot {
+    if packed.describes(contexts) and packed.unpack() == self { result == packed }
+  }
 
   own = try contexts.slice(@first_context, Int(@first_context) + @field.context_count())
   last = own[@field.mask]

@@ -5,7 +5,14 @@
 //
 // A packet is stored only if coding would make it longer.
 
-part decoder, encoder, format, saved_model, proofs/decoder, proofs/encoder, proofs/round_trip
+part decoder
+part encoder
+part format
+part saved_model
+part proofs/decoder
+part proofs/encoder
+part proofs/round_trip
+part proofs/saved_model
 
 import crc
 
@@ -31,7 +38,7 @@ pub type Model {
   // The decoder's shortcuts trust a slot's flags.
   claim every slot in @slots { slot.describes(@contexts) }
 
-// Whether every slot, context and table that's referred to exists.
+// Whether every slot, context and table that's referred to exists, and a file can count them.
 fn is_complete(
   kind_offset: u8,
   rows: [Row; 256],
@@ -40,6 +47,7 @@ fn is_complete(
   table_count: Size,
 ) -> Bool {
   kind_offset < slots.size
+    and max(slots.size, max(contexts.size, table_count)) <= u32.max_value()
     and rows.all(row => row.first <= row.last < slots.size)
     and slots.all(slot => Int(slot.first_context) + slot.mask < contexts.size)
     and contexts.all(number => number < table_count)
@@ -47,9 +55,25 @@ fn is_complete(
 
 // Returns none if the map refers to something that doesn't exist.
 pub fn assemble(take map: ContextMap, take tables: List<CodeTable>) -> Model? {
+  claim if result is some(model) { model.is_made_of(map, tables) }
+  claim every model: Model {
+    if model.is_made_of(map, tables) { result == model }
+  }
+
   ContextMap { kind_offset, rows, slots: unpacked, contexts: numbers } = take map
   var slots = List<PackedSlot>(), contexts = numbers
-  for slot in unpacked { slots.push(try slot.pack(contexts)) }
+  for number, slot in unpacked {
+    invariant slots.size == number
+    invariant every at, packed in slots {
+      packed.describes(contexts) and packed.unpack() == unpacked[at]
+    }
+
+    invariant every model: Model {
+      if model.is_made_of(old map, tables) { slots == model.slots[..number] }
+    }
+
+    slots.push(try slot.pack(contexts))
+  }
 
   // A list's spare room would be memory that the budget doesn't count.
   slots.shrink_to_fit()
@@ -57,6 +81,12 @@ pub fn assemble(take map: ContextMap, take tables: List<CodeTable>) -> Model? {
   tables.shrink_to_fit()
   if not is_complete(kind_offset, rows, slots, contexts, tables.size) { return none }
   Model { kind_offset, rows, slots, contexts, tables }
+}
+
+spec fn Model.is_made_of(self, map: ContextMap, tables: [CodeTable]) -> Bool {
+  (@kind_offset == map.kind_offset and @rows == map.rows and @contexts == map.contexts)
+    and (@tables == tables and @slots.size == map.slots.size)
+    and every at, slot in @slots { slot.unpack() == map.slots[at] }
 }
 
 // The table for a byte in this slot.

@@ -28,38 +28,94 @@ LoadError is Shown {
   }
 }
 
+// The format above, apart from the checksum.
+spec fn Model.saved_body(self) -> List<u8> {
+  @saved_header()
+    + @rows.flat_map(row => saved_row(row))
+    + @slots.flat_map(slot => saved_slot(slot.unpack()))
+    + @contexts
+    + @tables.flat_map(code_set => saved_table(code_set.lengths()))
+}
+
+spec fn Model.saved_header(self) -> List<u8> {
+  counts =
+    u32(@slots.size).le_bytes() + u32(@contexts.size).le_bytes() + u32(@tables.size).le_bytes()
+  signature.bytes + [@kind_offset] + counts
+}
+
+spec fn saved_row(row: Row) -> List<u8> { row.first.le_bytes() + row.last.le_bytes() }
+
+spec fn saved_slot(slot: Slot) -> List<u8> {
+  slot.first_context.le_bytes() + [slot.field.shift, slot.field.mask]
+}
+
+spec fn saved_table(lengths: Lengths) -> List<u8> { [lengths.escape] + lengths.bytes }
+
+spec fn Model.is_saved_as(self, saved: [u8]) -> Bool {
+  saved.size >= checksum_size
+    and saved[..saved.size - checksum_size] == @saved_body()
+    and saved.load_le32(saved.size - checksum_size)
+      == crc.crc32(0, saved[..saved.size - checksum_size])
+}
+
 // The model as bytes, to save or to send to the other end of a connection.
 pub fn Model.to_bytes(self) -> List<u8> {
+  claim @is_saved_as(result)
+  claim never panics
+  claim terminates
+
   var saved = copy signature.bytes
   saved.push(@kind_offset)
   for count in [@slots.size, @contexts.size, @tables.size] { saved.put_le32(u32(count)) }
 
-  for row in @rows {
+  prove saved == @saved_header()
+  for kind, row in @rows {
+    invariant saved == @saved_header() + @rows[..kind].flat_map(done => saved_row(done))
+
     saved.put_le16(row.first)
     saved.put_le16(row.last)
   }
 
-  for packed in @slots {
+  spec before_slots = saved
+  for number, packed in @slots {
+    invariant saved == before_slots + @slots[..number].flat_map(done => saved_slot(done.unpack()))
+
     slot = packed.unpack()
     saved.put_le16(slot.first_context)
     saved.extend([slot.field.shift, slot.field.mask])
   }
 
   saved.extend(@contexts)
-  for code_set in @tables {
+  spec before_tables = saved
+  for number, code_set in @tables {
+    invariant saved
+      == before_tables + @tables[..number].flat_map(done => saved_table(done.lengths()))
+
     lengths = code_set.lengths()
     saved.push(lengths.escape)
     saved.extend(lengths.bytes)
   }
 
+  prove saved == @saved_body()
   saved.put_le32(crc.crc32(0, saved))
   saved
 }
 
 // Loads what `to_bytes` returned. The model takes less than four times the bytes' size in memory.
 pub fn Model.from_bytes(saved: [u8]) -> Model fails LoadError {
+  claim every model: Model {
+    if model.is_saved_as(saved) { succeeds and result == model }
+  }
+
+  claim if succeeds { result.memory_size() < 4 * saved.size }
   claim never panics
   claim terminates
+
+  prove every model: Model {
+    if model.is_saved_as(saved) { model.is_laid_out_in(saved[..saved.size - checksum_size]) }
+  } by {
+    body_is_laid_out(model, saved[..saved.size - checksum_size])
+  }
 
   if not saved.starts_with(signature) { fail :unknown_format }
   if saved.size < header_size + checksum_size { fail :damaged }
@@ -70,6 +126,11 @@ pub fn Model.from_bytes(saved: [u8]) -> Model fails LoadError {
 
 fn parse_model(body: [u8]) -> Model? {
   require body.size >= header_size
+  claim every model: Model {
+    if model.is_laid_out_in(body) { result == model }
+  }
+
+  claim if result is some(model) { model.memory_size() < 4 * body.size }
 
   slot_count = Int(body.load_le32(5))
   context_count = Int(body.load_le32(9))
@@ -81,12 +142,17 @@ fn parse_model(body: [u8]) -> Model? {
 
   var rows = [Row { first: 0, last: 0 }; 256]
   for kind in 0..256 {
+    invariant every done in 0..kind { is_row_at(body, header_size + 4 * done, rows[done]) }
+
     at = header_size + 4 * kind
     rows[kind] = Row { first: body.load_le16(at), last: body.load_le16(at + 2) }
   }
 
   var slots = List<Slot>()
   for number in 0..slot_count {
+    invariant slots.size == number
+    invariant every done, slot in slots { is_slot_at(body, slots_at + done * slot_size, slot) }
+
     at = slots_at + number * slot_size
     field = Field { shift: try Shift.of(body[at + 2]), mask: body[at + 3] }
     slots.push(Slot { first_context: body.load_le16(at), field })
@@ -94,6 +160,11 @@ fn parse_model(body: [u8]) -> Model? {
 
   var tables = List<CodeTable>()
   for number in 0..table_count {
+    invariant tables.size == number
+    invariant every model: Model {
+      if model.is_laid_out_in(body) { tables == model.tables[..number] }
+    }
+
     at = tables_at + number * saved_table_size
     tables.push(try parse_table(body[at..at + saved_table_size]))
   }
@@ -104,6 +175,9 @@ fn parse_model(body: [u8]) -> Model? {
 
 fn parse_table(saved: [u8]) -> CodeTable? {
   require saved.size == saved_table_size
+  claim every other: CodeTable {
+    if saved == saved_table(other.lengths()) { result == other }
+  }
 
   var lengths = Lengths { escape: try Length.of(saved[0]), bytes: [0; 256] }
   for byte in 0..256 { lengths.bytes[byte] = try Length.of(saved[1 + byte]) }

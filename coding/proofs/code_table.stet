@@ -45,6 +45,17 @@ spec fn is_dealt(
     })
 }
 
+// Whether a byte's code has the right length, once the codes up to `longest` have been dealt.
+spec fn has_length(code: Code, lengths: Lengths, byte: Int, longest: Int) -> Bool {
+  require 0 <= byte < 256
+
+  if 1 <= lengths.bytes[byte] <= longest {
+    code.length == lengths.bytes[byte] and lengths.escape > 0
+  } else {
+    code.length == lengths.escape + 8
+  }
+}
+
 // The first bits of a window of max_length bits.
 spec fn prefix(next: Int, length: Int) -> Int {
   opaque
