@@ -1,7 +1,10 @@
 import random
+import sim
 
+import ../demo/traffic
 import ../tests/helpers { decoded, encoded }
 import ../training/huffman
+import ../training/trainer { Trainer }
 import ./code_table { Length, Lengths }
 import ./context_map { Field, Row, Slot }
 
@@ -317,4 +320,41 @@ test "a forged model that loads still decodes what it encodes" (
   model = Model.from_bytes(sealed(body)) catch :damaged { return }
   packet = bytes.map(byte => byte & 7)
   expect decoded(model, encoded(model, packet), packet.size) == packet
+}
+
+// What a value and all that it holds really take, as the compiler has laid them out.
+fn measured_size<T: Copy + Owned>(value: T) -> Int {
+  var kept: Box<T>? = none
+  size = sim.bytes_allocated(() => { kept = Box.of(copy value) })
+  expect kept is not none
+  size
+}
+
+test "each part of a model takes what the budget allows for it" {
+  model = small_model()
+  expect measured_size(model.tables[0]) == table_size
+  expect measured_size(model.slots[0]) == slot_size
+  expect measured_size(model.contexts[0]) == 1
+  expect measured_size(model.rows) == rows_size
+}
+
+// How much of bookkeeping_size a 64-bit build doesn't need.
+const unused_bookkeeping = 48
+
+fn expect_honest_size(take model: Model) {
+  expect measured_size(model) == model.memory_size() - unused_bookkeeping
+
+  // That measured a copy, which never has spare room. A list with none has to grow for a push.
+  var slots = take model.slots, contexts = take model.contexts, tables = take model.tables
+  expect sim.bytes_allocated(() => slots.push(slots[0])) > 0
+  expect sim.bytes_allocated(() => contexts.push(0)) > 0
+  expect sim.bytes_allocated(() => tables.push(tables[0])) > 0
+}
+
+test "a trained or loaded model takes no more memory than it says" {
+  budget = each(2186, 4096, 16_384)
+  var learner = Trainer.new()
+  for packet in traffic.capture(seed: 1, count: 200) { learner.add(packet) }
+  expect_honest_size(learner.train(budget))
+  expect_honest_size(Model.from_bytes(learner.train(budget).to_bytes()))
 }
