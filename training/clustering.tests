@@ -1,5 +1,6 @@
 import random
 
+import ../checks/hard_cases
 import ../tests/helpers { merged, random_counts }
 
 fn pool_of(histograms: [Histogram]) -> Pool {
@@ -111,7 +112,10 @@ fn plain_merges(take histograms: List<Histogram>) -> List<(Size, Size)> {
 
 // Few bits make many ties, and over 22 make some histograms too large for a tile.
 fn expect_plain_merges(edit rng: random.Rng, count: Size, bits: Size) {
-  histograms = List.filled_by(count, _ => Histogram.of(random_counts(edit rng, bits)))
+  expect_same_merges(List.filled_by(count, _ => Histogram.of(random_counts(edit rng, bits))))
+}
+
+fn expect_same_merges(histograms: List<Histogram>) {
   var merger = Merger.new(pool_of(histograms))
   for (first, second) in plain_merges(histograms) {
     merger.merge_cheapest()
@@ -129,4 +133,11 @@ test "they still are once shortlists overflow and shelves have gaps" {
   bits = each(1, 2, 4, 8, 14, 27)
   var rng = random.new(bits)
   expect_plain_merges(edit rng, 250, bits)
+}
+
+test "near ties are merged in order, even as clusters outgrow their tiles" (seed: u32) {
+  var rng = random.new(seed)
+  histograms = hard_cases.family(edit rng, 12)
+  expect_cheapest_merges(histograms)
+  expect_same_merges(histograms)
 }

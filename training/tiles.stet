@@ -6,6 +6,7 @@
 // and with a rough logarithm.
 
 import ./histogram { Histogram, Outline, units_per_bit }
+import ./rough_log { log_scale, rough_weight, scaled_log }
 
 pub const lane_count = 16
 
@@ -196,22 +197,4 @@ inline fn merged_weights<n>(rows: [Row; n], counts: [Count; n]) -> Lanes {
 // Unlike `max`, this is one instruction, since it ignores NaNs.
 inline fn larger(a: F32, b: F32) -> F32 {
   if a > b { a } else { b }
-}
-
-inline fn rough_weight(count: F32) -> F32 { count * scaled_log(count) / log_scale }
-
-const log_scale = F32(1 << 23)
-const bits_of_one = u32(0x3f80_0000)
-
-// Returns log_scale * log2(count), or a finite number for 0. A float's bits are nearly that
-// already, and a polynomial in its mantissa corrects them to within 0.0001 of the logarithm.
-inline fn scaled_log(count: F32) -> F32 {
-  bits = count.bits()
-  mantissa = F32.from_bits((bits & 0x7f_ffff) | bits_of_one)
-  nearly = F32(i32.wrap(bits -% (bits_of_one + 12_690_745)))
-  (-0.08161581 * log_scale)
-    .mul_add(mantissa, 0.64514239 * log_scale)
-    .mul_add(mantissa, -2.12067518 * log_scale)
-    .mul_add(mantissa, 3.07009084 * log_scale)
-    .mul_add(mantissa, nearly)
 }
