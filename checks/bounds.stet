@@ -1,0 +1,89 @@
+// Checks the clustering's bounds as a real build works them out, since tests run vector code a lane
+// at a time. test/vectors.sh builds it for each kind of processor, and compares what it prints.
+
+import crc
+import packetcode { Trainer }
+import parallel
+import random
+
+import ../bench/server_traffic { Server }
+import ../training/pool { Lead, Pool }
+import ../training/rough_log { log_error, log_scale, scaled_log }
+import ../training/shelf { section_count }
+import ./hard_cases
+
+fn main() {
+  Console.print(
+    "logarithms: {checksum(parallel.filled_by(32, octave => check_octave(octave - 1)))}"
+  )
+  Console.print("bounds: {checksum(parallel.filled_by(1500, check_family))}")
+  Console.print("models: {model_checksums()}")
+}
+
+fn checksum(parts: [u64]) -> u32 {
+  crc.crc32(0, parts.flat_map(part => copy part.le_bytes()[..]))
+}
+
+inline fn mixed(hash: u64, value: u64) -> u64 { hash *% 1_000_003 +% value }
+
+// Tries every F32 from 2^power to twice that. Counts and their halves go from 2^-1 to 2^31.
+simd fn check_octave(power: Int) -> u64 {
+  var hash = u64(0)
+  for step in 0..=1 << 23 {
+    count = F32.from_bits(u32(((127 + power) << 23) + step))
+    rough = scaled_log(count)
+    error = F64(rough) / F64(log_scale) - F64(count).log2()
+    if not (error.abs() < log_error) { panic("the rough logarithm of {count} is off by {error}") }
+    hash = mixed(hash, rough.bits())
+  }
+
+  hash
+}
+
+// Searches a pool in both directions, with reaches that tie exactly with some merges' costs.
+fn check_family(seed: Int) -> u64 {
+  var rng = random.new(seed), all = Pool.new(), hash = u64(0)
+  family = hard_cases.family(edit rng, 36)
+  for one in family { all.push(one) }
+
+  for index, one in family {
+    costs = family.map(other => one.merge_cost(other))
+    reach = costs[rng.below(costs.size)]
+    for earlier in 0..index { all.set_reach(earlier, all.section(index), costs[earlier]) }
+
+    var leads = all.earlier_leads(index)
+    for section in 0..section_count {
+      all.visit_later(index, section, lead => {
+        leads.push(lead)
+        reach
+      })
+    }
+
+    for lead in leads {
+      if lead.bound > costs[lead.index] { panic("a bound is too high, with seed {seed}") }
+      hash = mixed(hash, u64.wrap(lead.bound))
+    }
+
+    for other, cost in costs {
+      is_in_reach = other < index or (other > index and cost <= reach)
+      if is_in_reach and not leads.any(lead => lead.index == other) {
+        panic("a merge was passed over, with seed {seed}")
+      }
+    }
+  }
+
+  hash
+}
+
+fn model_checksums() -> List<u32> {
+  var server = Server.new(seed: 1), trainer = Trainer.new(), packet = List<u8>()
+  for _ in 0..20_000 {
+    server.next(edit packet)
+    trainer.add(packet)
+  }
+
+  [4, 16, 32].map(kibibytes => {
+    saved = trainer.train(kibibytes * 1024).to_bytes()
+    saved.load_le32(saved.size - 4)
+  })
+}
