@@ -73,7 +73,7 @@ fn search(histograms: Pool, index: Size, section: Section) -> Shortlist {
   histograms.visit_later(index, section, lead => {
     var entry = Entry { cost: lead.bound, partner: u32(lead.index), is_exact: false }
     if found.is_beaten_by(entry) {
-      (entry.cost, entry.is_exact) = (histograms.merge_cost(index, lead.index), true)
+      entry = entry.made_exact(histograms.merge_cost(index, lead.index))
     }
 
     found.add(entry)
@@ -135,7 +135,7 @@ fn Merger.merge(edit self, first: Size, second: Size) {
     edit earlier = @prospects[lead.index]
     var entry = Entry { cost: lead.bound, partner: u32(second), is_exact: false }
     if entry.cost <= @costs.get(lead.index) {
-      (entry.cost, entry.is_exact) = (@pool.merge_cost(second, lead.index), true)
+      entry = entry.made_exact(@pool.merge_cost(second, lead.index))
     }
 
     if entry.cost <= @costs.get(lead.index) {

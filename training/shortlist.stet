@@ -11,6 +11,12 @@ pub inline fn Entry.is_before(self, other: Entry) -> Bool {
   @cost < other.cost or (@cost == other.cost and @partner < other.partner)
 }
 
+// A bound that's too high would have other merges passed over, with no sign but this one.
+pub inline fn Entry.made_exact(self, cost: Int) -> Entry {
+  if @cost > cost { panic("a bound is never above the exact cost") }
+  Entry { cost, partner: @partner, is_exact: true }
+}
+
 const no_limit = Entry { cost: Int.max_value(), partner: 0, is_exact: false }
 
 // The entries are in order. No merge that was added and then left out comes before `limit`.
@@ -71,7 +77,7 @@ pub inline fn Shortlist.front(self) -> Entry {
 pub fn Shortlist.correct_front(edit self, exact_cost: Int) {
   require not @is_empty()
 
-  partner = @entries[0].partner
-  @retain(entry => entry.partner != partner)
-  @add(Entry { cost: exact_cost, partner, is_exact: true })
+  exact = @entries[0].made_exact(exact_cost)
+  @retain(entry => entry.partner != exact.partner)
+  @add(exact)
 }
