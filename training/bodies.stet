@@ -13,8 +13,11 @@ pub type Bodies { kind: u8, blocks: List<Block> = [], by_size: List<Size> = [] }
 
 pub fn Bodies.new(kind: u8) -> Bodies { Bodies { kind } }
 
+pub spec fn Bodies.count(self) -> Int { @by_size.sum() }
+
 pub fn Bodies.add(edit self, body: [u8]) {
   require not body.is_empty()
+  claim @count() == (old self).count() + 1
 
   if @by_size.size <= body.size { @by_size.grow_to(body.size + 1, 0) }
   @by_size[body.size] += 1
@@ -88,6 +91,8 @@ pub fn Bodies.tally_columns_from(self, first: Size, edit tally: Tally) {
   }
 
   while not longer.is_empty() {
+    decreases (1 << 56) - position  // No body is longer than that.
+
     var kept: Size = 0
     for number in 0..longer.size {
       body = longer[number]

@@ -20,8 +20,7 @@ pub fn cluster(take histograms: Pool, limit: Size) -> Clusters {
   claim result.histograms.size <= limit
 
   var merger = Merger.new(histograms)
-  while merger.live.size > limit { merger.merge_cheapest() }
-  merger.clusters()
+  merger.merge_down_to(limit)
 }
 
 // Time is counted in merges. What was found out about a partner holds until the partner changes.
@@ -42,6 +41,7 @@ type Merger {
   live: List<Size>,  // The clusters that haven't been merged into another, in order.
   now: Size = 0,
 }
+  claim every time in @changed_at { time <= @now }
 
 const no_merge = Int.max_value()
 
@@ -64,13 +64,19 @@ fn Merger.new(take histograms: Pool) -> Merger {
 }
 
 fn search_all(histograms: Pool, index: Size) -> [Shortlist; section_count] {
+  claim terminates
+
   [search(histograms, index, 0), search(histograms, index, 1)]
 }
 
 // Lists the cheapest merges of a cluster with later ones. The first entry's cost is exact.
 fn search(histograms: Pool, index: Size, section: Section) -> Shortlist {
+  claim result.work_left() == 0
+
   var found = Shortlist.new()
   histograms.visit_later(index, section, lead => {
+    invariant found.work_left() == 0
+
     var entry = Entry { cost: lead.bound, partner: u32(lead.index), is_exact: false }
     if found.is_beaten_by(entry) {
       entry = entry.made_exact(histograms.merge_cost(index, lead.index))
@@ -83,10 +89,21 @@ fn search(histograms: Pool, index: Size, section: Section) -> Shortlist {
   found
 }
 
+fn Merger.merge_down_to(edit self, limit: Size) -> Clusters {
+  require limit >= 1
+  claim result.histograms.size == min(old @live.size, limit)
+  claim terminates
+
+  while @live.size > limit { @merge_cheapest() }
+  @clusters()
+}
+
 fn Merger.merge_cheapest(edit self) {
   require @live.size >= 2
 
   loop {
+    decreases @prospects.count(own => own.chosen_at < @now)
+
     first = @costs.winner()
     second = @prospects[first].partner
     if @changed_at[second] <= @prospects[first].chosen_at { return @merge(first, second) }
@@ -96,12 +113,22 @@ fn Merger.merge_cheapest(edit self) {
 
 // Finds the candidate for a cluster that isn't the last.
 fn Merger.choose_partner(edit self, index: Size) {
+  claim @prospects.size == old @prospects.size
+  claim every at, own in @prospects {
+    own.chosen_at == if at == index { @now } else { (old @prospects)[at].chosen_at }
+  }
+
+  claim terminates
+
   for section in 0..section_count { @drop_changed_partners(index, section) }
   edit own = @prospects[index]
   loop {
+    decreases own.shortlists[0].work_left() + own.shortlists[1].work_left()
+
     section = Int(own.shortlists[1].front().is_before(own.shortlists[0].front()))
     edit leading = own.shortlists[section]
     if leading.is_empty() {
+      if leading.is_exhausted() { panic("a cluster that isn't the last has a partner") }
       leading = search(@pool, index, section)
     } else if not leading.front().is_exact {
       leading.correct_front(@pool.merge_cost(index, leading.front().partner))

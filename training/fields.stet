@@ -14,6 +14,9 @@ data Offer { field: Field, saving: F64 }
 // A context has to save at least the byte that it takes.
 const lowest_price = 8.0
 
+// After so many rises, a context costs more bits than samples that fit in memory could save.
+const price_steps = 500
+
 // How many samples a context needs before they count for as much as the rest of its slot.
 const prior_weight = 16.0
 
@@ -26,10 +29,14 @@ type Findings { offers: [Offer; 9], counts: List<SmallCount> }
 
 pub type Survey { slots: List<Findings> }
 
+pub spec fn Survey.slot_count(self) -> Int { @slots.size }
+
 // Slots are taken in batches, which share a tally.
 const batch_size = 8
 
 pub fn Survey.of(slot_count: Size, count: pure fn(Size, edit Tally) -> List<PairCount>) -> Survey {
+  claim result.slot_count() == slot_count
+
   batches = parallel.filled_by(slot_count.ceil_div(batch_size), batch => {
     var tally = Tally.new()
     first = batch * batch_size
@@ -40,11 +47,22 @@ pub fn Survey.of(slot_count: Size, count: pure fn(Size, edit Tally) -> List<Pair
   })
 
   var slots = List<Findings>()
-  for batch in take batches { slots.append(batch) }
+  prove every number, batch in batches {
+    batch.size == min(slot_count - number * batch_size, batch_size)
+  }
+
+  for number, batch in take batches {
+    invariant slots.size == min(number * batch_size, slot_count)
+
+    slots.append(batch)
+  }
+
   Survey { slots }
 }
 
 fn examine(take counts: List<PairCount>, edit tally: Tally) -> Findings {
+  claim terminates
+
   offers = best_of_each_width(counts, edit tally)
 
   // A higher price never chooses a wider field.
@@ -83,14 +101,18 @@ pub fn Survey.slot_counts(self, slot: Size) -> [Size; 256] {
 // Returns a field for each slot, with at most context_limit contexts among them.
 pub fn Survey.choose(self, context_limit: Size) -> List<Field> {
   require context_limit >= @slots.size
+  claim result.size == @slot_count()
+  claim result.size <= result.sum(field => field.context_count()) <= context_limit
 
   // Raises the price of a context, in bits, until the slots ask for few enough of them.
   var price = lowest_price
-  loop {
+  for _ in 0..price_steps {
     fields = @slots.map(slot => best_at_price(slot.offers, price))
     if fields.sum(field => field.context_count()) <= context_limit { return fields }
     price *= 1.1
   }
+
+  List.filled(@slots.size, Field { shift: 0, mask: 0 })
 }
 
 fn best_at_price(offers: [Offer; 9], price: F64) -> Field {

@@ -26,6 +26,8 @@ pub fn Pool.new() -> Pool { Pool { shelves: List.filled(shelf_count, Shelf.new()
 
 // Adds a histogram, with the next index.
 pub fn Pool.push(edit self, added: Histogram) {
+  claim terminates
+
   (index, number) = (@members.size, shelf.shelf_for(added.outline))
   spot = @shelves[number].take_spot(index)
   @members.push(Member { outline: added.outline, shelf: number, spot })

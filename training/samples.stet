@@ -7,6 +7,8 @@ import ./pairs { Pair, PairCount, Tally }
 // `header` has the bytes at each position up to and including the kind.
 pub type Samples { pub readonly kind_offset: u8, header: List<List<Pair>>, kinds: List<Bodies> }
   where header.size == Int(kind_offset) + 1 and kinds.size == 256
+  // Every sample has a place in the header, so counting the samples can't overflow.
+  claim every kind in @kinds { kind.count() <= @header[0].size }
 
 pub fn Samples.new(kind_offset: u8) -> Samples {
   Samples {
@@ -19,6 +21,8 @@ pub fn Samples.new(kind_offset: u8) -> Samples {
 pub fn Samples.add(edit self, packet: [u8]) {
   var previous = u8(0)
   for position, byte in packet.first_items(@header.size) {
+    invariant @header[0].size == old @header[0].size + min(position, 1)
+
     @header[position].push(Pair { previous, byte })
     previous = byte
   }
@@ -36,6 +40,7 @@ pub data Layout { kind_offset: u8, rows: [Row; 256], slots: List<Extent> }
 
 pub fn Samples.lay_out(self, slot_limit: Size) -> Layout {
   require @fewest_slots() <= slot_limit <= max_slots
+  claim terminates
 
   var slots = List.filled_by(@header.size, position => Extent.header(position))
   var rows = [Row { first: u16(slots.size), last: u16(slots.size) }; 256]
@@ -53,6 +58,8 @@ pub fn Samples.lay_out(self, slot_limit: Size) -> Layout {
 // Counts a slot's bytes, by kind, then by position and then by sample. The order of the counts
 // decides how sums of floats are rounded, so another order could give another model.
 pub fn Samples.count(self, layout: Layout, slot: Size, edit tally: Tally) -> List<PairCount> {
+  claim terminates
+
   match layout.slots[slot] {
     :header(position) => {
       for pair in @header[position] { tally.add(pair) }

@@ -36,6 +36,11 @@ pub inline fn Shortlist.is_beaten_by(self, entry: Entry) -> Bool {
 }
 
 pub fn Shortlist.add(edit self, entry: Entry) {
+  claim if entry.is_exact { @bound_count() <= (old self).bound_count() }
+  claim if (old self).work_left() == 0 and (entry.is_exact or not (old self).is_beaten_by(entry)) {
+    @work_left() == 0
+  }
+
   if not entry.is_before(@limit) { return }
   if @size == capacity {
     if @entries[capacity - 1].is_before(entry) {
@@ -58,14 +63,32 @@ pub fn Shortlist.add(edit self, entry: Entry) {
 }
 
 pub fn Shortlist.retain(edit self, is_kept: fn(Entry) -> Bool) {
+  claim @entries[..@size] == (old @entries)[..old @size].filter(entry => is_kept(entry))
+
   var kept = 0
   for at in 0..@size {
+    invariant 0 <= kept <= at and @entries[at..] == (old @entries)[at..]
+    invariant @entries[..kept] == (old @entries)[..at].filter(entry => is_kept(entry))
+
     @entries[kept] = @entries[at]
     kept += Int(is_kept(@entries[at]))
   }
 
   @size = kept
 }
+
+// Whether it's empty, and nothing was left out of it.
+pub fn Shortlist.is_exhausted(self) -> Bool { @size == 0 and @limit == no_limit }
+
+// The most corrections and searches that it can take for the front to be exact, or for none to be
+// left.
+pub spec fn Shortlist.work_left(self) -> Int {
+  claim result >= 0
+
+  if @is_exhausted() or (@size > 0 and @entries[0].is_exact) { 0 } else { 1 + @bound_count() }
+}
+
+spec fn Shortlist.bound_count(self) -> Int { @entries[..@size].count(entry => not entry.is_exact) }
 
 pub fn Shortlist.is_empty(self) -> Bool { @size == 0 }
 
@@ -76,8 +99,10 @@ pub inline fn Shortlist.front(self) -> Entry {
 
 pub fn Shortlist.correct_front(edit self, exact_cost: Int) {
   require not @is_empty()
+  claim if not (old self).front().is_exact { @work_left() < (old self).work_left() }
 
   exact = @entries[0].made_exact(exact_cost)
   @retain(entry => entry.partner != exact.partner)
+  prove if not (old self).front().is_exact { @bound_count() < (old self).bound_count() }
   @add(exact)
 }

@@ -29,7 +29,12 @@ pub type Trainer { samples: Samples }
 // A packet's kind is its byte at kind_offset.
 pub fn Trainer.new(kind_offset: u8 = 0) -> Trainer { Trainer { samples: Samples.new(kind_offset) } }
 
-pub fn Trainer.add(edit self, packet: [u8]) { @samples.add(packet) }
+pub fn Trainer.add(edit self, packet: [u8]) {
+  claim never panics
+  claim terminates
+
+  @samples.add(packet)
+}
 
 // Returns a model of the samples so far, which takes at most `budget` bytes of memory.
 pub fn Trainer.train(self, budget: Size = default_budget) -> Model fails BudgetTooSmall {
@@ -67,13 +72,20 @@ pub fn Trainer.train(self, budget: Size = default_budget) -> Model fails BudgetT
 // better use depends on the traffic, so this keeps halving the contexts while that could free a
 // table.
 fn choices(survey: Survey, slot_count: Size, budget: Size, spare: Size) -> List<List<Field>> {
+  proved require slot_count == survey.slot_count()
+  claim terminates
+
   var all = List<List<Field>>(), context_limit = min(slot_count + spare / 2, max_contexts)
   most_tables = table_room(budget, slot_count, slot_count)
   loop {
+    invariant context_limit >= 0
+    decreases context_limit
+
     chosen = survey.choose(context_limit)
     context_count = chosen.sum(field => field.context_count())
     all.push(chosen)
     if table_room(budget, slot_count, context_count) == most_tables { return all }
+    prove slot_count < context_count <= context_limit
     context_limit = (slot_count + context_count) / 2
   }
 }
@@ -132,6 +144,8 @@ const no_counts: [Size; 256] = [0; 256]
 type Source = histogram(Size) | whole_slot(Size)
 
 fn table_for(counts: [Size; 256]) -> CodeTable {
+  claim terminates
+
   CodeTable.of(huffman.best_lengths(counts)) else panic("a Huffman code is complete")
 }
 
