@@ -1,5 +1,6 @@
 // Keeps the bodies of one kind's samples. A body is the bytes after the kind, and isn't empty.
 
+import ./counting { add_count }
 import ./pairs { Pair, Tally }
 
 // With blocks, nothing has to be moved as the samples grow, and little room is spare.
@@ -7,9 +8,11 @@ const block_size = 1 << 15
 
 // Whole bodies, end to end. One that's over block_size has a block to itself.
 type Block { bytes: List<u8> = [], starts: List<u16> = [] }
+  claim every start in @starts { start < @bytes.size }
 
 // `by_size` counts the bodies of each size.
 pub type Bodies { kind: u8, blocks: List<Block> = [], by_size: List<Size> = [] }
+  claim @by_size.last() != 0
 
 pub fn Bodies.new(kind: u8) -> Bodies { Bodies { kind } }
 
@@ -38,15 +41,25 @@ pub fn Bodies.add(edit self, body: [u8]) {
 
 // How many bodies have a byte at each position.
 pub fn Bodies.column_sizes(self) -> List<Size> {
-  var left: Size = @by_size.sum()
-  @by_size.first_items(max(@by_size.size - 1, 0)).map(count => {
-    left -= count
-    left
-  })
+  proved require @count() <= 1 << 56
+  claim every size in result { size > 0 }
+  claim never panics
+
+  var sizes = List<Size>(), left: Size = @by_size.sum()
+  for position in 0..max(@by_size.size - 1, 0) {
+    invariant left == @by_size[position..].sum()
+
+    left -= @by_size[position]
+    sizes.push(left)
+  }
+
+  sizes
 }
 
 // Counts the bytes at one position.
 pub fn Bodies.tally_column(self, position: Size, edit tally: Tally) {
+  claim never panics except [add_count]
+
   var found = List<Pair>()
   for block in @blocks {
     if position == 0 {
@@ -68,6 +81,9 @@ pub fn Bodies.tally_column(self, position: Size, edit tally: Tally) {
 // and then keeps it or doesn't. It returns how many it kept.
 fn Block.copy_column(self, position: Size, edit found: [Pair]) -> Size {
   require 1 <= position < @bytes.size
+  proved require found.size >= @starts.size
+  claim result <= @starts.size
+  claim never panics
 
   var count: Size = 0
   @each_span((start, end) => {
@@ -81,6 +97,8 @@ fn Block.copy_column(self, position: Size, edit found: [Pair]) -> Size {
 
 // Counts the bytes from a position on, a whole column at a time.
 pub fn Bodies.tally_columns_from(self, first: Size, edit tally: Tally) {
+  claim never panics except [add_count]
+
   if first == 0 { @tally_column(0, edit tally) }
   var position = max(first, 1), longer = List<[u8]>()
   for block in @blocks {
@@ -91,10 +109,14 @@ pub fn Bodies.tally_columns_from(self, first: Size, edit tally: Tally) {
   }
 
   while not longer.is_empty() {
+    invariant position >= 1 and every body in longer { position < body.size }
     decreases (1 << 56) - position  // No body is longer than that.
 
     var kept: Size = 0
     for number in 0..longer.size {
+      invariant kept <= number and every at in 0..kept { position + 1 < longer[at].size }
+      invariant every body in longer { position < body.size }
+
       body = longer[number]
       tally.add(Pair { previous: body[position - 1], byte: body[position] })
       longer[kept] = body

@@ -6,6 +6,7 @@
 import parallel
 
 import ../coding/context_map { Field }
+import ./counting { add_count, total_count }
 import ./pairs { Pair, PairCount, Tally }
 
 // A field, and the bits that it's expected to save on as much traffic as was sampled.
@@ -38,12 +39,8 @@ pub fn Survey.of(slot_count: Size, count: pure fn(Size, edit Tally) -> List<Pair
   claim result.slot_count() == slot_count
 
   batches = parallel.filled_by(slot_count.ceil_div(batch_size), batch => {
-    var tally = Tally.new()
     first = batch * batch_size
-    List.filled_by(min(slot_count - first, batch_size), number => {
-      counts = count(first + number, edit tally)
-      examine(counts, edit tally)
-    })
+    examine_batch(first, min(slot_count - first, batch_size), count)
   })
 
   var slots = List<Findings>()
@@ -60,7 +57,22 @@ pub fn Survey.of(slot_count: Size, count: pure fn(Size, edit Tally) -> List<Pair
   Survey { slots }
 }
 
+fn examine_batch(
+  first: Size,
+  size: Size,
+  count: pure fn(Size, edit Tally) -> List<PairCount>,
+) -> List<Findings> {
+  claim result.size == size
+
+  var tally = Tally.new()
+  List.filled_by(size, number => {
+    counts = count(first + number, edit tally)
+    examine(counts, edit tally)
+  })
+}
+
 fn examine(take counts: List<PairCount>, edit tally: Tally) -> Findings {
+  claim never panics except [add_count]
   claim terminates
 
   offers = best_of_each_width(counts, edit tally)
@@ -73,8 +85,9 @@ fn examine(take counts: List<PairCount>, edit tally: Tally) -> Findings {
   }
 
   narrow(edit counts, Field { shift: 0, mask: useful_bits }, edit tally)
-  var kept = List<SmallCount>()
-  kept.reserve(counts.sum(entry => entry.count.ceil_div(0xffff)))
+  var kept = List<SmallCount>(), room: Size = 0
+  for entry in counts { add_count(edit room, entry.count.ceil_div(0xffff)) }
+  kept.reserve(room)
   for entry in counts {
     for done in 0..entry.count by 0xffff {
       kept.push(SmallCount { pair: entry.pair, count: u16(min(entry.count - done, 0xffff)) })
@@ -86,9 +99,13 @@ fn examine(take counts: List<PairCount>, edit tally: Tally) -> Findings {
 
 // How often each byte occurs in each of a slot's contexts, for a field that `choose` gave it.
 pub fn Survey.context_counts(self, slot: Size, field: Field) -> List<[Size; 256]> {
+  require slot < @slots.size
+  claim result.size == field.context_count()
+  claim never panics except [add_count]
+
   var counts = List<[Size; 256]>.filled(field.context_count(), [0; 256])
   for entry in @slots[slot].counts {
-    counts[field.read(entry.pair.previous)][entry.pair.byte] += entry.count
+    add_count(edit counts[field.read(entry.pair.previous)][entry.pair.byte], entry.count)
   }
 
   counts
@@ -103,6 +120,7 @@ pub fn Survey.choose(self, context_limit: Size) -> List<Field> {
   require context_limit >= @slots.size
   claim result.size == @slot_count()
   claim result.size <= result.sum(field => field.context_count()) <= context_limit
+  claim never panics
 
   // Raises the price of a context, in bits, until the slots ask for few enough of them.
   var price = lowest_price
@@ -121,12 +139,14 @@ fn best_at_price(offers: [Offer; 9], price: F64) -> Field {
 }
 
 fn best_of_each_width(counts: [PairCount], edit tally: Tally) -> [Offer; 9] {
+  claim every offer in result { offer.field.mask << offer.field.shift <= 255 }
+
   var best = [Offer { field: Field { shift: 0, mask: 0 }, saving: 0.0 }; 9]
   if counts.all(entry => entry.pair.previous == counts[0].pair.previous) { return best }
 
   // Every byte is given half a sample, so that none is impossible.
   in_slot = pairs.byte_counts(counts)
-  total = in_slot.sum()
+  total = total_count(in_slot)
   var odds = [Odds { chance: 0.0, length: 0.0 }; 256]
   for byte, count in in_slot {
     if count == 0 { continue }
@@ -176,8 +196,10 @@ const run_size = 256
 // Predicts each sample from all the others, with its context and without it. Leaving the sample
 // itself out is what stops a context with one sample from looking like a perfect predictor.
 simd fn expected_saving(by_context: [PairCount], in_slot: [Odds; 256]) -> F64 {
-  var context_totals = [0; 256]
-  for entry in by_context { context_totals[entry.pair.previous] += entry.count }
+  var context_totals: [Size; 256] = [0; 256]
+  for entry in by_context {
+    add_count(edit context_totals[entry.pair.previous], entry.count)
+  }
 
   // The logarithms have a loop to themselves, so that it can use vectors.
   var saving = 0.0, values = [0.0; run_size]

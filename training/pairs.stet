@@ -1,7 +1,9 @@
 // Counts bytes by the byte that precedes them.
 
+import ./counting { add_count }
+
 pub data Pair { previous: u8, byte: u8 }
-pub data PairCount { pair: Pair, count: Size }
+pub data PairCount { pair: Pair, count: Size where it > 0 }
 
 const pair_count = 256 * 256
 
@@ -9,6 +11,10 @@ const pair_count = 256 * 256
 // The first seen_count of `seen` are the cells in use. It has room for one more.
 pub type Tally { cells: List<Size>, seen: List<u16>, seen_count: Size }
   where cells.size == pair_count and seen.size == pair_count + 1
+  claim @seen_count == @cells.count(count => count > 0)
+  claim every at in 0..@seen_count {
+    @cells[@seen[at]] > 0 and every earlier in 0..at { @seen[earlier] != @seen[at] }
+  }
 
 pub fn Tally.new() -> Tally {
   Tally { cells: List.filled(pair_count, 0), seen: List.filled(pair_count + 1, 0), seen_count: 0 }
@@ -21,7 +27,7 @@ pub inline fn Tally.add(edit self, pair: Pair, count: Size = 1) {
   cell = 256 * Int(pair.previous) + pair.byte
   @seen[@seen_count] = u16(cell)
   @seen_count += Int(@cells[cell] == 0)
-  @cells[cell] += count
+  add_count(edit @cells[cell], count)
 }
 
 // Returns the count of each pair, in the order that they were first added, and starts again from
@@ -35,7 +41,10 @@ pub fn Tally.drain(edit self) -> List<PairCount> {
 pub fn Tally.drain_into(edit self, edit counts: List<PairCount>) {
   counts.clear()
   counts.reserve(@seen_count)
-  for cell in @seen[..@seen_count] {
+  for done, cell in @seen[..@seen_count] {
+    invariant @cells.count(count => count > 0) == @seen_count - done
+    invariant every at in done..@seen_count { @cells[@seen[at]] > 0 }
+
     pair = Pair { previous: u8(cell >> 8), byte: u8.wrap(cell) }
     counts.push(PairCount { pair, count: replace(edit @cells[cell], 0) })
   }
@@ -46,6 +55,6 @@ pub fn Tally.drain_into(edit self, edit counts: List<PairCount>) {
 // How often each byte occurs, whatever precedes it.
 pub fn byte_counts(counts: [PairCount]) -> [Size; 256] {
   var totals: [Size; 256] = [0; 256]
-  for entry in counts { totals[entry.pair.byte] += entry.count }
+  for entry in counts { add_count(edit totals[entry.pair.byte], entry.count) }
   totals
 }

@@ -2,6 +2,7 @@
 
 import ../coding/context_map { Row, max_slots }
 import ./bodies { Bodies }
+import ./counting { add_count }
 import ./pairs { Pair, PairCount, Tally }
 
 // `header` has the bytes at each position up to and including the kind.
@@ -36,16 +37,37 @@ pub fn Samples.fewest_slots(self) -> Size { @header.size + 1 }
 // The bytes that a slot codes. A row's last slot has all the columns that are left.
 pub type Extent = header(Size) | kinds_without_rows | column(u8, Size) | columns_from(u8, Size)
 
-pub data Layout { kind_offset: u8, rows: [Row; 256], slots: List<Extent> }
+pub type Layout {
+  pub readonly kind_offset: u8,
+  pub readonly rows: [Row; 256],
+  pub readonly slots: List<Extent>,
+}
+  claim is_complete(@kind_offset, @rows, @slots)
+
+// Whether every slot and header position that's referred to exists.
+spec fn is_complete(kind_offset: u8, rows: [Row; 256], slots: [Extent]) -> Bool {
+  kind_offset < slots.size
+    and (every row in rows { row.first <= row.last < slots.size })
+    and every slot in slots {
+      if slot is :header(position) { position <= kind_offset }
+    }
+}
 
 pub fn Samples.lay_out(self, slot_limit: Size) -> Layout {
   require @fewest_slots() <= slot_limit <= max_slots
+  claim result.kind_offset == @kind_offset
+  claim @fewest_slots() <= result.slots.size <= slot_limit
+  claim never panics
   claim terminates
 
   var slots = List.filled_by(@header.size, position => Extent.header(position))
   var rows = [Row { first: u16(slots.size), last: u16(slots.size) }; 256]
   slots.push(:kinds_without_rows)
-  for kind, row_size in @row_sizes(slot_limit - @fewest_slots()) {
+  sizes = @row_sizes(slot_limit - @fewest_slots())
+  for kind, row_size in sizes {
+    invariant slots.size == @fewest_slots() + sizes[..kind].sum()
+    invariant is_complete(@kind_offset, rows, slots)
+
     if row_size == 0 { continue }
     rows[kind] = Row { first: u16(slots.size), last: u16(slots.size + row_size - 1) }
     for position in 0..row_size - 1 { slots.push(:column(u8(kind), position)) }
@@ -58,6 +80,8 @@ pub fn Samples.lay_out(self, slot_limit: Size) -> Layout {
 // Counts a slot's bytes, by kind, then by position and then by sample. The order of the counts
 // decides how sums of floats are rounded, so another order could give another model.
 pub fn Samples.count(self, layout: Layout, slot: Size, edit tally: Tally) -> List<PairCount> {
+  require layout.kind_offset == @kind_offset, slot < layout.slots.size
+  claim never panics except [add_count]
   claim terminates
 
   match layout.slots[slot] {
@@ -79,10 +103,21 @@ pub fn Samples.count(self, layout: Layout, slot: Size, edit tally: Tally) -> Lis
 // Shares out slots among the kinds, by how many samples reach each position. Early positions count
 // for more, or one busy kind of long packet could take every slot.
 fn Samples.row_sizes(self, slot_count: Size) -> [Size; 256] {
+  claim result.sum() <= slot_count
+  claim never panics
+
   columns = @kinds.map(kind => kind.column_sizes())
   var sizes: [Size; 256] = [0; 256]
   var bids = columns.map(own => bid(own, 0))
-  for _ in 0..min(slot_count, columns.sum(own => own.size)) {
+  for given in 0..min(slot_count, columns.sum(own => own.size)) {
+    invariant sizes.sum() == given and bids.size == 256
+    invariant every kind, own in columns {
+      sizes[kind] <= own.size
+        and bids[kind] >= 0.0
+        and (bids[kind] > 0.0) == (sizes[kind] < own.size)
+    }
+
+    prove any other in 0..256 { sizes[other] < columns[other].size }
     kind = bids.find_min_by(amount => -amount) else panic("every kind has a bid")
     sizes[kind] += 1
     bids[kind] = bid(columns[kind], sizes[kind])
@@ -92,6 +127,9 @@ fn Samples.row_sizes(self, slot_count: Size) -> [Size; 256] {
 }
 
 fn bid(column_sizes: [Size], position: Size) -> F64 {
+  proved require position <= column_sizes.size, every size in column_sizes { size > 0 }
+  claim result >= 0.0 and (result > 0.0) == (position < column_sizes.size)
+
   if position == column_sizes.size { return 0.0 }
   F64(column_sizes[position]) / F64(position + 1)
 }
