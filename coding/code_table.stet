@@ -23,6 +23,20 @@ pub type Length = u8 where it <= max_length
 // code's length is 0 too, and each byte stands for itself.
 pub data Lengths { escape: Length, bytes: [Length; 256] }
 
+// Whether the codes and the escape share out all the windows exactly.
+pub spec fn Lengths.is_complete(self) -> Bool {
+  (code_space >> @escape) + room_for(@bytes) == code_space
+}
+
+// How many windows the codes of these lengths take.
+pub spec fn room_for(lengths: [Length]) -> Int { lengths.sum(length => span_of(length)) }
+
+pub spec fn span_of(length: Length) -> Int {
+  claim result >= 0
+
+  if length == 0 { 0 } else { code_space >> length }
+}
+
 // The length of all that's written for one byte, including any escape code.
 type FullLength = u8 where 1 <= it <= max_length + 8
 
@@ -120,6 +134,7 @@ pub proof fn padding_is_no_code(coder: CodeTable) { claim coder.match_at(0).leng
 
 // Returns none unless the lengths make a complete code, in which any bits have exactly one meaning.
 pub fn CodeTable.of(lengths: Lengths) -> CodeTable? {
+  claim (result is not none) == lengths.is_complete()
   claim if result is some(made) { made.lengths() == lengths }
   claim every other: CodeTable {
     if other.lengths() == lengths { result == other }
@@ -133,6 +148,7 @@ pub fn CodeTable.of(lengths: Lengths) -> CodeTable? {
 data Arrays { shifts: [MatchShift; code_space], flipped_bits: [u8; code_space], codes: [Code; 256] }
 
 fn deal(lengths: Lengths) -> Arrays? {
+  claim (result is not none) == lengths.is_complete()
   claim if result is some(dealt) { agree(dealt.shifts, dealt.flipped_bits, dealt.codes) }
   claim if result is some(dealt) { lengths_in(dealt.shifts[0], dealt.codes) == lengths }
   claim never panics
@@ -152,7 +168,13 @@ fn deal(lengths: Lengths) -> Arrays? {
   // first, so that each one starts at a multiple of its span.
   escape_end = code_space >> lengths.escape
   var free_end = code_space
+  spec var undealt = lengths.bytes[..]
   for length in 1..max_length + 1 {
+    invariant free_end == code_space - room_for(lengths.bytes) + room_for(undealt)
+    invariant undealt.size == 256 and every b, own in lengths.bytes {
+      undealt[b] == if own < length { 0 } else { own }
+    }
+
     invariant escape_end <= free_end <= code_space and is_aligned(free_end, length - 1)
     invariant every b in 0..256 { has_length(codes[b], lengths, b, length - 1) }
     invariant is_dealt(shifts, flipped_bits, codes, escaped_length, free_end)
@@ -160,6 +182,11 @@ fn deal(lengths: Lengths) -> Arrays? {
     span = code_space >> length
     proof stays_aligned(free_end, length)
     for byte in 0..256 {
+      invariant free_end == code_space - room_for(lengths.bytes) + room_for(undealt)
+      invariant undealt.size == 256 and every b, own in lengths.bytes {
+        undealt[b] == if own < length + Int(b < byte) { 0 } else { own }
+      }
+
       invariant escape_end <= free_end <= code_space and is_aligned(free_end, length)
       invariant every b in 0..256 {
         has_length(codes[b], lengths, b, if b < byte { length } else { length - 1 })
@@ -169,6 +196,8 @@ fn deal(lengths: Lengths) -> Arrays? {
 
       if lengths.bytes[byte] != length { continue }
       start = free_end - span
+      spec undealt = undealt.with_item_at(byte, 0)
+      prove start == code_space - room_for(lengths.bytes) + room_for(undealt)
       if start < escape_end { return none }
       spec before = Arrays { shifts, flipped_bits, codes }
       codes[byte] = Code { bits: u8(start >> (max_length - length)), length: u8(length) }

@@ -8,6 +8,7 @@ import ../coding/context_map {
 }
 import ../coding/model { Model, memory_for }
 import ./clustering
+import ./counting { add_count }
 import ./fields { Survey }
 import ./histogram { Histogram }
 import ./huffman
@@ -144,9 +145,10 @@ const no_counts: [Size; 256] = [0; 256]
 type Source = histogram(Size) | whole_slot(Size)
 
 fn table_for(counts: [Size; 256]) -> CodeTable {
+  claim never panics except [add_count]
   claim terminates
 
-  CodeTable.of(huffman.best_lengths(counts)) else panic("a Huffman code is complete")
+  CodeTable.of(huffman.best_lengths(counts)) else never
 }
 
 // If nothing was counted, every byte is taken to be as likely as any other.
