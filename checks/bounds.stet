@@ -49,7 +49,9 @@ fn check_family(seed: Int) -> u64 {
   for index, one in family {
     costs = family.map(other => one.merge_cost(other))
     reach = costs[rng.below(costs.size)]
-    for earlier in 0..index { all.set_reach(earlier, all.section(index), costs[earlier]) }
+    for earlier in 0..index {
+      all.set_reach(earlier, all.members[index].section(), costs[earlier])
+    }
 
     var leads = all.earlier_leads(index)
     for section in 0..section_count {

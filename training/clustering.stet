@@ -46,7 +46,7 @@ type Merger {
 const no_merge = Int.max_value()
 
 fn Merger.new(take histograms: Pool) -> Merger {
-  count = histograms.count
+  count = histograms.members.size
   var prospects = List.filled(count, Prospects { shortlists: [Shortlist.new(); section_count] })
   prospects.parallel_each((index, edit own) => { own.shortlists = search_all(histograms, index) })
 
@@ -100,6 +100,7 @@ fn Merger.merge_down_to(edit self, limit: Size) -> Clusters {
 
 fn Merger.merge_cheapest(edit self) {
   require @live.size >= 2
+  claim @live.size == old @live.size - 1
 
   loop {
     decreases @prospects.count(own => own.chosen_at < @now)
@@ -156,7 +157,7 @@ fn Merger.merge(edit self, first: Size, second: Size) {
   (@changed_at[first], @changed_at[second]) = (@now, @now)
   @costs.set(first, no_merge)
 
-  section = @pool.section(second)
+  section = @pool.members[second].section()
   for lead in @pool.earlier_leads(second) {
     @drop_changed_partners(lead.index, section)
     edit earlier = @prospects[lead.index]
@@ -185,6 +186,8 @@ fn Merger.merge(edit self, first: Size, second: Size) {
 }
 
 fn Merger.clusters(self) -> Clusters {
+  claim result.histograms.size == @live.size
+
   var cluster_of: List<Size> = List.filled(@merged_into.size, 0)
   for number, index in @live { cluster_of[index] = number }
 

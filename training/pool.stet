@@ -6,17 +6,62 @@
 
 import masks
 
-import ./histogram { Histogram, Outline }
-import ./shelf { Rack, Section, Shelf, ShelfNumber, Spot, section_size, shelf_count }
+import ./counting { add_count }
+import ./histogram { Cost, Histogram, Outline, added_bits, joined }
+import ./shelf { Held, Rack, Section, Shelf, ShelfNumber, Spot, section_size, shelf_count }
 import ./tiles { Lanes, Probe, in_bits, in_units, lane_count }
 
-data Member { outline: Outline, shelf: ShelfNumber, spot: Spot }
+// It's live until it's merged into another.
+pub data Member { outline: Outline, shelf: ShelfNumber, is_live: Bool }
+
+pub fn Member.section(self) -> Section { @shelf / section_size }
 
 pub type Pool {
   shelves: List<Shelf>,
-  members: List<Member> = [],
+  pub readonly members: List<Member> = [],
+  spots: List<Spot> = [],
   oversized: Map<Size, Histogram> = Map(),  // Those whose counts don't fit in a tile, by index.
-  pub readonly count: Size = 0,
+}
+  claim @shelves.size == shelf_count and @spots.size == @members.size <= u32.max_value()
+  // Each live member is on its own shelf, with its counts, and nothing else is on any.
+  claim every number, own in @shelves {
+    own.is_indexed_by(@spots) and every index, member in @members {
+      (own.find(@spots, index) is not none) == (member.is_live and member.shelf == number)
+    }
+  }
+  claim every index, member in @members {
+    if @shelves[member.shelf].find(@spots, index) is some(held) {
+      if @oversized.get(index) is some(whole) {
+        not tiles.fits(member.outline) and whole.counts == member.outline.counts
+      } else {
+        tiles.fits(member.outline) and held.counts == member.outline.counts
+      }
+    }
+  }
+
+pub inline fn is_live(members: [Member], index: Int) -> Bool {
+  0 <= index < members.size and members[index].is_live
+}
+
+// The estimated bits that merging two members adds.
+pub spec fn cost_of(members: [Member], first: Int, second: Int) -> Int {
+  if 0 <= first < members.size and 0 <= second < members.size {
+    added_bits(members[first].outline, members[second].outline)
+  } else {
+    0
+  }
+}
+
+pub spec fn Pool.held(self, index: Int) -> Held? {
+  @shelves[(try @members.get(index)).shelf].find(@spots, index)
+}
+
+pub spec fn Pool.differs_only_at(self, before: Pool, first: Int, second: Int) -> Bool {
+  @members.size == before.members.size and every index, member in @members {
+    if index != first and index != second {
+      member == before.members[index] and identical(@held(index), before.held(index))
+    }
+  }
 }
 
 // Another histogram, and a lower bound on the cost of merging with it.
@@ -26,89 +71,117 @@ pub fn Pool.new() -> Pool { Pool { shelves: List.filled(shelf_count, Shelf.new()
 
 // Adds a histogram, with the next index.
 pub fn Pool.push(edit self, added: Histogram) {
+  require @members.size < u32.max_value()
+  claim @members.size == old @members.size + 1 and @members[..old @members.size] == old @members
+  claim @members.last() is some(last) and last.is_live and last.outline.counts == added.counts
+  claim never panics
   claim terminates
 
-  (index, number) = (@members.size, shelf.shelf_for(added.outline))
-  spot = @shelves[number].take_spot(index)
-  @members.push(Member { outline: added.outline, shelf: number, spot })
-  @count += 1
-  @store(index, added)
+  @members.push(Member { outline: added.outline, shelf: 0, is_live: false })
+  @spots.push(Spot { rack: 0, lane: 0 })
+  @store(@members.size - 1, added)
 }
 
 // Adds the first histogram to the second, and removes it.
 pub fn Pool.merge(edit self, first: Size, second: Size) {
+  require is_live(@members, first), is_live(@members, second), first != second
+  claim @differs_only_at(old self, first, second)
+  claim not is_live(@members, first) and is_live(@members, second)
+  claim @members[second].outline.counts
+    == joined((old @members)[first].outline.counts, (old @members)[second].outline.counts)
+
   var counts = @counts(second)
-  for byte, count in @counts(first) { counts[byte] += count }
+  for byte, count in @counts(first) { add_count(edit counts[byte], count) }
   merged = Histogram.of(counts)
   @free_spot(first)
-  @count -= 1
-
-  number = shelf.shelf_for(merged.outline)
-  if number != @members[second].shelf {
-    @free_spot(second)
-    (@members[second].shelf, @members[second].spot) = (number, @shelves[number].take_spot(second))
-  }
-
-  @members[second].outline = merged.outline
+  if shelf.shelf_for(merged.outline) != @members[second].shelf { @free_spot(second) }
   @store(second, merged)
 }
 
+// It goes in the member's spot, or in a new one if the member has none.
 fn Pool.store(edit self, index: Size, stored: Histogram) {
-  lane = @members[index].spot.lane
-  @rack(index).tile.store(lane, stored)
-  if not tiles.fits(stored.outline) { @oversized[index] = stored }
+  proved require index < @members.size
+  claim @differs_only_at(old self, index, index)
+  claim is_live(@members, index) and @members[index].outline == stored.outline
+  claim never panics
+
+  var number = @members[index].shelf
+  if not @members[index].is_live {
+    number = shelf.shelf_for(stored.outline)
+    @spots[index] = @shelves[number].take_spot(u32(index))
+  }
+
+  @members[index] = Member { outline: stored.outline, shelf: number, is_live: true }
+  @shelves[number].store(@spots[index], stored)
+  if tiles.fits(stored.outline) {
+    _ = @oversized.swap_remove(index)
+  } else {
+    @oversized[index] = stored
+  }
 }
 
 fn Pool.free_spot(edit self, index: Size) {
-  Member { shelf: number, spot, .. } = @members[index]
-  edit members = @members
-  @shelves[number].free_spot(spot, (moved, to) => { members[moved].spot = to })
+  proved require is_live(@members, index)
+  claim @differs_only_at(old self, index, index) and not is_live(@members, index)
+  claim never panics
+
+  number = @members[index].shelf
+  @members[index].is_live = false
+  @shelves[number].free_spot(@spots[index])
+  @shelves[number].close_gaps(edit @spots)
 }
 
-inline fn Pool.rack(self, index: Size) -> edit Rack {
-  @shelves[@members[index].shelf].racks[@members[index].spot.rack]
+inline fn Pool.rack(self, index: Size) -> read Rack {
+  @shelves[@members[index].shelf].racks[@spots[index].rack]
 }
 
 pub fn Pool.counts(self, index: Size) -> [Size; 256] {
+  require is_live(@members, index)
+  claim result == @members[index].outline.counts
+  claim never panics
+
   if @oversized.get(index) is some(whole) { return whole.counts }
   var counts: [Size; 256] = [0; 256]
   tile = @rack(index).tile
-  for byte in 0..256 {
-    counts[byte] = tile.count(@members[index].spot.lane, u8(byte))
-  }
-
+  for byte in 0..256 { counts[byte] = tile.count(@spots[index].lane, u8(byte)) }
   counts
 }
 
-pub fn Pool.merge_cost(self, first: Size, second: Size) -> Int {
-  one = @members[first]
-  other = @members[second]
-  if not tiles.fits(one.outline) or not tiles.fits(other.outline) {
+pub fn Pool.merge_cost(self, first: Size, second: Size) -> Cost {
+  require is_live(@members, first), is_live(@members, second)
+  claim result == cost_of(@members, first, second)
+
+  one = @members[first].outline
+  other = @members[second].outline
+  if not tiles.fits(one) or not tiles.fits(other) {
     return Histogram.of(@counts(first)).merge_cost(Histogram.of(@counts(second)))
   }
 
   tile = @rack(first).tile
   other_tile = @rack(second).tile
-  one.outline.merge_cost(
-    other.outline,
-    byte => (tile.count(one.spot.lane, byte), other_tile.count(other.spot.lane, byte)),
-  )
+  (lane, other_lane) = (@spots[first].lane, @spots[second].lane)
+  one.merge_cost(other, byte => (tile.count(lane, byte), other_tile.count(other_lane, byte)))
 }
 
-pub fn Pool.section(self, index: Size) -> Section { @members[index].shelf / section_size }
-
 pub fn Pool.set_reach(edit self, index: Size, section: Section, cost: Int) {
-  lane = @members[index].spot.lane
-  @rack(index).reaches[section][lane] = in_bits(cost)
+  require is_live(@members, index)
+  claim @members == old @members and @differs_only_at(old self, index, index)
+  claim @held(index) is some(held)
+    and (old self).held(index) is some(before)
+    and identical(held.reaches[section], in_bits(cost))
+    and identical(held.reaches[1 - section], before.reaches[1 - section])
+  claim never panics
+
+  @shelves[@members[index].shelf].set_reach(@spots[index], section, in_bits(cost))
 }
 
 // For a histogram that has just changed. The leads include each earlier one that has it in reach.
-pub simd fn Pool.earlier_leads(edit self, index: Size) -> List<Lead> {
+pub simd fn Pool.earlier_leads(self, index: Size) -> List<Lead> {
   var leads = List<Lead>()
-  probe = @rack(index).tile.probe(@members[index].spot.lane)
-  (own_index, section) = (u32(index), @section(index))
-  for edit searched in @shelves {
-    for edit rack in searched.racks {
+  probe = @rack(index).tile.probe(@spots[index].lane)
+  (own_index, section) = (u32(index), @members[index].section())
+  for searched in @shelves {
+    for rack in searched.racks {
       wanted = rack.occupied & masks.bitmask_x16(k => rack.indexes[k] < own_index)
       if wanted == 0 { continue }
       (bounds, found) = rack.search(probe, wanted, rack.reaches[section])
@@ -123,7 +196,7 @@ pub simd fn Pool.earlier_leads(edit self, index: Size) -> List<Lead> {
 pub simd fn Pool.visit_later(self, index: Size, section: Section, visit: fn(Lead) -> Int) {
   var reach = F32.infinity()
   own_index = u32(index)
-  probe = @rack(index).tile.probe(@members[index].spot.lane)
+  probe = @rack(index).tile.probe(@spots[index].lane)
   for searched in @shelves.chunk(section, section_size) {
     for rack in searched.racks {
       wanted = rack.occupied & masks.bitmask_x16(k => rack.indexes[k] > own_index)

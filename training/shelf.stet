@@ -1,8 +1,10 @@
 // A run of tiles that hold similar histograms, with what a search needs to know about each one.
 
+part proofs/shelf
+
 import masks
 
-import ./histogram { Outline, units_per_bit }
+import ./histogram { Histogram, Outline, units_per_bit }
 import ./tiles { Lane, Lanes, Probe, Tile, lane_count }
 
 // Shelves come in two sections, which are searched separately. The first has the small histograms.
@@ -19,7 +21,7 @@ pub type ShelfNumber = Int where 0 <= it < shelf_count
 pub fn shelf_for(outline: Outline) -> ShelfNumber {
   total = outline.summary.total
   if total < 512 { return max(u64(total).bit_width() - 2, 0) / 2 }
-  match outline.estimate / (total * units_per_bit) {
+  match outline.estimate / units_per_bit / total {
     0..=1 => 4
     2..=4 => 5
     5..=6 => 6
@@ -49,38 +51,130 @@ pub inline fn Rack.search(self, probe: Probe, wanted: u16, reaches: Lanes) -> (L
 }
 
 // `end` counts the lanes that have been filled, and `count` those that still are.
-pub type Shelf { pub racks: List<Rack> = [], end: Size = 0, count: Size = 0 }
+pub type Shelf { pub readonly racks: List<Rack> = [], end: Size = 0, count: Size = 0 }
+  claim @racks.size == (@end + lane_count - 1) / lane_count
+  claim @end % lane_count == 0 or @racks[@end / lane_count].occupied >> (@end % lane_count) == 0
+  claim @count == @racks.sum(rack => rack.occupied.count_ones()) and @count <= @end
 
 pub fn Shelf.new() -> Shelf { Shelf {} }
 
 // A rack's number, and a lane of it.
 pub data Spot { rack: Size, lane: Lane }
 
-pub fn Shelf.take_spot(edit self, index: Size) -> Spot {
+// What's in a spot.
+pub spec data Held { index: Int, counts: List<Size>, reaches: [F32; section_count] }
+
+pub spec fn Shelf.at(self, spot: Spot) -> Held? {
+  rack = try @racks.get(spot.rack)
+  if not has_bit(rack.occupied, spot.lane) { return none }
+  reaches = [rack.reaches[0][spot.lane], rack.reaches[1][spot.lane]]
+  Held { index: rack.indexes[spot.lane], counts: rack.tile.column(spot.lane), reaches }
+}
+
+// A histogram's entry, if it's on this shelf. `spots` has each one's spot, by its index.
+pub spec fn Shelf.find(self, spots: [Spot], index: Int) -> Held? {
+  held = try @at(try spots.get(index))
+  if held.index == index { held } else { none }
+}
+
+// Whether all that's on the shelf can be found.
+pub spec fn Shelf.is_indexed_by(self, spots: [Spot]) -> Bool {
+  every spot: Spot {
+    if @at(spot) is some(held) { spots.get(held.index) == spot }
+  }
+}
+
+pub spec fn Shelf.differs_only_at(self, before: Shelf, spot: Spot) -> Bool {
+  every other: Spot { other == spot or identical(@at(other), before.at(other)) }
+}
+
+pub fn Shelf.take_spot(edit self, index: u32) -> Spot {
+  claim (old self).at(result) is none and @at(result) is some(held) and held.index == index
+  claim @differs_only_at(old self, result)
+  claim never panics
+
   spot = Spot { rack: @end / lane_count, lane: @end % lane_count }
   if spot.lane == 0 { @racks.push(Rack {}) }
+  proof fills_lane(@racks[spot.rack].occupied, spot.lane)
   @racks[spot.rack].occupied |= u16(1) << spot.lane
-  @racks[spot.rack].indexes[spot.lane] = u32(index)
+  @racks[spot.rack].indexes[spot.lane] = index
   @end += 1
   @count += 1
   spot
 }
 
-// Once enough spots are free, this closes the gaps, and reports each histogram's new spot.
-pub fn Shelf.free_spot(edit self, spot: Spot, moved: fn(Size, Spot)) {
+pub fn Shelf.store(edit self, spot: Spot, stored: Histogram) {
+  proved require @at(spot) is not none
+  claim @at(spot) is some(held)
+    and (old self).at(spot) is some(before)
+    and held.index == before.index
+    and if tiles.fits(stored.outline) { held.counts == stored.counts }
+  claim @differs_only_at(old self, spot)
+
+  @racks[spot.rack].tile.store(spot.lane, stored)
+}
+
+pub fn Shelf.set_reach(edit self, spot: Spot, section: Section, reach: F32) {
+  proved require @at(spot) is not none
+  claim @at(spot) is some(held)
+    and (old self).at(spot) is some(before)
+    and (held.index == before.index and held.counts == before.counts)
+    and identical(held.reaches[section], reach)
+    and identical(held.reaches[1 - section], before.reaches[1 - section])
+  claim @differs_only_at(old self, spot)
+
+  @racks[spot.rack].reaches[section][spot.lane] = reach
+}
+
+pub fn Shelf.free_spot(edit self, spot: Spot) {
+  proved require @at(spot) is not none
+  claim @at(spot) is none and @differs_only_at(old self, spot)
+  claim never panics
+
+  proof frees_lane(@racks[spot.rack].occupied, spot.lane, @end % lane_count)
   @racks[spot.rack].occupied &= ~(u16(1) << spot.lane)
   @count -= 1
+}
+
+// Once enough spots are free, this moves the histograms together.
+pub fn Shelf.close_gaps(edit self, edit spots: [Spot]) {
+  proved require @is_indexed_by(spots)
+  claim @is_indexed_by(spots)
+  claim every index in 0..spots.size {
+    identical(@find(spots, index), (old self).find(old spots, index))
+      and (@find(spots, index) is not none or spots[index] == (old spots)[index])
+  }
+
+  claim never panics
+
   if @end - @count < max(@end / 8, lane_count) { return }
 
   old_shelf = replace(edit self, Shelf.new())
-  for source in take old_shelf.racks {
+  for number, source in take old_shelf.racks {
+    invariant has_moved(old self, old spots, self, spots, number * lane_count)
+
     for lane, index in source.indexes {
+      invariant has_moved(old self, old spots, self, spots, number * lane_count + lane)
+
+      spec from = Spot { rack: number, lane }
+      prove ((old self).at(from) is none) == ((source.occupied >> lane) & 1 == 0)
       if (source.occupied >> lane) & 1 == 0 { continue }
-      to = @take_spot(index)
-      edit rack = @racks[to.rack]
-      rack.tile.copy_lane(to.lane, source.tile, lane)
-      for section, reaches in source.reaches { rack.reaches[section][to.lane] = reaches[lane] }
-      moved(index, to)
+      prove (old spots)[index] == from and @find(spots, index) is none
+      spots[index] = @copy_in(source, lane)
+      prove identical(@at(spots[index]), (old self).at(from))
     }
   }
+}
+
+fn Shelf.copy_in(edit self, source: Rack, lane: Lane) -> Spot {
+  claim (old self).at(result) is none and @differs_only_at(old self, result)
+  claim @at(result) is some(held)
+    and (held.index == source.indexes[lane] and held.counts == source.tile.column(lane))
+    and identical(held.reaches, [source.reaches[0][lane], source.reaches[1][lane]])
+
+  to = @take_spot(source.indexes[lane])
+  @racks[to.rack].tile.copy_lane(to.lane, source.tile, lane)
+  @set_reach(to, 0, source.reaches[0][lane])
+  @set_reach(to, 1, source.reaches[1][lane])
+  to
 }

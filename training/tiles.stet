@@ -38,6 +38,7 @@ pub type Tile {
   band_weight: Lanes = [0.0; lane_count],
   estimate: Lanes = [0.0; lane_count],
 }
+  claim every count in @largest { 0 <= count < 1 << 30 }
 
 // One lane's histogram, in the form that's compared with whole tiles.
 pub type Probe {
@@ -46,7 +47,7 @@ pub type Probe {
   total: Count,
   commonest: u8,
   seen: [u8; 256] = [0; 256],  // The first seen_count are the bytes whose count isn't 0.
-  pub readonly seen_count: Size = 0,
+  pub readonly seen_count: Size where it <= 256 = 0,
   weight: F32,
   band_weight: F32,
   estimate: F32,
@@ -61,7 +62,21 @@ pub inline fn in_units(bound: F32) -> Int {
 
 pub fn Tile.new() -> Tile { Tile {} }
 
+// One lane's counts.
+pub spec fn Tile.column(self, lane: Lane) -> List<Size> {
+  opaque
+
+  claim result.size == 256 and every byte, count in result { count == @counts[byte][lane] }
+
+  @counts.map(row => Size(row[lane]))
+}
+
 pub fn Tile.store(edit self, lane: Lane, stored: Histogram) {
+  claim if fits(stored.outline) { @column(lane) == stored.counts }
+  claim every other: Lane { other == lane or @column(other) == (old self).column(other) }
+  claim never panics
+
+  proof histogram.total_is_sum(stored.outline)
   if not fits(stored.outline) {
     @estimate[lane] = F32.infinity()
     return
@@ -74,6 +89,11 @@ pub fn Tile.store(edit self, lane: Lane, stored: Histogram) {
 
   var band_weight = 0.0
   for band in 0..band_count {
+    prove stored.counts
+      == stored.counts[..16 * band]
+        + stored.counts[16 * band..16 * band + 16]
+        + stored.counts[16 * band + 16..]
+    prove stored.counts[16 * band..16 * band + 16].sum() <= stored.counts.sum()
     count = stored.counts[16 * band..16 * band + 16].sum()
     @band_counts[band][lane] = i32(count)
     if count > 0 { band_weight += F64(count) * F64(count).log2() }
@@ -107,6 +127,9 @@ pub fn Tile.probe(self, lane: Lane) -> Probe {
 }
 
 pub fn Tile.copy_lane(edit self, lane: Lane, source: Tile, from: Lane) {
+  claim @column(lane) == source.column(from)
+  claim every other: Lane { other == lane or @column(other) == (old self).column(other) }
+
   for byte in 0..256 { @counts[byte][lane] = source.counts[byte][from] }
   for band in 0..band_count { @band_counts[band][lane] = source.band_counts[band][from] }
   @total[lane] = source.total[from]

@@ -110,14 +110,14 @@ fn fit(layout: Layout, survey: Survey, chosen: [Field], budget: Size) -> Attempt
       if counts == no_counts {
         sources.push(:whole_slot(slot))
       } else {
-        sources.push(:histogram(histograms.count))
+        sources.push(:histogram(histograms.members.size))
         histograms.push(Histogram.of(counts))
       }
     }
   }
 
   // A model needs a table even if there were no samples.
-  if histograms.count == 0 { histograms.push(Histogram.of(no_counts)) }
+  if histograms.members.size == 0 { histograms.push(Histogram.of(no_counts)) }
 
   clusters = clustering.cluster(histograms, table_room(budget, slots.size, sources.size))
   tables = parallel.map(clusters.histograms, merged => table_for(merged.counts))
