@@ -10,6 +10,7 @@ import ./histogram { Histogram }
 import ./pool { Pool }
 import ./shelf { Section, section_count }
 import ./shortlist { Entry, Shortlist }
+import ./tournament { Tournament, no_merge }
 
 // cluster_of has an index into `histograms` for each of the original histograms.
 pub data Clusters { histograms: List<Histogram>, cluster_of: List<Size> }
@@ -43,8 +44,6 @@ type Merger {
 }
   claim every time in @changed_at { time <= @now }
 
-const no_merge = Int.max_value()
-
 fn Merger.new(take histograms: Pool) -> Merger {
   count = histograms.members.size
   var prospects = List.filled(count, Prospects { shortlists: [Shortlist.new(); section_count] })
@@ -52,7 +51,7 @@ fn Merger.new(take histograms: Pool) -> Merger {
 
   var merger = Merger {
     pool: histograms,
-    costs: Tournament.new(count),
+    costs: Tournament.new(u32(count)),
     prospects,
     changed_at: List.filled(count, 0),
     merged_into: List.filled(count, none),
@@ -197,26 +196,4 @@ fn Merger.clusters(self) -> Clusters {
   }
 
   Clusters { histograms: @live.map(index => Histogram.of(@pool.counts(index))), cluster_of }
-}
-
-// Finds the first of the lowest costs. The second half of `nodes` has each cost with its index, and
-// each node before that is the lesser of the nodes at twice its place.
-type Tournament { nodes: List<(Int, Size)> }
-
-fn Tournament.new(count: Size) -> Tournament {
-  Tournament { nodes: List.filled(2 * count, (no_merge, 0)) }
-}
-
-fn Tournament.winner(self) -> Size { @nodes[1].1 }
-
-fn Tournament.get(self, index: Size) -> Int { @nodes[@nodes.size / 2 + index].0 }
-
-fn Tournament.set(edit self, index: Size, cost: Int) {
-  var at = @nodes.size / 2 + index
-  @nodes[at] = (cost, index)
-  while at > 1 {
-    at /= 2
-    (left, right) = (@nodes[2 * at], @nodes[2 * at + 1])
-    @nodes[at] = if right < left { right } else { left }
-  }
 }

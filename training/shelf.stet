@@ -37,17 +37,44 @@ pub data Rack {
   reaches: [Lanes; section_count] = [[0.0; lane_count]; section_count],
 }
 
+pub spec fn Rack.is_within(self, probe: Probe, lane: Lane, reach: F32) -> Bool {
+  @tile.loose_bounds(probe)[lane] <= reach and @tile.close_bounds(probe)[lane] <= reach
+}
+
 // Returns a lower bound on the cost of merging with each lane, and those of the wanted lanes whose
 // bounds are within reach.
 pub inline fn Rack.search(self, probe: Probe, wanted: u16, reaches: Lanes) -> (Lanes, u16) {
+  claim every lane in 0..64 {
+    if has_bit(result.1, lane) {
+      lane < lane_count
+        and has_bit(wanted, lane)
+        and identical(result.0[lane], @tile.close_bounds(probe)[lane])
+    }
+  }
+
+  claim every lane in 0..lane_count {
+    if has_bit(wanted, lane) and @is_within(probe, lane, reaches[lane]) { has_bit(result.1, lane) }
+  }
+
+  claim never panics
+
   // A close bound is as quick as a loose one if the probe has few bytes.
   if probe.seen_count > 12 {
     loose = @tile.loose_bounds(probe)
-    if wanted & masks.bitmask_x16(k => loose[k] <= reaches[k]) == 0 { return (loose, 0) }
+    if lanes_within(wanted, loose, reaches) == 0 { return (loose, 0) }
   }
 
   bounds = @tile.close_bounds(probe)
-  (bounds, wanted & masks.bitmask_x16(k => bounds[k] <= reaches[k]))
+  (bounds, lanes_within(wanted, bounds, reaches))
+}
+
+inline fn lanes_within(wanted: u16, bounds: Lanes, reaches: Lanes) -> u16 {
+  claim every lane in 0..64 {
+    has_bit(result, lane)
+      == (lane < lane_count and has_bit(wanted, lane) and bounds[lane] <= reaches[lane])
+  }
+
+  wanted & masks.bitmask_x16(k => bounds[k] <= reaches[k])
 }
 
 // `end` counts the lanes that have been filled, and `count` those that still are.

@@ -25,8 +25,28 @@ pub type Shortlist {
   size: Int where 0 <= it <= capacity,
   pub readonly limit: Entry,
 }
+  claim every at in 0..@size {
+    @entries[at].cost <= @limit.cost
+      and every earlier in 0..at { @entries[earlier].cost <= @entries[at].cost }
+  }
+
+pub spec fn Shortlist.listed(self) -> List<Entry> { @entries[..@size] }
+
+// The least that a merge with this partner may cost, as far as the list says.
+pub spec fn Shortlist.bound_for(self, partner: Int) -> Int {
+  opaque
+
+  claim @front().cost <= result <= @limit.cost
+  claim every entry in @listed() { entry.partner != partner or result <= entry.cost }
+  claim result == @limit.cost
+    or any entry in @listed() { entry.partner == partner and entry.cost == result }
+
+  @listed().first_where(entry => entry.partner == partner)?.cost else @limit.cost
+}
 
 pub fn Shortlist.new() -> Shortlist {
+  claim result.is_exhausted() and result.listed() == []
+
   Shortlist { entries: [no_limit; capacity], size: 0, limit: no_limit }
 }
 
@@ -36,6 +56,10 @@ pub inline fn Shortlist.is_beaten_by(self, entry: Entry) -> Bool {
 }
 
 pub fn Shortlist.add(edit self, entry: Entry) {
+  claim every listed in @listed() { listed == entry or (old self).listed().has(listed) }
+  claim @bound_for(entry.partner) <= entry.cost and @limit.cost <= old @limit.cost
+  claim every partner: Size { @bound_for(partner) <= (old self).bound_for(partner) }
+  claim @front().cost >= min((old self).front().cost, entry.cost)
   claim if entry.is_exact { @bound_count() <= (old self).bound_count() }
   claim if (old self).work_left() == 0 and (entry.is_exact or not (old self).is_beaten_by(entry)) {
     @work_left() == 0
@@ -54,12 +78,18 @@ pub fn Shortlist.add(edit self, entry: Entry) {
 
   var at = @size
   while at > 0 and entry.is_before(@entries[at - 1]) {
+    invariant 0 <= at <= @size and @entries[..at] == (old @entries)[..at]
+    invariant every moved in at..@size {
+      @entries[moved + 1] == (old @entries)[moved] and entry.cost <= (old @entries)[moved].cost
+    }
+
     @entries[at] = @entries[at - 1]
     at -= 1
   }
 
   @entries[at] = entry
   @size += 1
+  prove @entries[..@size] == (old @entries)[..at] + [entry] + (old @entries)[at..@size - 1]
 }
 
 pub fn Shortlist.retain(edit self, is_kept: fn(Entry) -> Bool) {
@@ -98,7 +128,15 @@ pub inline fn Shortlist.front(self) -> Entry {
 }
 
 pub fn Shortlist.correct_front(edit self, exact_cost: Int) {
+  spec corrected = Entry { cost: exact_cost, partner: (old self).front().partner, is_exact: true }
   require not @is_empty()
+  claim every listed in @listed() { listed == corrected or (old self).listed().has(listed) }
+  claim @limit.cost <= old @limit.cost
+  claim every partner: Size {
+    @bound_for(partner)
+      <= if partner == corrected.partner { exact_cost } else { (old self).bound_for(partner) }
+  }
+
   claim if not (old self).front().is_exact { @work_left() < (old self).work_left() }
 
   exact = @entries[0].made_exact(exact_cost)

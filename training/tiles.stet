@@ -55,6 +55,11 @@ pub type Probe {
 
 pub inline fn in_bits(units: Int) -> F32 { F32(units) / F32(units_per_bit) }
 
+pub proof fn in_bits_keeps_order(less: Int, more: Int) {
+  require Int.min_value() <= less <= more <= Int.max_value()
+  claim in_bits(less) <= in_bits(more)
+}
+
 // A bound of minus infinity becomes one that's below any cost.
 pub inline fn in_units(bound: F32) -> Int {
   (F64(bound) * F64(units_per_bit)).to_int() else Int.min_value()
@@ -107,6 +112,8 @@ pub fn Tile.store(edit self, lane: Lane, stored: Histogram) {
 }
 
 pub fn Tile.probe(self, lane: Lane) -> Probe {
+  claim never panics
+
   var probe = Probe {
     total: @total[lane],
     commonest: @commonest[lane],
@@ -145,6 +152,9 @@ pub inline fn Tile.count(self, lane: Lane, byte: u8) -> Size { @counts[byte][lan
 // Bounds from the bands alone, which are quick and rule out unlike histograms. Merging raises the
 // bytes' weight by no more than it raises the bands'.
 pub inline fn Tile.loose_bounds(self, probe: Probe) -> Lanes {
+  claim never panics
+  claim terminates
+
   var weight = merged_weights(@band_counts, probe.band_counts)
   for k in 0..lane_count {
     weight[k] += (@weight[k] - @band_weight[k]) + (probe.weight - probe.band_weight)
@@ -155,6 +165,9 @@ pub inline fn Tile.loose_bounds(self, probe: Probe) -> Lanes {
 
 // Bounds from all the bytes.
 pub inline fn Tile.close_bounds(self, probe: Probe) -> Lanes {
+  claim never panics
+  claim terminates
+
   var tops = [i32(0); lane_count]
   for k in 0..lane_count { tops[k] = @largest[k] + probe.counts[@commonest[k]] }
   if probe.seen_count >= 128 {
