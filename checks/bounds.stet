@@ -7,7 +7,7 @@ import parallel
 import random
 
 import ../bench/server_traffic { Server }
-import ../training/pool { Lead, Pool }
+import ../training/pool { Pool }
 import ../training/rough_log { log_error, log_scale, scaled_log }
 import ../training/shelf { section_count }
 import ./hard_cases
@@ -40,7 +40,7 @@ simd fn check_octave(power: Int) -> u64 {
   hash
 }
 
-// Searches a pool in both directions, with reaches that tie exactly with some merges' costs.
+// Searches a pool in both directions, with reaches that tie exactly with the merges' costs.
 fn check_family(seed: Int) -> u64 {
   var rng = random.new(seed), all = Pool.new(), hash = u64(0)
   family = hard_cases.family(edit rng, 36)
@@ -48,30 +48,27 @@ fn check_family(seed: Int) -> u64 {
 
   for index, one in family {
     costs = family.map(other => one.merge_cost(other))
-    reach = costs[rng.below(costs.size)]
     for earlier in 0..index {
       all.set_reach(earlier, all.members[index].section(), costs[earlier])
     }
 
-    var leads = all.earlier_leads(index)
-    for section in 0..section_count {
-      all.visit_later(index, section, lead => {
-        leads.push(lead)
-        reach
-      })
-    }
-
+    leads = all.earlier_leads(index)
+    if leads.size != index { panic("an earlier merge was passed over, with seed {seed}") }
     for lead in leads {
       if lead.bound > costs[lead.index] { panic("a bound is too high, with seed {seed}") }
       hash = mixed(hash, u64.wrap(lead.bound))
     }
 
-    for other, cost in costs {
-      is_in_reach = other < index or (other > index and cost <= reach)
-      if is_in_reach and not leads.any(lead => lead.index == other) {
-        panic("a merge was passed over, with seed {seed}")
+    lists = List.filled_by(section_count, section => all.later_merges(index, section))
+    for later in index + 1..family.size {
+      front = lists[all.members[later].section()].front()
+      if front.cost != costs[front.partner]
+          or (costs[later], later) < (front.cost, Int(front.partner)) {
+        panic("a later merge was passed over, with seed {seed}")
       }
     }
+
+    for list in lists { hash = mixed(hash, u64.wrap(list.limit.cost)) }
   }
 
   hash

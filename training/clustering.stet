@@ -65,27 +65,7 @@ fn Merger.new(take histograms: Pool) -> Merger {
 fn search_all(histograms: Pool, index: Size) -> [Shortlist; section_count] {
   claim terminates
 
-  [search(histograms, index, 0), search(histograms, index, 1)]
-}
-
-// Lists the cheapest merges of a cluster with later ones. The first entry's cost is exact.
-fn search(histograms: Pool, index: Size, section: Section) -> Shortlist {
-  claim result.work_left() == 0
-
-  var found = Shortlist.new()
-  histograms.visit_later(index, section, lead => {
-    invariant found.work_left() == 0
-
-    var entry = Entry { cost: lead.bound, partner: u32(lead.index), is_exact: false }
-    if found.is_beaten_by(entry) {
-      entry = entry.made_exact(histograms.merge_cost(index, lead.index))
-    }
-
-    found.add(entry)
-    found.limit.cost
-  })
-
-  found
+  [histograms.later_merges(index, 0), histograms.later_merges(index, 1)]
 }
 
 fn Merger.merge_down_to(edit self, limit: Size) -> Clusters {
@@ -129,7 +109,7 @@ fn Merger.choose_partner(edit self, index: Size) {
     edit leading = own.shortlists[section]
     if leading.is_empty() {
       if leading.is_exhausted() { panic("a cluster that isn't the last has a partner") }
-      leading = search(@pool, index, section)
+      leading = @pool.later_merges(index, section)
     } else if not leading.front().is_exact {
       leading.correct_front(@pool.merge_cost(index, leading.front().partner))
     } else {

@@ -4,12 +4,15 @@
 // A histogram's reach in a section is the most that its merge with a later one there can cost, and
 // still be of interest.
 
+part proofs/pool
+
 import masks
 
 import ./counting { add_count }
 import ./histogram { Cost, Histogram, Outline, added_bits, joined }
 import ./shelf { Held, Rack, Section, Shelf, ShelfNumber, Spot, section_size, shelf_count }
-import ./tiles { Lanes, Probe, in_bits, in_units, lane_count }
+import ./shortlist { Entry, Shortlist }
+import ./tiles { Probe, in_bits, in_units, lane_count }
 
 // It's live until it's merged into another.
 pub data Member { outline: Outline, shelf: ShelfNumber, is_live: Bool }
@@ -175,51 +178,141 @@ pub fn Pool.set_reach(edit self, index: Size, section: Section, cost: Int) {
   @shelves[@members[index].shelf].set_reach(@spots[index], section, in_bits(cost))
 }
 
+// All that's assumed of the floats: a member's bounds with each other one are no higher than the
+// cost.
+pub spec fn Pool.bounds_hold(self, index: Size) -> Bool {
+  is_live(@members, index) and every other, member in @members {
+    if member.is_live and other != index {
+      (rack, lane, cost) = (@rack(other), @spots[other].lane, cost_of(@members, index, other))
+      in_units(rack.tile.close_bounds(@probe(index))[lane]) <= cost <= Int.max_value()
+        and rack.is_within(@probe(index), lane, in_bits(cost))
+    }
+  }
+}
+
+pub spec fn Pool.reaches(self, index: Int, section: Section, cost: Int) -> Bool {
+  Int.min_value() <= cost <= Int.max_value()
+    and @held(index) is some(held)
+    and in_bits(cost) <= held.reaches[section]
+}
+
+fn Pool.probe(self, index: Size) -> Probe {
+  require is_live(@members, index)
+  claim never panics
+
+  @rack(index).tile.probe(@spots[index].lane)
+}
+
 // For a histogram that has just changed. The leads include each earlier one that has it in reach.
 pub simd fn Pool.earlier_leads(self, index: Size) -> List<Lead> {
+  require is_live(@members, index)
+  claim every lead in result { lead.index < index and @is_lead(index, lead) }
+  claim every other in 0..index {
+    if @is_wanted_by(index, other) { result.any(lead => lead.index == other) }
+  }
+
   var leads = List<Lead>()
-  probe = @rack(index).tile.probe(@spots[index].lane)
-  (own_index, section) = (u32(index), @members[index].section())
-  for searched in @shelves {
-    for rack in searched.racks {
-      wanted = rack.occupied & masks.bitmask_x16(k => rack.indexes[k] < own_index)
+  (probe, own_index, section) = (@probe(index), u32(index), @members[index].section())
+  for number, searched in @shelves {
+    invariant @has_leads(index, leads, Place { shelf: number, rack: 0, lane: 0 })
+
+    for at, rack in searched.racks {
+      invariant @has_leads(index, leads, Place { shelf: number, rack: at, lane: 0 })
+
+      proof rack_holds_members(self, number, at)
+      wanted = rack.lanes_before(own_index)
       if wanted == 0 { continue }
       (bounds, found) = rack.search(probe, wanted, rack.reaches[section])
-      visit_lanes(@members, index, rack, found, bounds, lead => leads.push(lead))
+      var left = u64(found)
+      while left != 0 {
+        invariant every lane in 0..64 {
+          has_bit(left, lane) == (has_bit(found, lane) and lane >= masks.first_set_bit(left))
+        }
+
+        invariant @has_leads(index, leads, Place {
+          shelf: number,
+          rack: at,
+          lane: masks.first_set_bit(left),
+        })
+
+        lane = masks.first_set_bit(left)
+        left = masks.clear_first_set_bit(left)
+        leads.push(@lead(index, rack.indexes[lane], bounds[lane]))
+      }
     }
   }
 
   leads
 }
 
-// Visits at least a section's later histograms that are in reach. Each visit returns the new reach.
-pub simd fn Pool.visit_later(self, index: Size, section: Section, visit: fn(Lead) -> Int) {
-  var reach = F32.infinity()
-  own_index = u32(index)
-  probe = @rack(index).tile.probe(@spots[index].lane)
-  for searched in @shelves.chunk(section, section_size) {
-    for rack in searched.racks {
-      wanted = rack.occupied & masks.bitmask_x16(k => rack.indexes[k] > own_index)
-      if wanted == 0 { continue }
-      (bounds, found) = rack.search(probe, wanted, [reach; lane_count])
-      visit_lanes(@members, index, rack, found, bounds, lead => { reach = in_bits(visit(lead)) })
+// Lists a histogram's cheapest merges with a section's later ones. The first entry's cost is exact.
+pub simd fn Pool.later_merges(self, index: Size, section: Section) -> Shortlist {
+  require is_live(@members, index)
+  claim result.work_left() == 0
+  claim every entry in result.listed() { is_entry(@members, index, entry) }
+  claim every other, member in @members {
+    if @bounds_hold(index) and other > index and member.is_live and member.section() == section {
+      result.bound_for(other) <= cost_of(@members, index, other)
     }
   }
+
+  var list = Shortlist.new(), reach = in_bits(list.limit.cost)
+  (probe, own_index) = (@probe(index), u32(index))
+  for number in section * section_size..(section + 1) * section_size {
+    invariant identical(reach, in_bits(list.limit.cost))
+    invariant @has_listed(index, section, list, Place { shelf: number, rack: 0, lane: 0 })
+
+    for at, rack in @shelves[number].racks {
+      invariant identical(reach, in_bits(list.limit.cost))
+      invariant @has_listed(index, section, list, Place { shelf: number, rack: at, lane: 0 })
+
+      proof rack_holds_members(self, number, at)
+      wanted = rack.lanes_after(own_index)
+      if wanted == 0 { continue }
+      (bounds, found) = rack.search(probe, wanted, [reach; lane_count])
+      spec limit = list.limit.cost
+      prove every lane in 0..lane_count {
+        if @bounds_hold(index) and has_bit(wanted, lane) and not has_bit(found, lane) {
+          limit < cost_of(@members, index, rack.indexes[lane])
+        }
+      } by {
+        if cost_of(@members, index, rack.indexes[lane]) <= limit {
+          tiles.in_bits_keeps_order(cost_of(@members, index, rack.indexes[lane]), limit)
+        }
+      }
+
+      var left = u64(found)
+      while left != 0 {
+        invariant identical(reach, in_bits(list.limit.cost)) and list.limit.cost <= limit
+        invariant every lane in 0..64 {
+          has_bit(left, lane) == (has_bit(found, lane) and lane >= masks.first_set_bit(left))
+        }
+
+        invariant @has_listed(index, section, list, Place {
+          shelf: number,
+          rack: at,
+          lane: masks.first_set_bit(left),
+        })
+
+        lane = masks.first_set_bit(left)
+        left = masks.clear_first_set_bit(left)
+        lead = @lead(index, rack.indexes[lane], bounds[lane])
+        var entry = Entry { cost: lead.bound, partner: rack.indexes[lane], is_exact: false }
+        if list.is_beaten_by(entry) { entry = entry.made_exact(@merge_cost(index, lead.index)) }
+        list.add(entry)
+        reach = in_bits(list.limit.cost)
+      }
+    }
+  }
+
+  list
 }
 
-inline fn visit_lanes(
-  members: [Member],
-  index: Size,
-  rack: Rack,
-  lanes: u16,
-  bounds: Lanes,
-  visit: fn(Lead),
-) {
-  var left = u64(lanes)
-  while left != 0 {
-    lane = masks.first_set_bit(left)
-    left = masks.clear_first_set_bit(left)
-    least = members[index].outline.least_cost(members[rack.indexes[lane]].outline)
-    visit(Lead { index: rack.indexes[lane], bound: max(in_units(bounds[lane]), least) })
-  }
+inline fn Pool.lead(self, index: Size, other: Size, bound: F32) -> Lead {
+  proved require is_live(@members, index), is_live(@members, other), other != index
+  proved require identical(bound, @rack(other).tile.close_bounds(@probe(index))[@spots[other].lane])
+  claim result.index == other and @is_lead(index, result)
+
+  least = @members[index].outline.least_cost(@members[other].outline)
+  Lead { index: other, bound: max(in_units(bound), least) }
 }

@@ -37,6 +37,22 @@ pub data Rack {
   reaches: [Lanes; section_count] = [[0.0; lane_count]; section_count],
 }
 
+pub inline fn Rack.lanes_before(self, index: u32) -> u16 {
+  claim every lane in 0..lane_count {
+    has_bit(result, lane) == (has_bit(@occupied, lane) and @indexes[lane] < index)
+  }
+
+  @occupied & masks.bitmask_x16(k => @indexes[k] < index)
+}
+
+pub inline fn Rack.lanes_after(self, index: u32) -> u16 {
+  claim every lane in 0..lane_count {
+    has_bit(result, lane) == (has_bit(@occupied, lane) and @indexes[lane] > index)
+  }
+
+  @occupied & masks.bitmask_x16(k => @indexes[k] > index)
+}
+
 pub spec fn Rack.is_within(self, probe: Probe, lane: Lane, reach: F32) -> Bool {
   @tile.loose_bounds(probe)[lane] <= reach and @tile.close_bounds(probe)[lane] <= reach
 }
