@@ -141,3 +141,17 @@ test "near ties are merged in order, even as clusters outgrow their tiles" (seed
   expect_cheapest_merges(histograms)
   expect_same_merges(histograms)
 }
+
+test "what the proof assumes of the bounds holds before every merge" (seed: u32) {
+  var rng = random.new(seed)
+  var merger = Merger.new(pool_of(hard_cases.family(edit rng, 6)))
+  while merger.live.size > 1 {
+    for index in merger.live {
+      for other in merger.live.filter(one => one != index) {
+        expect merger.pool.bounds_allow(index, other, merger.pool.merge_cost(index, other)) == true
+      }
+    }
+
+    merger.merge_cheapest()
+  }
+}

@@ -135,6 +135,9 @@ fn Pool.free_spot(edit self, index: Size) {
 }
 
 inline fn Pool.rack(self, index: Size) -> read Rack {
+  proved require is_live(@members, index)
+  claim never panics
+
   @shelves[@members[index].shelf].racks[@spots[index].rack]
 }
 
@@ -169,30 +172,44 @@ pub fn Pool.merge_cost(self, first: Size, second: Size) -> Cost {
 pub fn Pool.set_reach(edit self, index: Size, section: Section, cost: Int) {
   require is_live(@members, index)
   claim @members == old @members and @differs_only_at(old self, index, index)
+  claim @reaches(index, section, cost) by { tiles.in_bits_keeps_order(cost, cost) }
   claim @held(index) is some(held)
     and (old self).held(index) is some(before)
-    and identical(held.reaches[section], in_bits(cost))
     and identical(held.reaches[1 - section], before.reaches[1 - section])
   claim never panics
 
   @shelves[@members[index].shelf].set_reach(@spots[index], section, in_bits(cost))
 }
 
-// All that's assumed of the floats: a member's bounds with each other one are no higher than the
+// All that the proofs assume of the floats: no bound between a member and another is above their
 // cost.
 pub spec fn Pool.bounds_hold(self, index: Size) -> Bool {
-  is_live(@members, index) and every other, member in @members {
+  every other, member in @members {
+    cost = cost_of(@members, index, other)
     if member.is_live and other != index {
-      (rack, lane, cost) = (@rack(other), @spots[other].lane, cost_of(@members, index, other))
-      in_units(rack.tile.close_bounds(@probe(index))[lane]) <= cost <= Int.max_value()
-        and rack.is_within(@probe(index), lane, in_bits(cost))
+      Int.min_value() <= cost <= Int.max_value() and @bounds_allow(index, other, cost) == true
     }
   }
 }
 
+// Returns none unless both are live. Only proofs and tests call this.
+pub fn Pool.bounds_allow(self, index: Size, other: Size, cost: Int) -> Bool? {
+  if not is_live(@members, index) or not is_live(@members, other) { return none }
+  rack = @rack(other)
+  (probe, lane) = (@probe(index), @spots[other].lane)
+  (loose, close) = (rack.tile.loose_bounds(probe)[lane], rack.tile.close_bounds(probe)[lane])
+  loose <= in_bits(cost) and close <= in_bits(cost) and in_units(close) <= cost
+}
+
 pub spec fn Pool.reaches(self, index: Int, section: Section, cost: Int) -> Bool {
+  is_in_reach(@held(index), section, cost)
+}
+
+spec fn is_in_reach(entry: Held?, section: Section, cost: Int) -> Bool {
+  opaque
+
   Int.min_value() <= cost <= Int.max_value()
-    and @held(index) is some(held)
+    and entry is some(held)
     and in_bits(cost) <= held.reaches[section]
 }
 

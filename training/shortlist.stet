@@ -11,9 +11,11 @@ pub inline fn Entry.is_before(self, other: Entry) -> Bool {
   @cost < other.cost or (@cost == other.cost and @partner < other.partner)
 }
 
-// A bound that's too high would have other merges passed over, with no sign but this one.
+// Such a bound would have other merges passed over, with no sign but this one.
+pub fn bound_is_too_high() -> never { panic("a merge's lower bound is above its exact cost") }
+
 pub inline fn Entry.made_exact(self, cost: Int) -> Entry {
-  if @cost > cost { panic("a bound is never above the exact cost") }
+  if @cost > cost { bound_is_too_high() }
   Entry { cost, partner: @partner, is_exact: true }
 }
 
