@@ -220,8 +220,16 @@ fn deal(lengths: Lengths) -> Arrays? {
 
 // The bits that the table spends on bytes with these counts.
 pub fn CodeTable.bits_for(self, counts: [Size; 256]) -> i128 {
+  claim 0 <= result <= 1 << 68
+
   var bits = i128(0)
-  for byte, count in counts { bits += count * @codes[byte].length }
+  for byte, count in counts {
+    invariant 0 <= bits <= byte << 60
+
+    prove count * @codes[byte].length <= 1 << 60
+    bits += count * @codes[byte].length
+  }
+
   bits
 }
 

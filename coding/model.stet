@@ -55,6 +55,7 @@ fn is_complete(
 
 // Returns none if the map refers to something that doesn't exist.
 pub fn assemble(take map: ContextMap, take tables: List<CodeTable>) -> Model? {
+  claim (result is not none) == is_whole(map, tables.size)
   claim if result is some(model) { model.is_made_of(map, tables) }
   claim every model: Model {
     if model.is_made_of(map, tables) { result == model }
@@ -81,6 +82,14 @@ pub fn assemble(take map: ContextMap, take tables: List<CodeTable>) -> Model? {
   tables.shrink_to_fit()
   if not is_complete(kind_offset, rows, slots, contexts, tables.size) { return none }
   Model { kind_offset, rows, slots, contexts, tables }
+}
+
+spec fn is_whole(map: ContextMap, table_count: Int) -> Bool {
+  map.kind_offset < map.slots.size
+    and max(map.slots.size, max(map.contexts.size, table_count)) <= u32.max_value()
+    and (every row in map.rows { row.first <= row.last < map.slots.size })
+    and (every slot in map.slots { slot.first_context + slot.field.mask < map.contexts.size })
+    and every number in map.contexts { number < table_count }
 }
 
 spec fn Model.is_made_of(self, map: ContextMap, tables: [CodeTable]) -> Bool {

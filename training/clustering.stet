@@ -8,7 +8,8 @@
 
 part proofs/clustering
 
-import ./histogram { Histogram }
+import ./counting { add_count }
+import ./histogram { Histogram, Outline, Summary }
 import ./pool { Lead, Member, Pool, cost_of, is_entry, is_live }
 import ./shelf { Section, section_count }
 import ./shortlist { Entry, Shortlist }
@@ -24,14 +25,39 @@ pub spec fn Clusters.cover(self, count: Int) -> Bool {
 
 // Merges until at most `limit` clusters are left.
 pub fn cluster(take histograms: Pool, limit: Size) -> Clusters {
-  require limit >= 1
-  proved require every member in histograms.members { member.is_live }
+  proved require limit >= 1, histograms.is_unmerged()
   claim result.histograms.size == min(histograms.members.size, limit)
   claim result.cover(histograms.members.size)
   claim never uses Pool.merge except [Merger.merge]
 
-  var merger = Merger.new(histograms)
-  merger.merge_down_to(limit)
+  prospects = first_prospects(histograms)
+  merge_down_to(limit, histograms, prospects)
+}
+
+fn merge_down_to(limit: Size, take histograms: Pool, take prospects: List<Prospects>) -> Clusters {
+  spec count = (old histograms).members.size
+  proved require limit >= 1, are_first_prospects(prospects, histograms)
+  claim result.histograms.size == min(count, limit) and result.cover(count)
+  claim never panics except [
+    add_count,
+    Histogram.of,
+    Outline.merge_cost,
+    Outline.least_cost,
+    Summary.floor,
+    Summary.estimate,
+    histogram.compute_weighted_log,
+    shortlist.bound_is_too_high,
+  ]
+  claim terminates
+
+  var merger = Merger.new(histograms, prospects)
+  while merger.live.size > limit {
+    invariant merger.is_valid() and merger.pool.members.size == count
+
+    merger.merge_cheapest()
+  }
+
+  merger.clusters()
 }
 
 // Time is counted in merges. What was found out about a partner holds until the partner changes.
@@ -55,13 +81,12 @@ type Merger {
   bounds_held: ProofOnly<Bool>,
 }
 
-fn Merger.new(take histograms: Pool) -> Merger {
-  proved require every member in histograms.members { member.is_live }
+fn Merger.new(take histograms: Pool, take prospects: List<Prospects>) -> Merger {
+  proved require are_first_prospects(prospects, histograms)
   claim result.is_valid()
   claim result.pool.members == histograms.members and result.live.size == histograms.members.size
 
   count = histograms.members.size
-  prospects = first_prospects(histograms)
   spec members = histograms.members
   var merger = Merger {
     bounds_held: proof_only(every index in 0..count { histograms.bounds_hold(index) }),
@@ -87,9 +112,8 @@ fn Merger.new(take histograms: Pool) -> Merger {
 }
 
 fn first_prospects(histograms: Pool) -> List<Prospects> {
-  proved require every member in histograms.members { member.is_live }
-  claim result.size == histograms.members.size
-  claim every index, own in result { own.is_searched(histograms, index, 0) }
+  proved require histograms.is_unmerged()
+  claim are_first_prospects(result, histograms)
 
   var prospects =
     List.filled(histograms.members.size, Prospects { shortlists: [Shortlist.new(); section_count] })
@@ -98,27 +122,21 @@ fn first_prospects(histograms: Pool) -> List<Prospects> {
 }
 
 fn Prospects.search(histograms: Pool, index: Size, now: Size) -> Prospects {
+  require is_live(histograms.members, index)
   claim result.is_searched(histograms, index, now)
+  claim never panics except [
+    Histogram.of,
+    Outline.merge_cost,
+    Outline.least_cost,
+    Summary.floor,
+    Summary.estimate,
+    histogram.compute_weighted_log,
+    shortlist.bound_is_too_high,
+  ]
   claim terminates
 
   shortlists = [histograms.later_merges(index, 0), histograms.later_merges(index, 1)]
   Prospects { shortlists, listed_at: [now; section_count] }
-}
-
-fn Merger.merge_down_to(edit self, limit: Size) -> Clusters {
-  require limit >= 1
-  proved require @is_valid()
-  claim result.histograms.size == min(old @live.size, limit)
-  claim result.cover(old @pool.members.size)
-  claim terminates
-
-  while @live.size > limit {
-    invariant @is_valid() and @pool.members.size == old @pool.members.size
-
-    @merge_cheapest()
-  }
-
-  @clusters()
 }
 
 fn Merger.merge_cheapest(edit self) {

@@ -9,6 +9,11 @@ fn pool_of(histograms: [Histogram]) -> Pool {
   all
 }
 
+fn merger_of(histograms: [Histogram]) -> Merger {
+  all = pool_of(histograms)
+  Merger.new(all, first_prospects(all))
+}
+
 fn histogram_of(first_counts: [u16]) -> Histogram {
   var counts: [Size; 256] = [0; 256]
   for byte, count in first_counts { counts[byte] = count }
@@ -17,7 +22,7 @@ fn histogram_of(first_counts: [u16]) -> Histogram {
 
 // Merges all the way down, and compares each merge with every pair that it could have chosen.
 fn expect_cheapest_merges(histograms: List<Histogram>) {
-  var merger = Merger.new(pool_of(histograms))
+  var merger = merger_of(histograms)
   while merger.live.size > 1 {
     before = merger.clusters()
     merger.merge_cheapest()
@@ -116,7 +121,7 @@ fn expect_plain_merges(edit rng: random.Rng, count: Size, bits: Size) {
 }
 
 fn expect_same_merges(histograms: List<Histogram>) {
-  var merger = Merger.new(pool_of(histograms))
+  var merger = merger_of(histograms)
   for (first, second) in plain_merges(histograms) {
     merger.merge_cheapest()
     expect merger.merged_into[first] == second
@@ -144,7 +149,7 @@ test "near ties are merged in order, even as clusters outgrow their tiles" (seed
 
 test "what the proof assumes of the bounds holds before every merge" (seed: u32) {
   var rng = random.new(seed)
-  var merger = Merger.new(pool_of(hard_cases.family(edit rng, 6)))
+  var merger = merger_of(hard_cases.family(edit rng, 6))
   while merger.live.size > 1 {
     for index in merger.live {
       for other in merger.live.filter(one => one != index) {

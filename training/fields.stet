@@ -8,6 +8,7 @@ import parallel
 import ../coding/context_map { Field }
 import ./counting { add_count, total_count }
 import ./pairs { Pair, PairCount, Tally }
+import ./samples { Layout, Samples }
 
 // A field, and the bits that it's expected to save on as much traffic as was sampled.
 data Offer { field: Field, saving: F64 }
@@ -35,12 +36,14 @@ pub spec fn Survey.slot_count(self) -> Int { @slots.size }
 // Slots are taken in batches, which share a tally.
 const batch_size = 8
 
-pub fn Survey.of(slot_count: Size, count: pure fn(Size, edit Tally) -> List<PairCount>) -> Survey {
-  claim result.slot_count() == slot_count
+pub fn Survey.of(all: Samples, layout: Layout) -> Survey {
+  proved require layout.kind_offset == all.kind_offset
+  claim result.slot_count() == layout.slots.size
 
+  slot_count = layout.slots.size
   batches = parallel.filled_by(slot_count.ceil_div(batch_size), batch => {
     first = batch * batch_size
-    examine_batch(first, min(slot_count - first, batch_size), count)
+    examine_batch(all, layout, first, min(slot_count - first, batch_size))
   })
 
   var slots = List<Findings>()
@@ -57,16 +60,15 @@ pub fn Survey.of(slot_count: Size, count: pure fn(Size, edit Tally) -> List<Pair
   Survey { slots }
 }
 
-fn examine_batch(
-  first: Size,
-  size: Size,
-  count: pure fn(Size, edit Tally) -> List<PairCount>,
-) -> List<Findings> {
+fn examine_batch(all: Samples, layout: Layout, first: Size, size: Size) -> List<Findings> {
+  proved require layout.kind_offset == all.kind_offset, first + size <= layout.slots.size
   claim result.size == size
+  claim never panics except [add_count]
+  claim terminates
 
   var tally = Tally.new()
   List.filled_by(size, number => {
-    counts = count(first + number, edit tally)
+    counts = all.count(layout, first + number, edit tally)
     examine(counts, edit tally)
   })
 }
@@ -112,6 +114,8 @@ pub fn Survey.context_counts(self, slot: Size, field: Field) -> List<[Size; 256]
 }
 
 pub fn Survey.slot_counts(self, slot: Size) -> [Size; 256] {
+  require slot < @slots.size
+
   @context_counts(slot, Field { shift: 0, mask: 0 })[0]
 }
 

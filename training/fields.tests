@@ -14,7 +14,8 @@ fn slot_of(samples: Size, next: fn(u8, u8) -> u8) -> List<PairCount> {
 }
 
 fn survey_of(slots: [List<PairCount>]) -> Survey {
-  Survey.of(slots.size, (slot, edit _tally) => slots[slot])
+  var tally = Tally.new()
+  Survey { slots: slots.map(counts => examine(counts, edit tally)) }
 }
 
 fn choose(slots: [List<PairCount>], context_limit: Size) -> List<Field> {

@@ -46,6 +46,10 @@ pub inline fn is_live(members: [Member], index: Int) -> Bool {
   0 <= index < members.size and members[index].is_live
 }
 
+pub spec fn Pool.is_unmerged(self) -> Bool {
+  every member in @members { member.is_live }
+}
+
 // The estimated bits that merging two members adds.
 pub spec fn cost_of(members: [Member], first: Int, second: Int) -> Int {
   if 0 <= first < members.size and 0 <= second < members.size {

@@ -35,6 +35,8 @@ pub fn Tournament.new(count: u32) -> Tournament {
 }
 
 pub fn Tournament.winner(self) -> Size {
+  proved require not @all().is_empty()
+  claim never panics
   claim every index, cost in @all() {
     cost == no_merge or (result < @all().size and @all()[result] <= cost)
   } by {

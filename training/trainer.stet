@@ -1,4 +1,8 @@
 // Turns sample packets into a model that fits a memory budget.
+//
+// The prover can't allow for an overflow across a parallel loop. So the claims that training ends
+// and doesn't panic are on its stages, and the functions with such loops should do no more than
+// call those.
 
 import parallel
 
@@ -7,10 +11,10 @@ import ../coding/context_map {
   ContextMap, Field, Slot, max_contexts, max_slots, max_tables, slot_size,
 }
 import ../coding/model { Model, memory_for }
-import ./clustering
+import ./clustering { Clusters }
 import ./counting { add_count }
 import ./fields { Survey }
-import ./histogram { Histogram }
+import ./histogram { Histogram, Summary }
 import ./huffman
 import ./pool { Pool }
 import ./samples { Layout, Samples }
@@ -49,8 +53,7 @@ pub fn Trainer.train(self, budget: Size = default_budget) -> Model fails BudgetT
   // More slots, with a context each, may take a quarter of the spare room.
   spare = budget - minimum
   layout = @samples.lay_out(min(fewest_slots + spare / 4 / (slot_size + 1), max_slots))
-  survey =
-    Survey.of(layout.slots.size, (slot, edit tally) => @samples.count(layout, slot, edit tally))
+  survey = Survey.of(@samples, layout)
 
   // The choice with the most contexts takes longer than all the rest. They run beside it, from the
   // smallest, so that the two largest don't need all their memory at once.
@@ -73,13 +76,18 @@ pub fn Trainer.train(self, budget: Size = default_budget) -> Model fails BudgetT
 // better use depends on the traffic, so this keeps halving the contexts while that could free a
 // table.
 fn choices(survey: Survey, slot_count: Size, budget: Size, spare: Size) -> List<List<Field>> {
-  proved require slot_count == survey.slot_count()
+  proved require slot_count == survey.slot_count(), slot_count <= max_slots
+  proved require memory_for(slot_count, slot_count, 1) + spare / 2 <= budget
+  claim not result.is_empty()
+    and every chosen in result { is_affordable(chosen, slot_count, budget) }
+  claim never panics
   claim terminates
 
   var all = List<List<Field>>(), context_limit = min(slot_count + spare / 2, max_contexts)
   most_tables = table_room(budget, slot_count, slot_count)
   loop {
-    invariant context_limit >= 0
+    invariant slot_count <= context_limit <= min(slot_count + spare / 2, max_contexts)
+    invariant every earlier in all { is_affordable(earlier, slot_count, budget) }
     decreases context_limit
 
     chosen = survey.choose(context_limit)
@@ -89,6 +97,13 @@ fn choices(survey: Survey, slot_count: Size, budget: Size, spare: Size) -> List<
     prove slot_count < context_count <= context_limit
     context_limit = (slot_count + context_count) / 2
   }
+}
+
+// Whether each slot has a field, and their contexts can be numbered and leave room for a table.
+spec fn is_affordable(chosen: [Field], slot_count: Size, budget: Size) -> Bool {
+  context_count = chosen.sum(field => field.context_count())
+  (chosen.size == slot_count and 0 <= context_count <= max_contexts)
+    and memory_for(slot_count, context_count, 1) <= budget
 }
 
 // How many tables fit beside so many slots and contexts.
@@ -101,12 +116,96 @@ data Attempt { model: Model, sample_bits: i128 }
 
 // Clusters the contexts that the chosen fields give, until their tables fit in the budget.
 fn fit(layout: Layout, survey: Survey, chosen: [Field], budget: Size) -> Attempt {
+  proved require survey.slot_count() == layout.slots.size, layout.slots.size <= max_slots
+  proved require is_affordable(chosen, layout.slots.size, budget)
   claim result.model.memory_size() <= budget
+
+  Contexts { slots, sources, histograms } = gather(survey, chosen)
+  clusters = clustering.cluster(histograms, table_room(budget, slots.size, sources.size))
+  tables = parallel.map(clusters.histograms, merged => table_for(merged.counts))
+  finish(layout, survey, slots, sources, clusters, tables)
+}
+
+// Gives each context its table.
+fn finish(
+  layout: Layout,
+  survey: Survey,
+  take slots: List<Slot>,
+  sources: [Source],
+  clusters: Clusters,
+  take tables: List<CodeTable>,
+) -> Attempt {
+  proved require slots.size == layout.slots.size,
+    slots.size <= max_slots,
+    sources.size <= max_contexts
+  proved require lie_within(slots, sources.size),
+    are_found(sources, clusters.cluster_of.size, survey.slot_count())
+  proved require clusters.cover(clusters.cluster_of.size),
+    tables.size == clusters.histograms.size,
+    1 <= tables.size <= max_tables
+  claim result.model.memory_size() == memory_for(slots.size, sources.size, tables.size)
+  claim never panics except [add_count]
+  claim terminates
+
+  var contexts = List<u8>(), fallbacks = Map<Size, Size>()
+  for source in sources {
+    invariant every number in contexts { number < tables.size }
+    invariant every _, number in fallbacks { number < tables.size }
+
+    contexts.push(u8(match source {
+      :histogram(index) => clusters.cluster_of[index]
+      :whole_slot(slot) =>
+        fallbacks.get_or_insert_by(slot, () => cheapest_table(tables, survey.slot_counts(slot)))
+    }))
+  }
+
+  var sample_bits = i128(0)
+  for number, merged in clusters.histograms {
+    invariant 0 <= sample_bits <= number << 68
+
+    sample_bits += tables[number].bits_for(merged.counts)
+  }
+
+  map = ContextMap { kind_offset: layout.kind_offset, rows: layout.rows, slots, contexts }
+  fitted = model.assemble(map, tables) else never
+  Attempt { model: fitted, sample_bits }
+}
+
+// Each context has a source, which may be one of the histograms.
+data Contexts { slots: List<Slot>, sources: List<Source>, histograms: Pool }
+
+fn gather(survey: Survey, chosen: [Field]) -> Contexts {
+  spec context_count = chosen.sum(field => field.context_count())
+  proved require chosen.size == survey.slot_count(), context_count <= max_contexts
+  claim result.slots.size == chosen.size and lie_within(result.slots, context_count)
+  claim result.sources.size == context_count
+    and are_found(result.sources, result.histograms.members.size, chosen.size)
+  claim not result.histograms.members.is_empty() and result.histograms.is_unmerged()
+  claim never panics except [
+    add_count,
+    Histogram.of,
+    Summary.floor,
+    Summary.estimate,
+    histogram.compute_weighted_log,
+  ]
+  claim terminates
 
   var slots = List<Slot>(), histograms = Pool.new(), sources = List<Source>()
   for slot, field in chosen {
-    slots.push(Slot { first_context: u16(sources.size), field })
-    for counts in survey.context_counts(slot, field) {
+    invariant slots.size == slot
+      and sources.size == chosen[..slot].sum(done => done.context_count())
+    invariant histograms.is_unmerged()
+      and are_found(sources, histograms.members.size, chosen.size)
+      and lie_within(slots, sources.size)
+      and histograms.members.size <= sources.size
+
+    prove sources.size + field.context_count() <= chosen.sum(each => each.context_count())
+    first_context = u16(sources.size)
+    for context, counts in survey.context_counts(slot, field) {
+      invariant sources.size == first_context + context and histograms.members.size <= sources.size
+      invariant histograms.is_unmerged()
+        and are_found(sources, histograms.members.size, chosen.size)
+
       if counts == no_counts {
         sources.push(:whole_slot(slot))
       } else {
@@ -114,29 +213,26 @@ fn fit(layout: Layout, survey: Survey, chosen: [Field], budget: Size) -> Attempt
         histograms.push(Histogram.of(counts))
       }
     }
+
+    slots.push(Slot { first_context, field })
   }
 
   // A model needs a table even if there were no samples.
   if histograms.members.size == 0 { histograms.push(Histogram.of(no_counts)) }
+  Contexts { slots, sources, histograms }
+}
 
-  clusters = clustering.cluster(histograms, table_room(budget, slots.size, sources.size))
-  tables = parallel.map(clusters.histograms, merged => table_for(merged.counts))
+spec fn lie_within(slots: [Slot], context_count: Int) -> Bool {
+  every slot in slots { slot.first_context + slot.field.mask < context_count }
+}
 
-  var fallbacks = Map<Size, Size>()
-  contexts = sources.map(source => match source {
-    :histogram(index) => u8(clusters.cluster_of[index])
-    :whole_slot(slot) =>
-      u8(fallbacks.get_or_insert_by(slot, () => cheapest_table(tables, survey.slot_counts(slot))))
-  })
-
-  var sample_bits = i128(0)
-  for number, merged in clusters.histograms {
-    sample_bits += tables[number].bits_for(merged.counts)
+spec fn are_found(sources: [Source], histogram_count: Int, slot_count: Int) -> Bool {
+  every source in sources {
+    match source {
+      :histogram(index) => index < histogram_count
+      :whole_slot(slot) => slot < slot_count
+    }
   }
-
-  map = ContextMap { kind_offset: layout.kind_offset, rows: layout.rows, slots, contexts }
-  fitted = model.assemble(map, tables) else panic("the map refers only to what was built here")
-  Attempt { model: fitted, sample_bits }
 }
 
 const no_counts: [Size; 256] = [0; 256]
@@ -154,6 +250,7 @@ fn table_for(counts: [Size; 256]) -> CodeTable {
 // If nothing was counted, every byte is taken to be as likely as any other.
 fn cheapest_table(tables: [CodeTable], counts: [Size; 256]) -> Size {
   require not tables.is_empty()
+  claim result < tables.size
 
   weights: [Size; 256] = if counts == no_counts { [1; 256] } else { counts }
   tables.find_min_by(candidate => candidate.bits_for(weights)) else never

@@ -83,6 +83,11 @@ spec fn Merger.differs_only_at(self, before: Merger, index: Int) -> Bool {
     }
 }
 
+spec fn are_first_prospects(prospects: [Prospects], histograms: Pool) -> Bool {
+  (histograms.is_unmerged() and prospects.size == histograms.members.size)
+    and every index, own in prospects { own.is_searched(histograms, index, 0) }
+}
+
 spec fn Prospects.is_searched(self, histograms: Pool, index: Size, now: Size) -> Bool {
   (@listed_at[0] == now and @listed_at[1] == now)
     and are_fresh(@shortlists, histograms.members, index)
