@@ -1,0 +1,26 @@
+// Trains at the limits of a model's numbering, which only a huge budget reaches. That takes minutes
+// unless it's optimized, so run it by `stet build slow/limits.stet -o tmp/limits && tmp/limits`.
+
+import packetcode { Model, Trainer }
+import random
+
+fn check(model: Model, packet: [u8]) {
+  var wire = List.filled(packet.size + 1, u8(0)), received = List.filled(packet.size, u8(0))
+  wire_size = model.encode(packet, edit wire)
+  size = Model.from_bytes(model.to_bytes()).decode(wire[..wire_size], edit received)
+  if received[..size] != packet { panic("a packet changed on its way") }
+  if wire_size > packet.size / 4 { panic("the only sample compresses badly") }
+}
+
+fn main() {
+  // Each position wants a slot, and there are more than can be numbered.
+  var rng = random.new(1), trainer = Trainer.new(kind_offset: 255)
+  packet = rng.bytes(70_000)
+  trainer.add(packet)
+  model = trainer.train(budget: 1 << 56)
+  if model.context_count() != 65_536 or model.table_count() != 256 {
+    panic("a limit wasn't reached")
+  }
+
+  check(model, packet)
+}
