@@ -170,7 +170,12 @@ fn parse_model(body: [u8]) -> Model? {
   }
 
   contexts = copy body[contexts_at..tables_at]
-  assemble(ContextMap { kind_offset: body[4], rows, slots, contexts }, tables)
+  map = ContextMap { kind_offset: body[4], rows, slots, contexts }
+  prove every model: Model {
+    if model.is_laid_out_in(body) { model.is_made_of(map, tables) }
+  }
+
+  assemble(map, tables)
 }
 
 fn parse_table(saved: [u8]) -> CodeTable? {

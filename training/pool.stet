@@ -258,7 +258,9 @@ pub simd fn Pool.earlier_leads(self, index: Size) -> List<Lead> {
 
         lane = masks.first_set_bit(left)
         left = masks.clear_first_set_bit(left)
-        leads.push(@lead(index, rack.indexes[lane], bounds[lane]))
+        lead = @lead(index, rack.indexes[lane], bounds[lane])
+        proof push_keeps_leads(leads, lead)
+        leads.push(lead)
       }
     }
   }

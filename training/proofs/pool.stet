@@ -79,3 +79,10 @@ proof fn rack_holds_members(all: Pool, number: ShelfNumber, at: Size) {
     }
   }
 }
+
+proof fn push_keeps_leads(leads: [Lead], added: Lead) {
+  claim every other: Size {
+    (leads + [added]).any(lead => lead.index == other)
+      == (added.index == other or leads.any(lead => lead.index == other))
+  }
+}
