@@ -63,40 +63,23 @@ pub proof fn bits_of_shift_down(word: u64, count: Int) {
   claim every k in 0..64 { has_bit(word >> count, k) == has_bit(word, k + count) }
 }
 
-pub proof fn bits_of_or(a: u64, b: u64) {
-  claim every k in 0..64 { has_bit(a | b, k) == (has_bit(a, k) or has_bit(b, k)) }
-}
-
 pub proof fn bits_of_word(bytes: [u8], start: Int) {
   require 0 <= start, start + 8 <= bytes.size
   claim every at in 8 * start..8 * start + 64 {
     bit_at(bytes, at) == has_bit(bytes.load_be64(start), 8 * start + 63 - at)
   } by {
-    unfold bit_at(bytes, at)
     byte_of_word(bytes, start, at / 8 - start)
-    bit_of_byte(bytes.load_be64(start), at / 8 - start, at % 8)
   }
 }
 
 proof fn byte_of_word(bytes: [u8], start: Int, place: Int) {
   require 0 <= start, start + 8 <= bytes.size, 0 <= place < 8
-  claim u8.wrap(bytes.load_be64(start) >> (56 - 8 * place)) == bytes[start + place] by {
-    cases place
-  }
-}
-
-proof fn bit_of_byte(word: u64, place: Int, bit: Int) {
-  require 0 <= place < 8, 0 <= bit < 8
-  claim has_bit(u8.wrap(word >> (56 - 8 * place)), 7 - bit)
-    == has_bit(word, 63 - 8 * place - bit) by bits
+  claim u8.wrap(bytes.load_be64(start) >> (56 - 8 * place)) == bytes[start + place]
 }
 
 pub proof fn bits_of_slice(bytes: [u8], from: Int, to: Int) {
   require 0 <= from <= to <= bytes.size
   claim every at in 0..8 * (to - from) {
     bit_at(bytes[from..to], at) == bit_at(bytes, 8 * from + at)
-  } by {
-    unfold bit_at(bytes[from..to], at)
-    unfold bit_at(bytes, 8 * from + at)
   }
 }

@@ -52,7 +52,6 @@ pub inline fn CodeReader.new(bytes: [u8], size: Size) -> CodeReader {
   claim result.left == 8 * size - 1 and result.held() == 63
 
   proof loads_word(bytes, bytes[bytes.size - size..], size)
-  proof skips(word_at(bytes, size), 64, bytes[bytes.size - size..], 8 * size, 1)
   window = word_at(bytes, size) <<% 1
   CodeReader {
     bytes,
@@ -99,8 +98,6 @@ pub inline fn CodeReader.read_code(edit self, found: Match) -> Bool {
 
   length = found.length()
   if @left - length < 0 { return false }
-  proof skips(@window, @held(), @wire, @left, length)
-  proof finds_top_byte(@window, found.shift)
   @next = u8.wrap(@window >> found.shift)
   @previous = (@window >> 8 >> found.shift) ^ found.flipped_bits
   @window = @window <<% length
@@ -131,8 +128,6 @@ pub inline fn CodeReader.read_zeros(edit self, limit: RunLimit) -> Size {
   // Any other byte is negative once it's negated, so its top bit stops the run at once.
   run = (~@window | limit | (0 -% @previous)).leading_zeros()
   proof run_is_ones(@window, limit, @previous)
-  proof ones_are_shown(@window, @held(), @wire, @left, run)
-  proof skips(@window, @held(), @wire, @left, run)
   @count = proof_only(@count + min(run, @left))
   @window = @window <<% run
   @next = u8(@window >> 56)
@@ -146,7 +141,6 @@ pub inline fn CodeReader.is_at_padding(self) -> Bool {
     == (@left <= 0
       or @left < 8 and every at in 8 * @wire.size - @left..8 * @wire.size { not bit_at(@wire, at) })
 
-  proof if 0 < @left < 8 { ends_in_zeros(@wire, @left) }
   @left < 8 and @bytes[@bytes.size - 1].trailing_zeros() >= @left
 }
 

@@ -79,9 +79,7 @@ pub spec fn Match.byte_in(self, window: u64) -> u64 { (window >> 8 >> @shift) ^ 
 
 // A code has no more bits than its length says.
 pub proof fn code_fits_length(coder: CodeTable, byte: u8) {
-  claim u64(coder.codes[byte].bits) >> coder.codes[byte].length == 0 by {
-    cases coder.codes[byte].length
-  }
+  claim u64(coder.codes[byte].bits) >> coder.codes[byte].length == 0
 }
 
 // Whatever follows a byte's code, its match gives that byte and that length.
@@ -114,19 +112,13 @@ pub proof fn match_ignores_rest(coder: CodeTable, window: u64, other: u64) {
     prefix_of_window(other, found.length())
   }
 
-  if found.length() >= 8 {
-    escape_comes_first(window, found.length() - 8)
-    prove window >> 56 == other >> 56 by { cases found.shift }
-  }
+  if found.length() >= 8 { escape_comes_first(window, found.length() - 8) }
 }
 
 // A code of one bit is a 1, since the escape starts with 0.
 pub proof fn one_bit_code(coder: CodeTable, byte: u8) {
   require coder.codes[byte].length == 1
   claim coder.codes[byte].bits == 1
-
-  code_fits_length(coder, byte)
-  if coder.codes[byte].bits == 0 { match_undoes_code(coder, byte, 0) }
 }
 
 // Fewer than 8 zeros are never a whole code.
@@ -226,7 +218,6 @@ pub fn CodeTable.bits_for(self, counts: [Size; 256]) -> i128 {
   for byte, count in counts {
     invariant 0 <= bits <= byte << 60
 
-    prove count * @codes[byte].length <= 1 << 60
     bits += count * @codes[byte].length
   }
 

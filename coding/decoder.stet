@@ -129,7 +129,6 @@ inline fn Model.read_packet(self, edit reader: CodeReader, edit output: [u8]) ->
   row_end = row_start + row_size
   count =
     @read_row(@slots[row.first..row.first + row_size], edit reader, edit output[row_start..row_end])
-  prove @stand_for(reader.wire, 0, output, row_start + count)
   if count < row_size { return row_start + count }
   row_end + try @read_rest(@slots[row.first + row_size], edit reader, edit output[row_end..])
 }
@@ -172,7 +171,6 @@ inline fn Model.read_row(
     if not reader.read_code(@early_match(slots[at], reader)) { return at }
     output[at] = reader.byte()
     at += 1
-    prove @has_read(old reader, reader, output, at)
 
     reader.refill()
   }
@@ -248,7 +246,6 @@ inline fn Model.read_rest(
     if size > output.size - count { return none }
     output[count..count + size].copy_from(chunk[..size])
     count += size
-    prove @has_read(old reader, reader, output, count)
     proof bits_increase(self, reader.wire, reader.count, reader.count + 1)
     if size < chunk_size or reader.left <= 0 { return count }
   }

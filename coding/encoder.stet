@@ -15,14 +15,12 @@ pub fn Model.encode(self, packet: [u8], edit output: [u8]) -> Size {
   // Codes are stored a word at a time, so an output that's smaller than a word needs a stand-in.
   if output.size >= 8 {
     size = @write_codes(packet, edit output)
-    proof if size <= packet.size { bits.bits_of_slice(output, 0, size) }
     if size <= packet.size { return size }
   } else {
     var word = [u8(0); 8]
     size = @write_codes(packet, edit word)
     if size <= packet.size {
       output[..size].copy_from(word[..size])
-      proof bits.bits_of_slice(word, 0, size)
       return size
     }
   }

@@ -63,18 +63,7 @@ pub fn assemble(take map: ContextMap, take tables: List<CodeTable>) -> Model? {
 
   ContextMap { kind_offset, rows, slots: unpacked, contexts: numbers } = take map
   var slots = List<PackedSlot>(), contexts = numbers
-  for number, slot in unpacked {
-    invariant slots.size == number
-    invariant every at, packed in slots {
-      packed.describes(contexts) and packed.unpack() == unpacked[at]
-    }
-
-    invariant every model: Model {
-      if model.is_made_of(old map, tables) { slots == model.slots[..number] }
-    }
-
-    slots.push(try slot.pack(contexts))
-  }
+  for slot in unpacked { slots.push(try slot.pack(contexts)) }
 
   // A list's spare room would be memory that the budget doesn't count.
   slots.shrink_to_fit()

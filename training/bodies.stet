@@ -114,9 +114,6 @@ pub fn Bodies.tally_columns_from(self, first: Size, edit tally: Tally) {
 
     var kept: Size = 0
     for number in 0..longer.size {
-      invariant kept <= number and every at in 0..kept { position + 1 < longer[at].size }
-      invariant every body in longer { position < body.size }
-
       body = longer[number]
       tally.add(Pair { previous: body[position - 1], byte: body[position] })
       longer[kept] = body

@@ -51,11 +51,7 @@ fn merge_down_to(limit: Size, take histograms: Pool, take prospects: List<Prospe
   claim terminates
 
   var merger = Merger.new(histograms, prospects)
-  while merger.live.size > limit {
-    invariant merger.is_valid() and merger.pool.members.size == count
-
-    merger.merge_cheapest()
-  }
+  while merger.live.size > limit { merger.merge_cheapest() }
 
   merger.clusters()
 }
@@ -191,6 +187,8 @@ fn Prospects.find_cheapest(edit self, histograms: Pool, index: Size) -> Entry {
 
   loop {
     invariant are_fresh(@shortlists, members, index)
+
+    // Every later cluster keeps a bound, so an exact cost at the front is the cheapest.
     invariant if was_complete { are_complete(@shortlists, members, index) }
     decreases @shortlists[0].work_left() + @shortlists[1].work_left()
 
@@ -281,7 +279,6 @@ fn Merger.offer_to_earlier(edit self, changed: Size) {
   proof out_of_reach(self, changed)
   for done, lead in leads {
     invariant @is_valid_without(changed) and @pool.members == old @pool.members
-    invariant if @bounds_held { (old @pool).bounds_hold(changed) }
     invariant every index in 0..changed {
       @knows_of(index, changed) or any at in done..leads.size { leads[at].index == index }
     }

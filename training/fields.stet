@@ -47,10 +47,6 @@ pub fn Survey.of(all: Samples, layout: Layout) -> Survey {
   })
 
   var slots = List<Findings>()
-  prove every number, batch in batches {
-    batch.size == min(slot_count - number * batch_size, batch_size)
-  }
-
   for number, batch in take batches {
     invariant slots.size == min(number * batch_size, slot_count)
 

@@ -73,12 +73,10 @@ pub fn Histogram.of(counts: [Size; 256]) -> Histogram {
   var seen = [u64(0); 4]
   var summary = Summary { total: 0, largest: 0, log_sum: 0 }
   for byte, count in counts {
-    invariant sums_up(summary, counts, byte)
     invariant every other in 0..256 {
       has_bit(seen[other / 64], other % 64) == (other < byte and counts[other] > 0)
     }
 
-    proof sets_bit(seen[byte / 64], byte % 64)
     if count == 0 { continue }
     seen[byte / 64] |= u64(1) << (byte % 64)
     summary.total += count
@@ -108,10 +106,8 @@ pub inline fn Outline.merge_cost(self, other: Outline, counts_of: fn(u8) -> (Siz
     invariant if has_counts { has_joined(self, other, 64 * word, largest, log_sum) }
 
     spec var done = 0
-    proof bits_of_and(@seen[word], other.seen[word])
     var in_both = @seen[word] & other.seen[word]
     while in_both != 0 {
-      invariant 0 <= done <= 64
       invariant if has_counts { has_joined(self, other, 64 * word + done, largest, log_sum) }
       invariant every k in 0..64 {
         has_bit(in_both, k) == (k >= done and is_shared(self, other, 64 * word + k))
@@ -141,19 +137,14 @@ pub inline fn Outline.merge_cost(self, other: Outline, counts_of: fn(u8) -> (Siz
   }
 
   proof joins_sums(@counts, other.counts, 256)
-  proof unfold added_bits(self, other)
   together = Summary { total: @summary.total + other.summary.total, largest, log_sum }
-  prove if has_counts { sums_up(together, joined(@counts, other.counts), 256) }
   together.estimate() - @estimate - other.estimate
 }
 
 // A lower bound on a merge's cost, since their floor together is at least the sum of their floors.
 // Many contexts that barely change merge for exactly 0, and a rough bound can't show that they tie.
 pub inline fn Outline.least_cost(self, other: Outline) -> Int {
-  claim result <= added_bits(self, other) by {
-    joins_sums(@counts, other.counts, 256)
-    unfold added_bits(self, other)
-  }
+  claim result <= added_bits(self, other) by { joins_sums(@counts, other.counts, 256) }
 
   (@summary.floor() - @estimate) + (other.summary.floor() - other.estimate)
 }

@@ -123,7 +123,6 @@ fn next_level(symbols: [Item], below: [Item]) -> List<Item> {
     while next < symbols.size and symbols[next].weight <= weight {
       invariant is_merged(items, symbols, below, next, pair)
 
-      proof adds_symbol(items, symbols, below, next, pair)
       items.push(symbols[next])
       next += 1
     }

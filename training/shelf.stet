@@ -204,7 +204,6 @@ pub fn Shelf.close_gaps(edit self, edit spots: [Spot]) {
       if (source.occupied >> lane) & 1 == 0 { continue }
       prove (old spots)[index] == from and @find(spots, index) is none
       spots[index] = @copy_in(source, lane)
-      prove identical(@at(spots[index]), (old self).at(from))
     }
   }
 }

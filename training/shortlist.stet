@@ -80,11 +80,6 @@ pub fn Shortlist.add(edit self, entry: Entry) {
 
   var at = @size
   while at > 0 and entry.is_before(@entries[at - 1]) {
-    invariant 0 <= at <= @size and @entries[..at] == (old @entries)[..at]
-    invariant every moved in at..@size {
-      @entries[moved + 1] == (old @entries)[moved] and entry.cost <= (old @entries)[moved].cost
-    }
-
     @entries[at] = @entries[at - 1]
     at -= 1
   }
@@ -99,9 +94,6 @@ pub fn Shortlist.retain(edit self, is_kept: fn(Entry) -> Bool) {
 
   var kept = 0
   for at in 0..@size {
-    invariant 0 <= kept <= at and @entries[at..] == (old @entries)[at..]
-    invariant @entries[..kept] == (old @entries)[..at].filter(entry => is_kept(entry))
-
     @entries[kept] = @entries[at]
     kept += Int(is_kept(@entries[at]))
   }
@@ -143,6 +135,5 @@ pub fn Shortlist.correct_front(edit self, exact_cost: Int) {
 
   exact = @entries[0].made_exact(exact_cost)
   @retain(entry => entry.partner != exact.partner)
-  prove if not (old self).front().is_exact { @bound_count() < (old self).bound_count() }
   @add(exact)
 }

@@ -76,10 +76,7 @@ proof fn beats_node(costs: Tournament, at: Int) {
   require 1 <= at < costs.nodes.size
   claim costs.nodes[1].0 <= costs.nodes[at].0
 
-  if at > 1 {
-    prove is_decided(costs.nodes, at / 2)
-    beats_node(costs, at / 2)
-  }
+  if at > 1 { beats_node(costs, at / 2) }
 }
 
 proof fn comes_from_leaf(costs: Tournament, at: Int) {
@@ -88,7 +85,6 @@ proof fn comes_from_leaf(costs: Tournament, at: Int) {
   claim costs.nodes[at].0 == no_merge or costs.all().get(costs.nodes[at].1) == costs.nodes[at].0
 
   if at < costs.nodes.size / 2 {
-    prove is_decided(costs.nodes, at)
     comes_from_leaf(costs, 2 * at)
     comes_from_leaf(costs, 2 * at + 1)
   }

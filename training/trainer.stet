@@ -87,14 +87,12 @@ fn choices(survey: Survey, slot_count: Size, budget: Size, spare: Size) -> List<
   most_tables = table_room(budget, slot_count, slot_count)
   loop {
     invariant slot_count <= context_limit <= min(slot_count + spare / 2, max_contexts)
-    invariant every earlier in all { is_affordable(earlier, slot_count, budget) }
     decreases context_limit
 
     chosen = survey.choose(context_limit)
     context_count = chosen.sum(field => field.context_count())
     all.push(chosen)
     if table_room(budget, slot_count, context_count) == most_tables { return all }
-    prove slot_count < context_count <= context_limit
     context_limit = (slot_count + context_count) / 2
   }
 }

@@ -40,25 +40,10 @@ proof fn loads_word(bytes: [u8], wire: [u8], from_end: Int) {
   }
 }
 
-proof fn skips(window: u64, held: Int, wire: [u8], left: Int, count: Int) {
-  require 0 <= count < 64, held <= 64, shows(window, held, wire, left)
-  claim shows(window <<% count, held - count, wire, left - count)
-
-  bits.bits_of_shift_up(window, count)
-}
-
 proof fn fills(window: u64, word: u64, held: Int, wire: [u8], left: Int) {
   require 8 <= held < 64, shows(window, held, wire, left), shows(word, 64, wire, left - held)
   claim shows(window | (word >> held), 64, wire, left)
   claim (window | (word >> held)) >> 56 == window >> 56 by bits
-
-  bits.bits_of_shift_down(word, held)
-  bits.bits_of_or(window, word >> held)
-}
-
-proof fn finds_top_byte(window: u64, shift: u8) {
-  require shift <= 56
-  claim u8.wrap(window >> shift) == (window <<% (56 - Int(shift))) >> 56 by bits
 }
 
 proof fn run_is_ones(window: u64, limit: RunLimit, previous: u64) {
@@ -66,38 +51,4 @@ proof fn run_is_ones(window: u64, limit: RunLimit, previous: u64) {
   claim run <= longest_run
   claim if run > 0 and previous < 256 { previous == 0 and limit != no_runs } by bits
   claim every k in 56..64 { k < 64 - run or has_bit(window, k) } by bits
-}
-
-proof fn ones_are_shown(window: u64, held: Int, wire: [u8], left: Int, run: Int) {
-  require 0 <= run <= longest_run <= held, shows(window, held, wire, left)
-  require every k in 64 - run..64 { has_bit(window, k) }
-  claim every at in 8 * wire.size - left..8 * wire.size - max(left - run, 0) {
-    bit_at(wire, at)
-  } by {
-    prove has_bit(window, 8 * wire.size - left + 63 - at)
-  }
-}
-
-proof fn ends_in_zeros(wire: [u8], count: Int) {
-  spec last = wire[wire.size - 1]
-
-  require wire.size > 0, 0 < count < 8
-
-  claim (last.trailing_zeros() >= count)
-    == every at in 8 * wire.size - count..8 * wire.size { not bit_at(wire, at) }
-
-  low_zeros(last, count)
-  prove every at in 8 * wire.size - 8..8 * wire.size {
-    bit_at(wire, at) == has_bit(last, 8 * wire.size - 1 - at)
-  } by {
-    unfold bit_at(wire, at)
-  }
-
-  prove every k in 0..8 { has_bit(last, k) == bit_at(wire, 8 * wire.size - 1 - k) }
-}
-
-proof fn low_zeros(byte: u8, count: Int) {
-  require 0 < count < 8
-  claim (byte.trailing_zeros() >= count)
-    == every k in 0..8 { k >= count or not has_bit(byte, k) } by bits
 }

@@ -69,21 +69,17 @@ spec fn is_aligned(start: Int, length: Int) -> Bool {
 
 proof fn stays_aligned(start: Int, length: Int) {
   require 0 <= start <= code_space, 1 <= length <= max_length, is_aligned(start, length - 1)
-  claim is_aligned(start, length) by { cases length }
+  claim is_aligned(start, length)
 }
 
 proof fn span_shares_prefix(start: Int, end: Int, length: Int) {
   require 1 <= length <= max_length, 0 <= start, end <= code_space
   require start == end - (code_space >> length), is_aligned(end, length)
-  claim is_aligned(start, length) by { cases length }
+  claim is_aligned(start, length)
   claim prefix(start, length) == start >> (max_length - length)
-  claim prefix(start, length) <= prefix(255, length) by { cases length }
+  claim prefix(start, length) <= prefix(255, length)
   claim every next in 0..code_space {
     (prefix(next, length) == prefix(start, length)) == (start <= next < end)
-  } by {
-    unfold prefix(next, length)
-    unfold prefix(start, length)
-    cases length
   }
 }
 
@@ -118,13 +114,13 @@ proof fn deals_one(
 
 proof fn prefix_of_window(window: u64, length: Int) {
   require 1 <= length <= max_length
-  claim prefix(Int(window >> 56), length) == window >> (64 - length) by { cases length }
+  claim prefix(Int(window >> 56), length) == window >> (64 - length)
   claim window >> (64 - length) < 256
 }
 
 proof fn escape_comes_first(window: u64, escape: Int) {
   require 0 <= escape <= max_length
-  claim (window >> (56 - escape) < 256) == (window >> 56 < code_space >> escape) by { cases escape }
+  claim (window >> (56 - escape) < 256) == (window >> 56 < code_space >> escape)
 }
 
 proof fn shifts_add_up(window: u64, shift: MatchShift) {

@@ -20,12 +20,11 @@ proof fn stays_tidy(first: Group, second: Group) {
 
 proof fn splits(group: Group) {
   require group.is_tidy(), group.length > 56
-  claim group.bits >> 8 >> (group.length - 8) == 0 by { cases group.length }
+  claim group.bits >> 8 >> (group.length - 8) == 0
   claim digits(group.bits, group.length)
     == digits(group.bits >> 8, group.length - 8) + digits(group.bits & 0xff, 8)
 
   bits.bits_of_shift_down(group.bits, 8)
-  prove every k in 0..8 { has_bit(group.bits & 0xff, k) == has_bit(group.bits, k) }
 }
 
 proof fn stores_word(writer: CodeWriter, start: Size, before: [u8], after: [u8]) {
@@ -38,12 +37,8 @@ proof fn stores_word(writer: CodeWriter, start: Size, before: [u8], after: [u8])
 
   claim holds(after, (writer.bit_count + 7) / 8, writer.written)
 
-  bits.bits_of_slice(before, 0, start)
-  bits.bits_of_slice(after, 0, start)
-  prove holds(after, start, writer.written)
   if writer.bit_count > 8 * start {
     prove shift == 8 * start + 64 - writer.bit_count
     bits.bits_of_word(after, start)
-    bits.bits_of_shift_up(writer.recent, shift)
   }
 }

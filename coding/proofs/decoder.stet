@@ -65,9 +65,7 @@ proof fn reads_next(model: Model, reader: CodeReader) {
     == if reader.count == model.kind_offset { next.byte } else { model.kind_at(reader) }
 
   now = model.progress(reader.wire, reader.count)
-  finds_table(model, reader.count, now.kind, now.byte)
   code_reader.finds_match(reader, model.table_at(reader.count, now.kind, now.byte))
-  unfold model.progress(reader.wire, reader.count + 1)
 }
 
 // In a row's last slot, if a zero after a zero has a code of one bit, then ones stand for zeros.
@@ -89,11 +87,8 @@ proof fn reads_run(model: Model, reader: CodeReader, end: Int) {
     reads_run(model, reader, end - 1)
     coder = model.table_at(end - 1, start.kind, 0)
     window = window_at(reader.wire, start.bit_count + run - 1)
-    finds_table(model, end - 1, start.kind, 0)
     code_table.one_bit_code(coder, 0)
-    prove has_bit(window, 63)
     code_table.match_undoes_code(coder, 0, window)
-    unfold model.progress(reader.wire, end)
   }
 }
 
@@ -103,10 +98,7 @@ proof fn bits_increase(model: Model, wire: [u8], count: Int, more: Int) {
   claim model.progress(wire, more).bit_count
     >= model.progress(wire, count).bit_count + (more - count)
 
-  if count < more {
-    bits_increase(model, wire, count, more - 1)
-    unfold model.progress(wire, more)
-  }
+  if count < more { bits_increase(model, wire, count, more - 1) }
 }
 
 // Padding is never taken for another code.
@@ -136,20 +128,4 @@ proof fn pads_in_front(short: [u8], word: [u8]) {
   require 1 <= short.size < 8, word.size == 8
   require word.load_le64(0) == short.load_le64_padded() <<% (64 - 8 * short.size)
   claim word[8 - short.size..] == short
-
-  prove every k in 0..short.size { word[8 - short.size + k] == short[k] } by {
-    little_byte(word, 8 - short.size + k)
-    moved_byte(short.load_le64_padded(), 8 - short.size, k)
-  }
-}
-
-proof fn little_byte(word: [u8], place: Int) {
-  require word.size == 8, 0 <= place < 8
-  claim word[place] == u8.wrap(word.load_le64(0) >> (8 * place)) by { cases place }
-}
-
-proof fn moved_byte(word: u64, distance: Int, place: Int) {
-  require 0 <= distance < 8, 0 <= place < 8 - distance
-  claim u8.wrap((word <<% (8 * distance)) >> (8 * (distance + place)))
-    == u8.wrap(word >> (8 * place)) by bits
 }

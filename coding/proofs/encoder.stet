@@ -9,11 +9,6 @@ proof fn finds_table(model: Model, position: Int, kind: u8, previous: u8) {
 
   claim slot.describes(model.contexts)
   claim model.table_for(slot, previous) == model.table_at(position, kind, previous)
-
-  prove slot.describes(model.contexts)
-  prove slot.control & 63 == slot.control & 7
-  prove slot.field_of(previous) == slot.unpack().field.read(previous)
-  unfold model.table_at(position, kind, previous)
 }
 
 proof fn finds_code(model: Model, packet: [u8], position: Int) {

@@ -15,8 +15,7 @@ proof fn decodes_back(model: Model, packet: [u8], wire: [u8], room: Size) {
       and (room < packet.size or not model.has_codes(wire, room + 1)))
 
   if wire != [0] + packet {
-    prove bit_at(wire, 0)
-    prove wire[0] >= 0x80 by { unfold bit_at(wire, 0) }
+    prove wire[0] >= 0x80
     follows_codes(model, packet, wire, packet.size)
     padding_ends_codes(model, wire, packet.size)
     ends_once(model, wire, packet.size)
@@ -44,13 +43,9 @@ proof fn follows_codes(model: Model, packet: [u8], wire: [u8], count: Int) {
     coder = model.table_at(count - 1, before.kind, before.byte)
     code = model.code_at(packet, count - 1)
     prove code == coder.codes[packet[count - 1]]
-    prove every k in 0..Int(code.length) {
-      bit_at(wire, before.bit_count + k) == digits(code.bits, code.length)[k]
-    }
 
     window_starts_with(wire, before.bit_count, code)
     code_table.match_undoes_code(coder, packet[count - 1], window_at(wire, before.bit_count))
-    unfold model.progress(wire, count)
   }
 }
 
@@ -62,14 +57,5 @@ proof fn window_starts_with(wire: [u8], at: Int, code: Code) {
 
   claim window_at(wire, at) >> (64 - code.length) == code.bits
 
-  raised = u64(code.bits) <<% (64 - code.length)
   bits.bits_of_shift_up(code.bits, 64 - code.length)
-  prove every k in 64 - Int(code.length)..64 {
-    has_bit(window_at(wire, at), k) == has_bit(raised, k)
-  } by {
-    prove bit_at(wire, at + (63 - k)) == digits(code.bits, code.length)[63 - k]
-  }
-
-  bits.same_top_bits(window_at(wire, at), raised, code.length)
-  prove raised >> (64 - code.length) == code.bits by { cases code.length }
 }

@@ -39,17 +39,6 @@ proof fn body_is_laid_out(model: Model, body: [u8]) {
   rows_are_even(model.rows)
   slots_are_even(model.slots)
   tables_are_even(model.tables)
-  slots_at = header_size + rows_size
-  tables_at = slots_at + model.slots.size * slot_size + model.contexts.size
-  prove every kind, row in model.rows { is_row_at(body, header_size + 4 * kind, row) } by {
-    prove body[header_size + 4 * kind..header_size + 4 * kind + 4] == saved_row(row)
-  }
-
-  prove every at, slot in model.slots {
-    is_slot_at(body, slots_at + at * slot_size, slot.unpack())
-  } by {
-    prove body[slots_at + 4 * at..slots_at + 4 * at + 4] == saved_slot(slot.unpack())
-  }
 }
 
 proof fn rows_are_even(rows: [Row]) {

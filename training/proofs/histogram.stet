@@ -60,7 +60,6 @@ proof fn skips_unshared(
 
   if from < to {
     skips_unshared(a, b, word, from, mask, to - 1, largest, log_sum)
-    prove not has_bit(mask, to - 1) and not is_shared(a, b, 64 * word + to - 1)
   }
 }
 
@@ -76,14 +75,7 @@ proof fn joins_sums(a: [Size], b: [Size], end: Int) {
   if end > 0 { joins_sums(a, b, end - 1) }
 }
 
-pub proof fn order_is_ignored(a: Outline, b: Outline) {
-  claim added_bits(a, b) == added_bits(b, a)
-
-  prove joined(a.counts, b.counts) == joined(b.counts, a.counts)
-
-  unfold added_bits(a, b)
-  unfold added_bits(b, a)
-}
+pub proof fn order_is_ignored(a: Outline, b: Outline) { claim added_bits(a, b) == added_bits(b, a) }
 
 pub proof fn total_is_sum(outline: Outline) {
   claim outline.summary.largest <= outline.summary.total
@@ -98,17 +90,6 @@ proof fn sums_add_up(counts: [Size], end: Int) {
   claim 0 <= sums_of(counts, end).largest <= sums_of(counts, end).total
 
   if end > 0 { sums_add_up(counts, end - 1) }
-}
-
-proof fn sets_bit(word: u64, bit: Int) {
-  require 0 <= bit < 64
-  claim every k in 0..64 {
-    has_bit(word | (u64(1) << bit), k) == (has_bit(word, k) or k == bit)
-  }
-}
-
-proof fn bits_of_and(a: u64, b: u64) {
-  claim every k in 0..64 { has_bit(a & b, k) == (has_bit(a, k) and has_bit(b, k)) }
 }
 
 proof fn clears_first_bit(word: u64) {

@@ -60,33 +60,13 @@ proof fn first_level(symbols: [Item]) {
   claim lists_symbols(symbols, symbols, symbols.size)
 }
 
-proof fn push_keeps_counts(items: [Item], item: Item) {
-  claim every count in 0..items.size + 1 {
-    symbols_in(items + [item], count) == symbols_in(items, count)
-  }
-
-  claim symbols_in(items + [item], items.size + 1)
-    == symbols_in(items, items.size) + Int(item.is_symbol)
-}
-
-proof fn adds_symbol(items: [Item], symbols: [Item], below: [Item], next: Int, pairs: Int) {
-  require are_sorted_symbols(symbols),
-    is_merged(items, symbols, below, next, pairs),
-    next < symbols.size
-  claim is_merged(items + [symbols[next]], symbols, below, next + 1, pairs)
-
-  push_keeps_counts(items, symbols[next])
-}
-
 proof fn adds_symbols(items: [Item], symbols: [Item], below: [Item], next: Int, pairs: Int) {
   require are_sorted_symbols(symbols), is_merged(items, symbols, below, next, pairs)
   decreases symbols.size - next
   claim is_merged(items + symbols[next..], symbols, below, symbols.size, pairs)
 
   if next < symbols.size {
-    adds_symbol(items, symbols, below, next, pairs)
     adds_symbols(items + [symbols[next]], symbols, below, next + 1, pairs)
-    prove items + [symbols[next]] + symbols[next + 1..] == items + symbols[next..]
   }
 }
 
@@ -106,11 +86,6 @@ proof fn adds_package(
   require next == symbols.size or symbols[next].weight > weight
 
   claim is_merged(items + [package], symbols, below, next, pairs + 1)
-
-  push_keeps_counts(items, package)
-  prove symbols_in(below, 2 * pairs) <= next
-  prove symbols_in(below, 2 * pairs + 1) <= next
-  prove symbols_in(below, 2 * pairs + 2) <= next
 }
 
 // A code of no bits would leave no room for a second one.

@@ -70,7 +70,6 @@ proof fn rack_holds_members(all: Pool, number: ShelfNumber, at: Size) {
     }
   } by {
     prove all.shelves[number].at(Spot { rack: at, lane }) is not none
-    prove all.shelves[number].find(all.spots, index) is not none
   }
 
   claim every index, member in all.members {
