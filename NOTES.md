@@ -8,6 +8,8 @@
   bytes would need 256 KiB). So before clustering, the trainer decides which contexts to tell apart:
   the busiest positions, and at each one the bits of the preceding byte that predict best. The rule
   about merges is taken to be about the clustering that follows.
+- **Does the budget cover the allocator's overhead?** It's taken not to. An allocator may round a
+  model's three lists up, but that room is never read, so it takes none of the cache.
 - **Which pairs are candidates for a merge?** Every pair of clusters.
 
 ## Rules that must always hold

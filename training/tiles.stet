@@ -25,7 +25,8 @@ const band_count = 16
 
 // How far a bound may be off, in bits for each byte that was counted. It adds up at most three sets
 // of rough weights, each off by under 0.0001 a byte. It's also rounded about 140 times, each by
-// 2^-24 of at most 31 bits a byte.
+// 2^-24 of at most 31 bits a byte. That isn't proved, so tiles.tests expects half of this to be
+// spare.
 const tolerance = F32(0.0006)
 
 pub type Tile {
