@@ -1,0 +1,33 @@
+#!/bin/sh
+# A program that codes packets has to be releasable, and able to rely on all that README.md says is
+# proved about them. The package's own proof doesn't show that, since it may assume more.
+set -eu
+
+checks/release_importer.sh <<'END'
+import net/packetcode { Model }
+
+fn relay(model: Model, datagram: [u8], edit packet: [u8; 1200], edit wire: [u8; 1201]) -> Size? {
+  claim never allocates
+  claim never panics
+  claim terminates
+
+  size = model.decode(datagram, edit packet) catch _ { return none }
+  model.encode(packet[..size], edit wire)
+}
+
+fn survives(model: Model, packet: [u8], edit wire: [u8], edit received: [u8]) -> Bool {
+  require wire.size > packet.size, received.size >= packet.size
+  claim succeeds and result
+
+  wire_size = model.encode(packet, edit wire)
+  size = model.decode(wire[..wire_size], edit received)
+  received[..size] == packet and wire_size <= packet.size + 1
+}
+
+fn main() {
+  model = Model.from_bytes(Random.bytes(2000))
+  var packet = [u8(0); 1200], wire = [u8(0); 1201]
+  Console.print("{relay(model, Random.bytes(20), edit packet, edit wire) else 0}")
+  Console.print("{survives(model, Random.bytes(20), edit wire, edit packet)}")
+}
+END
