@@ -27,7 +27,7 @@ pub proof fn finds_match(reader: CodeReader, coder: CodeTable) {
 }
 
 proof fn loads_word(bytes: [u8], wire: [u8], from_end: Int) {
-  require 8 <= bytes.size <= 1 << 56, -16 <= from_end <= wire.size <= bytes.size
+  require 8 <= bytes.size <= Size.max_items(), -16 <= from_end <= wire.size <= bytes.size
   require wire == bytes[bytes.size - wire.size..]
   claim shows(word_at(bytes, from_end), 64, wire, 8 * from_end)
 
