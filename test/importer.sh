@@ -1,6 +1,7 @@
 #!/bin/sh
 # A program that codes packets has to be releasable, and able to rely on all that README.md says is
-# proved about them. The package's own proof doesn't show that, since it may assume more.
+# proved about packets and saved models. The package's own proof doesn't show that, since it may
+# assume more, and has proofs/found/.
 set -eu
 
 checks/release_importer.sh <<'END'
@@ -24,8 +25,24 @@ fn survives(model: Model, packet: [u8], edit wire: [u8], edit received: [u8]) ->
   received[..size] == packet and wire_size <= packet.size + 1
 }
 
+fn reloaded(model: Model) -> Model {
+  claim succeeds and result.memory_size() == model.memory_size()
+  claim never panics
+  claim terminates
+
+  Model.from_bytes(model.to_bytes())
+}
+
+fn loaded(saved: [u8]) -> Model {
+  claim if succeeds { result.memory_size() < 4 * saved.size }
+  claim never panics
+  claim terminates
+
+  Model.from_bytes(saved)
+}
+
 fn main() {
-  model = Model.from_bytes(Random.bytes(2000))
+  model = reloaded(loaded(Random.bytes(2000)))
   var packet = [u8(0); 1200], wire = [u8(0); 1201]
   Console.print("{relay(model, Random.bytes(20), edit packet, edit wire) else 0}")
   Console.print("{survives(model, Random.bytes(20), edit wire, edit packet)}")
