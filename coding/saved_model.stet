@@ -140,6 +140,25 @@ fn parse_model(body: [u8]) -> Model? {
   tables_at = contexts_at + context_count
   if body.size != tables_at + table_count * saved_table_size { return none }
 
+  map = ContextMap {
+    kind_offset: body[4],
+    rows: parse_rows(body),
+    slots: try parse_slots(body, slots_at, slot_count),
+    contexts: copy body[contexts_at..tables_at],
+  }
+
+  tables = try parse_tables(body, tables_at, table_count)
+  prove every model: Model {
+    if model.is_laid_out_in(body) { model.is_made_of(map, tables) }
+  }
+
+  assemble(map, tables)
+}
+
+fn parse_rows(body: [u8]) -> [Row; 256] {
+  require body.size >= header_size + rows_size
+  claim every kind, row in result { is_row_at(body, header_size + 4 * kind, row) }
+
   var rows = [Row { first: 0, last: 0 }; 256]
   for kind in 0..256 {
     invariant every done in 0..kind { is_row_at(body, header_size + 4 * done, rows[done]) }
@@ -148,34 +167,50 @@ fn parse_model(body: [u8]) -> Model? {
     rows[kind] = Row { first: body.load_le16(at), last: body.load_le16(at + 2) }
   }
 
-  var slots = List<Slot>()
-  for number in 0..slot_count {
-    invariant slots.size == number
-    invariant every done, slot in slots { is_slot_at(body, slots_at + done * slot_size, slot) }
+  rows
+}
 
-    at = slots_at + number * slot_size
+fn parse_slots(body: [u8], start: Size, count: Size) -> List<Slot>? {
+  require start + count * slot_size <= body.size
+  claim if result is some(slots) {
+    slots.size == count
+      and every at, slot in slots { is_slot_at(body, start + at * slot_size, slot) }
+  } else {
+    any at in 0..count { body[start + at * slot_size + 2] >= 8 }
+  }
+
+  var slots = List<Slot>()
+  for number in 0..count {
+    invariant slots.size == number
+    invariant every done, slot in slots { is_slot_at(body, start + done * slot_size, slot) }
+
+    at = start + number * slot_size
     field = Field { shift: try Shift.of(body[at + 2]), mask: body[at + 3] }
     slots.push(Slot { first_context: body.load_le16(at), field })
   }
 
+  slots
+}
+
+fn parse_tables(body: [u8], start: Size, count: Size) -> List<CodeTable>? {
+  require start + count * saved_table_size == body.size
+  claim if result is some(tables) { tables.size == count }
+  claim every others: List<CodeTable> {
+    if are_tables_at(body, start, others) { result == others }
+  }
+
   var tables = List<CodeTable>()
-  for number in 0..table_count {
+  for number in 0..count {
     invariant tables.size == number
-    invariant every model: Model {
-      if model.is_laid_out_in(body) { tables == model.tables[..number] }
+    invariant every others: List<CodeTable> {
+      if are_tables_at(body, start, others) { tables == others[..number] }
     }
 
-    at = tables_at + number * saved_table_size
+    at = start + number * saved_table_size
     tables.push(try parse_table(body[at..at + saved_table_size]))
   }
 
-  contexts = copy body[contexts_at..tables_at]
-  map = ContextMap { kind_offset: body[4], rows, slots, contexts }
-  prove every model: Model {
-    if model.is_laid_out_in(body) { model.is_made_of(map, tables) }
-  }
-
-  assemble(map, tables)
+  tables
 }
 
 fn parse_table(saved: [u8]) -> CodeTable? {

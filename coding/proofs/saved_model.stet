@@ -6,7 +6,7 @@ spec fn Model.is_laid_out_in(self, body: [u8]) -> Bool {
   slots_at = header_size + rows_size
   contexts_at = slots_at + @slots.size * slot_size
   tables_at = contexts_at + @contexts.size
-  body.size == tables_at + @tables.size * saved_table_size
+  are_tables_at(body, tables_at, @tables)
     and (body[..4] == signature.bytes and body[4] == @kind_offset)
     and body.load_le32(5) == @slots.size
     and body.load_le32(9) == @contexts.size
@@ -14,9 +14,14 @@ spec fn Model.is_laid_out_in(self, body: [u8]) -> Bool {
     and (every kind, row in @rows { is_row_at(body, header_size + 4 * kind, row) })
     and (every at, slot in @slots { is_slot_at(body, slots_at + at * slot_size, slot.unpack()) })
     and body[contexts_at..tables_at] == @contexts
-    and every at, code_set in @tables {
-      start = tables_at + at * saved_table_size
-      body[start..start + saved_table_size] == saved_table(code_set.lengths())
+}
+
+// Whether the rest of the body is these tables.
+spec fn are_tables_at(body: [u8], start: Int, tables: [CodeTable]) -> Bool {
+  (0 <= start and body.size == start + tables.size * saved_table_size)
+    and every number, code_set in tables {
+      at = start + number * saved_table_size
+      body[at..at + saved_table_size] == saved_table(code_set.lengths())
     }
 }
 
