@@ -1,7 +1,32 @@
 #!/bin/sh
-# A program that trains a model has to be releasable. Its proofs take a minute, so this is run by
+# Programs that train a model have to be releasable. Each one takes a minute, so this is run by
 # hand, from the project's top.
 set -eu
 
 # The README's example.
 sed -n '/^```stet$/,/^```$/p' README.md | grep -v '^```' | checks/release_importer.sh
+
+# One that relies on what the README says is proved about `add` and `train`.
+checks/release_importer.sh <<'END'
+import net/packetcode { Model, Trainer }
+
+fn collect(edit trainer: Trainer, packet: [u8]) {
+  claim never panics
+  claim terminates
+
+  trainer.add(packet)
+}
+
+fn fitted(trainer: Trainer, budget: Size) -> Model {
+  claim if succeeds { result.memory_size() <= budget }
+  claim if budget >= 2186 + 5 * 255 { succeeds }
+
+  trainer.train(budget)
+}
+
+fn main() {
+  var trainer = Trainer.new(u8(Random.below(256)))
+  collect(edit trainer, Random.bytes(20))
+  Console.print("{fitted(trainer, Random.below(9000)).table_count()}")
+}
+END

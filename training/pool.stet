@@ -244,6 +244,14 @@ pub simd fn Pool.earlier_leads(self, index: Size) -> List<Lead> {
       wanted = rack.lanes_before(own_index)
       if wanted == 0 { continue }
       (bounds, found) = rack.search(probe, wanted, rack.reaches[section])
+
+      // The lanes that the loop below skips have nothing in reach.
+      prove every lane in 0..lane_count {
+        if has_bit(wanted, lane) and @is_wanted_by(index, rack.indexes[lane]) {
+          has_bit(found, lane)
+        }
+      }
+
       var left = u64(found)
       while left != 0 {
         invariant every lane in 0..64 {
