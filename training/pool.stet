@@ -186,11 +186,11 @@ pub fn Pool.set_reach(edit self, index: Size, section: Section, cost: Int) {
 }
 
 // All that the proofs assume of the floats: no bound between a member and another is above their
-// cost.
+// cost. One that isn't live has no bounds, so naming it by mistake can't void the proofs' premise.
 pub spec fn Pool.bounds_hold(self, index: Size) -> Bool {
   every other, member in @members {
     cost = cost_of(@members, index, other)
-    if member.is_live and other != index {
+    if is_live(@members, index) and member.is_live and other != index {
       Int.min_value() <= cost <= Int.max_value() and @bounds_allow(index, other, cost) == true
     }
   }
