@@ -1,4 +1,5 @@
 import random
+import sim
 
 fn samples_of(kind_offset: u8, packets: [List<u8>]) -> Samples {
   var samples = Samples.new(kind_offset)
@@ -70,4 +71,16 @@ test "that holds for bodies that fill a block exactly, overflow it or need their
   var rng = random.new(1)
   sizes = [32_769, 1, 32_767, 1, 2, 32_768, 7, 66_000, 3] + List.filled_by(99, _ => rng.below(700))
   expect_counted_plainly(sizes.map(size => concat([[5], rng.bytes(size)])), 0, each(0, 20))
+}
+
+test "a long sample takes little more than its own size, to keep or to lay out" {
+  long = List.filled(1 << 20, u8(1))
+  var samples = Samples.new(0)
+  allocated = sim.bytes_allocated(() => {
+    samples.add(long)
+    samples.add([1, 2])
+    expect samples.lay_out(100).slots.size == 100
+  })
+
+  expect allocated < long.size + long.size / 10
 }
