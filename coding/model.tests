@@ -2,7 +2,7 @@ import random
 import sim
 
 import ../demo/traffic
-import ../tests/helpers { decoded, encoded }
+import ../tests/helpers { decoded, encoded, measured_size }
 import ../training/huffman
 import ../training/trainer { Trainer }
 import ./code_table { Length, Lengths }
@@ -320,14 +320,6 @@ test "a forged model that loads still decodes what it encodes" (
   model = Model.from_bytes(sealed(body)) catch :damaged { return }
   packet = bytes.map(byte => byte & 7)
   expect decoded(model, encoded(model, packet), packet.size) == packet
-}
-
-// What a value and all that it holds really take, as the compiler has laid them out.
-fn measured_size<T: Copy + Owned>(value: T) -> Int {
-  var kept: Box<T>? = none
-  size = sim.bytes_allocated(() => { kept = Box.of(copy value) })
-  expect kept is not none
-  size
 }
 
 test "each part of a model takes what the budget allows for it" {

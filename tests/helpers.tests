@@ -1,4 +1,5 @@
 import random { Rng }
+import sim
 
 import ../coding/model { Model }
 import ../training/histogram { Histogram }
@@ -14,6 +15,14 @@ pub fn decoded(model: Model, wire: [u8], room: Size) -> List<u8> {
   var output = List.filled(room, u8(0))
   size = model.decode(wire, edit output)
   copy output[..size]
+}
+
+// What a value and all that it holds really take, as the compiler has laid them out.
+pub fn measured_size<T: Copy + Owned>(value: T) -> Int {
+  var kept: Box<T>? = none
+  size = sim.bytes_allocated(() => { kept = Box.of(copy value) })
+  expect kept is not none
+  size
 }
 
 pub fn merged(a: Histogram, b: Histogram) -> Histogram {

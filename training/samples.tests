@@ -1,6 +1,8 @@
 import random
 import sim
 
+import ../tests/helpers { measured_size }
+
 fn samples_of(kind_offset: u8, packets: [List<u8>]) -> Samples {
   var samples = Samples.new(kind_offset)
   for packet in packets { samples.add(packet) }
@@ -83,4 +85,34 @@ test "a long sample takes little more than its own size, to keep or to lay out" 
   })
 
   expect allocated < long.size + long.size / 10
+}
+
+const kind_count = 3
+
+// What a kind's newest block can ask for as its lists grow.
+const growth_room = 256 * 1024
+
+test "samples of any sizes take what the README says, and a layout only grows with its slots" (
+  seed: u32,
+  kind_offset: Offset,
+  extra_slots: u8,
+) {
+  var rng = random.new(seed), samples = Samples.new(kind_offset)
+  packets = List.filled_by(rng.below(30), _ => {
+    List.filled(rng.below(1 << rng.below(21)), u8(rng.below(kind_count)))
+  })
+
+  promised = packets.sum(packet => packet.size + 3 + kind_offset)
+  with_headers = promised + promised / 100 + 64 * kind_count
+  empty = measured_size(samples)
+  adding = sim.bytes_allocated(() => {
+    for packet in packets { samples.add(packet) }
+  })
+
+  expect measured_size(samples) - empty <= with_headers
+  expect adding <= with_headers + kind_count * growth_room
+
+  slot_limit = samples.fewest_slots() + extra_slots
+  laying_out = sim.bytes_allocated(() => { _ = samples.lay_out(slot_limit) })
+  expect laying_out <= 16 * 1024 + 256 * slot_limit
 }
