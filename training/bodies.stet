@@ -9,21 +9,18 @@ const block_size = 1 << 15
 // Whole bodies, end to end. One that's over block_size has a block to itself.
 type Block { bytes: List<u8> = [], starts: List<u16> = [] }
   claim every start in @starts { start < @bytes.size }
+  claim every number in 1..@starts.size { @starts[number - 1] < @starts[number] }
 
-// `by_size` counts the bodies of each size.
-pub type Bodies { kind: u8, blocks: List<Block> = [], by_size: List<Size> = [] }
-  claim @by_size.last() != 0
+pub type Bodies { kind: u8, blocks: List<Block> = [] }
 
 pub fn Bodies.new(kind: u8) -> Bodies { Bodies { kind } }
 
-pub spec fn Bodies.count(self) -> Int { @by_size.sum() }
+pub spec fn Bodies.count(self) -> Int { @blocks.sum(block => block.starts.size) }
 
 pub fn Bodies.add(edit self, body: [u8]) {
   require not body.is_empty()
   claim @count() == (old self).count() + 1
 
-  if @by_size.size <= body.size { @by_size.grow_to(body.size + 1, 0) }
-  @by_size[body.size] += 1
   if @blocks.is_empty() { @blocks.push(Block {}) }
 
   // A full block is kept as a copy of just the right size, and its lists are used again.
@@ -34,26 +31,56 @@ pub fn Bodies.add(edit self, body: [u8]) {
     @blocks[last + 1].starts.clear()
   }
 
+  // The lists that are used again would keep the room for such a body.
+  if body.size > block_size {
+    return @blocks.insert(@blocks.size - 1, Block { bytes: copy body, starts: [0] })
+  }
+
   edit open = @blocks[@blocks.size - 1]
   open.starts.push(u16(open.bytes.size))
   open.bytes.extend(body)
 }
 
-// How many bodies have a byte at each position.
-pub fn Bodies.column_sizes(self) -> List<Size> {
+// How many bodies have a byte at each position, up to a limit.
+pub fn Bodies.column_sizes(self, limit: Size) -> List<Size> {
   proved require @count() <= 1 << 56
   claim every size in result { size > 0 }
   claim never panics
 
-  var sizes = List<Size>(), left: Size = @by_size.sum()
-  for position in 0..max(@by_size.size - 1, 0) {
-    invariant left == @by_size[position..].sum()
+  by_size = @count_by_size(limit)
+  var sizes = List<Size>(), left: Size = by_size.sum()
+  for position in 0..max(by_size.size - 1, 0) {
+    invariant left == by_size[position..].sum()
 
-    left -= @by_size[position]
+    left -= by_size[position]
     sizes.push(left)
   }
 
   sizes
+}
+
+// How many bodies have each size. One that's over the limit counts as that long.
+fn Bodies.count_by_size(self, limit: Size) -> List<Size> {
+  proved require @count() <= 1 << 56
+  claim result.sum() == @count() and result.last() != 0
+  claim never panics
+
+  var by_size = List<Size>()
+  for done, block in @blocks {
+    spec counted = @blocks[..done].sum(earlier => earlier.starts.size)
+
+    invariant by_size.sum() == counted and by_size.last() != 0
+
+    for number, start in block.starts {
+      invariant by_size.sum() == counted + number and by_size.last() != 0
+
+      size = min(block.end_of(number) - start, limit)
+      if by_size.size <= size { by_size.grow_to(size + 1, 0) }
+      by_size[size] += 1
+    }
+  }
+
+  by_size
 }
 
 // Counts the bytes at one position.
@@ -103,7 +130,7 @@ pub fn Bodies.tally_columns_from(self, first: Size, edit tally: Tally) {
   var position = max(first, 1), longer = List<[u8]>()
   for block in @blocks {
     for number, start in block.starts {
-      end = block.starts.get(number + 1).map(next => Int(next)) else block.bytes.size
+      end = block.end_of(number)
       if start + position < end { longer.push(block.bytes[start..end]) }
     }
   }
@@ -123,6 +150,10 @@ pub fn Bodies.tally_columns_from(self, first: Size, edit tally: Tally) {
     longer.truncate(kept)
     position += 1
   }
+}
+
+inline fn Block.end_of(self, number: Size) -> Size {
+  @starts.get(number + 1).map(next => Int(next)) else @bytes.size
 }
 
 inline fn Block.each_span(self, visit: fn(Size, Size)) {

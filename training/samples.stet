@@ -106,7 +106,7 @@ fn Samples.row_sizes(self, slot_count: Size) -> [Size; 256] {
   claim result.sum() <= slot_count
   claim never panics
 
-  columns = @kinds.map(kind => kind.column_sizes())
+  columns = @kinds.map(kind => kind.column_sizes(slot_count))
   var sizes: [Size; 256] = [0; 256]
   var bids = columns.map(own => bid(own, 0))
   for given in 0..min(slot_count, columns.sum(own => own.size)) {
