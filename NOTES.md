@@ -9,7 +9,11 @@
   the busiest positions, and at each one the bits of the preceding byte that predict best. The rule
   about merges is taken to be about the clustering that follows.
 - **Does the budget cover the allocator's overhead?** It's taken not to. An allocator may round a
-  model's three lists up, but that room is never read, so it takes none of the cache.
+  model's three lists up, but that room is never read, so it takes none of the cache. With it, a
+  model for a budget of 16,384 bytes was measured to take about 18,800 of a process's memory.
+- **Should merging go on once the tables fit?** It's taken to stop there, as the spec says. With few
+  samples, fewer tables would code new packets better. Finding that out would mean holding back some
+  of the samples, and would change the models that today's samples give.
 - **Which pairs are candidates for a merge?** Every pair of clusters.
 
 ## Rules that must always hold
