@@ -148,6 +148,8 @@ fn parse_model(body: [u8]) -> Model? {
   }
 
   tables = try parse_tables(body, tables_at, table_count)
+
+  // If the body is an exported model's, these are that model's parts.
   prove every model: Model {
     if model.is_laid_out_in(body) { model.is_made_of(map, tables) }
   }
@@ -161,8 +163,6 @@ fn parse_rows(body: [u8]) -> [Row; 256] {
 
   var rows = [Row { first: 0, last: 0 }; 256]
   for kind in 0..256 {
-    invariant every done in 0..kind { is_row_at(body, header_size + 4 * done, rows[done]) }
-
     at = header_size + 4 * kind
     rows[kind] = Row { first: body.load_le16(at), last: body.load_le16(at + 2) }
   }
@@ -181,9 +181,6 @@ fn parse_slots(body: [u8], start: Size, count: Size) -> List<Slot>? {
 
   var slots = List<Slot>()
   for number in 0..count {
-    invariant slots.size == number
-    invariant every done, slot in slots { is_slot_at(body, start + done * slot_size, slot) }
-
     at = start + number * slot_size
     field = Field { shift: try Shift.of(body[at + 2]), mask: body[at + 3] }
     slots.push(Slot { first_context: body.load_le16(at), field })
@@ -201,7 +198,6 @@ fn parse_tables(body: [u8], start: Size, count: Size) -> List<CodeTable>? {
 
   var tables = List<CodeTable>()
   for number in 0..count {
-    invariant tables.size == number
     invariant every others: List<CodeTable> {
       if are_tables_at(body, start, others) { tables == others[..number] }
     }

@@ -324,11 +324,7 @@ fn Merger.clusters(self) -> Clusters {
   claim result.histograms.size == @live.size and result.cover(@pool.members.size)
 
   var cluster_of: List<Size> = List.filled(@merged_into.size, 0)
-  for number, index in @live {
-    invariant every found in cluster_of { found < @live.size }
-
-    cluster_of[index] = number
-  }
+  for number, index in @live { cluster_of[index] = number }
 
   // A cluster is always merged into a later one, which this has already numbered.
   for index, target in reverse @merged_into {

@@ -116,12 +116,13 @@ fn next_level(symbols: [Item], below: [Item]) -> List<Item> {
 
   var items = List<Item>(), next = 0
   for pair in 0..below.size / 2 {
+    // The items are the symbols and the packages so far, in order.
     invariant is_merged(items, symbols, below, next, pair)
 
     var weight = below[2 * pair].weight
     add_count(edit weight, below[2 * pair + 1].weight)
     while next < symbols.size and symbols[next].weight <= weight {
-      invariant is_merged(items, symbols, below, next, pair)
+      invariant is_merged(items, symbols, below, next, pair)  // A lighter symbol keeps that.
 
       items.push(symbols[next])
       next += 1

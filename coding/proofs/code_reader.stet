@@ -35,7 +35,11 @@ proof fn loads_word(bytes: [u8], wire: [u8], from_end: Int) {
     start = max(from_end, 8)
     bits.bits_of_slice(bytes, bytes.size - wire.size, bytes.size)
     bits.bits_of_word(bytes, bytes.size - start)
+
+    // The shift is under 64, so its mask changes nothing.
     prove (8 * (start - from_end)) & 63 == 8 * (start - from_end)
+
+    // It drops the bytes that come before the wanted ones.
     bits.bits_of_shift_up(bytes.load_be64(bytes.size - start), 8 * (start - from_end))
   }
 }

@@ -57,5 +57,6 @@ proof fn window_starts_with(wire: [u8], at: Int, code: Code) {
 
   claim window_at(wire, at) >> (64 - code.length) == code.bits
 
+  // Moved to the top of a word, the code has the window's first bits.
   bits.bits_of_shift_up(code.bits, 64 - code.length)
 }
