@@ -1,20 +1,11 @@
 # Notes
 
 ## Open questions about the spec
-- **Where does a packet's kind come from?** A packet has to decode on its own, so the kind is taken
-  to be one of its bytes: the first, unless the trainer is given another offset.
-- **Does the budget cover only the Huffman tables?** It's taken to cover the whole model, since the
-  map from contexts to tables has to be in the cache too. A full map wouldn't fit (16 kinds of 64
-  bytes would need 256 KiB). So before clustering, the trainer decides which contexts to tell apart:
-  the busiest positions, and at each one the bits of the preceding byte that predict best. The rule
-  about merges is taken to be about the clustering that follows.
-- **Does the budget cover the allocator's overhead?** It's taken not to. An allocator may round a
-  model's three lists up, but that room is never read, so it takes none of the cache. With it, a
-  model for a budget of 16,384 bytes was measured to take about 18,800 of a process's memory.
-- **Should merging go on once the tables fit?** It's taken to stop there, as the spec says. With few
-  samples, fewer tables would code new packets better. Finding that out would mean holding back some
-  of the samples, and would change the models that today's samples give.
-- **Which pairs are candidates for a merge?** Every pair of clusters.
+- **When does a model make use of starts?** It's taken to whenever a sample had any, and the budget
+  is at least 261 bytes over the smallest, which is what the messages' sizes take. A smaller budget
+  has room for just one table, so starts couldn't help. Its model ignores them, and is exported in
+  the first format. The trainer doesn't check that starts pay, so one sample with a start is enough
+  to give a model that old receivers refuse.
 
 ## Rules that must always hold
 1. A packet decodes to exactly what was sent, whichever other packets were lost or reordered.
@@ -24,8 +15,14 @@
 5. Each merge joins the pair of clusters that adds the fewest estimated bits.
 6. Nothing that arrives from the network, or in a model's file, can crash my program.
 7. A model that I export and load again codes every packet as the original does.
+8. A bundle decodes on its own to exactly the bytes that were sent, whatever valid starts I gave.
+   The rules above hold for bundles too.
+9. With the same model, giving starts never makes an encoded packet longer.
 
 ## Other rules
+- The budget covers the whole model, with its map from contexts to tables and what it learns about
+  bundles. It leaves out the allocator's overhead.
+- Every pair of clusters is a candidate for a merge, and merging stops once the tables fit.
 - The same samples, in the same order and with the same budget, always give the same model.
 - Training with no samples succeeds, and its model adds a byte to every packet.
 - A packet that's too short to have a kind is still encoded. An empty one takes one byte.
@@ -33,3 +30,13 @@
 - A `decode` that fails may have written to its output.
 - A trained model has at most 256 tables and 65,536 contexts, so a huge budget isn't all used.
 - A model that's loaded isn't held to any budget. It takes less than four times its file's size.
+- Starts have to rise strictly, and each has to be above the kind's offset and below the packet's
+  size. Any others are refused, whatever the model, and leave the trainer or the output as it was.
+- A packet with no starts, or an empty list of them, is one message. As a sample, it teaches its
+  kind's bytes and size for bundles too.
+- A message takes the same bits wherever it is in a bundle.
+- If starts wouldn't make a packet shorter, it's encoded just as it is without them.
+- A trainer that was given no starts exports the first format. Such a model ignores valid starts, and
+  refuses a bundle that another model coded by its starts as malformed.
+- On bench/server.stet's traffic, at 16 and 32 KiB, packets with starts take at most 3% more than
+  their messages do when those are trained and encoded singly.
