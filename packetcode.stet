@@ -10,6 +10,7 @@
 pub module
 
 import ./coding/model
+import ./coding/starts
 import ./training/trainer
 
 pub type Trainer = trainer.Trainer
@@ -18,3 +19,5 @@ pub type BudgetTooSmall = trainer.BudgetTooSmall
 pub type Model = model.Model
 pub type DecodeError = model.DecodeError
 pub type LoadError = model.LoadError
+
+pub type InvalidStarts = starts.InvalidStarts

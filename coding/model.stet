@@ -5,6 +5,7 @@
 //
 // A packet is stored only if coding would make it longer.
 
+part bundle_encoder
 part decoder
 part encoder
 part format
@@ -21,6 +22,7 @@ import ./code_reader { CodeReader, RunLimit, full_runs, longest_run, no_runs }
 import ./code_table { Code, CodeTable, Length, Lengths, Match, table_size }
 import ./code_writer { CodeWriter, Group }
 import ./context_map { ContextMap, Field, PackedSlot, Row, Shift, Slot, rows_size, slot_size }
+import ./starts { InvalidStarts, are_valid, check_starts }
 
 const stored_marker = u8(0)
 
