@@ -8,9 +8,11 @@ pub const max_slots = 1 << 16
 pub const max_contexts = 1 << 16
 pub const max_tables = 1 << 8
 
-// The bytes of memory that all the rows take, and that a slot takes. A context takes one.
+// The bytes of memory that all the rows take, that a slot takes, and that the usual sizes take if
+// there are any. A context takes one.
 pub const rows_size = 256 * 4
 pub const slot_size = 4
+pub const usual_sizes_size = 256
 
 pub type Shift = u8 where it < 8
 
@@ -27,9 +29,19 @@ pub data Slot { first_context: u16, field: Field }
 // The slots for the bytes after a packet's kind, in order. The last serves all the bytes left.
 pub data Row { first: u16, last: u16 }
 
+// The usual size of each kind's body, which is its bytes after the kind. Only a model that makes
+// use of starts has these, and its last slot codes how far a body's size is from the usual one.
+pub type UsualSizes = List<u8> where it.size == 0 or it.size == usual_sizes_size
+
 // Until the kind has been decoded it can't choose anything, so all packets share the slots from 0
 // to kind_offset. The byte that precedes a packet is taken to be 0.
-pub data ContextMap { kind_offset: u8, rows: [Row; 256], slots: List<Slot>, contexts: List<u8> }
+pub data ContextMap {
+  kind_offset: u8,
+  rows: [Row; 256],
+  slots: List<Slot>,
+  contexts: List<u8>,
+  usual_sizes: UsualSizes = [],
+}
 
 // A slot as a model keeps it. Above the field's shift, `control` says how much its contexts differ,
 // so that the decoder knows if it has to wait for the preceding byte.

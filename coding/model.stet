@@ -21,12 +21,15 @@ import ./bits { bit_at, digits, holds, window_at }
 import ./code_reader { CodeReader, RunLimit, full_runs, longest_run, no_runs }
 import ./code_table { Code, CodeTable, Length, Lengths, Match, table_size }
 import ./code_writer { CodeWriter, Group }
-import ./context_map { ContextMap, Field, PackedSlot, Row, Shift, Slot, rows_size, slot_size }
+import ./context_map {
+  ContextMap, Field, PackedSlot, Row, Shift, Slot, UsualSizes, rows_size, slot_size,
+  usual_sizes_size,
+}
 import ./starts { InvalidStarts, are_valid, check_starts }
 
 const stored_marker = u8(0)
 
-// Covers the kind's offset and the headers of a Model's three lists.
+// Covers the kind's offset and the headers of a Model's four lists.
 const bookkeeping_size = 128
 
 // A trained compressor. It never changes, so any number of connections and threads can share one.
@@ -35,6 +38,7 @@ pub type Model {
   rows: [Row; 256],
   slots: List<PackedSlot>,
   contexts: List<u8>,
+  usual_sizes: UsualSizes,
   tables: List<CodeTable>,
 } where is_complete(kind_offset, rows, slots, contexts, tables.size)
   // The decoder's shortcuts trust a slot's flags.
@@ -63,16 +67,18 @@ pub fn assemble(take map: ContextMap, take tables: List<CodeTable>) -> Model? {
     if model.is_made_of(map, tables) { result == model }
   }
 
-  ContextMap { kind_offset, rows, slots: unpacked, contexts: numbers } = take map
-  var slots = List<PackedSlot>(), contexts = numbers
+  ContextMap { kind_offset, rows, slots: unpacked, contexts: numbers, usual_sizes: sizes } =
+    take map
+  var slots = List<PackedSlot>(), contexts = numbers, usual_sizes: List<u8> = sizes
   for slot in unpacked { slots.push(try slot.pack(contexts)) }
 
   // A list's spare room would be memory that the budget doesn't count.
   slots.shrink_to_fit()
   contexts.shrink_to_fit()
+  usual_sizes.shrink_to_fit()
   tables.shrink_to_fit()
   if not is_complete(kind_offset, rows, slots, contexts, tables.size) { return none }
-  Model { kind_offset, rows, slots, contexts, tables }
+  Model { kind_offset, rows, slots, contexts, usual_sizes, tables }
 }
 
 spec fn is_whole(map: ContextMap, table_count: Int) -> Bool {
@@ -85,22 +91,26 @@ spec fn is_whole(map: ContextMap, table_count: Int) -> Bool {
 
 spec fn Model.is_made_of(self, map: ContextMap, tables: [CodeTable]) -> Bool {
   (@kind_offset == map.kind_offset and @rows == map.rows and @contexts == map.contexts)
-    and (@tables == tables and @slots.size == map.slots.size)
+    and (@usual_sizes == map.usual_sizes and @tables == tables and @slots.size == map.slots.size)
     and every at, slot in @slots { slot.unpack() == map.slots[at] }
 }
+
+inline fn Model.uses_starts(self) -> Bool { not @usual_sizes.is_empty() }
 
 // The table for a byte in this slot.
 inline fn Model.table_for(self, slot: PackedSlot, previous: u64) -> read CodeTable {
   @tables[@contexts[Int(slot.first_context) + slot.field_of(previous)]]
 }
 
-// The bytes of memory that a model with so many parts takes.
+// The bytes of memory that a model with so many parts takes, apart from any usual sizes.
 pub fn memory_for(slots: Size, contexts: Size, tables: Size) -> Int {
   bookkeeping_size + rows_size + slots * slot_size + contexts + tables * table_size
 }
 
 // The bytes of memory that the model takes, which is all that `encode` and `decode` consult.
-pub fn Model.memory_size(self) -> Int { memory_for(@slots.size, @contexts.size, @tables.size) }
+pub fn Model.memory_size(self) -> Int {
+  memory_for(@slots.size, @contexts.size, @tables.size) + @usual_sizes.size
+}
 
 pub fn Model.context_count(self) -> Size { @contexts.size }
 

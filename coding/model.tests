@@ -27,8 +27,23 @@ fn small_model() -> Model {
   assemble(map, [table_of(2, [1, 2]), table_of(1, [0, 0, 1])]) else panic("the map is valid")
 }
 
+// The same, but it makes use of starts. Kind 1 usually has a body of two bytes, and others none.
+// Sizes are coded by the first table.
+fn small_bundling_model() -> Model {
+  Model { kind_offset, rows, slots, contexts, tables, .. } = small_model()
+  map = ContextMap {
+    kind_offset,
+    rows,
+    slots: (slots + [slots[0]]).map(slot => slot.unpack()),
+    contexts,
+    usual_sizes: List.filled_by(256, kind => if kind == 1 { 2 } else { 0 }),
+  }
+
+  assemble(map, tables) else panic("the map is valid")
+}
+
 // Its tables favor small bytes, often 0 most of all, and the first has no codes at all.
-fn random_model(seed: u32) -> Model {
+fn random_model(seed: u32, uses_starts: Bool = false) -> Model {
   var rng = random.new(seed)
   tables = List.filled_by(4, number => {
     var counts: [Size; 256] = [0; 256]
@@ -54,7 +69,11 @@ fn random_model(seed: u32) -> Model {
     contexts.grow_by(1 + rng.below(1 << rng.below(5)), u8(rng.below(4)))
   }
 
-  map = ContextMap { kind_offset: u8(rng.below(4)), rows, slots, contexts }
+  var map = ContextMap { kind_offset: u8(rng.below(4)), rows, slots, contexts }
+  if uses_starts {
+    map.usual_sizes = List.filled_by(256, _ => rng.choice([u8(0), 1, 2, 5, 255]) else never)
+  }
+
   assemble(map, tables) else panic("the map is valid")
 }
 
@@ -245,7 +264,7 @@ test "a needless escape is accepted, since it has only one meaning" {
 }
 
 test "a map that refers to something missing is refused" {
-  Model { kind_offset, rows, slots, contexts, tables } = small_model()
+  Model { kind_offset, rows, slots, contexts, tables, .. } = small_model()
   var map = ContextMap { kind_offset, rows, slots: slots.map(slot => slot.unpack()), contexts }
   match each(0..5) {
     0 => map.kind_offset = 2
@@ -278,13 +297,39 @@ test "the saved format, worked by hand" {
   expect small_model().to_bytes() == sealed(body)
 }
 
-test "a saved model loads as the same model" (seed: u32) {
-  model = random_model(seed)
+test "the saved format of a model that makes use of starts, worked by hand" {
+  var rows = List.filled(1024, u8(0))
+  rows[6] = 1
+  body = concat([
+    "PKC\x02",
+    [0, 3, 0, 0, 0, 2, 0, 0, 0, 2, 0, 0, 0],
+    rows,
+    [0, 0, 0, 0, 0, 0, 1, 1, 0, 0, 0, 0],
+    [0, 1],
+    [0, 2],
+    List.filled(254, u8(0)),
+    [2, 1, 2],
+    List.filled(254, u8(0)),
+    [1, 0, 0, 1],
+    List.filled(253, u8(0)),
+  ])
+  expect small_bundling_model().to_bytes() == sealed(body)
+}
+
+test "one version's model isn't taken for the other's" {
+  var body = each(small_model(), small_bundling_model()).to_bytes()
+  body.truncate(body.size - 4)
+  body[3] = 3 - body[3]
+  expect Model.from_bytes(sealed(body)) fails :damaged
+}
+
+test "a saved model loads as the same model" (seed: u32, uses_starts: Bool) {
+  model = random_model(seed, uses_starts)
   expect Model.from_bytes(model.to_bytes()) == model
 }
 
 test "a saved model that's cut short or changed anywhere is refused" {
-  saved = small_model().to_bytes()
+  saved = each(small_model(), small_bundling_model()).to_bytes()
   for at in 0..saved.size {
     var changed = copy saved
     changed[at] ^= 1
@@ -331,7 +376,7 @@ test "each part of a model takes what the budget allows for it" {
 }
 
 // How much of bookkeeping_size a 64-bit build doesn't need.
-const unused_bookkeeping = 48
+const unused_bookkeeping = 24
 
 fn expect_honest_size(take model: Model) {
   expect measured_size(model) == model.memory_size() - unused_bookkeeping
@@ -341,6 +386,15 @@ fn expect_honest_size(take model: Model) {
   expect sim.bytes_allocated(() => slots.push(slots[0])) > 0
   expect sim.bytes_allocated(() => contexts.push(0)) > 0
   expect sim.bytes_allocated(() => tables.push(tables[0])) > 0
+
+  var usual_sizes: List<u8> = take model.usual_sizes
+  expect sim.bytes_allocated(() => usual_sizes.push(0)) > 0
+}
+
+test "a model's usual sizes count in its memory" {
+  expect small_bundling_model().memory_size() == small_model().memory_size() + slot_size + 256
+  expect_honest_size(small_bundling_model())
+  expect_honest_size(Model.from_bytes(small_bundling_model().to_bytes()))
 }
 
 test "a trained or loaded model takes no more memory than it says" {

@@ -1,17 +1,19 @@
 // Exports a model as bytes, and loads it again. Numbers are little-endian.
 //
-//   4 bytes         "PKC" and the format's version, which is 1
+//   4 bytes         "PKC" and the format's version, which is 2 if the model makes use of starts, or else 1
 //   1 byte          the kind's offset
 //   3 × 4 bytes     how many slots, contexts and tables there are
 //   256 × 4 bytes   each kind's first and last slot
 //   4 bytes each    the slots: the first context, the shift and the mask
 //   1 byte each     the contexts: a table's number
+//   256 bytes       each kind's usual size, only in version 2
 //   257 bytes each  the tables: the escape code's length, and each byte's length or else 0
 //   4 bytes         the CRC-32 of all of the above
 
 part of model
 
-const signature = "PKC\x01"
+const plain_signature = "PKC\x01"
+const bundling_signature = "PKC\x02"
 const header_size = 17
 const saved_table_size = 257
 const checksum_size = 4
@@ -28,19 +30,24 @@ LoadError is Shown {
   }
 }
 
+fn Model.signature(self) -> Str {
+  if @uses_starts() { bundling_signature } else { plain_signature }
+}
+
 // The format above, apart from the checksum.
 spec fn Model.saved_body(self) -> List<u8> {
   @saved_header()
     + @rows.flat_map(row => saved_row(row))
     + @slots.flat_map(slot => saved_slot(slot.unpack()))
     + @contexts
+    + @usual_sizes
     + @tables.flat_map(code_set => saved_table(code_set.lengths()))
 }
 
 spec fn Model.saved_header(self) -> List<u8> {
   counts =
     u32(@slots.size).le_bytes() + u32(@contexts.size).le_bytes() + u32(@tables.size).le_bytes()
-  signature.bytes + [@kind_offset] + counts
+  @signature().bytes + [@kind_offset] + counts
 }
 
 spec fn saved_row(row: Row) -> List<u8> { row.first.le_bytes() + row.last.le_bytes() }
@@ -64,7 +71,7 @@ pub fn Model.to_bytes(self) -> List<u8> {
   claim never panics
   claim terminates
 
-  var saved = copy signature.bytes
+  var saved = copy @signature().bytes
   saved.push(@kind_offset)
   for count in [@slots.size, @contexts.size, @tables.size] { saved.put_le32(u32(count)) }
 
@@ -86,6 +93,7 @@ pub fn Model.to_bytes(self) -> List<u8> {
   }
 
   saved.extend(@contexts)
+  saved.extend(@usual_sizes)
   spec before_tables = saved
   for number, code_set in @tables {
     invariant saved
@@ -117,7 +125,10 @@ pub fn Model.from_bytes(saved: [u8]) -> Model fails LoadError {
     body_is_laid_out(model, saved[..saved.size - checksum_size])
   }
 
-  if not saved.starts_with(signature) { fail :unknown_format }
+  if not (saved.starts_with(plain_signature) or saved.starts_with(bundling_signature)) {
+    fail :unknown_format
+  }
+
   if saved.size < header_size + checksum_size { fail :damaged }
   body = saved[..saved.size - checksum_size]
   if crc.crc32(0, body) != saved.load_le32(body.size) { fail :damaged }
@@ -137,14 +148,16 @@ fn parse_model(body: [u8]) -> Model? {
   table_count = Int(body.load_le32(13))
   slots_at = header_size + rows_size
   contexts_at = slots_at + slot_count * slot_size
-  tables_at = contexts_at + context_count
+  sizes_at = contexts_at + context_count
+  tables_at = sizes_at + if body.starts_with(bundling_signature) { usual_sizes_size } else { 0 }
   if body.size != tables_at + table_count * saved_table_size { return none }
 
   map = ContextMap {
     kind_offset: body[4],
     rows: parse_rows(body),
     slots: try parse_slots(body, slots_at, slot_count),
-    contexts: copy body[contexts_at..tables_at],
+    contexts: copy body[contexts_at..sizes_at],
+    usual_sizes: copy body[sizes_at..tables_at],
   }
 
   tables = try parse_tables(body, tables_at, table_count)
