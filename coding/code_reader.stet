@@ -45,20 +45,20 @@ pub spec fn CodeReader.ahead(self) -> u64 { window_at(@wire, 8 * @wire.size - @l
 // The byte that a match would give.
 pub spec fn CodeReader.byte_for(self, found: Match) -> u64 { found.byte_in(@window) }
 
-// Starts after the first bit of the last `size` bytes.
-pub inline fn CodeReader.new(bytes: [u8], size: Size) -> CodeReader {
-  require bytes.size >= 8, 1 <= size <= bytes.size
+// Starts after the first `skipped` bits of the last `size` bytes.
+pub inline fn CodeReader.new(bytes: [u8], size: Size, skipped: Size) -> CodeReader {
+  require bytes.size >= 8, 1 <= size <= bytes.size, 1 <= skipped <= 8
   claim result.wire == bytes[bytes.size - size..] and result.count == 0 and result.previous == 0
-  claim result.left == 8 * size - 1 and result.held() == 63
+  claim result.left == 8 * size - skipped and result.held() == 64 - skipped
 
   proof loads_word(bytes, bytes[bytes.size - size..], size)
-  window = word_at(bytes, size) <<% 1
+  window = word_at(bytes, size) <<% skipped
   CodeReader {
     bytes,
     window,
     next: u8(window >> 56),
     previous: 0,
-    left: 8 * size - 1,
+    left: 8 * size - skipped,
     unloaded: size - 8,
     wire: proof_only(bytes[bytes.size - size..]),
     count: proof_only(0),
@@ -107,6 +107,9 @@ pub inline fn CodeReader.read_code(edit self, found: Match) -> Bool {
 }
 
 pub inline fn CodeReader.byte(self) -> u8 { u8.wrap(@previous) }
+
+// Has the next code read as if this byte had been the last.
+pub inline fn CodeReader.follow(edit self, byte: u8) { @previous = byte }
 
 // A bit that ends a run, at the place in the window where it has to stop.
 pub type RunLimit = u64 where it >= 1 << (63 - longest_run)

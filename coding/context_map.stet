@@ -33,6 +33,9 @@ pub data Row { first: u16, last: u16 }
 // use of starts has these, and its last slot codes how far a body's size is from the usual one.
 pub type UsualSizes = List<u8> where it.size == 0 or it.size == usual_sizes_size
 
+// A size is coded in parts of a byte each. This is the largest, and says that another follows.
+pub const full_part = 255
+
 // Until the kind has been decoded it can't choose anything, so all packets share the slots from 0
 // to kind_offset. The byte that precedes a packet is taken to be 0.
 pub data ContextMap {

@@ -50,6 +50,7 @@ pub fn Model.decode(self, encoded: [u8], edit output: [u8]) -> Size fails Decode
     } else {
       every count: Size { not @ends_after(encoded, count) }
     }
+    some(0x40..=0x7f) if @uses_starts() => true
     else => fails :malformed
   }
 
@@ -65,13 +66,19 @@ pub fn Model.decode(self, encoded: [u8], edit output: [u8]) -> Size fails Decode
     return packet.size
   }
 
-  if first < 0x80 { fail :malformed }
+  is_bundled = first < 0x80
+  if is_bundled and (first < 0x40 or not @uses_starts()) { fail :malformed }
 
   // Codes are loaded a word at a time, so less than a word has to be padded.
-  if encoded.size >= 8 { return @read_codes(encoded, encoded.size, edit output) }
+  if encoded.size >= 8 {
+    if is_bundled { return @read_bundle(encoded, encoded.size, edit output) }
+    return @read_codes(encoded, encoded.size, edit output)
+  }
+
   var word = [u8(0); 8]
   word.store_le64(0, encoded.load_le64_padded() <<% (64 - 8 * encoded.size))
   proof pads_in_front(encoded, word)
+  if is_bundled { return @read_bundle(word, encoded.size, edit output) }
   @read_codes(word, encoded.size, edit output)
 }
 
@@ -91,7 +98,7 @@ simd fn Model.read_codes(self, encoded: [u8], size: Size, edit output: [u8]) -> 
     every count: Size { not @ends_after(wire, count) }
   }
 
-  var reader = CodeReader.new(encoded, size)
+  var reader = CodeReader.new(encoded, size, coded_marker_length)
   count = @read_packet(edit reader, edit output) else fail :output_too_small
   proof ends_once(self, wire, count)
   if not reader.is_at_padding() { fail :malformed }

@@ -1,10 +1,17 @@
-// Encodes and decodes packets. An encoded packet has one of two forms:
+// Encodes and decodes packets. An encoded packet has one of three forms:
 //
-//   coded   a 1 bit, each byte's code, and zeros up to a whole byte, all with the highest bit first
-//   stored  a zero byte, and then the packet as it is
+//   coded    a 1 bit, each byte's code, and zeros up to a whole byte, with the highest bit first
+//   stored   a zero byte, and then the packet as it is
+//   bundled  the bits 01, the codes of the bytes before the kind, each message, and zeros as above
 //
-// A packet is stored only if coding would make it longer.
+// A packet is stored only if coding would make it longer. It's bundled only if that's shorter
+// still, and only a model that makes use of starts knows that form.
+//
+// A bundled message has the codes that it would have if it came first, with its body's size between
+// the kind and the body. A size is the sum of its parts, which are all 255 but for the last. Each
+// part, less the kind's usual size and modulo 256, is coded like a byte that follows the kind.
 
+part bundle_decoder
 part bundle_encoder
 part decoder
 part encoder
@@ -22,12 +29,16 @@ import ./code_reader { CodeReader, RunLimit, full_runs, longest_run, no_runs }
 import ./code_table { Code, CodeTable, Length, Lengths, Match, table_size }
 import ./code_writer { CodeWriter, Group }
 import ./context_map {
-  ContextMap, Field, PackedSlot, Row, Shift, Slot, UsualSizes, rows_size, slot_size,
+  ContextMap, Field, PackedSlot, Row, Shift, Slot, UsualSizes, full_part, rows_size, slot_size,
   usual_sizes_size,
 }
 import ./starts { InvalidStarts, are_valid, check_starts }
 
 const stored_marker = u8(0)
+
+// The other forms start with a 1, written in so many bits.
+const coded_marker_length = 1
+const bundled_marker_length = 2
 
 // Covers the kind's offset and the headers of a Model's four lists.
 const bookkeeping_size = 128
@@ -96,6 +107,8 @@ spec fn Model.is_made_of(self, map: ContextMap, tables: [CodeTable]) -> Bool {
 }
 
 inline fn Model.uses_starts(self) -> Bool { not @usual_sizes.is_empty() }
+
+inline fn Model.size_slot(self) -> PackedSlot { @slots[@slots.size - 1] }
 
 // The table for a byte in this slot.
 inline fn Model.table_for(self, slot: PackedSlot, previous: u64) -> read CodeTable {

@@ -85,8 +85,17 @@ fn plain_code(model: Model, before: [u8], byte: u8) -> Text {
     index = min(row.first + (before.size - model.kind_offset - 1), Int(row.last))
   }
 
+  plain_slot_code(model, index, before.last() else 0, byte)
+}
+
+// The code for one part of the size of a kind's body.
+fn plain_size_code(model: Model, kind: u8, part: u8) -> Text {
+  difference = (256 + Int(part) - model.usual_sizes[kind]) % 256
+  plain_slot_code(model, model.slots.size - 1, kind, u8(difference))
+}
+
+fn plain_slot_code(model: Model, index: Size, previous: Int, byte: u8) -> Text {
   slot = model.slots[index].unpack()
-  previous = Int(before.last() else 0)
   context = slot.first_context + previous / 2.pow(slot.field.shift) % (Int(slot.field.mask) + 1)
   code = model.tables[model.contexts[context]].codes[byte]
   Int(code.bits).to_radix(2, code.length)
@@ -104,7 +113,10 @@ fn plain_encode(model: Model, packet: [u8]) -> List<u8> {
 // Searches for the byte that the bits start with, and returns it with the length of its code. A
 // byte may be escaped even if it has a code.
 fn plain_next(model: Model, before: [u8], bits: Str) -> (u8, Size)? {
-  codes = List.filled_by(256, byte => plain_code(model, before, u8(byte)))
+  plain_search(List.filled_by(256, byte => plain_code(model, before, u8(byte))), bits)
+}
+
+fn plain_search(codes: [Text], bits: Str) -> (u8, Size)? {
   escape = "0".repeat(codes[255].size - 8)  // No table here has a code for 255.
   for byte, code in codes {
     if bits.starts_with(code) { return (u8(byte), code.size) }
@@ -117,6 +129,10 @@ fn plain_next(model: Model, before: [u8], bits: Str) -> (u8, Size)? {
 fn plain_decode(model: Model, wire: [u8]) -> List<u8>? {
   if wire.first() == 0 { return copy wire[1..] }
   all_bits = wire.map(byte => Int(byte).to_radix(2, 8)).join("")
+  if all_bits.strip_prefix("01") is some(rest) and not model.usual_sizes.is_empty() {
+    return plain_decode_bundle(model, rest)
+  }
+
   var bits = try all_bits.strip_prefix("1")
   var packet = List<u8>()
   while plain_next(model, packet, bits) is some((byte, length)) {
@@ -125,6 +141,44 @@ fn plain_decode(model: Model, wire: [u8]) -> List<u8>? {
   }
 
   if bits.size < 8 and not bits.has('1') { packet } else { none }
+}
+
+// Decodes bytes until there are so many, and returns the bits that are left.
+fn plain_fill(model: Model, edit bytes: List<u8>, size: Size, all_bits: Str) -> Text? {
+  var used = 0
+  while bytes.size < size {
+    (byte, length) = try plain_next(model, bytes, all_bits[used..])
+    bytes.push(byte)
+    used += length
+  }
+
+  all_bits[used..]
+}
+
+// Decodes each message as if it were alone after the header.
+fn plain_decode_bundle(model: Model, all_bits: Str) -> List<u8>? {
+  var header = List<u8>()
+  var bits = try plain_fill(model, edit header, model.kind_offset, all_bits)
+  var packet = copy header
+  while bits.size >= 8 or bits.has('1') {
+    var alone = copy header
+    bits = try plain_fill(model, edit alone, header.size + 1, bits)
+    kind = alone[header.size]
+    codes =
+      List.filled_by(256, byte => plain_slot_code(model, model.slots.size - 1, kind, u8(byte)))
+    var size = 0, part = 255
+    while part == 255 {
+      (difference, length) = try plain_search(codes, bits)
+      bits = copy bits[length..]
+      part = (Int(difference) + model.usual_sizes[kind]) % 256
+      size += part
+    }
+
+    bits = try plain_fill(model, edit alone, alone.size + size, bits)
+    packet.extend(alone[header.size..])
+  }
+
+  packet
 }
 
 fn expect_decodes_plainly(model: Model, wire: [u8]) {
@@ -256,6 +310,40 @@ test "a packet that's cut short or changed decodes as the plain version says" (s
   expect_decodes_plainly(model, wire[..rng.below(wire.size)])
   wire[rng.below(wire.size)] = rng.choice([u8(0), 1, 0x80, 0xff]) else never
   expect_decodes_plainly(model, wire)
+}
+
+test "the bundled form, worked by hand" {
+  model = small_bundling_model()
+
+  // A lone 0, then a 1 with its usual two bytes, and then a 0 with one more than usual.
+  wire: List<u8> = [0b01_1_1_01_1_1, 0b1_1_01_01_00]
+  expect decoded(model, wire, 6) == [0, 1, 0, 0, 0, 1]
+  expect decoded(model, wire, each(0..6)) fails :output_too_small
+  expect decoded(small_model(), wire, 6) fails :malformed
+}
+
+test "a bundle that stops inside a message, or has a bad ending, is refused" {
+  model = small_bundling_model()
+  expect decoded(model, [0b01_1_1_0000], 99) == [0]
+  expect decoded(model, [0b01_1_00000], 99) fails :malformed      // It has no size.
+  expect decoded(model, [0b01_01_1_1_00], 99) fails :malformed    // It has half of its body.
+  expect decoded(model, [0b01_1_1_0001], 99) fails :malformed     // Half of an escaped kind.
+  expect decoded(model, [0b01_1_1_0000, 0], 99) fails :malformed  // A whole byte of padding.
+  expect decoded(model, [0b001_1_1_000], 99) fails :malformed     // No form starts like this.
+
+  // A size of 200 with no body isn't blamed on the output.
+  expect decoded(model, [0b01_1_00_110, 0b01000_000], 99) fails :malformed
+}
+
+test "any bytes decode as the plain version says, with a model that knows bundles" (
+  seed: u32,
+  first: u8,
+  rest: List<u8>,
+) {
+  for model in [random_model(seed, uses_starts: true), small_bundling_model()] {
+    expect_decodes_plainly(model, concat([[first], rest]))
+    expect_decodes_plainly(model, concat([[(first & 0x3f) | 0x40], rest]))
+  }
 }
 
 test "a needless escape is accepted, since it has only one meaning" {
