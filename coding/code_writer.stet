@@ -45,9 +45,11 @@ pub spec fn CodeWriter.has_stored(self, output: [u8]) -> Bool {
   @bit_count > 8 * output.size or holds(output, (@bit_count + 7) / 8, @written)
 }
 
-// Starts with the 1 bit that marks a coded packet.
-pub inline fn CodeWriter.new() -> CodeWriter {
-  CodeWriter { recent: 1, bit_count: 1, written: proof_only([true]) }
+// Starts with the marker of a packet's form, which is a 1 in so many bits.
+pub inline fn CodeWriter.new(marker_length: Size) -> CodeWriter {
+  require 1 <= marker_length < 8
+
+  CodeWriter { recent: 1, bit_count: marker_length, written: proof_only(digits(1, marker_length)) }
 }
 
 pub inline fn CodeWriter.byte_count(self) -> Int { ((@bit_count - 1) >> 3) + 1 }

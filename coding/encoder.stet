@@ -39,82 +39,103 @@ simd fn Model.write_codes(self, packet: [u8], edit output: [u8]) -> Int {
   claim result == (coded.size + 7) / 8
   claim if result <= output.size and not packet.is_empty() { holds(output, result, coded) }
 
-  var writer = CodeWriter.new(), previous = u8(0)
+  var writer = CodeWriter.new(coded_marker_length)
   header = packet.first_items(Int(@kind_offset) + 1)
-  for at, byte in header {
-    invariant writer.written == @coded_bits(packet, at) and writer.has_begun(output)
-    invariant if at > 0 {
-      writer.has_stored(output) and previous == packet[at - 1]
-    } else {
-      previous == 0
-    }
-
-    proof finds_code(self, packet, at)
-    writer.write_short(Group.of(@table_for(@slots[at], previous).codes[byte]), edit output)
-    previous = byte
-  }
-
-  if packet.size == header.size { return writer.byte_count() }
-  row = @rows[previous]
-  slots = @slots[row.first..Int(row.last) + 1]
-  row_end = min(header.size + slots.size, packet.size)
-  in_row = packet[@kind_offset..row_end]
-  @write_after_first(
-    in_row,
-    at => slots[at],
-    edit writer,
-    edit output,
-    proof_only((packet, header.size)),
-  )
-
-  // The bytes past the row have a loop of their own, which needn't load a slot for each one.
-  if row_end < packet.size {
-    (rest, last_slot) = (packet[row_end - 1..], @slots[row.last])
-    @write_after_first(
-      rest,
-      _ => last_slot,
-      edit writer,
-      edit output,
-      proof_only((packet, row_end)),
-    )
+  @write_header(header, edit writer, edit output)
+  if packet.size > header.size {
+    @write_body(packet[@kind_offset..], edit writer, edit output)
   }
 
   writer.byte_count()
 }
 
+// Writes a packet's first bytes, up to its kind at most.
+inline fn Model.write_header(self, header: [u8], edit writer: CodeWriter, edit output: [u8]) {
+  require header.size <= Int(@kind_offset) + 1, output.size >= 8
+  proved require writer.has_begun(output)
+  claim writer.written == old writer.written + @run_bits(0, 0, header, header.size)
+  claim writer.has_begun(output) and (header.is_empty() or writer.has_stored(output))
+
+  var previous = u8(0)
+  for at, byte in header {
+    invariant writer.written == old writer.written + @run_bits(0, 0, header, at)
+    invariant writer.has_begun(output)
+    invariant if at > 0 {
+      writer.has_stored(output) and previous == header[at - 1]
+    } else {
+      previous == 0
+    }
+
+    writer.write_short(Group.of(@table_for(@slots[at], previous).codes[byte]), edit output)
+    previous = byte
+  }
+}
+
+// Writes the bytes after a message's kind.
+inline fn Model.write_body(self, message: [u8], edit writer: CodeWriter, edit output: [u8]) {
+  require not message.is_empty(), output.size >= 8
+  proved require writer.has_stored(output)
+  claim writer.written == old writer.written + @body_bits(message, message.size - 1)
+  claim writer.has_stored(output)
+
+  row = @rows[message[0]]
+  slots = @slots[row.first..Int(row.last) + 1]
+  row_end = min(1 + slots.size, message.size)
+  @write_after_first(
+    message[..row_end],
+    at => slots[at],
+    edit writer,
+    edit output,
+    proof_only((old writer.written, message, 0)),
+  )
+
+  // The bytes past the row have a loop of their own, which needn't load a slot for each one.
+  if row_end < message.size {
+    (rest, last_slot) = (message[row_end - 1..], @slots[row.last])
+    @write_after_first(
+      rest,
+      _ => last_slot,
+      edit writer,
+      edit output,
+      proof_only((old writer.written, message, row_end - 1)),
+    )
+  }
+}
+
 // Writes a code for each byte but the first, which is only there to precede the second. For the
-// proof, `progress` has the whole packet and how many of its bytes have been written.
+// proof, `progress` has the bits before the body, the whole message, and where `bytes` is in it.
 inline fn Model.write_after_first(
   self,
   bytes: [u8],
   slot_after: fn(Size) -> PackedSlot,
   edit writer: CodeWriter,
   edit output: [u8],
-  progress: ProofOnly<(List<u8>, Int)>,
+  progress: ProofOnly<(List<Bool>, List<u8>, Int)>,
 ) {
-  spec packet = progress.0
-  spec done = progress.1
+  spec earlier = progress.0
+  spec message = progress.1
+  spec done = progress.2
   require not bytes.is_empty(), output.size >= 8
-  proved require @kind_offset < done, done - 1 + bytes.size <= packet.size <= 1 << 56
-  proved require bytes == packet[done - 1..done - 1 + bytes.size]
+  proved require 0 <= done, done + bytes.size <= message.size <= 1 << 56
+  proved require bytes == message[done..done + bytes.size]
   proved require every at in 0..bytes.size - 1 {
-    slot_after(at) == @slot_at(done + at, packet[@kind_offset])
+    slot_after(at) == @slot_at(@kind_offset + 1 + done + at, message[0])
   }
 
-  proved require writer.written == @coded_bits(packet, done), writer.has_stored(output)
-  claim writer.written == @coded_bits(packet, done - 1 + bytes.size)
+  proved require writer.written == earlier + @body_bits(message, done), writer.has_stored(output)
+  claim writer.written == earlier + @body_bits(message, done + bytes.size - 1)
   claim writer.has_stored(output)
 
   var at: Size = 0
   while at < bytes.size - 4 {
     invariant at < bytes.size and writer.has_stored(output)
-    invariant writer.written == @coded_bits(packet, done + at)
+    invariant writer.written == earlier + @body_bits(message, done + at)
 
     proof {
-      finds_code(self, packet, done + at)
-      finds_code(self, packet, done + at + 1)
-      finds_code(self, packet, done + at + 2)
-      finds_code(self, packet, done + at + 3)
+      finds_body_code(self, message, done + at)
+      finds_body_code(self, message, done + at + 1)
+      finds_body_code(self, message, done + at + 2)
+      finds_body_code(self, message, done + at + 3)
     }
 
     group = Group.of(@code_after(bytes, at, slot_after(at)))
@@ -126,13 +147,13 @@ inline fn Model.write_after_first(
   }
 
   if at + 1 == bytes.size { return }
-  proof finds_code(self, packet, done + at)
+  proof finds_body_code(self, message, done + at)
   var rest = Group.of(@code_after(bytes, at, slot_after(at)))
   if at + 2 < bytes.size {
-    proof finds_code(self, packet, done + at + 1)
+    proof finds_body_code(self, message, done + at + 1)
     rest = rest.then(@code_after(bytes, at + 1, slot_after(at + 1)))
     if at + 3 < bytes.size {
-      proof finds_code(self, packet, done + at + 2)
+      proof finds_body_code(self, message, done + at + 2)
       rest = rest.then(@code_after(bytes, at + 2, slot_after(at + 2)))
     }
   }

@@ -38,6 +38,25 @@ spec fn Model.coded_bits(self, packet: [u8], count: Int) -> List<Bool> {
   @coded_bits(packet, count - 1) + digits(code.bits, code.length)
 }
 
+// The codes of a run's first bytes. A run is a header or a body, and starts at a position. `before`
+// is the byte that precedes it, which for a body is its kind.
+spec fn Model.run_bits(self, position: Int, before: u8, run: [u8], count: Int) -> List<Bool> {
+  require position >= 0, 0 <= count <= run.size
+  claim count <= result.size <= 16 * count
+
+  if count == 0 { return [] }
+  previous = if count > 1 { run[count - 2] } else { before }
+  code = @table_at(position + count - 1, before, previous).codes[run[count - 1]]
+  @run_bits(position, before, run, count - 1) + digits(code.bits, code.length)
+}
+
+// The codes of the first bytes after a message's kind.
+spec fn Model.body_bits(self, message: [u8], count: Int) -> List<Bool> {
+  require 0 <= count < message.size
+
+  @run_bits(@kind_offset + 1, message[0], message[1..], count)
+}
+
 // Whether `wire` is the packet's encoded form.
 spec fn Model.is_encoding(self, packet: [u8], wire: [u8]) -> Bool {
   coded = @coded_bits(packet, packet.size)

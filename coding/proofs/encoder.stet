@@ -27,3 +27,17 @@ proof fn finds_code(model: Model, packet: [u8], position: Int) {
   finds_table(model, position, kind, previous)
   code_table.code_fits_length(model.table_at(position, kind, previous), packet[position])
 }
+
+proof fn finds_body_code(model: Model, message: [u8], done: Int) {
+  spec slot = model.slot_at(model.kind_offset + 1 + done, message[0])
+  spec code = model.table_for(slot, message[done]).codes[message[done + 1]]
+
+  require 0 <= done < message.size - 1
+
+  claim slot.describes(model.contexts) and Group.of(code).is_tidy()
+  claim model.body_bits(message, done + 1)
+    == model.body_bits(message, done) + digits(code.bits, code.length)
+
+  finds_table(model, model.kind_offset + 1 + done, message[0], message[done])
+  code_table.code_fits_length(model.table_for(slot, message[done]), message[done + 1])
+}
