@@ -3,7 +3,7 @@
 part of model
 
 // Like `encode`, for a packet whose second and later messages begin at `starts`. Those have to rise
-// strictly, and lie after the kind and inside the packet.
+// strictly, and lie after the kind and inside the packet. The result is never more than `encode`'s.
 pub fn Model.encode_bundle(self, packet: [u8], starts: [Int], edit output: [u8]) -> Size
     fails InvalidStarts {
   require output.size > packet.size
@@ -14,5 +14,54 @@ pub fn Model.encode_bundle(self, packet: [u8], starts: [Int], edit output: [u8])
   claim terminates
 
   check_starts(starts, @kind_offset, packet.size)
-  @encode(packet, edit output)
+  if starts.is_empty() or not @uses_starts() { return @encode(packet, edit output) }
+
+  // Starts can be wrong, or cost more than they save, so both forms are tried. The bundled one
+  // usually wins, so it's written last. As in `encode`, a short output needs a stand-in.
+  plain_size = @encode(packet, edit output)
+  if output.size >= 8 {
+    size = @write_bundle(packet, starts, edit output)
+    return if size < plain_size { size } else { @encode(packet, edit output) }
+  }
+
+  var word = [u8(0); 8]
+  size = @write_bundle(packet, starts, edit word)
+  if size >= plain_size { return plain_size }
+  output[..size].copy_from(word[..size])
+  size
+}
+
+// Like write_codes, for the bundled form.
+simd fn Model.write_bundle(self, packet: [u8], starts: [Int], edit output: [u8]) -> Int {
+  require @uses_starts(), not starts.is_empty(), output.size >= 8
+  proved require are_valid(starts, @kind_offset, packet.size)
+  claim result >= 1
+
+  var writer = CodeWriter.new(bundled_marker_length)
+  header = packet[..@kind_offset]
+  @write_header(header, edit writer, edit output)
+
+  before_kind = header.last() else 0
+  for number in 0..starts.size + 1 {
+    message = message_at(packet, starts, @kind_offset, number)
+    @write_byte(@slots[@kind_offset], before_kind, message[0], edit writer, edit output)
+    @write_size(message[0], message.size - 1, edit writer, edit output)
+    @write_body(message, edit writer, edit output)
+  }
+
+  writer.byte_count()
+}
+
+inline fn Model.write_size(self, kind: u8, size: Size, edit writer: CodeWriter, edit output: [u8]) {
+  require @uses_starts(), output.size >= 8
+
+  var left: Size = size
+  loop {
+    decreases left
+
+    part = u8(min(left, full_part))
+    @write_byte(@size_slot(), kind, part -% @usual_sizes[kind], edit writer, edit output)
+    if part < full_part { return }
+    left -= full_part
+  }
 }

@@ -66,9 +66,22 @@ inline fn Model.write_header(self, header: [u8], edit writer: CodeWriter, edit o
       previous == 0
     }
 
-    writer.write_short(Group.of(@table_for(@slots[at], previous).codes[byte]), edit output)
+    @write_byte(@slots[at], previous, byte, edit writer, edit output)
     previous = byte
   }
+}
+
+inline fn Model.write_byte(
+  self,
+  slot: PackedSlot,
+  previous: u8,
+  byte: u8,
+  edit writer: CodeWriter,
+  edit output: [u8],
+) {
+  require output.size >= 8
+
+  writer.write_short(Group.of(@table_for(slot, previous).codes[byte]), edit output)
 }
 
 // Writes the bytes after a message's kind.

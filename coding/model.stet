@@ -32,7 +32,7 @@ import ./context_map {
   ContextMap, Field, PackedSlot, Row, Shift, Slot, UsualSizes, full_part, rows_size, slot_size,
   usual_sizes_size,
 }
-import ./starts { InvalidStarts, are_valid, check_starts }
+import ./starts { InvalidStarts, are_valid, check_starts, message_at }
 
 const stored_marker = u8(0)
 

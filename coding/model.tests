@@ -2,7 +2,7 @@ import random
 import sim
 
 import ../demo/traffic
-import ../tests/helpers { decoded, encoded, measured_size }
+import ../tests/helpers { decoded, encoded, encoded_bundle, measured_size }
 import ../training/huffman
 import ../training/trainer { Trainer }
 import ./code_table { Length, Lengths }
@@ -105,9 +105,33 @@ fn plain_slot_code(model: Model, index: Size, previous: Int, byte: u8) -> Text {
 fn plain_encode(model: Model, packet: [u8]) -> List<u8> {
   var bits = "1"
   for position, byte in packet { bits.add(plain_code(model, packet[..position], byte)) }
-  while bits.size % 8 != 0 { bits.add("0") }
-  if bits.size / 8 > packet.size { return concat([[0], packet]) }
-  bits.bytes.chunks(8).map(digits => u8(digits.parse_digits(2) else panic("they're binary")))
+  wire = packed(bits)
+  if wire.size > packet.size { concat([[0], packet]) } else { wire }
+}
+
+fn packed(bits: Str) -> List<u8> {
+  padded = bits + "0".repeat((-bits.size).floor_mod(8))
+  padded.bytes.chunks(8).map(digits => u8(digits.parse_digits(2) else panic("they're binary")))
+}
+
+// The bundled form, whether or not it's the shortest. Each message is coded as if it came first.
+fn plain_bundled_form(model: Model, header: [u8], messages: [List<u8>]) -> List<u8> {
+  var bits = "01"
+  for position, byte in header { bits.add(plain_code(model, header[..position], byte)) }
+  for message in messages {
+    (kind, body) = (message[0], message[1..])
+    bits.add(plain_code(model, header, kind))
+    bits.add(plain_size_code(model, kind, 255).repeat(body.size / 255))
+    bits.add(plain_size_code(model, kind, u8(body.size % 255)))
+
+    var alone = concat([header, [kind]])
+    for byte in body {
+      bits.add(plain_code(model, alone, byte))
+      alone.push(byte)
+    }
+  }
+
+  packed(bits)
 }
 
 // Searches for the byte that the bits start with, and returns it with the length of its code. A
@@ -317,9 +341,80 @@ test "the bundled form, worked by hand" {
 
   // A lone 0, then a 1 with its usual two bytes, and then a 0 with one more than usual.
   wire: List<u8> = [0b01_1_1_01_1_1, 0b1_1_01_01_00]
+  expect plain_bundled_form(model, [], [[0], [1, 0, 0], [0, 1]]) == wire
   expect decoded(model, wire, 6) == [0, 1, 0, 0, 0, 1]
   expect decoded(model, wire, each(0..6)) fails :output_too_small
   expect decoded(small_model(), wire, 6) fails :malformed
+}
+
+test "a packet is only bundled if that's shorter" {
+  model = small_bundling_model()
+  packet: List<u8> = [0, 1, 2, 2, 2]
+  expect encoded(model, packet).size == 5
+  expect encoded_bundle(model, packet, [1]) == [0b01_1_1_01_01, 0b00_000000, 0b10_1_1_0000]
+
+  // Here both forms take a byte.
+  expect encoded_bundle(model, [0, 0], [1]) == [0b1_1_1_00000]
+}
+
+// Returns whether the packet was bundled.
+fn expect_bundles_plainly(model: Model, header: [u8], messages: [List<u8>]) -> Bool {
+  var packet = concat([header, messages[0]]), starts = List<Int>()
+  for message in messages[1..] {
+    starts.push(packet.size)
+    packet.extend(message)
+  }
+
+  (bundled, plain) = (plain_bundled_form(model, header, messages), plain_encode(model, packet))
+  is_bundled = not starts.is_empty() and bundled.size < plain.size
+  for spare in [1, 8, 200] {
+    var output = List.filled(packet.size + spare, u8(0xff))
+    used = model.encode_bundle(packet, starts, edit output)
+    expect output[..used] == if is_bundled { bundled } else { plain }
+  }
+
+  // Both forms decode, whichever was sent.
+  for wire in [bundled, plain] {
+    var output = List.filled(packet.size + 20, u8(0xee))
+    expect model.decode(wire, edit output) == packet.size
+    expect output == packet + List.filled(20, u8(0xee))
+    expect decoded(model, wire, packet.size) == packet
+    for room in [0, 1, 5, packet.size / 2, packet.size - 1] {
+      if room < packet.size { expect decoded(model, wire, room) fails :output_too_small }
+    }
+  }
+
+  is_bundled
+}
+
+fn random_messages(edit rng: random.Rng, size_bits: Size) -> List<List<u8>> {
+  List.filled_by(rng.between(1, 5), _ => {
+    packet_with_runs(edit rng, 1 + rng.below(1 << rng.below(size_bits)))
+  })
+}
+
+test "any model's bundles match the plain version, and decode" (seed: u32) {
+  var rng = random.new(seed)
+  model = random_model(seed, uses_starts: true)
+  header = packet_with_runs(edit rng, model.kind_offset)
+  _ = expect_bundles_plainly(model, header, random_messages(edit rng, 10))
+}
+
+test "a message may have any size, on either side of a full part" {
+  size = each(List.filled_by(12, at => at) + [254, 255, 256, 509, 510, 511, 765])
+  message = concat([[1], List.filled(size, u8(2))])
+  is_bundled = expect_bundles_plainly(small_bundling_model(), [], [[0], message, [0], message])
+  expect is_bundled or size < 3
+}
+
+test "a bundle that's cut short or changed decodes as the plain version says" (seed: u32) {
+  var rng = random.new(seed)
+  model = random_model(seed, uses_starts: true)
+  header = packet_with_runs(edit rng, model.kind_offset)
+  var wire = plain_bundled_form(model, header, random_messages(edit rng, 4))
+  expect_decodes_plainly(model, wire[..rng.below(wire.size)])
+  wire[rng.below(wire.size)] = rng.choice([u8(0), 1, 0x40, 0x80, 0xff]) else never
+  expect_decodes_plainly(model, wire)
 }
 
 test "a bundle that stops inside a message, or has a bad ending, is refused" {
@@ -444,15 +539,20 @@ test "a matching checksum doesn't let in a number that's out of range" {
 
 test "a forged model that loads still decodes what it encodes" (
   seed: u32,
+  uses_starts: Bool,
   changes: [(u16, u8); 2],
   bytes: List<u8>,
 ) {
-  var body = random_model(seed).to_bytes()
+  var body = random_model(seed, uses_starts).to_bytes()
   body.truncate(body.size - 4)
   for (at, byte) in changes { body[4 + Int(at) % (body.size - 4)] = byte }
   model = Model.from_bytes(sealed(body)) catch :damaged { return }
   packet = bytes.map(byte => byte & 7)
   expect decoded(model, encoded(model, packet), packet.size) == packet
+
+  var starts = List<Int>()
+  for start in Int(model.kind_offset) + 1..packet.size by 5 { starts.push(start) }
+  expect decoded(model, encoded_bundle(model, packet, starts), packet.size) == packet
 }
 
 test "each part of a model takes what the budget allows for it" {

@@ -24,3 +24,13 @@ pub fn check_starts(starts: [Int], kind_offset: u8, packet_size: Size) fails Inv
     earlier = start
   }
 }
+
+// One of a bundle's messages, counting from 0. It begins with its kind.
+pub inline fn message_at(packet: [u8], starts: [Int], kind_offset: u8, number: Size) -> [u8] {
+  proved require are_valid(starts, kind_offset, packet.size)
+  require not starts.is_empty(), number <= starts.size
+  claim not result.is_empty()
+
+  start = if number == 0 { Int(kind_offset) } else { starts[number - 1] }
+  packet[start..starts.get(number) else packet.size]
+}
