@@ -7,7 +7,9 @@ const b: List<u8> = [2, 200, 201, 202, 203, 204, 205, 206]
 const c: List<u8> = [3, 7]
 
 test "starts that don't rise, or aren't between the kind and the end, are refused" {
-  model = Trainer.new().train()
+  var trainer = Trainer.new()
+  trainer.add(a)
+  model = trainer.train()
   wrong: List<(List<Int>, Size)> = [
     ([0], 0),
     ([14], 0),
@@ -18,16 +20,19 @@ test "starts that don't rise, or aren't between the kind and the end, are refuse
   ]
   for (starts, index) in wrong {
     expect encoded_bundle(model, a + b + c, starts) fails InvalidStarts { index }
+    expect trainer.add_bundle(a + b + c, starts) fails InvalidStarts { index }
   }
 
   expect encoded_bundle(model, [], [1]) fails InvalidStarts { index: 0 }
+  expect trainer.add_bundle([], [1]) fails InvalidStarts { index: 0 }
   expect encoded_bundle(model, [], []) == [0]
+  expect trainer.train().to_bytes() == model.to_bytes()
 }
 
 test "a model that was given no starts is as it always was, and ignores valid ones" {
   var trainer = Trainer.new()
   for tick in 0..1000 {
-    trainer.add([1, u8(tick % 256), 0, 0, 100, 0, u8(tick % 3), 0])
+    trainer.add_bundle([1, u8(tick % 256), 0, 0, 100, 0, u8(tick % 3), 0], [])
   }
 
   trained = trainer.train(16_384)

@@ -1,15 +1,21 @@
 // Keeps the samples' bytes by kind, and decides which positions get their own slots.
 
 import ../coding/context_map { Row, max_slots }
+import ../coding/starts { are_valid, message_at }
 import ./bodies { Bodies }
 import ./counting { add_count }
 import ./pairs { Pair, PairCount, Tally }
 
-// `header` has the bytes at each position up to and including the kind.
-pub type Samples { pub readonly kind_offset: u8, header: List<List<Pair>>, kinds: List<Bodies> }
-  where header.size == Int(kind_offset) + 1 and kinds.size == 256
-  // Every sample has a place in the header, so counting the samples can't overflow.
-  claim every kind in @kinds { kind.count() <= @header[0].size }
+// `header` has the bytes at each position up to and including the kind. A bundle's later kinds are
+// there too, as if each had followed the header.
+pub type Samples {
+  pub readonly kind_offset: u8,
+  header: List<List<Pair>>,
+  kinds: List<Bodies>,
+  pub readonly has_starts: Bool = false,
+} where header.size == Int(kind_offset) + 1 and kinds.size == 256
+  // Every message's kind has a place in the header, so counting the messages can't overflow.
+  claim every kind in @kinds { kind.count() <= @header[@kind_offset].size }
 
 pub fn Samples.new(kind_offset: u8) -> Samples {
   Samples {
@@ -22,13 +28,27 @@ pub fn Samples.new(kind_offset: u8) -> Samples {
 pub fn Samples.add(edit self, packet: [u8]) {
   var previous = u8(0)
   for position, byte in packet.first_items(@header.size) {
-    invariant @header[0].size == old @header[0].size + min(position, 1)
+    invariant @header[@kind_offset].size
+      == old @header[@kind_offset].size + Int(position > @kind_offset)
 
     @header[position].push(Pair { previous, byte })
     previous = byte
   }
 
   if packet.size > @header.size { @kinds[previous].add(packet[@header.size..]) }
+}
+
+pub fn Samples.add_bundle(edit self, packet: [u8], starts: [Int]) {
+  proved require are_valid(starts, @kind_offset, packet.size)
+
+  @add(packet[..starts.first() else packet.size])
+  for number in 1..starts.size + 1 {
+    message = message_at(packet, starts, @kind_offset, number)
+    before_kind = packet[..@kind_offset].last() else 0
+    @header[@kind_offset].push(Pair { previous: before_kind, byte: message[0] })
+    if message.size > 1 { @kinds[message[0]].add(message[1..]) }
+    @has_starts = true
+  }
 }
 
 // One for each position of the header, and one that's shared by the kinds that have none.

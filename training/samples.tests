@@ -75,6 +75,38 @@ test "that holds for bodies that fill a block exactly, overflow it or need their
   expect_counted_plainly(sizes.map(size => concat([[5], rng.bytes(size)])), 0, each(0, 20))
 }
 
+type Short = List<u8> where it.size <= 20
+type Message = Short where not it.is_empty()
+type Bundle { header: [u8; 3], first: Message, later: List<Message> }
+
+fn add_whole(edit samples: Samples, bundle: Bundle) {
+  var packet = concat([bundle.header[..samples.kind_offset], bundle.first]), starts = List<Int>()
+  for message in bundle.later {
+    starts.push(packet.size)
+    packet.extend(message)
+  }
+
+  samples.add_bundle(packet, starts)
+}
+
+test "a bundle's messages are kept as if each came alone after the header, which is kept once" (
+  bundles: List<Bundle>,
+  kind_offset: Offset,
+) {
+  var whole = Samples.new(kind_offset), singly = Samples.new(kind_offset)
+  var firsts = Samples.new(kind_offset)
+  for bundle in bundles {
+    add_whole(edit whole, bundle)
+    header = bundle.header[..kind_offset]
+    firsts.add(concat([header, bundle.first]))
+    for message in [bundle.first] + bundle.later { singly.add(concat([header, message])) }
+  }
+
+  expect whole.kinds == singly.kinds
+  expect whole.header == firsts.header[..kind_offset] + [singly.header[kind_offset]]
+  expect whole.has_starts == bundles.any(bundle => not bundle.later.is_empty())
+}
+
 test "a long sample takes little more than its own size, to keep or to lay out" {
   long = List.filled(1 << 20, u8(1))
   var samples = Samples.new(0)

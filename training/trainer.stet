@@ -11,6 +11,7 @@ import ../coding/context_map {
   ContextMap, Field, Slot, max_contexts, max_slots, max_tables, slot_size,
 }
 import ../coding/model { Model, memory_for }
+import ../coding/starts { InvalidStarts, are_valid, check_starts }
 import ./clustering { Clusters }
 import ./counting { add_count }
 import ./fields { Survey }
@@ -39,6 +40,18 @@ pub fn Trainer.add(edit self, packet: [u8]) {
   claim terminates
 
   @samples.add(packet)
+}
+
+// Like `add`, for a packet whose second and later messages begin at `starts`. Those have to rise
+// strictly, and lie after the kind and inside the packet.
+pub fn Trainer.add_bundle(edit self, packet: [u8], starts: [Int]) fails InvalidStarts {
+  claim succeeds == are_valid(starts, old @samples.kind_offset, packet.size)
+  claim if fails { identical(self, old self) }
+  claim never panics
+  claim terminates
+
+  check_starts(starts, @samples.kind_offset, packet.size)
+  @samples.add_bundle(packet, starts)
 }
 
 // Returns a model of the samples so far, which takes at most `budget` bytes of memory.
