@@ -1,25 +1,31 @@
-// Keeps the bodies of one kind's samples. A body is the bytes after the kind, and isn't empty.
+// Keeps the bodies of one kind's samples. A body is the bytes after the kind.
 
+import ../coding/context_map { full_part }
 import ./counting { add_count }
 import ./pairs { Pair, Tally }
 
 // With blocks, nothing has to be moved as the samples grow, and little room is spare.
 const block_size = 1 << 15
 
-// Whole bodies, end to end. One that's over block_size has a block to itself.
+// Whole bodies that aren't empty, end to end. One that's over block_size has a block to itself.
 type Block { bytes: List<u8> = [], starts: List<u16> = [] }
   claim every start in @starts { start < @bytes.size }
   claim every number in 1..@starts.size { @starts[number - 1] < @starts[number] }
 
-pub type Bodies { kind: u8, blocks: List<Block> = [] }
+pub type Bodies { kind: u8, blocks: List<Block> = [], empty_count: Size = 0 }
 
 pub fn Bodies.new(kind: u8) -> Bodies { Bodies { kind } }
 
-pub spec fn Bodies.count(self) -> Int { @blocks.sum(block => block.starts.size) }
+pub spec fn Bodies.count(self) -> Int { @empty_count + @blocks.sum(block => block.starts.size) }
 
 pub fn Bodies.add(edit self, body: [u8]) {
-  require not body.is_empty()
+  proved require @count() < 1 << 56
   claim @count() == (old self).count() + 1
+
+  if body.is_empty() {
+    @empty_count += 1
+    return
+  }
 
   if @blocks.is_empty() { @blocks.push(Block {}) }
 
@@ -62,12 +68,13 @@ pub fn Bodies.column_sizes(self, limit: Size) -> List<Size> {
 // How many bodies have each size. One that's over the limit counts as that long.
 fn Bodies.count_by_size(self, limit: Size) -> List<Size> {
   proved require @count() <= 1 << 56
-  claim result.sum() == @count() and result.last() != 0
+  claim result.sum() == @count() and result.last() != 0 and result.size <= limit + 1
   claim never panics
 
   var by_size = List<Size>()
+  if @empty_count > 0 { by_size.push(@empty_count) }
   for done, block in @blocks {
-    spec counted = @blocks[..done].sum(earlier => earlier.starts.size)
+    spec counted = @empty_count + @blocks[..done].sum(earlier => earlier.starts.size)
 
     invariant by_size.sum() == counted and by_size.last() != 0
 
@@ -81,6 +88,34 @@ fn Bodies.count_by_size(self, limit: Size) -> List<Size> {
   }
 
   by_size
+}
+
+// The commonest first part of a body's size.
+pub fn Bodies.usual_size(self) -> u8 {
+  proved require @count() <= 1 << 56
+  claim never panics
+
+  u8(@count_by_size(full_part).find_max_by(count => count) else 0)
+}
+
+// Counts the parts of the bodies' sizes, as a bundle codes them.
+pub fn Bodies.tally_sizes(self, usual_size: u8, edit tally: Tally) {
+  claim never panics except [add_count]
+
+  if @empty_count > 0 {
+    tally.add(Pair { previous: @kind, byte: 0 -% usual_size }, @empty_count)
+  }
+
+  for block in @blocks {
+    for number, start in block.starts {
+      size = block.end_of(number) - start
+      if size >= full_part {
+        tally.add(Pair { previous: @kind, byte: u8(full_part) -% usual_size }, size / full_part)
+      }
+
+      tally.add(Pair { previous: @kind, byte: u8(size % full_part) -% usual_size })
+    }
+  }
 }
 
 // Counts the bytes at one position.

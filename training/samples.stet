@@ -1,6 +1,6 @@
 // Keeps the samples' bytes by kind, and decides which positions get their own slots.
 
-import ../coding/context_map { Row, max_slots }
+import ../coding/context_map { Row, UsualSizes, max_slots, usual_sizes_size }
 import ../coding/starts { are_valid, message_at }
 import ./bodies { Bodies }
 import ./counting { add_count }
@@ -35,7 +35,7 @@ pub fn Samples.add(edit self, packet: [u8]) {
     previous = byte
   }
 
-  if packet.size > @header.size { @kinds[previous].add(packet[@header.size..]) }
+  if packet.size >= @header.size { @kinds[previous].add(packet[@header.size..]) }
 }
 
 pub fn Samples.add_bundle(edit self, packet: [u8], starts: [Int]) {
@@ -46,21 +46,30 @@ pub fn Samples.add_bundle(edit self, packet: [u8], starts: [Int]) {
     message = message_at(packet, starts, @kind_offset, number)
     before_kind = packet[..@kind_offset].last() else 0
     @header[@kind_offset].push(Pair { previous: before_kind, byte: message[0] })
-    if message.size > 1 { @kinds[message[0]].add(message[1..]) }
+    @kinds[message[0]].add(message[1..])
     @has_starts = true
   }
 }
 
-// One for each position of the header, and one that's shared by the kinds that have none.
-pub fn Samples.fewest_slots(self) -> Size { @header.size + 1 }
+// One for each position of the header, and one that's shared by the kinds that have none. A model
+// that makes use of starts needs another, for sizes.
+pub fn Samples.fewest_slots(self, uses_starts: Bool = false) -> Size {
+  @header.size + 1 + Int(uses_starts)
+}
 
 // The bytes that a slot codes. A row's last slot has all the columns that are left.
-pub type Extent = header(Size) | kinds_without_rows | column(u8, Size) | columns_from(u8, Size)
+pub type Extent =
+  | header(Size)
+  | kinds_without_rows
+  | column(u8, Size)
+  | columns_from(u8, Size)
+  | sizes
 
 pub type Layout {
   pub readonly kind_offset: u8,
   pub readonly rows: [Row; 256],
   pub readonly slots: List<Extent>,
+  pub readonly usual_sizes: UsualSizes,
 }
   claim is_complete(@kind_offset, @rows, @slots)
 
@@ -73,17 +82,18 @@ spec fn is_complete(kind_offset: u8, rows: [Row; 256], slots: [Extent]) -> Bool 
     }
 }
 
-pub fn Samples.lay_out(self, slot_limit: Size) -> Layout {
-  require @fewest_slots() <= slot_limit <= max_slots
+pub fn Samples.lay_out(self, slot_limit: Size, uses_starts: Bool = false) -> Layout {
+  require @fewest_slots(uses_starts) <= slot_limit <= max_slots
   claim result.kind_offset == @kind_offset
-  claim @fewest_slots() <= result.slots.size <= slot_limit
+  claim result.usual_sizes.size == if uses_starts { usual_sizes_size } else { 0 }
+  claim @fewest_slots(uses_starts) <= result.slots.size <= slot_limit
   claim never panics
   claim terminates
 
   var slots = List.filled_by(@header.size, position => Extent.header(position))
   var rows = [Row { first: u16(slots.size), last: u16(slots.size) }; 256]
   slots.push(:kinds_without_rows)
-  sizes = @row_sizes(slot_limit - @fewest_slots())
+  sizes = @row_sizes(slot_limit - @fewest_slots(uses_starts))
   for kind, row_size in sizes {
     invariant slots.size == @fewest_slots() + sizes[..kind].sum()
     invariant is_complete(@kind_offset, rows, slots)
@@ -94,7 +104,9 @@ pub fn Samples.lay_out(self, slot_limit: Size) -> Layout {
     slots.push(:columns_from(u8(kind), row_size - 1))
   }
 
-  Layout { kind_offset: @kind_offset, rows, slots }
+  if uses_starts { slots.push(:sizes) }
+  usual_sizes: List<u8> = if uses_starts { @kinds.map(kind => kind.usual_size()) } else { [] }
+  Layout { kind_offset: @kind_offset, rows, slots, usual_sizes }
 }
 
 // Counts a slot's bytes, by kind, then by position and then by sample. The order of the counts
@@ -115,6 +127,11 @@ pub fn Samples.count(self, layout: Layout, slot: Size, edit tally: Tally) -> Lis
     }
     :column(kind, position) => @kinds[kind].tally_column(position, edit tally)
     :columns_from(kind, position) => @kinds[kind].tally_columns_from(position, edit tally)
+    :sizes => {
+      for kind, usual_size in layout.usual_sizes {
+        @kinds[kind].tally_sizes(usual_size, edit tally)
+      }
+    }
   }
 
   tally.drain()

@@ -107,6 +107,41 @@ test "a bundle's messages are kept as if each came alone after the header, which
   expect whole.has_starts == bundles.any(bundle => not bundle.later.is_empty())
 }
 
+test "the last slot counts each size's parts, less the kind's commonest" {
+  sizes: List<(u8, Size)> = [
+    (7, 3),
+    (7, 5),
+    (7, 0),
+    (7, 5),
+    (8, 0),
+    (8, 0),
+    (8, 255),
+    (9, 40_000),
+    (9, 254),
+    (9, 300),
+  ]
+  samples = samples_of(0, sizes.map(((kind, size)) => List.filled(1 + size, kind)))
+  layout = samples.lay_out(each(3, 100), uses_starts: true)
+  expect layout.usual_sizes[6..10] == [0, 5, 0, 255]
+
+  var tally = Tally.new()
+  counts = samples.count(layout, layout.slots.size - 1, edit tally)
+  expect counts
+      .map(entry => (Int(entry.pair.previous), Int(entry.pair.byte), Int(entry.count)))
+      .sorted()
+    == [
+      (7, 0, 2),
+      (7, 251, 1),
+      (7, 254, 1),
+      (8, 0, 3),
+      (8, 255, 1),
+      (9, 0, 157),
+      (9, 46, 1),
+      (9, 221, 1),
+      (9, 255, 1),
+    ]
+}
+
 test "a long sample takes little more than its own size, to keep or to lay out" {
   long = List.filled(1 << 20, u8(1))
   var samples = Samples.new(0)
