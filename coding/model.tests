@@ -589,6 +589,7 @@ test "a trained or loaded model takes no more memory than it says" {
   budget = each(2186, 4096, 16_384)
   var learner = Trainer.new()
   for packet in traffic.capture(seed: 1, count: 200) { learner.add(packet) }
+  if each(false, true) { learner.add_bundle([1, 2, 3, 4], [2]) }
   expect_honest_size(learner.train(budget))
   expect_honest_size(Model.from_bytes(learner.train(budget).to_bytes()))
 }

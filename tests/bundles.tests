@@ -1,4 +1,5 @@
-import packetcode { InvalidStarts, Model, Trainer }
+import packetcode { BudgetTooSmall, InvalidStarts, Model, Trainer }
+import random
 
 import ./helpers { decoded, encoded, encoded_bundle }
 
@@ -6,9 +7,150 @@ const a: List<u8> = [1, 10, 20, 30]
 const b: List<u8> = [2, 200, 201, 202, 203, 204, 205, 206]
 const c: List<u8> = [3, 7]
 
+data Bundle { packet: List<u8>, starts: List<Int> }
+
+fn bundle_of(messages: [List<u8>], header: [u8] = []) -> Bundle {
+  var packet = concat([header, messages[0]]), starts = List<Int>()
+  for message in messages[1..] {
+    starts.push(packet.size)
+    packet.extend(message)
+  }
+
+  Bundle { packet, starts }
+}
+
+fn trainer_of_orders(header: [u8] = []) -> Trainer {
+  var trainer = Trainer.new(u8(header.size))
+  for order in [[a, b, c], [a, c, b], [b, a, c], [b, c, a], [c, a, b], [c, b, a]] {
+    Bundle { packet, starts } = bundle_of(order, header)
+    for _ in 0..500 { trainer.add_bundle(packet, starts) }
+  }
+
+  trainer
+}
+
+fn twenty_rounds(header: [u8] = []) -> Bundle {
+  bundle_of(List.filled_by(60, number => [a, b, c][number % 3]), header)
+}
+
+// Checks the rules that hold for every bundle, and returns its encoded size.
+fn sent_size(model: Model, bundle: Bundle) -> Size {
+  wire = encoded_bundle(model, bundle.packet, bundle.starts)
+  expect decoded(model, wire, bundle.packet.size) == bundle.packet
+  expect wire.size <= encoded(model, bundle.packet).size <= bundle.packet.size + 1
+  wire.size
+}
+
+test "a bundle far longer than any sample is coded by its messages' kinds" {
+  (model, bundle) = (trainer_of_orders().train(32_768), twenty_rounds())
+  expect bundle.packet.size == 280 and bundle.starts.size == 59
+  expect sent_size(model, bundle) <= 60
+
+  wire = encoded_bundle(model, bundle.packet, bundle.starts)
+  expect decoded(model, wire, 279) fails :output_too_small
+}
+
+test "a bundle has its header once, and its starts come after the first kind" {
+  header: List<u8> = [9, 9, 9, 9]
+  (model, bundle) = (trainer_of_orders(header).train(32_768), twenty_rounds(header))
+  expect bundle.packet.size == 284 and sent_size(model, bundle) <= 60
+  expect encoded_bundle(model, bundle.packet, [4]) fails InvalidStarts { index: 0 }
+  _ = sent_size(model, Bundle { ..bundle, starts: [5] })
+}
+
+test "starts in the middle of messages cost nothing" {
+  model = trainer_of_orders().train(32_768)
+  wrong: List<List<Int>> = [[5], [13], List.filled_by(13, at => at + 1)]
+  for starts in wrong { _ = sent_size(model, Bundle { packet: a + b + c, starts }) }
+}
+
+test "messages may be cut short, unknown, huge or random" {
+  model = trainer_of_orders().train(32_768)
+  odd = bundle_of([a[..3], [99], b + List.filled(100_000, u8(0)), c])
+  expect odd.starts == [3, 4, 100_012] and odd.packet.size == 100_014
+  _ = sent_size(model, odd)
+
+  var rng = random.new(1)
+  expect sent_size(model, bundle_of(List.filled_by(120, _ => rng.bytes(10)))) <= 1201
+}
+
+test "a model that makes use of starts has a new format, and loads again" {
+  (model, bundle) = (trainer_of_orders().train(32_768), twenty_rounds())
+  saved = model.to_bytes()
+  expect saved.starts_with("PKC\x02")
+  expect encoded_bundle(Model.from_bytes(saved), bundle.packet, bundle.starts)
+    == encoded_bundle(model, bundle.packet, bundle.starts)
+}
+
+test "the smallest budget is the same with starts, which are used once there's room" {
+  trainer = trainer_of_orders()
+  expect trainer.train(2185) fails BudgetTooSmall { minimum: 2186 }
+  for (budget, version) in [(2186, 1), (2446, 1), (2447, 2), (4096, 2)] {
+    model = trainer.train(budget)
+    expect model.memory_size() <= budget and model.to_bytes()[3] == version
+    _ = sent_size(model, twenty_rounds())
+  }
+}
+
+test "a kind that was only sampled alone does as well anywhere in a bundle" {
+  var trainer = trainer_of_orders()
+  alone: List<u8> = [4, 50, 60, 70, 80, 90, 100]
+  for _ in 0..3000 { trainer.add(alone) }
+  model = trainer.train(32_768)
+
+  // Each of the 41 messages takes a bit for each byte and for its size, and 2 more for its kind.
+  size = sent_size(model, bundle_of([a] + List.filled(40, alone)))
+  expect size <= (2 + 4 + 40 * 7 + 41 * 3).ceil_div(8)
+  expect sent_size(model, bundle_of(List.filled(40, alone) + [a])) == size
+}
+
+test "a kind's messages may differ in size" {
+  var rng = random.new(1), trainer = Trainer.new()
+  bundles = List.filled_by(600, _ => {
+    bundle_of(List.filled_by(4, _ => concat([[5], List.filled(rng.between(20, 27), u8(8))])))
+  })
+
+  for bundle in bundles[..500] { trainer.add_bundle(bundle.packet, bundle.starts) }
+  model = trainer.train(16_384)
+  for bundle in bundles[500..] {
+    expect sent_size(model, bundle) <= (2 + bundle.packet.size + 4 * 4).ceil_div(8)
+  }
+}
+
+type Offset = u8 where it <= 4
+
+// Each byte of a packet, and whether a message starts there if one may.
+type Marked = List<(u8, Bool)> where it.size <= 40
+type Traffic = List<Marked> where it.size <= 12
+
+fn marked_bundle(marked: Marked, kind_offset: u8) -> Bundle {
+  var starts = List<Int>()
+  for at, (_, is_start) in marked {
+    if is_start and at > kind_offset { starts.push(at) }
+  }
+
+  Bundle { packet: marked.map(((byte, _)) => byte), starts }
+}
+
+test "any bundles give a model within the budget, which codes any bundle" (
+  samples: Traffic,
+  unseen: Marked,
+  spare: u16,
+  kind_offset: Offset,
+) {
+  var trainer = Trainer.new(kind_offset)
+  bundles = samples.map(marked => marked_bundle(marked, kind_offset))
+  for bundle in bundles + bundles + bundles { trainer.add_bundle(bundle.packet, bundle.starts) }
+
+  budget = 2186 + 5 * Int(kind_offset) + spare
+  model = trainer.train(budget)
+  expect model.memory_size() <= budget and Model.from_bytes(model.to_bytes()) == model
+  for bundle in bundles { _ = sent_size(model, bundle) }
+  _ = sent_size(model, marked_bundle(unseen, kind_offset))
+}
+
 test "starts that don't rise, or aren't between the kind and the end, are refused" {
-  var trainer = Trainer.new()
-  trainer.add(a)
+  var trainer = each(Trainer.new(), trainer_of_orders())
   model = trainer.train()
   wrong: List<(List<Int>, Size)> = [
     ([0], 0),

@@ -8,7 +8,7 @@ import parallel
 
 import ../coding/code_table { CodeTable, table_size }
 import ../coding/context_map {
-  ContextMap, Field, Slot, max_contexts, max_slots, max_tables, slot_size,
+  ContextMap, Field, Slot, max_contexts, max_slots, max_tables, slot_size, usual_sizes_size,
 }
 import ../coding/model { Model, memory_for }
 import ../coding/starts { InvalidStarts, are_valid, check_starts }
@@ -59,21 +59,25 @@ pub fn Trainer.train(self, budget: Size = default_budget) -> Model fails BudgetT
   claim fails == (budget < 2186 + 5 * @samples.kind_offset)
   claim if succeeds { result.memory_size() <= budget }
 
-  fewest_slots = @samples.fewest_slots()
-  minimum = memory_for(fewest_slots, fewest_slots, 1)
+  minimum = @smallest_size(uses_starts: false)
   if budget < minimum { fail BudgetTooSmall { minimum } }
 
+  // A budget that's too small for the sizes has only one table, so starts couldn't help.
+  uses_starts = @samples.has_starts and budget >= @smallest_size(uses_starts: true)
+
   // More slots, with a context each, may take a quarter of the spare room.
-  spare = budget - minimum
-  layout = @samples.lay_out(min(fewest_slots + spare / 4 / (slot_size + 1), max_slots))
+  spare = budget - @smallest_size(uses_starts)
+  slot_limit = @samples.fewest_slots(uses_starts) + spare / 4 / (slot_size + 1)
+  layout = @samples.lay_out(min(slot_limit, max_slots), uses_starts)
+  room = budget - layout.usual_sizes.size
   survey = Survey.of(@samples, layout)
 
   // The choice with the most contexts takes longer than all the rest. They run beside it, from the
   // smallest, so that the two largest don't need all their memory at once.
-  all = choices(survey, layout.slots.size, budget, spare)
+  all = choices(survey, layout.slots.size, room, spare)
   (largest, smaller) = parallel.both_complete(
-    () => fit(layout, survey, all[0], budget),
-    () => all[1..].reversed().map(chosen => fit(layout, survey, chosen, budget)),
+    () => fit(layout, survey, all[0], room),
+    () => all[1..].reversed().map(chosen => fit(layout, survey, chosen, room)),
   )
 
   // Of two that are as good, this keeps the one with fewer contexts.
@@ -83,6 +87,11 @@ pub fn Trainer.train(self, budget: Size = default_budget) -> Model fails BudgetT
   }
 
   best.model
+}
+
+fn Trainer.smallest_size(self, uses_starts: Bool) -> Int {
+  slots = @samples.fewest_slots(uses_starts)
+  memory_for(slots, slots, 1) + if uses_starts { usual_sizes_size } else { 0 }
 }
 
 // More contexts may take up to half of the spare room, and the tables get what's left. Which is the
@@ -125,11 +134,12 @@ fn table_room(budget: Size, slots: Size, contexts: Size) -> Int {
 // A model, and the bits that its codes spend on the samples.
 data Attempt { model: Model, sample_bits: i128 }
 
-// Clusters the contexts that the chosen fields give, until their tables fit in the budget.
+// Clusters the contexts that the chosen fields give, until their tables fit in the budget. Any
+// usual sizes have been taken out of that already.
 fn fit(layout: Layout, survey: Survey, chosen: [Field], budget: Size) -> Attempt {
   proved require survey.slot_count() == layout.slots.size, layout.slots.size <= max_slots
   proved require is_affordable(chosen, layout.slots.size, budget)
-  claim result.model.memory_size() <= budget
+  claim result.model.memory_size() <= budget + layout.usual_sizes.size
 
   Contexts { slots, sources, histograms } = gather(survey, chosen)
   clusters = clustering.cluster(histograms, table_room(budget, slots.size, sources.size))
@@ -154,7 +164,8 @@ fn finish(
   proved require clusters.cover(clusters.cluster_of.size),
     tables.size == clusters.histograms.size,
     1 <= tables.size <= max_tables
-  claim result.model.memory_size() == memory_for(slots.size, sources.size, tables.size)
+  claim result.model.memory_size()
+    == memory_for(slots.size, sources.size, tables.size) + layout.usual_sizes.size
   claim never panics except [add_count]
   claim terminates
 
@@ -177,7 +188,14 @@ fn finish(
     sample_bits += tables[number].bits_for(merged.counts)
   }
 
-  map = ContextMap { kind_offset: layout.kind_offset, rows: layout.rows, slots, contexts }
+  map = ContextMap {
+    kind_offset: layout.kind_offset,
+    rows: layout.rows,
+    slots,
+    contexts,
+    usual_sizes: layout.usual_sizes,
+  }
+
   fitted = model.assemble(map, tables) else never
   Attempt { model: fitted, sample_bits }
 }
