@@ -15,7 +15,12 @@ type Part =
   | varint(Size)  // A number of up to so many bits.
   | zeros(Size)
 
-pub type Server { layouts: List<List<Part>>, shares: List<F64>, rng: Rng }
+pub type Server {
+  layouts: List<List<Part>>,
+  shares: List<F64>,
+  rng: Rng,
+  pub readonly starts: List<Int> = [],  // Where the last packet's second and later messages begin.
+}
 
 // Every server has the same layouts, and the seed decides which packets it sends.
 pub fn Server.new(seed: Int) -> Server {
@@ -50,6 +55,7 @@ fn random_layout(edit rng: Rng) -> List<Part> {
 // Replaces what's in `packet` with the next one.
 pub fn Server.next(edit self, edit packet: List<u8>) {
   packet.clear()
+  @starts.clear()
   match @rng.below(2000) {
     0 => packet.append(@rng.bytes(@rng.between(8, max_packet_size)))
     1 => {
@@ -64,8 +70,22 @@ pub fn Server.next(edit self, edit packet: List<u8>) {
   }
 }
 
+pub data Bundle { packet: List<u8>, starts: List<Int> }
+
+pub fn Server.next_bundle(edit self) -> Bundle {
+  var packet = List<u8>()
+  @next(edit packet)
+  Bundle { packet: copy packet[..], starts: @starts }
+}
+
+pub fn Bundle.messages(self) -> List<[u8]> {
+  ends = @starts + [@packet.size]
+  List.filled_by(ends.size, number => @packet[(ends.get(number - 1) else 0)..ends[number]])
+}
+
 fn Server.add_message(edit self, edit packet: List<u8>) {
   kind = @rng.weighted(@shares) else panic("the shares are positive")
+  if not packet.is_empty() { @starts.push(packet.size) }
   packet.push(u8(kind + 1))
   for part in @layouts[kind] { add_part(edit packet, part, edit @rng) }
 }
