@@ -1,0 +1,67 @@
+// Runs bundles at sizes that are too slow for an ordinary test: a busy server's traffic, a million
+// messages in a packet, and a huge message.
+
+import packetcode { Model, Trainer }
+
+import ../bench/server_traffic { Bundle, Server }
+
+// Returns the bundle's encoded size.
+fn round_trip(model: Model, bundle: Bundle) -> Size {
+  Bundle { packet, starts } = bundle
+  var wire = List.filled(packet.size + 1, u8(0)), received = List.filled(packet.size, u8(0))
+  plain_size = model.encode(packet, edit wire)
+  wire_size = model.encode_bundle(packet, starts, edit wire)
+  if wire_size > plain_size { panic("starts made a packet longer") }
+  size = model.decode(wire[..wire_size], edit received)
+  if received[..size] != packet { panic("a bundle changed on its way") }
+  wire_size
+}
+
+fn compare_with_single_messages() {
+  var server = Server.new(seed: 1), bundled = Trainer.new(), singly = Trainer.new()
+  for _ in 0..100_000 {
+    bundle = server.next_bundle()
+    bundled.add_bundle(bundle.packet, bundle.starts)
+    for message in bundle.messages() { singly.add(message) }
+  }
+
+  unseen = List.filled_by(20_000, _ => server.next_bundle())
+  for budget in [16 * 1024, 32 * 1024] {
+    (model, single_model) = (bundled.train(budget), singly.train(budget))
+    var size = 0, single_size = 0
+    for bundle in unseen {
+      size += round_trip(model, bundle)
+      for packet in bundle.messages() {
+        single_size += round_trip(single_model, Bundle { packet, starts: [] })
+      }
+    }
+
+    Console.print("at {budget}, bundles take {size} bytes, and their messages {single_size}")
+    if 100 * size > 103 * single_size { panic("bundles take over 3% more than their messages") }
+  }
+}
+
+fn send_huge_bundles() {
+  // A lone 1, and then a 2 with three bytes, over and over.
+  many = Bundle {
+    packet: List.filled_by(2_500_000, at => [u8(1), 2, 7, 8, 9][at % 5]),
+    starts: List.filled_by(999_999, number => (number + 1) / 2 * 5 + (number + 1) % 2),
+  }
+
+  long = Bundle {
+    packet: concat([[1, 3], List.filled(1 << 22, u8(0)), [1]]),
+    starts: [1, (1 << 22) + 2],
+  }
+
+  var trainer = Trainer.new()
+  for bundle in [many, long] { trainer.add_bundle(bundle.packet, bundle.starts) }
+  model = Model.from_bytes(trainer.train(8 * 1024).to_bytes())
+  for bundle in [many, long] {
+    if round_trip(model, bundle) > bundle.packet.size / 4 { panic("a sample compresses badly") }
+  }
+}
+
+fn main() {
+  compare_with_single_messages()
+  send_huge_bundles()
+}
