@@ -9,6 +9,15 @@ pub fn Model.encode_bundle(self, packet: [u8], starts: [Int], edit output: [u8])
   require output.size > packet.size
   claim succeeds == are_valid(starts, @kind_offset, packet.size)
   claim if fails { output == old output }
+  claim if succeeds { 1 <= result <= @plain_size(packet) <= packet.size + 1 }
+  claim if succeeds {
+    if @should_bundle(packet, starts) {
+      @is_bundling(packet, starts, output[..result])
+    } else {
+      @is_encoding(packet, output[..result])
+    }
+  }
+
   claim never allocates
   claim never panics
   claim terminates
@@ -31,11 +40,18 @@ pub fn Model.encode_bundle(self, packet: [u8], starts: [Int], edit output: [u8])
   size
 }
 
+// No packet's codes take more bits than this, so counting them can't overflow.
+const most_bits = 1 << 62
+
 // Like write_codes, for the bundled form.
 simd fn Model.write_bundle(self, packet: [u8], starts: [Int], edit output: [u8]) -> Int {
   require @uses_starts(), not starts.is_empty(), output.size >= 8
   proved require are_valid(starts, @kind_offset, packet.size)
+  spec bundled = @bundled_bits(packet, starts)
   claim result >= 1
+  claim result == (bundled.size + 7) / 8
+  claim if result <= output.size { holds(output, result, bundled) }
+  claim never panics
 
   var writer = CodeWriter.new(bundled_marker_length)
   header = packet[..@kind_offset]
@@ -43,20 +59,48 @@ simd fn Model.write_bundle(self, packet: [u8], starts: [Int], edit output: [u8])
 
   before_kind = header.last() else 0
   for number in 0..starts.size + 1 {
+    invariant writer.written + @messages_bits(packet, starts, number) == bundled
+    invariant writer.bit_count <= 2 + 32 * @edge(packet, starts, number)
+    invariant writer.has_begun(output) and (number == 0 or writer.has_stored(output))
+
     message = message_at(packet, starts, @kind_offset, number)
-    @write_byte(@slots[@kind_offset], before_kind, message[0], edit writer, edit output)
-    @write_size(message[0], message.size - 1, edit writer, edit output)
-    @write_body(message, edit writer, edit output)
+    @write_message(before_kind, message, edit writer, edit output)
   }
 
   writer.byte_count()
 }
 
+inline fn Model.write_message(
+  self,
+  before_kind: u8,
+  message: [u8],
+  edit writer: CodeWriter,
+  edit output: [u8],
+) {
+  require @uses_starts(), not message.is_empty(), output.size >= 8
+  proved require writer.has_begun(output), writer.bit_count + 32 * message.size <= most_bits
+  claim writer.written == old writer.written + @message_bits(before_kind, message)
+  claim writer.has_stored(output)
+  claim never panics
+
+  proof finds_table(self, @kind_offset, 0, before_kind)
+  @write_byte(@slots[@kind_offset], before_kind, message[0], edit writer, edit output)
+  @write_size(message[0], message.size - 1, edit writer, edit output)
+  @write_body(message, edit writer, edit output)
+}
+
 inline fn Model.write_size(self, kind: u8, size: Size, edit writer: CodeWriter, edit output: [u8]) {
   require @uses_starts(), output.size >= 8
+  proved require writer.has_begun(output), writer.bit_count + 16 + 16 * size <= most_bits
+  claim writer.written == old writer.written + @size_bits(kind, size)
+  claim writer.has_stored(output)
+  claim never panics
 
+  proof finds_size_table(self, kind)
   var left: Size = size
   loop {
+    invariant writer.written + @size_bits(kind, left) == old writer.written + @size_bits(kind, size)
+    invariant writer.has_begun(output) and writer.bit_count + 16 + 16 * left <= most_bits
     decreases left
 
     part = u8(min(left, full_part))

@@ -46,26 +46,29 @@ simd fn Model.write_codes(self, packet: [u8], edit output: [u8]) -> Int {
     @write_body(packet[@kind_offset..], edit writer, edit output)
   }
 
+  proof splits_at_kind(self, packet)
   writer.byte_count()
 }
 
 // Writes a packet's first bytes, up to its kind at most.
 inline fn Model.write_header(self, header: [u8], edit writer: CodeWriter, edit output: [u8]) {
   require header.size <= Int(@kind_offset) + 1, output.size >= 8
-  proved require writer.has_begun(output)
+  proved require writer.has_begun(output), writer.bit_count < 8
   claim writer.written == old writer.written + @run_bits(0, 0, header, header.size)
   claim writer.has_begun(output) and (header.is_empty() or writer.has_stored(output))
+  claim never panics
 
   var previous = u8(0)
   for at, byte in header {
     invariant writer.written == old writer.written + @run_bits(0, 0, header, at)
-    invariant writer.has_begun(output)
+    invariant writer.has_begun(output) and writer.bit_count < 8 + 16 * at
     invariant if at > 0 {
       writer.has_stored(output) and previous == header[at - 1]
     } else {
       previous == 0
     }
 
+    proof finds_header_code(self, header, at)
     @write_byte(@slots[at], previous, byte, edit writer, edit output)
     previous = byte
   }
@@ -80,7 +83,11 @@ inline fn Model.write_byte(
   edit output: [u8],
 ) {
   require output.size >= 8
+  proved require writer.has_begun(output)
+  claim writer.written == old writer.written + code_bits(@table_for(slot, previous), byte)
+  claim writer.has_stored(output)
 
+  proof code_table.code_fits_length(@table_for(slot, previous), byte)
   writer.write_short(Group.of(@table_for(slot, previous).codes[byte]), edit output)
 }
 

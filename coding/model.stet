@@ -13,6 +13,7 @@
 
 part bundle_decoder
 part bundle_encoder
+part bundle_format
 part decoder
 part encoder
 part format

@@ -11,6 +11,11 @@ proof fn finds_table(model: Model, position: Int, kind: u8, previous: u8) {
   claim model.table_for(slot, previous) == model.table_at(position, kind, previous)
 }
 
+proof fn finds_size_table(model: Model, kind: u8) {
+  claim model.size_slot().describes(model.contexts)
+  claim model.table_for(model.size_slot(), kind) == model.size_table(kind)
+}
+
 proof fn finds_code(model: Model, packet: [u8], position: Int) {
   spec kind = if position > model.kind_offset { packet[model.kind_offset] } else { 0 }
   spec code = model.code_at(packet, position)
@@ -28,6 +33,18 @@ proof fn finds_code(model: Model, packet: [u8], position: Int) {
   code_table.code_fits_length(model.table_at(position, kind, previous), packet[position])
 }
 
+proof fn finds_header_code(model: Model, header: [u8], at: Int) {
+  spec previous = if at > 0 { header[at - 1] } else { 0 }
+
+  require 0 <= at < header.size <= model.kind_offset + 1
+
+  claim model.run_bits(0, 0, header, at + 1)
+    == model.run_bits(0, 0, header, at)
+      + code_bits(model.table_for(model.slots[at], previous), header[at])
+
+  finds_table(model, at, 0, previous)
+}
+
 proof fn finds_body_code(model: Model, message: [u8], done: Int) {
   spec slot = model.slot_at(model.kind_offset + 1 + done, message[0])
   spec code = model.table_for(slot, message[done]).codes[message[done + 1]]
@@ -40,4 +57,40 @@ proof fn finds_body_code(model: Model, message: [u8], done: Int) {
 
   finds_table(model, model.kind_offset + 1 + done, message[0], message[done])
   code_table.code_fits_length(model.table_for(slot, message[done]), message[done + 1])
+}
+
+// The coded form has a header's codes, and then a body's.
+proof fn splits_at_kind(model: Model, packet: [u8]) {
+  spec size = min(model.kind_offset + 1, packet.size)
+  spec header = [true] + model.run_bits(0, 0, packet[..size], size)
+
+  claim model.coded_bits(packet, packet.size)
+    == if packet.size == size {
+      header
+    } else {
+      header + model.body_bits(packet[model.kind_offset..], packet.size - size)
+    }
+
+  starts_with_header(model, packet, size, size)
+  if packet.size > size { ends_with_body(model, packet, packet.size - size) }
+}
+
+proof fn starts_with_header(model: Model, packet: [u8], size: Int, count: Int) {
+  require 0 <= count <= size <= min(model.kind_offset + 1, packet.size)
+  decreases count
+  claim model.coded_bits(packet, count) == [true] + model.run_bits(0, 0, packet[..size], count)
+
+  if count > 0 { starts_with_header(model, packet, size, count - 1) }
+}
+
+proof fn ends_with_body(model: Model, packet: [u8], count: Int) {
+  spec start = model.kind_offset + 1
+
+  require 0 <= count <= packet.size - start
+  decreases count
+
+  claim model.coded_bits(packet, start + count)
+    == model.coded_bits(packet, start) + model.body_bits(packet[model.kind_offset..], count)
+
+  if count > 0 { ends_with_body(model, packet, count - 1) }
 }
