@@ -42,6 +42,17 @@ spec fn shows(window: u64, held: Int, wire: [u8], left: Int) -> Bool {
 // The next 64 bits of the wire, with zeros past its end.
 pub spec fn CodeReader.ahead(self) -> u64 { window_at(@wire, 8 * @wire.size - @left) }
 
+// How many of the wire's bits have been read.
+pub spec fn CodeReader.position(self) -> Int { 8 * @wire.size - @left }
+
+// Whether it has been refilled, and hasn't run past the end.
+pub spec fn CodeReader.is_ready(self) -> Bool { @held() >= 56 and @left >= 0 }
+
+// Whether it has gone on from an earlier state to a position, and is ready for more.
+pub spec fn CodeReader.has_reached(self, earlier: CodeReader, position: Int) -> Bool {
+  @wire == earlier.wire and @position() == position and @is_ready()
+}
+
 // The byte that a match would give.
 pub spec fn CodeReader.byte_for(self, found: Match) -> u64 { found.byte_in(@window) }
 

@@ -50,7 +50,13 @@ pub fn Model.decode(self, encoded: [u8], edit output: [u8]) -> Size fails Decode
     } else {
       every count: Size { not @ends_after(encoded, count) }
     }
-    some(0x40..=0x7f) if @uses_starts() => true
+    some(0x40..=0x7f) if @uses_starts() => if succeeds {
+      @unbundled(encoded).is_within(encoded) and output[..result] == @unbundled(encoded).bytes
+    } else if fails :output_too_small {
+      output.size < min(@unbundled(encoded).bytes.size, 8 * encoded.size)
+    } else {
+      not @unbundled(encoded).is_within(encoded)
+    }
     else => fails :malformed
   }
 

@@ -18,6 +18,7 @@ part decoder
 part encoder
 part format
 part saved_model
+part proofs/bundle_decoder
 part proofs/decoder
 part proofs/encoder
 part proofs/round_trip
