@@ -1,6 +1,6 @@
 // The rules that take more than one call, proved of the package's real functions for all inputs.
 
-import ./packetcode { Model }
+import ./packetcode { InvalidStarts, Model }
 
 // A packet decodes to exactly what was sent, and grows by a byte at most. The model is only read,
 // and the buffers may hold anything, so no earlier packet can matter.
@@ -18,6 +18,25 @@ pub fn decodes_to_what_was_sent(
   wire_size = model.encode(packet, edit wire)
   size = model.decode(wire[..wire_size], edit received)
   received[..size] == packet and wire_size <= packet.size + 1
+}
+
+// So does a bundle, whatever valid starts it has. It's never longer than it is without them.
+pub fn bundle_decodes_to_what_was_sent(
+  model: Model,
+  packet: [u8],
+  starts: [Int],
+  edit wire: [u8],
+  edit received: [u8],
+) -> Bool {
+  require wire.size > packet.size, received.size >= packet.size
+  claim if model.accepts(packet, starts) { succeeds and result } else { fails InvalidStarts }
+  claim never panics
+  claim terminates
+
+  plain_size = model.encode(packet, edit wire)
+  wire_size = model.encode_bundle(packet, starts, edit wire)
+  size = model.decode(wire[..wire_size], edit received)
+  received[..size] == packet and wire_size <= plain_size
 }
 
 // An exported model loads again, as the same model in every part.

@@ -2,12 +2,17 @@
 
 part of model
 
+// Whether the starts keep the rules, for a packet that this model codes.
+pub spec fn Model.accepts(self, packet: [u8], starts: [Int]) -> Bool {
+  are_valid(starts, @kind_offset, packet.size)
+}
+
 // Like `encode`, for a packet whose second and later messages begin at `starts`. Those have to rise
 // strictly, and lie after the kind and inside the packet. The result is never more than `encode`'s.
 pub fn Model.encode_bundle(self, packet: [u8], starts: [Int], edit output: [u8]) -> Size
     fails InvalidStarts {
   require output.size > packet.size
-  claim succeeds == are_valid(starts, @kind_offset, packet.size)
+  claim succeeds == @accepts(packet, starts)
   claim if fails { output == old output }
   claim if succeeds { 1 <= result <= @plain_size(packet) <= packet.size + 1 }
   claim if succeeds {

@@ -36,6 +36,21 @@ pub fn Model.decode(self, encoded: [u8], edit output: [u8]) -> Size fails Decode
     decodes_back(self, packet, encoded, output.size)
   }
 
+  // So does its bundled form, with any starts.
+  claim every packet: List<u8> {
+    every starts: List<Int> {
+      if @is_bundling(packet, starts, encoded) {
+        if packet.size <= output.size {
+          succeeds and output[..result] == packet
+        } else {
+          fails :output_too_small
+        }
+      }
+    }
+  } by {
+    unbundles_back(self, packet, starts, encoded)
+  }
+
   // Whatever the bytes are, the shortcuts give what a plain decoding does.
   claim match encoded.first() {
     some(0) => if encoded.size - 1 <= output.size {

@@ -19,6 +19,7 @@ part encoder
 part format
 part saved_model
 part proofs/bundle_decoder
+part proofs/bundle_round_trip
 part proofs/decoder
 part proofs/encoder
 part proofs/round_trip

@@ -1,0 +1,167 @@
+// Why the plain decoding in bundle_format.stet undoes the encoding there.
+
+part of model
+
+// Whether the wire has these bits, from a position on.
+spec fn has_bits(wire: [u8], at: Int, expected: [Bool]) -> Bool {
+  opaque
+
+  every k in 0..expected.size { bit_at(wire, at + k) == expected[k] }
+}
+
+proof fn unbundles_back(model: Model, packet: [u8], starts: [Int], wire: [u8]) {
+  require model.is_bundling(packet, starts, wire)
+  claim wire.size > 0 and 0x40 <= wire[0] < 0x80
+  claim model.unbundled(wire).bytes == packet and model.unbundled(wire).is_within(wire)
+
+  header = packet[..model.kind_offset]
+  header_bits = model.run_bits(0, 0, header, header.size)
+  messages_bits = model.messages_bits(packet, starts, 0)
+  bundled = model.bundled_bits(packet, starts)
+  prove has_bits(wire, 0, bundled)
+  prove is_padding(wire, bundled.size)
+  prove not bit_at(wire, 0) and bit_at(wire, 1)
+  has_marker(wire)
+  has_both(wire, 0, [false, true] + header_bits, messages_bits)
+  has_both(wire, 0, [false, true], header_bits)
+  follows_run(model, wire, 2, 0, 0, header, header.size)
+  follows_messages(model, wire, 2 + header_bits.size, packet, starts, 0)
+  unfold model.unbundled(wire)
+}
+
+proof fn has_marker(wire: [u8]) {
+  require not bit_at(wire, 0), bit_at(wire, 1)
+  claim wire.size > 0 and 0x40 <= wire[0] < 0x80
+}
+
+proof fn has_both(wire: [u8], at: Int, first: [Bool], second: [Bool]) {
+  require has_bits(wire, at, first + second)
+  claim has_bits(wire, at, first) and has_bits(wire, at + first.size, second)
+
+  prove every k in 0..first.size { (first + second)[k] == first[k] }
+  prove every k in 0..second.size { (first + second)[first.size + k] == second[k] }
+}
+
+proof fn follows_code(coder: CodeTable, wire: [u8], at: Int, byte: u8) {
+  require has_bits(wire, at, code_bits(coder, byte))
+  claim byte_from(coder, wire, at) == ByteReading { byte, end: at + code_bits(coder, byte).size }
+
+  code_table.code_fits_length(coder, byte)
+  window_starts_with(wire, at, coder.codes[byte])
+  code_table.match_undoes_code(coder, byte, window_at(wire, at))
+}
+
+proof fn follows_run(
+  model: Model,
+  wire: [u8],
+  at: Int,
+  position: Int,
+  before: u8,
+  run: [u8],
+  count: Int,
+) {
+  require position >= 0, 0 <= count <= run.size
+
+  spec coded = model.run_bits(position, before, run, count)
+
+  require has_bits(wire, at, coded)
+  decreases count
+
+  claim model.run_from(wire, at, position, before, count)
+    == Reading { bytes: run[..count], end: at + coded.size }
+
+  unfold model.run_from(wire, at, position, before, count)
+  if count > 0 {
+    earlier = model.run_bits(position, before, run, count - 1)
+    coder = model.table_at(position + count - 1, before, run[..count - 1].last() else before)
+    has_both(wire, at, earlier, code_bits(coder, run[count - 1]))
+    follows_run(model, wire, at, position, before, run, count - 1)
+    follows_code(coder, wire, at + earlier.size, run[count - 1])
+  }
+}
+
+proof fn follows_size(model: Model, wire: [u8], at: Int, kind: u8, size: Int) {
+  require model.uses_starts(), size >= 0
+
+  spec end = at + model.size_bits(kind, size).size
+
+  require has_bits(wire, at, model.size_bits(kind, size)), end <= 8 * wire.size
+  decreases size
+
+  claim model.size_from(wire, at, kind) == SizeReading { size, end }
+
+  difference = u8(min(size, 255)) -% model.usual_sizes[kind]
+  first = code_bits(model.size_table(kind), difference)
+  if size >= 255 {
+    has_both(wire, at, first, model.size_bits(kind, size - 255))
+    follows_size(model, wire, at + first.size, kind, size - 255)
+  }
+
+  follows_code(model.size_table(kind), wire, at, difference)
+  unfold model.size_from(wire, at, kind)
+}
+
+proof fn follows_message(model: Model, wire: [u8], at: Int, before_kind: u8, message: [u8]) {
+  require model.uses_starts(), message.size >= 1
+
+  spec end = at + model.message_bits(before_kind, message).size
+
+  require has_bits(wire, at, model.message_bits(before_kind, message)), end <= 8 * wire.size
+
+  claim model.message_from(wire, at, before_kind) == Reading { bytes: message, end }
+
+  (kind, body) = (message[0], message[1..])
+  coder = model.table_at(model.kind_offset, 0, before_kind)
+  (kind_bits, size_bits) = (code_bits(coder, kind), model.size_bits(kind, body.size))
+  unfold model.message_bits(before_kind, message)
+  has_both(wire, at, kind_bits + size_bits, model.body_bits(message, body.size))
+  has_both(wire, at, kind_bits, size_bits)
+  follows_code(coder, wire, at, kind)
+  follows_size(model, wire, at + kind_bits.size, kind, body.size)
+  body_at = at + kind_bits.size + size_bits.size
+  follows_run(model, wire, body_at, model.kind_offset + 1, kind, body, body.size)
+  unfold model.message_from(wire, at, before_kind)
+}
+
+// Padding is too short for a kind's code, so a message is never taken for it.
+proof fn padding_is_no_message(model: Model, wire: [u8], at: Int, before_kind: u8) {
+  require model.uses_starts(), is_padding(wire, at)
+  claim not model.message_from(wire, at, before_kind).is_within(wire)
+
+  coder = model.table_at(model.kind_offset, 0, before_kind)
+  bits.same_top_bits(window_at(wire, at), 0, 8)
+  code_table.padding_is_no_code(coder)
+  prove byte_from(coder, wire, at).end >= at + 8
+  unfold model.message_from(wire, at, before_kind)
+}
+
+proof fn follows_messages(
+  model: Model,
+  wire: [u8],
+  at: Int,
+  packet: [u8],
+  starts: [Int],
+  number: Int,
+) {
+  require model.can_bundle(packet, starts), 0 <= number <= starts.size + 1
+
+  spec before_kind = if model.kind_offset > 0 { packet[model.kind_offset - 1] } else { 0 }
+  spec start = model.edge(packet, starts, number)
+  spec end = at + model.messages_bits(packet, starts, number).size
+
+  require has_bits(wire, at, model.messages_bits(packet, starts, number))
+  require end <= 8 * wire.size, is_padding(wire, end)
+  decreases starts.size + 1 - number
+
+  claim model.messages_from(wire, at, before_kind) == Reading { bytes: packet[start..], end }
+
+  unfolds_messages(model, wire, at, before_kind)
+  if number <= starts.size {
+    message = packet[start..model.edge(packet, starts, number + 1)]
+    first = model.message_bits(before_kind, message)
+    has_both(wire, at, first, model.messages_bits(packet, starts, number + 1))
+    follows_message(model, wire, at, before_kind, message)
+    if is_padding(wire, at) { padding_is_no_message(model, wire, at, before_kind) }
+    follows_messages(model, wire, at + first.size, packet, starts, number + 1)
+  }
+}
