@@ -148,7 +148,7 @@ inline fn Model.read_run(
 inline fn Model.read_byte(self, slot: PackedSlot, previous: u8, edit reader: CodeReader) -> u8
     fails DecodeError {
   proved require reader.is_ready(), slot.describes(@contexts)
-  spec plain = byte_from(@table_for(slot, previous), old reader.wire, (old reader).position())
+  spec plain = byte_from(@table_in(slot, previous), old reader.wire, (old reader).position())
   claim if succeeds {
     result == plain.byte and reader.has_reached(old reader, plain.end)
   } else {
@@ -158,7 +158,8 @@ inline fn Model.read_byte(self, slot: PackedSlot, previous: u8, edit reader: Cod
   claim never panics
 
   reader.follow(previous)
-  proof code_reader.finds_match(reader, @table_for(slot, previous))
+  prove @table_for(slot, previous) == @table_in(slot, previous)
+  proof code_reader.finds_match(reader, @table_in(slot, previous))
   if not reader.read_code(@early_match(slot, reader)) { fail :malformed }
   reader.refill()
   reader.byte()

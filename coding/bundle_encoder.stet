@@ -45,9 +45,6 @@ pub fn Model.encode_bundle(self, packet: [u8], starts: [Int], edit output: [u8])
   size
 }
 
-// No packet's codes take more bits than this, so counting them can't overflow.
-const most_bits = 1 << 62
-
 // Like write_codes, for the bundled form.
 simd fn Model.write_bundle(self, packet: [u8], starts: [Int], edit output: [u8]) -> Int {
   require @uses_starts(), not starts.is_empty(), output.size >= 8

@@ -10,8 +10,7 @@ spec fn code_bits(coder: CodeTable, byte: u8) -> List<Bool> {
 spec fn Model.size_table(self, kind: u8) -> CodeTable {
   opaque
 
-  slot = @slots[@slots.size - 1].unpack()
-  @tables[@contexts[slot.first_context + slot.field.read(kind)]]
+  @table_in(@slots[@slots.size - 1], kind)
 }
 
 spec fn Model.size_bits(self, kind: u8, size: Int) -> List<Bool> {

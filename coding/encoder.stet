@@ -2,6 +2,9 @@
 
 part of model
 
+// No packet's codes take more bits than this, so counting them can't overflow.
+const most_bits = 1 << 62
+
 // Writes the encoded packet at the start of `output`, and returns its size. `output` has to be at
 // least a byte longer than the packet. The rest of it may be overwritten.
 pub fn Model.encode(self, packet: [u8], edit output: [u8]) -> Size {
@@ -38,6 +41,7 @@ simd fn Model.write_codes(self, packet: [u8], edit output: [u8]) -> Int {
   claim result >= 1
   claim result == (coded.size + 7) / 8
   claim if result <= output.size and not packet.is_empty() { holds(output, result, coded) }
+  claim never panics
 
   var writer = CodeWriter.new(coded_marker_length)
   header = packet.first_items(Int(@kind_offset) + 1)
@@ -83,20 +87,24 @@ inline fn Model.write_byte(
   edit output: [u8],
 ) {
   require output.size >= 8
-  proved require writer.has_begun(output)
-  claim writer.written == old writer.written + code_bits(@table_for(slot, previous), byte)
-  claim writer.has_stored(output)
+  proved require slot.describes(@contexts), writer.has_begun(output)
+  proved require writer.bit_count + 16 <= most_bits
+  claim writer.written == old writer.written + code_bits(@table_in(slot, previous), byte)
+  claim writer.has_stored(output) and writer.bit_count <= old writer.bit_count + 16
+  claim never panics
 
-  proof code_table.code_fits_length(@table_for(slot, previous), byte)
+  prove @table_for(slot, previous) == @table_in(slot, previous)
+  proof code_table.code_fits_length(@table_in(slot, previous), byte)
   writer.write_short(Group.of(@table_for(slot, previous).codes[byte]), edit output)
 }
 
 // Writes the bytes after a message's kind.
 inline fn Model.write_body(self, message: [u8], edit writer: CodeWriter, edit output: [u8]) {
   require not message.is_empty(), output.size >= 8
-  proved require writer.has_stored(output)
+  proved require writer.has_stored(output), writer.bit_count + 16 * (message.size - 1) <= most_bits
   claim writer.written == old writer.written + @body_bits(message, message.size - 1)
   claim writer.has_stored(output)
+  claim never panics
 
   row = @rows[message[0]]
   slots = @slots[row.first..Int(row.last) + 1]
@@ -183,5 +191,8 @@ inline fn Model.write_after_first(
 
 // The code for the byte after the one at `at`.
 inline fn Model.code_after(self, bytes: [u8], at: Size, slot: PackedSlot) -> Code {
+  proved require slot.describes(@contexts), at + 1 < bytes.size
+  claim never panics
+
   @table_for(slot, bytes[at]).codes[bytes[at + 1]]
 }

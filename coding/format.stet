@@ -8,7 +8,13 @@ spec fn Model.table_at(self, position: Int, kind: u8, previous: u8) -> CodeTable
 
   require position >= 0
 
-  slot = @slot_at(position, kind).unpack()
+  @table_in(@slot_at(position, kind), previous)
+}
+
+spec fn Model.table_in(self, packed: PackedSlot, previous: u8) -> CodeTable {
+  require packed.describes(@contexts)
+
+  slot = packed.unpack()
   @tables[@contexts[slot.first_context + slot.field.read(previous)]]
 }
 

@@ -6,15 +6,16 @@ set -eu
 # The README's example.
 sed -n '/^```stet$/,/^```$/p' README.md | grep -v '^```' | checks/release_importer.sh
 
-# One that relies on what the README says is proved about `add` and `train`.
+# One that relies on what the README says is proved about `add`, `add_bundle` and `train`.
 checks/release_importer.sh <<'END'
 import net/packetcode { Model, Trainer }
 
-fn collect(edit trainer: Trainer, packet: [u8]) {
+fn collect(edit trainer: Trainer, packet: [u8], starts: [Int]) {
   claim never panics
   claim terminates
 
   trainer.add(packet)
+  trainer.add_bundle(packet, starts)
 }
 
 fn fitted(trainer: Trainer, budget: Size) -> Model {
@@ -26,7 +27,7 @@ fn fitted(trainer: Trainer, budget: Size) -> Model {
 
 fn main() {
   var trainer = Trainer.new(u8(Random.below(256)))
-  collect(edit trainer, Random.bytes(20))
+  collect(edit trainer, Random.bytes(20), [Random.below(20)])
   Console.print("{fitted(trainer, Random.below(9000)).table_count()}")
 }
 END

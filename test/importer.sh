@@ -25,6 +25,28 @@ fn survives(model: Model, packet: [u8], edit wire: [u8], edit received: [u8]) ->
   received[..size] == packet and wire_size <= packet.size + 1
 }
 
+fn survives_bundled(
+  model: Model,
+  packet: [u8],
+  starts: [Int],
+  edit wire: [u8],
+  edit received: [u8],
+) -> Bool {
+  require wire.size > packet.size, received.size >= packet.size
+  claim succeeds and result
+  claim never allocates
+  claim never panics
+  claim terminates
+
+  plain_size = model.encode(packet, edit wire)
+  wire_size = model.encode_bundle(packet, starts, edit wire) catch _ {
+    return not starts.is_empty()
+  }
+
+  size = model.decode(wire[..wire_size], edit received)
+  received[..size] == packet and wire_size <= plain_size
+}
+
 fn reloaded(model: Model) -> Model {
   claim succeeds and result.memory_size() == model.memory_size()
   claim never panics
@@ -46,5 +68,7 @@ fn main() {
   var packet = [u8(0); 1200], wire = [u8(0); 1201]
   Console.print("{relay(model, Random.bytes(20), edit packet, edit wire) else 0}")
   Console.print("{survives(model, Random.bytes(20), edit wire, edit packet)}")
+  starts = Random.bytes(3).map(byte => Int(byte))
+  Console.print("{survives_bundled(model, Random.bytes(200), starts, edit wire, edit packet)}")
 }
 END

@@ -16,7 +16,7 @@ proof fn extends_run(
 
   spec slot = model.slot_at(position + count, before)
   spec done = model.run_from(wire, at, position, before, count)
-  spec next = byte_from(model.table_for(slot, done.bytes.last() else before), wire, done.end)
+  spec next = byte_from(model.table_in(slot, done.bytes.last() else before), wire, done.end)
 
   decreases size
 

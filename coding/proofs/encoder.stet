@@ -13,7 +13,7 @@ proof fn finds_table(model: Model, position: Int, kind: u8, previous: u8) {
 
 proof fn finds_size_table(model: Model, kind: u8) {
   claim model.size_slot().describes(model.contexts)
-  claim model.table_for(model.size_slot(), kind) == model.size_table(kind)
+  claim model.table_in(model.size_slot(), kind) == model.size_table(kind)
 }
 
 proof fn finds_code(model: Model, packet: [u8], position: Int) {
@@ -38,25 +38,28 @@ proof fn finds_header_code(model: Model, header: [u8], at: Int) {
 
   require 0 <= at < header.size <= model.kind_offset + 1
 
+  claim model.slots[at].describes(model.contexts)
   claim model.run_bits(0, 0, header, at + 1)
     == model.run_bits(0, 0, header, at)
-      + code_bits(model.table_for(model.slots[at], previous), header[at])
+      + code_bits(model.table_in(model.slots[at], previous), header[at])
 
   finds_table(model, at, 0, previous)
 }
 
 proof fn finds_body_code(model: Model, message: [u8], done: Int) {
   spec slot = model.slot_at(model.kind_offset + 1 + done, message[0])
-  spec code = model.table_for(slot, message[done]).codes[message[done + 1]]
+  spec coder = model.table_at(model.kind_offset + 1 + done, message[0], message[done])
+  spec code = coder.codes[message[done + 1]]
 
   require 0 <= done < message.size - 1
 
+  claim model.table_for(slot, message[done]).codes[message[done + 1]] == code
   claim slot.describes(model.contexts) and Group.of(code).is_tidy()
   claim model.body_bits(message, done + 1)
     == model.body_bits(message, done) + digits(code.bits, code.length)
 
   finds_table(model, model.kind_offset + 1 + done, message[0], message[done])
-  code_table.code_fits_length(model.table_for(slot, message[done]), message[done + 1])
+  code_table.code_fits_length(coder, message[done + 1])
 }
 
 // The coded form has a header's codes, and then a body's.
