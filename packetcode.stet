@@ -6,6 +6,8 @@
 //
 //     wire_size = model.encode(packet, edit wire)
 //     packet_size = model.decode(wire[..wire_size], edit received)
+//
+// For a packet with several messages, `add_bundle` and `encode_bundle` take where those start.
 
 pub module
 

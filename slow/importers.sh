@@ -3,8 +3,11 @@
 # hand, from the project's top.
 set -eu
 
-# The README's example.
-sed -n '/^```stet$/,/^```$/p' README.md | grep -v '^```' | checks/release_importer.sh
+# The README's examples.
+for number in 1 2; do
+  awk -v wanted="$number" '/^```/ { inside = /stet/ && ++seen == wanted; next } inside' README.md |
+    checks/release_importer.sh
+done
 
 # One that relies on what the README says is proved about `add`, `add_bundle` and `train`.
 checks/release_importer.sh <<'END'
