@@ -19,9 +19,6 @@ simd fn Model.read_bundle(self, encoded: [u8], size: Size, edit output: [u8]) ->
 
   var reader = CodeReader.new(encoded, size, bundled_marker_length)
   var count: Size = @kind_offset
-  spec header = @run_from(wire, 2, 0, 0, count)
-  spec messages = @messages_from(wire, header.end, header.bytes.last() else 0)
-  prove plain == Reading { bytes: header.bytes + messages.bytes, end: messages.end }
   check_room(count, reader, output.size)
   @read_run(@slots[..count + 1], 0, edit reader, edit output[..count], proof_only(0))
 
@@ -29,16 +26,13 @@ simd fn Model.read_bundle(self, encoded: [u8], size: Size, edit output: [u8]) ->
   while not reader.is_at_padding() {
     spec rest = @messages_from(wire, reader.position(), before_kind)
 
-    invariant reader.is_ready() and reader.wire == wire
-    invariant count <= output.size and count <= reader.position()
+    invariant count <= output.size and count <= reader.position()  // Each byte takes a bit.
     invariant plain.end == rest.end and plain.bytes == output[..count] + rest.bytes
     decreases reader.left
 
-    proof unfolds_messages(self, wire, reader.position(), before_kind)
     count += @read_message(before_kind, edit reader, edit output[count..])
   }
 
-  proof unfolds_messages(self, wire, reader.position(), before_kind)
   count
 }
 
@@ -59,7 +53,6 @@ inline fn Model.read_message(
   claim never panics
 
   proof finds_table(self, @kind_offset, 0, before_kind)
-  proof unfold @message_from(reader.wire, reader.position(), before_kind)
   kind = @read_byte(@slots[@kind_offset], before_kind, edit reader)
   body_size = @read_size(kind, edit reader)
   check_room(body_size, reader, output.size - 1)
@@ -93,11 +86,9 @@ inline fn Model.read_size(self, kind: u8, edit reader: CodeReader) -> Int fails 
   loop {
     spec rest = @size_from(reader.wire, reader.position(), kind)
 
-    invariant reader.is_ready() and reader.wire == old reader.wire and 0 <= size <= reader.left
     invariant plain.end == rest.end and plain.size == size + rest.size
     decreases reader.left
 
-    proof unfold @size_from(reader.wire, reader.position(), kind)
     part = @read_byte(@size_slot(), kind, edit reader) +% @usual_sizes[kind]
     size += part
     if size > reader.left { fail :malformed }
@@ -131,7 +122,6 @@ inline fn Model.read_run(
 
   claim never panics
 
-  proof unfold @run_from(reader.wire, start, position, before, 0)
   var byte = before
   for at in 0..output.size {
     spec done = @run_from(old reader.wire, start, position, before, at)

@@ -102,7 +102,6 @@ inline fn Model.write_size(self, kind: u8, size: Size, edit writer: CodeWriter, 
   var left: Size = size
   loop {
     invariant writer.written + @size_bits(kind, left) == old writer.written + @size_bits(kind, size)
-    invariant writer.has_begun(output) and writer.bit_count + 16 + 16 * left <= most_bits
     decreases left
 
     part = u8(min(left, full_part))

@@ -65,7 +65,6 @@ inline fn Model.write_header(self, header: [u8], edit writer: CodeWriter, edit o
   var previous = u8(0)
   for at, byte in header {
     invariant writer.written == old writer.written + @run_bits(0, 0, header, at)
-    invariant writer.has_begun(output) and writer.bit_count < 8 + 16 * at
     invariant if at > 0 {
       writer.has_stored(output) and previous == header[at - 1]
     } else {
@@ -93,7 +92,6 @@ inline fn Model.write_byte(
   claim writer.has_stored(output) and writer.bit_count <= old writer.bit_count + 16
   claim never panics
 
-  prove @table_for(slot, previous) == @table_in(slot, previous)
   proof code_table.code_fits_length(@table_in(slot, previous), byte)
   writer.write_short(Group.of(@table_for(slot, previous).codes[byte]), edit output)
 }

@@ -96,7 +96,6 @@ pub fn Samples.lay_out(self, slot_limit: Size, uses_starts: Bool = false) -> Lay
   sizes = @row_sizes(slot_limit - @fewest_slots(uses_starts))
   for kind, row_size in sizes {
     invariant slots.size == @fewest_slots() + sizes[..kind].sum()
-    invariant is_complete(@kind_offset, rows, slots)
 
     if row_size == 0 { continue }
     rows[kind] = Row { first: u16(slots.size), last: u16(slots.size + row_size - 1) }

@@ -25,22 +25,7 @@ proof fn extends_run(
     == Reading { bytes: done.bytes + [next.byte], end: next.end }
   claim model.run_from(wire, at, position, before, size).end >= next.end
 
-  finds_table(model, position + count, before, done.bytes.last() else before)
   if size > count + 1 {
     extends_run(model, wire, at, position, before, count, size - 1)
   }
-}
-
-proof fn unfolds_messages(model: Model, wire: [u8], at: Int, before_kind: u8) {
-  require model.uses_starts()
-
-  spec first = model.message_from(wire, at, before_kind)
-  spec rest = model.messages_from(wire, first.end, before_kind)
-
-  claim model.messages_from(wire, at, before_kind)
-    == if is_padding(wire, at) {
-      Reading { bytes: [], end: at }
-    } else {
-      Reading { bytes: first.bytes + rest.bytes, end: rest.end }
-    }
 }

@@ -16,37 +16,15 @@ proof fn unbundles_back(model: Model, packet: [u8], starts: [Int], wire: [u8]) {
 
   header = packet[..model.kind_offset]
   header_bits = model.run_bits(0, 0, header, header.size)
-  messages_bits = model.messages_bits(packet, starts, 0)
-  bundled = model.bundled_bits(packet, starts)
-  prove has_bits(wire, 0, bundled)
-  prove is_padding(wire, bundled.size)
   prove not bit_at(wire, 0) and bit_at(wire, 1)
-  has_marker(wire)
-  has_both(wire, 0, [false, true] + header_bits, messages_bits)
-  has_both(wire, 0, [false, true], header_bits)
   follows_run(model, wire, 2, 0, 0, header, header.size)
   follows_messages(model, wire, 2 + header_bits.size, packet, starts, 0)
-  unfold model.unbundled(wire)
-}
-
-proof fn has_marker(wire: [u8]) {
-  require not bit_at(wire, 0), bit_at(wire, 1)
-  claim wire.size > 0 and 0x40 <= wire[0] < 0x80
-}
-
-proof fn has_both(wire: [u8], at: Int, first: [Bool], second: [Bool]) {
-  require has_bits(wire, at, first + second)
-  claim has_bits(wire, at, first) and has_bits(wire, at + first.size, second)
-
-  prove every k in 0..first.size { (first + second)[k] == first[k] }
-  prove every k in 0..second.size { (first + second)[first.size + k] == second[k] }
 }
 
 proof fn follows_code(coder: CodeTable, wire: [u8], at: Int, byte: u8) {
   require has_bits(wire, at, code_bits(coder, byte))
   claim byte_from(coder, wire, at) == ByteReading { byte, end: at + code_bits(coder, byte).size }
 
-  code_table.code_fits_length(coder, byte)
   window_starts_with(wire, at, coder.codes[byte])
   code_table.match_undoes_code(coder, byte, window_at(wire, at))
 }
@@ -70,11 +48,9 @@ proof fn follows_run(
   claim model.run_from(wire, at, position, before, count)
     == Reading { bytes: run[..count], end: at + coded.size }
 
-  unfold model.run_from(wire, at, position, before, count)
   if count > 0 {
     earlier = model.run_bits(position, before, run, count - 1)
     coder = model.table_at(position + count - 1, before, run[..count - 1].last() else before)
-    has_both(wire, at, earlier, code_bits(coder, run[count - 1]))
     follows_run(model, wire, at, position, before, run, count - 1)
     follows_code(coder, wire, at + earlier.size, run[count - 1])
   }
@@ -92,13 +68,9 @@ proof fn follows_size(model: Model, wire: [u8], at: Int, kind: u8, size: Int) {
 
   difference = u8(min(size, 255)) -% model.usual_sizes[kind]
   first = code_bits(model.size_table(kind), difference)
-  if size >= 255 {
-    has_both(wire, at, first, model.size_bits(kind, size - 255))
-    follows_size(model, wire, at + first.size, kind, size - 255)
-  }
+  if size >= 255 { follows_size(model, wire, at + first.size, kind, size - 255) }
 
   follows_code(model.size_table(kind), wire, at, difference)
-  unfold model.size_from(wire, at, kind)
 }
 
 proof fn follows_message(model: Model, wire: [u8], at: Int, before_kind: u8, message: [u8]) {
@@ -113,14 +85,10 @@ proof fn follows_message(model: Model, wire: [u8], at: Int, before_kind: u8, mes
   (kind, body) = (message[0], message[1..])
   coder = model.table_at(model.kind_offset, 0, before_kind)
   (kind_bits, size_bits) = (code_bits(coder, kind), model.size_bits(kind, body.size))
-  unfold model.message_bits(before_kind, message)
-  has_both(wire, at, kind_bits + size_bits, model.body_bits(message, body.size))
-  has_both(wire, at, kind_bits, size_bits)
   follows_code(coder, wire, at, kind)
   follows_size(model, wire, at + kind_bits.size, kind, body.size)
   body_at = at + kind_bits.size + size_bits.size
   follows_run(model, wire, body_at, model.kind_offset + 1, kind, body, body.size)
-  unfold model.message_from(wire, at, before_kind)
 }
 
 // Padding is too short for a kind's code, so a message is never taken for it.
@@ -128,11 +96,23 @@ proof fn padding_is_no_message(model: Model, wire: [u8], at: Int, before_kind: u
   require model.uses_starts(), is_padding(wire, at)
   claim not model.message_from(wire, at, before_kind).is_within(wire)
 
-  coder = model.table_at(model.kind_offset, 0, before_kind)
+  // The kind's code would start with 8 zeros, and such a code has at least 8 bits.
   bits.same_top_bits(window_at(wire, at), 0, 8)
-  code_table.padding_is_no_code(coder)
-  prove byte_from(coder, wire, at).end >= at + 8
-  unfold model.message_from(wire, at, before_kind)
+  code_table.padding_is_no_code(model.table_at(model.kind_offset, 0, before_kind))
+}
+
+proof fn unfolds_messages(model: Model, wire: [u8], at: Int, before_kind: u8) {
+  require model.uses_starts()
+
+  spec first = model.message_from(wire, at, before_kind)
+  spec rest = model.messages_from(wire, first.end, before_kind)
+
+  claim model.messages_from(wire, at, before_kind)
+    == if is_padding(wire, at) {
+      Reading { bytes: [], end: at }
+    } else {
+      Reading { bytes: first.bytes + rest.bytes, end: rest.end }
+    }
 }
 
 proof fn follows_messages(
@@ -159,7 +139,6 @@ proof fn follows_messages(
   if number <= starts.size {
     message = packet[start..model.edge(packet, starts, number + 1)]
     first = model.message_bits(before_kind, message)
-    has_both(wire, at, first, model.messages_bits(packet, starts, number + 1))
     follows_message(model, wire, at, before_kind, message)
     if is_padding(wire, at) { padding_is_no_message(model, wire, at, before_kind) }
     follows_messages(model, wire, at + first.size, packet, starts, number + 1)

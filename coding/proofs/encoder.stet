@@ -42,8 +42,6 @@ proof fn finds_header_code(model: Model, header: [u8], at: Int) {
   claim model.run_bits(0, 0, header, at + 1)
     == model.run_bits(0, 0, header, at)
       + code_bits(model.table_in(model.slots[at], previous), header[at])
-
-  finds_table(model, at, 0, previous)
 }
 
 proof fn finds_body_code(model: Model, message: [u8], done: Int) {
