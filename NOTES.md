@@ -1,11 +1,11 @@
 # Notes
 
 ## Open questions about the spec
-- **When does a model make use of starts?** It's taken to whenever a sample had any, and the budget
-  is at least 261 bytes over the smallest, which is what the messages' sizes take. A smaller budget
-  has room for just one table, so starts couldn't help. Its model ignores them, and is exported in
-  the first format. The trainer doesn't check that starts pay, so one sample with a start is enough
-  to give a model that old receivers refuse.
+- **Should a packet that doesn't compress carry the tag?** It's taken not to. Such a packet is stored
+  as a zero and then its own bytes, so a tag would make it grow by two, against rule 2 and SPEC.md,
+  and it wouldn't fit in the output that `encode` asks for. So a tagged model stores it just as an
+  untagged one does, and every model decodes it, to the right bytes. Rule 10 still holds, but such a
+  packet doesn't show that the two ends have different models.
 
 ## Rules that must always hold
 1. A packet decodes to exactly what was sent, whichever other packets were lost or reordered.
@@ -18,6 +18,8 @@
 8. A bundle decodes on its own to exactly the bytes that were sent, whatever valid starts I gave.
    The rules above hold for bundles too.
 9. With the same model, giving starts never makes an encoded packet longer.
+10. If two models have different tags, or only one has a tag, neither ever decodes a packet that the
+    other encoded to wrong bytes.
 
 ## Other rules
 - The budget covers the whole model, with its map from contexts to tables and what it learns about
@@ -27,7 +29,7 @@
 - Training with no samples succeeds, and its model adds a byte to every packet.
 - A packet that's too short to have a kind is still encoded. An empty one takes one byte.
 - `decode` accepts any bytes that have one meaning, even if `encode` would have written them shorter.
-- A `decode` that fails may have written to its output.
+- A `decode` that fails may have written to its output, unless it says the packet is another model's.
 - A trained model has at most 256 tables and 65,536 contexts, so a huge budget isn't all used.
 - A model that's loaded isn't held to any budget. It takes less than four times its file's size.
 - Starts have to rise strictly, and each has to be above the kind's offset and below the packet's
@@ -35,8 +37,18 @@
 - A packet with no starts, or an empty list of them, is one message. As a sample, it teaches its
   kind's bytes and size for bundles too.
 - A message takes the same bits wherever it is in a bundle.
-- If starts wouldn't make a packet shorter, it's encoded just as it is without them.
+- If starts wouldn't make a packet shorter, it's encoded just as it is without them. That's judged
+  before any tag is added, so a tagged bundle can be as long as the stored packet.
+- A model makes use of starts whenever a sample had any and the budget is at least 261 bytes over the
+  smallest. The trainer doesn't check that they pay.
 - A trainer that was given no starts exports the first format. Such a model ignores valid starts, and
   refuses a bundle that another model coded by its starts as malformed.
 - On bench/server.stet's traffic, at 16 and 32 KiB, packets with starts take at most 3% more than
   their messages do when those are trained and encoded singly.
+- A tag is from 1 to 63. Any other is refused, even if the budget is too small as well. A tag changes
+  nothing about what's learned, the model's memory or the smallest budget.
+- A tagged model writes its tag and then what it would have without one, unless the packet is stored.
+- A tagged model refuses a packet as another model's if its first byte is neither the tag nor zero,
+  however small the output is. It decodes what follows its tag as an untagged model would, even a
+  stored packet. No bytes at all, or the tag alone, are malformed.
+- A tag is exported and loaded with its model, in a format that earlier versions refuse as unknown.
