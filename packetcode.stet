@@ -15,6 +15,8 @@ import ./coding/model
 import ./coding/starts
 import ./training/trainer
 
+pub type Tag = model.Tag
+
 pub type Trainer = trainer.Trainer
 pub type BudgetTooSmall = trainer.BudgetTooSmall
 

@@ -63,6 +63,10 @@ spec fn Model.body_bits(self, message: [u8], count: Int) -> List<Bool> {
   @run_bits(@kind_offset + 1, message[0], message[1..], count)
 }
 
+spec fn Model.tag_bytes(self) -> List<u8> {
+  if @tag is some(tag) { [tag] } else { [] }
+}
+
 // Whether `wire` is the packet's encoded form.
 spec fn Model.is_encoding(self, packet: [u8], wire: [u8]) -> Bool {
   coded = @coded_bits(packet, packet.size)

@@ -43,12 +43,16 @@ const stored_marker = u8(0)
 const coded_marker_length = 1
 const bundled_marker_length = 2
 
-// Covers the kind's offset and the headers of a Model's four lists.
+// Covers the kind's offset, the tag and the headers of a Model's four lists.
 const bookkeeping_size = 128
+
+// Tells one model's packets from another's. These are the bytes that no form starts with.
+pub type Tag = u8 where 1 <= it <= 63
 
 // A trained compressor. It never changes, so any number of connections and threads can share one.
 pub type Model {
   kind_offset: u8,
+  pub readonly tag: Tag?,
   rows: [Row; 256],
   slots: List<PackedSlot>,
   contexts: List<u8>,
@@ -74,11 +78,11 @@ fn is_complete(
 }
 
 // Returns none if the map refers to something that doesn't exist.
-pub fn assemble(take map: ContextMap, take tables: List<CodeTable>) -> Model? {
+pub fn assemble(take map: ContextMap, take tables: List<CodeTable>, tag: Tag? = none) -> Model? {
   claim (result is not none) == is_whole(map, tables.size)
-  claim if result is some(model) { model.is_made_of(map, tables) }
+  claim if result is some(model) { model.is_made_of(map, tables, tag) }
   claim every model: Model {
-    if model.is_made_of(map, tables) { result == model }
+    if model.is_made_of(map, tables, tag) { result == model }
   }
 
   ContextMap { kind_offset, rows, slots: unpacked, contexts: numbers, usual_sizes: sizes } =
@@ -92,7 +96,7 @@ pub fn assemble(take map: ContextMap, take tables: List<CodeTable>) -> Model? {
   usual_sizes.shrink_to_fit()
   tables.shrink_to_fit()
   if not is_complete(kind_offset, rows, slots, contexts, tables.size) { return none }
-  Model { kind_offset, rows, slots, contexts, usual_sizes, tables }
+  Model { kind_offset, tag, rows, slots, contexts, usual_sizes, tables }
 }
 
 spec fn is_whole(map: ContextMap, table_count: Int) -> Bool {
@@ -103,8 +107,9 @@ spec fn is_whole(map: ContextMap, table_count: Int) -> Bool {
     and every number in map.contexts { number < table_count }
 }
 
-spec fn Model.is_made_of(self, map: ContextMap, tables: [CodeTable]) -> Bool {
-  (@kind_offset == map.kind_offset and @rows == map.rows and @contexts == map.contexts)
+spec fn Model.is_made_of(self, map: ContextMap, tables: [CodeTable], tag: Tag?) -> Bool {
+  (@kind_offset == map.kind_offset and @tag == tag)
+    and (@rows == map.rows and @contexts == map.contexts)
     and (@usual_sizes == map.usual_sizes and @tables == tables and @slots.size == map.slots.size)
     and every at, slot in @slots { slot.unpack() == map.slots[at] }
 }

@@ -499,25 +499,50 @@ test "the saved format of a model that makes use of starts, worked by hand" {
   expect small_bundling_model().to_bytes() == sealed(body)
 }
 
-test "one version's model isn't taken for the other's" {
-  var body = each(small_model(), small_bundling_model()).to_bytes()
+test "a tagged model is saved with its own version, and its tag before the tables" {
+  (model, version) = each((small_model(), u8(3)), (small_bundling_model(), u8(4)))
+  var body = model.to_bytes()
   body.truncate(body.size - 4)
-  body[3] = 3 - body[3]
+  body[3] = version
+  tag_at = body.size - 2 * 257
+  body.insert(tag_at, 63)
+  expect Model { ..model, tag: 63 }.to_bytes() == sealed(body)
+
+  body[tag_at] = each(0, 64, 255)
   expect Model.from_bytes(sealed(body)) fails :damaged
 }
 
-test "a saved model loads as the same model" (seed: u32, uses_starts: Bool) {
-  model = random_model(seed, uses_starts)
+fn model_of_each_version() -> List<Model> {
+  untagged: List<Model> = [small_model(), small_bundling_model()]
+  untagged + untagged.map(model => Model { ..model, tag: 5 })
+}
+
+test "one version's model isn't taken for another's" {
+  saved = each(model_of_each_version()).to_bytes()
+  var body = copy saved[..saved.size - 4]
+  for version in 0..256 {
+    body[3] = u8(version)
+    if version is not 1..=4 {
+      expect Model.from_bytes(sealed(body)) fails :unknown_format
+    } else if version != saved[3] {
+      expect Model.from_bytes(sealed(body)) fails :damaged
+    }
+  }
+}
+
+test "a saved model loads as the same model" (seed: u32, uses_starts: Bool, tag: Tag?) {
+  model = Model { ..random_model(seed, uses_starts), tag }
   expect Model.from_bytes(model.to_bytes()) == model
 }
 
 test "a saved model that's cut short or changed anywhere is refused" {
-  saved = each(small_model(), small_bundling_model()).to_bytes()
+  saved = each(model_of_each_version()).to_bytes()
   for at in 0..saved.size {
     var changed = copy saved
     changed[at] ^= 1
     for bad in [changed, copy saved[..at]] {
-      if at < 4 {
+      // Versions 2 and 3 differ by that bit, so there it's the checksum that finds the change.
+      if at < 3 or (at == 3 and bad.get(3) is not some(2 | 3)) {
         expect Model.from_bytes(bad) fails :unknown_format
       } else {
         expect Model.from_bytes(bad) fails :damaged

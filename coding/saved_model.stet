@@ -1,19 +1,19 @@
 // Exports a model as bytes, and loads it again. Numbers are little-endian.
 //
-//   4 bytes         "PKC" and the format's version, which is 2 if the model makes use of starts, or else 1
+//   4 bytes         "PKC" and the format's version
 //   1 byte          the kind's offset
 //   3 × 4 bytes     how many slots, contexts and tables there are
 //   256 × 4 bytes   each kind's first and last slot
 //   4 bytes each    the slots: the first context, the shift and the mask
 //   1 byte each     the contexts: a table's number
-//   256 bytes       each kind's usual size, only in version 2
+//   256 bytes       each kind's usual size, only in versions 2 and 4
+//   1 byte          the tag, only in versions 3 and 4
 //   257 bytes each  the tables: the escape code's length, and each byte's length or else 0
 //   4 bytes         the CRC-32 of all of the above
 
 part of model
 
-const plain_signature = "PKC\x01"
-const bundling_signature = "PKC\x02"
+const signature = "PKC"
 const header_size = 17
 const saved_table_size = 257
 const checksum_size = 4
@@ -30,9 +30,14 @@ LoadError is Shown {
   }
 }
 
-fn Model.signature(self) -> Str {
-  if @uses_starts() { bundling_signature } else { plain_signature }
+table version_for(uses_starts: Bool, has_tag: Bool) -> u8 {
+  false | false => 1
+  true  | false => 2
+  false | true  => 3
+  true  | true  => 4
 }
+
+fn Model.version(self) -> u8 { version_for(@uses_starts(), @tag is not none) }
 
 // The format above, apart from the checksum.
 spec fn Model.saved_body(self) -> List<u8> {
@@ -41,13 +46,14 @@ spec fn Model.saved_body(self) -> List<u8> {
     + @slots.flat_map(slot => saved_slot(slot.unpack()))
     + @contexts
     + @usual_sizes
+    + @tag_bytes()
     + @tables.flat_map(code_set => saved_table(code_set.lengths()))
 }
 
 spec fn Model.saved_header(self) -> List<u8> {
   counts =
     u32(@slots.size).le_bytes() + u32(@contexts.size).le_bytes() + u32(@tables.size).le_bytes()
-  @signature().bytes + [@kind_offset] + counts
+  signature.bytes + [@version(), @kind_offset] + counts
 }
 
 spec fn saved_row(row: Row) -> List<u8> { row.first.le_bytes() + row.last.le_bytes() }
@@ -71,8 +77,8 @@ pub fn Model.to_bytes(self) -> List<u8> {
   claim never panics
   claim terminates
 
-  var saved = copy @signature().bytes
-  saved.push(@kind_offset)
+  var saved = copy signature.bytes
+  saved.extend([@version(), @kind_offset])
   for count in [@slots.size, @contexts.size, @tables.size] { saved.put_le32(u32(count)) }
 
   prove saved == @saved_header()
@@ -94,6 +100,7 @@ pub fn Model.to_bytes(self) -> List<u8> {
 
   saved.extend(@contexts)
   saved.extend(@usual_sizes)
+  if @tag is some(tag) { saved.push(tag) }
   spec before_tables = saved
   for number, code_set in @tables {
     invariant saved
@@ -125,9 +132,7 @@ pub fn Model.from_bytes(saved: [u8]) -> Model fails LoadError {
     body_is_laid_out(model, saved[..saved.size - checksum_size])
   }
 
-  if not (saved.starts_with(plain_signature) or saved.starts_with(bundling_signature)) {
-    fail :unknown_format
-  }
+  if not (saved.starts_with(signature) and saved.get(3) is some(1..=4)) { fail :unknown_format }
 
   if saved.size < header_size + checksum_size { fail :damaged }
   body = saved[..saved.size - checksum_size]
@@ -143,13 +148,15 @@ fn parse_model(body: [u8]) -> Model? {
 
   claim if result is some(model) { model.memory_size() < 4 * body.size }
 
+  (uses_starts, has_tag) = (body[3] is 2 | 4, body[3] is 3 | 4)
   slot_count = Int(body.load_le32(5))
   context_count = Int(body.load_le32(9))
   table_count = Int(body.load_le32(13))
   slots_at = header_size + rows_size
   contexts_at = slots_at + slot_count * slot_size
   sizes_at = contexts_at + context_count
-  tables_at = sizes_at + if body.starts_with(bundling_signature) { usual_sizes_size } else { 0 }
+  tag_at = sizes_at + if uses_starts { usual_sizes_size } else { 0 }
+  tables_at = tag_at + if has_tag { 1 } else { 0 }
   if body.size != tables_at + table_count * saved_table_size { return none }
 
   map = ContextMap {
@@ -157,17 +164,18 @@ fn parse_model(body: [u8]) -> Model? {
     rows: parse_rows(body),
     slots: try parse_slots(body, slots_at, slot_count),
     contexts: copy body[contexts_at..sizes_at],
-    usual_sizes: copy body[sizes_at..tables_at],
+    usual_sizes: copy body[sizes_at..tag_at],
   }
 
+  tag: Tag? = if has_tag { try Tag.of(body[tag_at]) } else { none }
   tables = try parse_tables(body, tables_at, table_count)
 
   // If the body is an exported model's, these are that model's parts.
   prove every model: Model {
-    if model.is_laid_out_in(body) { model.is_made_of(map, tables) }
+    if model.is_laid_out_in(body) { model.is_made_of(map, tables, tag) }
   }
 
-  assemble(map, tables)
+  assemble(map, tables, tag)
 }
 
 fn parse_rows(body: [u8]) -> [Row; 256] {

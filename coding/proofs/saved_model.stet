@@ -6,16 +6,18 @@ spec fn Model.is_laid_out_in(self, body: [u8]) -> Bool {
   slots_at = header_size + rows_size
   contexts_at = slots_at + @slots.size * slot_size
   sizes_at = contexts_at + @contexts.size
-  tables_at = sizes_at + @usual_sizes.size
+  tag_at = sizes_at + @usual_sizes.size
+  tables_at = tag_at + @tag_bytes().size
   are_tables_at(body, tables_at, @tables)
-    and (body[..4] == @signature().bytes and body[4] == @kind_offset)
+    and (body[..3] == signature.bytes and body[3] == @version() and body[4] == @kind_offset)
     and body.load_le32(5) == @slots.size
     and body.load_le32(9) == @contexts.size
     and body.load_le32(13) == @tables.size
     and (every kind, row in @rows { is_row_at(body, header_size + 4 * kind, row) })
     and (every at, slot in @slots { is_slot_at(body, slots_at + at * slot_size, slot.unpack()) })
     and body[contexts_at..sizes_at] == @contexts
-    and body[sizes_at..tables_at] == @usual_sizes
+    and body[sizes_at..tag_at] == @usual_sizes
+    and body[tag_at..tables_at] == @tag_bytes()
 }
 
 // Whether the rest of the body is these tables.
