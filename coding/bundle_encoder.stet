@@ -14,7 +14,7 @@ pub fn Model.encode_bundle(self, packet: [u8], starts: [Int], edit output: [u8])
   require output.size > packet.size
   claim succeeds == @accepts(packet, starts)
   claim if fails { output == old output }
-  claim if succeeds { 1 <= result <= @plain_size(packet) <= packet.size + 1 }
+  claim if succeeds { 1 <= result <= @encoded_size(packet) <= packet.size + 1 }
   claim if succeeds {
     if @should_bundle(packet, starts) {
       @is_bundling(packet, starts, output[..result])
@@ -32,17 +32,22 @@ pub fn Model.encode_bundle(self, packet: [u8], starts: [Int], edit output: [u8])
 
   // Starts can be wrong, or cost more than they save, so both forms are tried. The bundled one
   // usually wins, so it's written last. As in `encode`, a short output needs a stand-in.
-  plain_size = @encode(packet, edit output)
-  if output.size >= 8 {
-    size = @write_bundle(packet, starts, edit output)
-    return if size < plain_size { size } else { @encode(packet, edit output) }
+  encoded_size = @encode(packet, edit output)
+  form_at = @tag_size()
+  plain_size = if output[0] == stored_marker { encoded_size } else { encoded_size - form_at }
+  var size = 0
+  if output.size - form_at >= 8 {
+    size = @write_bundle(packet, starts, edit output[form_at..])
+    if size >= plain_size { return @encode(packet, edit output) }
+  } else {
+    var word = [u8(0); 8]
+    size = @write_bundle(packet, starts, edit word)
+    if size >= plain_size { return encoded_size }
+    output[form_at..form_at + size].copy_from(word[..size])
   }
 
-  var word = [u8(0); 8]
-  size = @write_bundle(packet, starts, edit word)
-  if size >= plain_size { return plain_size }
-  output[..size].copy_from(word[..size])
-  size
+  if @tag is some(tag) { output[0] = tag }
+  form_at + size
 }
 
 // Like write_codes, for the bundled form.

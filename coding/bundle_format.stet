@@ -66,14 +66,17 @@ spec fn Model.bundled_bits(self, packet: [u8], starts: [Int]) -> List<Bool> {
 
 // Whether `wire` is the packet's bundled form, with these starts.
 spec fn Model.is_bundling(self, packet: [u8], starts: [Int], wire: [u8]) -> Bool {
-  if not @can_bundle(packet, starts) { return false }
-  bundled = @bundled_bits(packet, starts)
-  wire.size == (bundled.size + 7) / 8 and holds(wire, wire.size, bundled)
+  @can_bundle(packet, starts) and @carries(wire, @bundled_bits(packet, starts))
 }
 
-// The size of what `encode` writes.
+// The size of what `encode` writes, apart from any tag.
 spec fn Model.plain_size(self, packet: [u8]) -> Int {
   min((@coded_bits(packet, packet.size).size + 7) / 8, packet.size + 1)
+}
+
+// The size of all that `encode` writes.
+spec fn Model.encoded_size(self, packet: [u8]) -> Int {
+  min(@tag_size() + @plain_size(packet), packet.size + 1)
 }
 
 // Whether a packet with these starts is sent in the bundled form.

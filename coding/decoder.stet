@@ -6,22 +6,29 @@
 
 part of model
 
-// `malformed` means that no packet encodes to these bytes.
-pub type DecodeError = malformed | output_too_small
+// `malformed` means that no packet encodes to these bytes. Only a tagged model gives `other_model`,
+// for a packet that has another tag or was coded with none.
+pub type DecodeError = malformed | output_too_small | other_model
 
 DecodeError is Shown {
   fn text(self) -> Text {
     match self {
       :malformed => "the bytes aren't a packet that this model encoded"
       :output_too_small => "the decoded packet doesn't fit in the output"
+      :other_model => "the packet is another model's"
     }
   }
 }
 
 // Writes the original packet at the start of `output`, and returns its size. There's no checksum,
-// so damaged bytes, or those from another model, may decode to a wrong packet.
+// so damaged bytes, or those from another model whose tag is no different, may give a wrong packet.
 pub fn Model.decode(self, encoded: [u8], edit output: [u8]) -> Size fails DecodeError {
+  spec wire = @form_in(encoded)
   claim if succeeds { result <= output.size }
+
+  // Another model's packet is refused, whatever the output's size.
+  claim (fails :other_model) == @is_foreign(encoded)
+  claim if fails :other_model { output == old output }
 
   // A packet's encoding gives that packet, unless it doesn't fit.
   claim every packet: List<u8> {
@@ -52,25 +59,26 @@ pub fn Model.decode(self, encoded: [u8], edit output: [u8]) -> Size fails Decode
   }
 
   // Whatever the bytes are, the shortcuts give what a plain decoding does.
-  claim match encoded.first() {
-    some(0) => if encoded.size - 1 <= output.size {
-      succeeds and output[..result] == encoded[1..]
+  claim match wire.first() {
+    _ if @is_foreign(encoded) => fails :other_model
+    some(0) => if wire.size - 1 <= output.size {
+      succeeds and output[..result] == wire[1..]
     } else {
       fails :output_too_small
     }
     some(0x80..=0xff) => if succeeds {
-      @stand_for(encoded, 0, output, result) and @ends_after(encoded, result)
+      @stand_for(wire, 0, output, result) and @ends_after(wire, result)
     } else if fails :output_too_small {
-      @has_codes(encoded, output.size + 1)
+      @has_codes(wire, output.size + 1)
     } else {
-      every count: Size { not @ends_after(encoded, count) }
+      every count: Size { not @ends_after(wire, count) }
     }
     some(0x40..=0x7f) if @uses_starts() => if succeeds {
-      @unbundled(encoded).is_within(encoded) and output[..result] == @unbundled(encoded).bytes
+      @unbundled(wire).is_within(wire) and output[..result] == @unbundled(wire).bytes
     } else if fails :output_too_small {
-      output.size < min(@unbundled(encoded).bytes.size, 8 * encoded.size)
+      output.size < min(@unbundled(wire).bytes.size, 8 * wire.size)
     } else {
-      not @unbundled(encoded).is_within(encoded)
+      not @unbundled(wire).is_within(wire)
     }
     else => fails :malformed
   }
@@ -79,9 +87,10 @@ pub fn Model.decode(self, encoded: [u8], edit output: [u8]) -> Size fails Decode
   claim never panics
   claim terminates
 
-  first = encoded.first() else fail :malformed
+  form = @without_tag(encoded)
+  first = form.first() else fail :malformed
   if first == stored_marker {
-    packet = encoded[1..]
+    packet = form[1..]
     if packet.size > output.size { fail :output_too_small }
     output[..packet.size].copy_from(packet)
     return packet.size
@@ -91,16 +100,24 @@ pub fn Model.decode(self, encoded: [u8], edit output: [u8]) -> Size fails Decode
   if is_bundled and (first < 0x40 or not @uses_starts()) { fail :malformed }
 
   // Codes are loaded a word at a time, so less than a word has to be padded.
-  if encoded.size >= 8 {
-    if is_bundled { return @read_bundle(encoded, encoded.size, edit output) }
-    return @read_codes(encoded, encoded.size, edit output)
+  if form.size >= 8 {
+    if is_bundled { return @read_bundle(form, form.size, edit output) }
+    return @read_codes(form, form.size, edit output)
   }
 
   var word = [u8(0); 8]
-  word.store_le64(0, encoded.load_le64_padded() <<% (64 - 8 * encoded.size))
-  proof pads_in_front(encoded, word)
-  if is_bundled { return @read_bundle(word, encoded.size, edit output) }
-  @read_codes(word, encoded.size, edit output)
+  word.store_le64(0, form.load_le64_padded() <<% (64 - 8 * form.size))
+  proof pads_in_front(form, word)
+  if is_bundled { return @read_bundle(word, form.size, edit output) }
+  @read_codes(word, form.size, edit output)
+}
+
+inline fn Model.without_tag(self, encoded: [u8]) -> [u8] fails DecodeError {
+  tag = @tag else return encoded
+  first = encoded.first() else fail :malformed
+  if first == tag { return encoded[1..] }
+  if first != stored_marker { fail :other_model }
+  encoded
 }
 
 // Decodes the coded form that's in the last `size` bytes of `encoded`. It has no vectors, but

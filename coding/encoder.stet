@@ -15,19 +15,23 @@ pub fn Model.encode(self, packet: [u8], edit output: [u8]) -> Size {
   claim never panics
   claim terminates
 
+  if @tag is some(tag) { output[0] = tag }
+  form_at = @tag_size()
+
   // Codes are stored a word at a time, so an output that's smaller than a word needs a stand-in.
-  if output.size >= 8 {
-    size = @write_codes(packet, edit output)
-    if size <= packet.size { return size }
+  if output.size - form_at >= 8 {
+    size = @write_codes(packet, edit output[form_at..])
+    if size <= packet.size { return form_at + size }
   } else {
     var word = [u8(0); 8]
     size = @write_codes(packet, edit word)
     if size <= packet.size {
-      output[..size].copy_from(word[..size])
-      return size
+      output[form_at..form_at + size].copy_from(word[..size])
+      return form_at + size
     }
   }
 
+  // This replaces any tag, so that the packet grows by just one byte.
   output[0] = stored_marker
   output[1..packet.size + 1].copy_from(packet)
   packet.size + 1

@@ -67,11 +67,28 @@ spec fn Model.tag_bytes(self) -> List<u8> {
   if @tag is some(tag) { [tag] } else { [] }
 }
 
+// Whether `wire` has any tag, these bits, and zeros up to a whole byte.
+spec fn Model.carries(self, wire: [u8], form_bits: [Bool]) -> Bool {
+  size = (form_bits.size + 7) / 8
+  (wire.size == @tag_size() + size and wire[..@tag_size()] == @tag_bytes())
+    and holds(wire[@tag_size()..], size, form_bits)
+}
+
 // Whether `wire` is the packet's encoded form.
 spec fn Model.is_encoding(self, packet: [u8], wire: [u8]) -> Bool {
   coded = @coded_bits(packet, packet.size)
   if coded.size > 8 * packet.size { return wire == [0] + packet }
-  wire.size == (coded.size + 7) / 8 and holds(wire, wire.size, coded)
+  @carries(wire, coded)
+}
+
+// Whether this model has a tag, and `wire` neither starts with it nor is stored.
+spec fn Model.is_foreign(self, wire: [u8]) -> Bool {
+  @tag is some(tag) and wire.size > 0 and wire[0] != tag and wire[0] != 0
+}
+
+// What follows this model's tag, or all of `wire` if it doesn't start with that.
+spec fn Model.form_in(self, wire: [u8]) -> [u8] {
+  if wire.size > 0 and wire[0] == @tag { wire[1..] } else { wire }
 }
 
 // How far decoding has got: the bits that it has used, the last byte, and the kind once it's known.

@@ -10,6 +10,9 @@
 // A bundled message has the codes that it would have if it came first, with its body's size between
 // the kind and the body. A size is the sum of its parts, which are all 255 but for the last. Each
 // part, less the kind's usual size and modulo 256, is coded like a byte that follows the kind.
+//
+// A tagged model writes its tag before the coded and bundled forms. The stored form has none, since
+// it would then grow by two bytes, and it means the same to every model.
 
 part bundle_decoder
 part bundle_encoder
@@ -115,6 +118,10 @@ spec fn Model.is_made_of(self, map: ContextMap, tables: [CodeTable], tag: Tag?) 
 }
 
 inline fn Model.uses_starts(self) -> Bool { not @usual_sizes.is_empty() }
+
+inline fn Model.tag_size(self) -> Size {
+  if @tag is none { 0 } else { 1 }
+}
 
 inline fn Model.size_slot(self) -> PackedSlot { @slots[@slots.size - 1] }
 

@@ -43,7 +43,7 @@ fn small_bundling_model() -> Model {
 }
 
 // Its tables favor small bytes, often 0 most of all, and the first has no codes at all.
-fn random_model(seed: u32, uses_starts: Bool = false) -> Model {
+fn random_model(seed: u32, uses_starts: Bool = false, tag: Tag? = none) -> Model {
   var rng = random.new(seed)
   tables = List.filled_by(4, number => {
     var counts: [Size; 256] = [0; 256]
@@ -74,7 +74,7 @@ fn random_model(seed: u32, uses_starts: Bool = false) -> Model {
     map.usual_sizes = List.filled_by(256, _ => rng.choice([u8(0), 1, 2, 5, 255]) else never)
   }
 
-  assemble(map, tables) else panic("the map is valid")
+  assemble(map, tables, tag) else panic("the map is valid")
 }
 
 // The code for a byte that comes after `before`, as text.
@@ -105,8 +105,12 @@ fn plain_slot_code(model: Model, index: Size, previous: Int, byte: u8) -> Text {
 fn plain_encode(model: Model, packet: [u8]) -> List<u8> {
   var bits = "1"
   for position, byte in packet { bits.add(plain_code(model, packet[..position], byte)) }
-  wire = packed(bits)
-  if wire.size > packet.size { concat([[0], packet]) } else { wire }
+  form = packed(bits)
+  if form.size > packet.size { concat([[0], packet]) } else { after_tag(model, form) }
+}
+
+fn after_tag(model: Model, form: [u8]) -> List<u8> {
+  if model.tag is some(tag) { concat([[tag], form]) } else { form }
 }
 
 fn packed(bits: Str) -> List<u8> {
@@ -205,8 +209,9 @@ fn plain_decode_bundle(model: Model, all_bits: Str) -> List<u8>? {
   packet
 }
 
-fn expect_decodes_plainly(model: Model, wire: [u8]) {
-  if plain_decode(model, wire) is some(packet) {
+fn expect_decodes_plainly(model: Model, form: [u8]) {
+  wire = after_tag(model, form)
+  if plain_decode(model, form) is some(packet) {
     expect decoded(model, wire, 8 * wire.size) == packet
   } else {
     expect decoded(model, wire, 8 * wire.size) fails :malformed
@@ -222,8 +227,12 @@ test "the format, worked by hand" {
   expect encoded(model, []) == [0]
 }
 
-test "any model's encoding matches the plain version, and decodes" (seed: u32, bytes: List<u8>) {
-  model = random_model(seed)
+test "any model's encoding matches the plain version, and decodes" (
+  seed: u32,
+  tag: Tag?,
+  bytes: List<u8>,
+) {
+  model = random_model(seed, tag: tag)
 
   // Smaller bytes are coded, and larger ones make the packet stored.
   for mask in [u8(3), 7, 15, 255] {
@@ -235,7 +244,7 @@ test "any model's encoding matches the plain version, and decodes" (seed: u32, b
 }
 
 test "every size works, whatever the output's size and old contents" {
-  model = random_model(each(1, 2, 3))
+  model = random_model(each(1, 2, 3), tag: each(none, 5))
   var rng = random.new(1)
   for size in 0..70 {
     packet = List.filled_by(size, _ => u8(rng.below(6)))
@@ -365,8 +374,11 @@ fn expect_bundles_plainly(model: Model, header: [u8], messages: [List<u8>]) -> B
     packet.extend(message)
   }
 
-  (bundled, plain) = (plain_bundled_form(model, header, messages), plain_encode(model, packet))
-  is_bundled = not starts.is_empty() and bundled.size < plain.size
+  // A tag has no part in choosing the form.
+  form = plain_bundled_form(model, header, messages)
+  untagged = plain_encode(Model { ..model, tag: none }, packet)
+  is_bundled = not starts.is_empty() and form.size < untagged.size
+  (bundled, plain) = (after_tag(model, form), plain_encode(model, packet))
   for spare in [1, 8, 200] {
     var output = List.filled(packet.size + spare, u8(0xff))
     used = model.encode_bundle(packet, starts, edit output)
@@ -393,9 +405,9 @@ fn random_messages(edit rng: random.Rng, size_bits: Size) -> List<List<u8>> {
   })
 }
 
-test "any model's bundles match the plain version, and decode" (seed: u32) {
+test "any model's bundles match the plain version, and decode" (seed: u32, tag: Tag?) {
   var rng = random.new(seed)
-  model = random_model(seed, uses_starts: true)
+  model = random_model(seed, uses_starts: true, tag: tag)
   header = packet_with_runs(edit rng, model.kind_offset)
   _ = expect_bundles_plainly(model, header, random_messages(edit rng, 10))
 }
@@ -439,6 +451,60 @@ test "any bytes decode as the plain version says, with a model that knows bundle
     expect_decodes_plainly(model, concat([[first], rest]))
     expect_decodes_plainly(model, concat([[(first & 0x3f) | 0x40], rest]))
   }
+}
+
+// These have every kind of tie among the three forms, in outputs on both sides of a word's size.
+test "a tag doesn't change which form a short bundle takes" {
+  model = Model { ..small_bundling_model(), tag: each(none, 5) }
+  messages: List<List<u8>> = [[0], [9], [0, 0], [1, 2], [1, 2, 2], [1, 2, 2, 2], [9, 9, 9, 9]]
+  for first in messages {
+    for second in messages { _ = expect_bundles_plainly(model, [], [first, second]) }
+  }
+}
+
+test "the tagged forms, worked by hand" {
+  model = Model { ..small_bundling_model(), tag: 5 }
+  expect encoded(model, [0, 0, 0]) == [5, 0b1_1_1_1_0000]
+  expect encoded(model, [0, 2, 2]) == [5, 0b1_1_00_0000, 0b0010_00_00, 0b000010_00]
+  expect encoded_bundle(model, [0, 1, 2, 2, 2], [1])
+    == [5, 0b01_1_1_01_01, 0b00_000000, 0b10_1_1_0000]
+
+  // A tag would make these grow by two bytes.
+  expect encoded(model, [2, 2, 2]) == [0, 2, 2, 2]
+  expect encoded_bundle(model, [2, 2, 2], [1]) == [0, 2, 2, 2]
+  expect encoded(model, []) == [0]
+}
+
+test "any bytes after a model's own tag decode as the plain version says" (
+  seed: u32,
+  uses_starts: Bool,
+  tag: Tag,
+  first: u8,
+  rest: List<u8>,
+) {
+  model = random_model(seed, uses_starts, tag)
+  for marker in [first, 0, tag, (first & 0x3f) | 0x40, first | 0x80] {
+    expect_decodes_plainly(model, concat([[marker], rest]))
+  }
+}
+
+test "a tagged model refuses every first byte but its tag and a stored packet's" {
+  tag: Tag = each(1, 5, 63)
+  model = Model { ..each(small_model(), small_bundling_model()), tag }
+  for first in 1..256 {
+    if first == tag { continue }
+    for room in [0, 20] {
+      var output = List.filled(room, u8(0xee))
+      expect model.decode([u8(first)], edit output) fails :other_model
+      expect model.decode([u8(first), 0xff], edit output) fails :other_model
+      expect output == List.filled(room, u8(0xee))
+    }
+  }
+
+  expect decoded(model, [0, 7, 8], 2) == [7, 8]
+  expect decoded(model, [0, 7, 8], 1) fails :output_too_small
+  expect decoded(model, [tag], 20) fails :malformed
+  expect decoded(model, [], 20) fails :malformed
 }
 
 test "a needless escape is accepted, since it has only one meaning" {
@@ -531,7 +597,7 @@ test "one version's model isn't taken for another's" {
 }
 
 test "a saved model loads as the same model" (seed: u32, uses_starts: Bool, tag: Tag?) {
-  model = Model { ..random_model(seed, uses_starts), tag }
+  model = random_model(seed, uses_starts, tag)
   expect Model.from_bytes(model.to_bytes()) == model
 }
 
@@ -565,10 +631,11 @@ test "a matching checksum doesn't let in a number that's out of range" {
 test "a forged model that loads still decodes what it encodes" (
   seed: u32,
   uses_starts: Bool,
+  tag: Tag?,
   changes: [(u16, u8); 2],
   bytes: List<u8>,
 ) {
-  var body = random_model(seed, uses_starts).to_bytes()
+  var body = random_model(seed, uses_starts, tag).to_bytes()
   body.truncate(body.size - 4)
   for (at, byte) in changes { body[4 + Int(at) % (body.size - 4)] = byte }
   model = Model.from_bytes(sealed(body)) catch :damaged { return }
@@ -608,6 +675,12 @@ test "a model's usual sizes count in its memory" {
   expect small_bundling_model().memory_size() == small_model().memory_size() + slot_size + 256
   expect_honest_size(small_bundling_model())
   expect_honest_size(Model.from_bytes(small_bundling_model().to_bytes()))
+}
+
+test "a tag takes no more memory" {
+  model = Model { ..small_model(), tag: 5 }
+  expect model.memory_size() == small_model().memory_size()
+  expect_honest_size(Model.from_bytes(model.to_bytes()))
 }
 
 test "a trained or loaded model takes no more memory than it says" {
