@@ -8,6 +8,7 @@
 //     packet_size = model.decode(wire[..wire_size], edit received)
 //
 // For a packet with several messages, `add_bundle` and `encode_bundle` take where those start.
+// A model from `train_tagged` marks its packets, so that they aren't taken for another model's.
 
 pub module
 
@@ -15,12 +16,12 @@ import ./coding/model
 import ./coding/starts
 import ./training/trainer
 
-pub type Tag = model.Tag
-
 pub type Trainer = trainer.Trainer
 pub type BudgetTooSmall = trainer.BudgetTooSmall
+pub type InvalidTag = trainer.InvalidTag
 
 pub type Model = model.Model
+pub type Tag = model.Tag
 pub type DecodeError = model.DecodeError
 pub type LoadError = model.LoadError
 

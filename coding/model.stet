@@ -117,6 +117,9 @@ spec fn Model.is_made_of(self, map: ContextMap, tables: [CodeTable], tag: Tag?) 
     and every at, slot in @slots { slot.unpack() == map.slots[at] }
 }
 
+// This isn't a method, since callers of the package could then change a model's tag.
+pub fn with_tag(take model: Model, tag: Tag) -> Model { Model { ..model, tag } }
+
 inline fn Model.uses_starts(self) -> Bool { not @usual_sizes.is_empty() }
 
 inline fn Model.tag_size(self) -> Size {

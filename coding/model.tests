@@ -689,5 +689,6 @@ test "a trained or loaded model takes no more memory than it says" {
   for packet in traffic.capture(seed: 1, count: 200) { learner.add(packet) }
   if each(false, true) { learner.add_bundle([1, 2, 3, 4], [2]) }
   expect_honest_size(learner.train(budget))
+  expect_honest_size(learner.train_tagged(5, budget))
   expect_honest_size(Model.from_bytes(learner.train(budget).to_bytes()))
 }

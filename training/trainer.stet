@@ -10,7 +10,7 @@ import ../coding/code_table { CodeTable, table_size }
 import ../coding/context_map {
   ContextMap, Field, Slot, max_contexts, max_slots, max_tables, slot_size, usual_sizes_size,
 }
-import ../coding/model { Model, memory_for }
+import ../coding/model { Model, Tag, memory_for, with_tag }
 import ../coding/starts { InvalidStarts, are_valid, check_starts }
 import ./clustering { Clusters }
 import ./counting { add_count }
@@ -27,6 +27,12 @@ pub data BudgetTooSmall { minimum: Int }
 
 BudgetTooSmall is Shown {
   fn text(self) -> Text { "a model needs a budget of at least {@minimum} bytes" }
+}
+
+pub data InvalidTag { tag: Int }
+
+InvalidTag is Shown {
+  fn text(self) -> Text { "a model's tag has to be from 1 to 63, and can't be {@tag}" }
 }
 
 // Collects sample packets. It keeps a copy of each, with a few bytes more.
@@ -87,6 +93,19 @@ pub fn Trainer.train(self, budget: Size = default_budget) -> Model fails BudgetT
   }
 
   best.model
+}
+
+// Returns the model that `train` does, with a tag from 1 to 63. Its coded packets start with the
+// tag, and it refuses those of a model that has another tag or none.
+pub fn Trainer.train_tagged(self, tag: Int, budget: Size = default_budget) -> Model
+    fails InvalidTag | BudgetTooSmall {
+  claim (fails InvalidTag) == not (1 <= tag <= 63)
+  claim succeeds == (1 <= tag <= 63 and budget >= 2186 + 5 * @samples.kind_offset)
+  claim if succeeds { result.tag is some(own) and own == tag }
+  claim if succeeds { result.memory_size() <= budget }
+
+  valid = Tag.of(tag) else fail InvalidTag { tag }
+  with_tag(@train(budget), valid)
 }
 
 fn Trainer.smallest_size(self, uses_starts: Bool) -> Int {

@@ -1,0 +1,129 @@
+import packetcode { BudgetTooSmall, InvalidTag, Model, Tag, Trainer }
+import random
+
+import ./helpers { decoded, encoded, encoded_bundle }
+
+const update: List<u8> = [1, 42, 0, 0, 100, 0, 2, 0]
+
+const a: List<u8> = [1, 10, 20, 30]
+const b: List<u8> = [2, 200, 201, 202, 203, 204, 205, 206]
+const c: List<u8> = [3, 7]
+
+fn trainer_of_updates(fifth_byte: u8 = 100) -> Trainer {
+  var trainer = Trainer.new()
+  for tick in 0..1000 {
+    trainer.add([1, u8(tick % 256), 0, 0, fifth_byte, 0, u8(tick % 3), 0])
+  }
+
+  trainer
+}
+
+fn trainer_of_orders() -> Trainer {
+  var trainer = Trainer.new()
+  for (x, y, z) in [(a, b, c), (a, c, b), (b, a, c), (b, c, a), (c, a, b), (c, b, a)] {
+    for _ in 0..500 { trainer.add_bundle(x + y + z, [x.size, x.size + y.size]) }
+  }
+
+  trainer
+}
+
+// Earlier versions of the package only load files that start in those two ways.
+fn reloaded(model: Model) -> Model {
+  saved = model.to_bytes()
+  expect not saved.starts_with("PKC\x01") and not saved.starts_with("PKC\x02")
+  Model.from_bytes(saved)
+}
+
+test "a tagged model, trained or loaded, writes its tag first and takes it off again" {
+  trained = trainer_of_updates().train_tagged(5, 16_384)
+  for model in [trained, reloaded(trained)] {
+    expect model.tag == 5
+    expect encoded(model, update) == [5, 202, 189, 128]
+    expect decoded(model, [5, 202, 189, 128], 8) == update
+    expect decoded(model, [5, 202, 189, 128], 7) fails :output_too_small
+    expect decoded(model, [], 8) fails :malformed
+  }
+}
+
+test "a retrained model refuses the packet that it would misread without tags" {
+  trainer = trainer_of_updates(fifth_byte: 50)
+  expect decoded(trainer.train(16_384), [202, 189, 128], 8) == [1, 42, 0, 0, 50, 0, 2, 0]
+
+  room = each(0, 8)
+  var output = List.filled(room, u8(0xee))
+  expect trainer.train_tagged(6, 16_384).decode([5, 202, 189, 128], edit output) fails :other_model
+  expect output == List.filled(room, u8(0xee))
+}
+
+test "a model with no tag is as it always was, and it and a tagged one refuse each other" {
+  trainer = trainer_of_updates()
+  model = trainer.train(16_384)
+  saved = model.to_bytes()
+  expect saved.size == 3405 and saved.ends_with([77, 154, 12, 183])
+  expect model.tag is none and Model.from_bytes(saved).tag is none
+  expect encoded(model, update) == [202, 189, 128]
+  expect decoded(model, [5, 202, 189, 128], 8) fails :malformed
+  expect decoded(trainer.train_tagged(5, 16_384), [202, 189, 128], 8) fails :other_model
+}
+
+test "a tag has to be from 1 to 63, whatever the budget" {
+  trainer = trainer_of_updates()
+  for tag in [0, 64, -1, 255, 256 + 5, Int.min_value(), Int.max_value()] {
+    expect trainer.train_tagged(tag, 16_384) fails InvalidTag { tag }
+    expect trainer.train_tagged(tag, 0) fails InvalidTag { tag }
+  }
+
+  expect encoded(trainer.train_tagged(1, 16_384), update) == [1, 202, 189, 128]
+}
+
+test "the smallest budget is the same with a tag" {
+  trainer = trainer_of_updates()
+  expect trainer.train_tagged(63, 2185) fails BudgetTooSmall { minimum: 2186 }
+  model = trainer.train_tagged(63, 2186)
+  expect model.memory_size() <= 2186
+  expect encoded(model, update) == [63, 160, 85, 152, 192]
+}
+
+test "a bundle has the tag too, with its starts or without" {
+  trained = trainer_of_orders().train_tagged(9, 32_768)
+  for model in [trained, reloaded(trained)] {
+    expect model.tag == 9
+    (bundled, plain) = (encoded_bundle(model, a + b + c, [4, 12]), encoded(model, a + b + c))
+    expect bundled == [9, 127, 191, 220]
+    expect plain.size == 13 and plain.starts_with([9, 252, 4])
+    expect plain == encoded_bundle(trained, a + b + c, [])
+    for wire in [bundled, plain] { expect decoded(model, wire, 14) == a + b + c }
+    expect decoded(model, [127, 191, 220], 14) fails :other_model
+  }
+}
+
+test "a packet that doesn't compress has no tag, and every model decodes it" {
+  trainer = trainer_of_orders()
+  (sender, other, untagged) = (trainer.train_tagged(5), trainer.train_tagged(6), trainer.train())
+  var rng = random.new(1)
+  noise = rng.bytes(1200)
+  stored = concat([[0], noise])
+  expect encoded(sender, noise) == stored and encoded_bundle(sender, noise, [600]) == stored
+  for receiver in [sender, other, untagged] { expect decoded(receiver, stored, 1200) == noise }
+}
+
+type Packet = List<u8> where it.size <= 40
+type Packets = List<Packet> where it.size <= 8
+
+test "a tag changes nothing else about a model's packets, and none grows by two bytes" (
+  samples: Packets,
+  unseen: Packet,
+  tag: Tag,
+  spare: u16,
+) {
+  var trainer = Trainer.new()
+  for packet in samples + samples + samples { trainer.add(packet) }
+  budget = 2186 + Int(spare)
+  (untagged, tagged) = (trainer.train(budget), trainer.train_tagged(tag, budget))
+  expect tagged.memory_size() == untagged.memory_size()
+  for packet in samples + [unseen] {
+    (plain, wire) = (encoded(untagged, packet), encoded(tagged, packet))
+    expect wire == if plain.size > packet.size { plain } else { concat([[tag], plain]) }
+    expect decoded(tagged, wire, packet.size) == packet
+  }
+}
