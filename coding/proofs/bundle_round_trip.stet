@@ -9,9 +9,12 @@ spec fn has_bits(wire: [u8], at: Int, expected: [Bool]) -> Bool {
   every k in 0..expected.size { bit_at(wire, at + k) == expected[k] }
 }
 
-proof fn unbundles_back(model: Model, packet: [u8], starts: [Int], wire: [u8]) {
-  require model.is_bundling(packet, starts, wire)
-  claim wire.size > 0 and 0x40 <= wire[0] < 0x80
+proof fn unbundles_back(model: Model, packet: [u8], starts: [Int], encoded: [u8]) {
+  spec wire = model.form_in(encoded)
+
+  require model.is_bundling(packet, starts, encoded)
+
+  claim wire.size > 0 and 0x40 <= wire[0] < 0x80 and not model.is_foreign(encoded)
   claim model.unbundled(wire).bytes == packet and model.unbundled(wire).is_within(wire)
 
   header = packet[..model.kind_offset]

@@ -2,9 +2,12 @@
 
 part of model
 
-proof fn decodes_back(model: Model, packet: [u8], wire: [u8], room: Size) {
-  require model.is_encoding(packet, wire)
-  claim wire.size > 0
+proof fn decodes_back(model: Model, packet: [u8], encoded: [u8], room: Size) {
+  spec wire = model.form_in(encoded)
+
+  require model.is_encoding(packet, encoded)
+
+  claim wire.size > 0 and not model.is_foreign(encoded)
   claim wire == [0] + packet
     or (wire[0] >= 0x80
       and model.stand_for(wire, 0, packet, packet.size)
