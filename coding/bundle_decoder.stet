@@ -14,7 +14,7 @@ simd fn Model.read_bundle(self, encoded: [u8], size: Size, edit output: [u8]) ->
   claim if succeeds { plain.is_within(wire) and output[..result] == plain.bytes }
   claim if fails :output_too_small { output.size < min(plain.bytes.size, 8 * size) }
   claim if fails :malformed { not plain.is_within(wire) }
-  claim never (fails :other_model)
+  claim never fails :other_model
   claim never panics
   claim terminates
 
@@ -51,7 +51,7 @@ inline fn Model.read_message(
   claim if succeeds { reader.has_reached(old reader, plain.end) }
   claim if fails :output_too_small { output.size < min(plain.bytes.size, old reader.left) }
   claim if fails :malformed { not plain.is_within(old reader.wire) }
-  claim never (fails :other_model)
+  claim never fails :other_model
   claim never panics
 
   proof finds_table(self, @kind_offset, 0, before_kind)

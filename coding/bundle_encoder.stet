@@ -23,6 +23,11 @@ pub fn Model.encode_bundle(self, packet: [u8], starts: [Int], edit output: [u8])
     }
   }
 
+  // An untagged packet can't be taken for a tagged one.
+  claim if succeeds and @tag is none { output[0] is not 1..=63 } by {
+    if @should_bundle(packet, starts) { unbundles_back(self, packet, starts, output[..result]) }
+  }
+
   claim never allocates
   claim never panics
   claim terminates

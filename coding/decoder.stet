@@ -131,7 +131,7 @@ simd fn Model.read_codes(self, encoded: [u8], size: Size, edit output: [u8]) -> 
     @stand_for(wire, 0, output, result) and @ends_after(wire, result)
   }
 
-  claim never (fails :other_model)
+  claim never fails :other_model
   claim if fails :output_too_small { @has_codes(wire, output.size + 1) }
   claim if fails :malformed {
     every count: Size { not @ends_after(wire, count) }

@@ -11,6 +11,12 @@ pub fn Model.encode(self, packet: [u8], edit output: [u8]) -> Size {
   require output.size > packet.size
   claim 1 <= result <= packet.size + 1
   claim @is_encoding(packet, output[..result])
+
+  // An untagged packet can't be taken for a tagged one.
+  claim if @tag is none { output[0] is not 1..=63 } by {
+    decodes_back(self, packet, output[..result], 0)
+  }
+
   claim never allocates
   claim never panics
   claim terminates

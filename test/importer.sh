@@ -47,8 +47,23 @@ fn survives_bundled(
   received[..size] == packet and wire_size <= plain_size
 }
 
+fn is_misread(
+  sender: Model,
+  receiver: Model,
+  packet: [u8],
+  edit wire: [u8],
+  edit received: [u8],
+) -> Bool {
+  require wire.size > packet.size
+  claim if sender.tag != receiver.tag { not result }
+
+  wire_size = sender.encode(packet, edit wire)
+  size = receiver.decode(wire[..wire_size], edit received) catch _ { return false }
+  received[..size] != packet
+}
+
 fn reloaded(model: Model) -> Model {
-  claim succeeds and result.memory_size() == model.memory_size()
+  claim succeeds and result.memory_size() == model.memory_size() and result.tag == model.tag
   claim never panics
   claim terminates
 
@@ -70,5 +85,7 @@ fn main() {
   Console.print("{survives(model, Random.bytes(20), edit wire, edit packet)}")
   starts = Random.bytes(3).map(byte => Int(byte))
   Console.print("{survives_bundled(model, Random.bytes(200), starts, edit wire, edit packet)}")
+  other = loaded(Random.bytes(2000))
+  Console.print("{is_misread(model, other, Random.bytes(20), edit wire, edit packet)}")
 }
 END
