@@ -2,6 +2,7 @@
 // messages in a packet, and a huge message.
 
 import packetcode { Model, Trainer }
+import random
 
 import ../bench/server_traffic { Bundle, Server }
 
@@ -55,9 +56,16 @@ fn send_huge_bundles() {
 
   var trainer = Trainer.new()
   for bundle in [many, long] { trainer.add_bundle(bundle.packet, bundle.starts) }
-  model = Model.from_bytes(trainer.train(8 * 1024).to_bytes())
-  for bundle in [many, long] {
-    if round_trip(model, bundle) > bundle.packet.size / 4 { panic("a sample compresses badly") }
+
+  var rng = random.new(1)
+  noise = Bundle { packet: rng.bytes(1 << 20), starts: [1 << 19] }
+  for trained in [trainer.train(8 * 1024), trainer.train_tagged(63, 8 * 1024)] {
+    model = Model.from_bytes(trained.to_bytes())
+    for bundle in [many, long] {
+      if round_trip(model, bundle) > bundle.packet.size / 4 { panic("a sample compresses badly") }
+    }
+
+    if round_trip(model, noise) != noise.packet.size + 1 { panic("noise wasn't stored") }
   }
 }
 
