@@ -54,14 +54,15 @@ fn send_huge_bundles() {
     starts: [1, (1 << 22) + 2],
   }
 
+  samples = [many, long]
   var trainer = Trainer.new()
-  for bundle in [many, long] { trainer.add_bundle(bundle.packet, bundle.starts) }
+  for bundle in samples { trainer.add_bundle(bundle.packet, bundle.starts) }
 
   var rng = random.new(1)
   noise = Bundle { packet: rng.bytes(1 << 20), starts: [1 << 19] }
   for trained in [trainer.train(8 * 1024), trainer.train_tagged(63, 8 * 1024)] {
     model = Model.from_bytes(trained.to_bytes())
-    for bundle in [many, long] {
+    for bundle in samples {
       if round_trip(model, bundle) > bundle.packet.size / 4 { panic("a sample compresses badly") }
     }
 
