@@ -102,7 +102,6 @@ inline fn Model.write_byte(
   claim writer.has_stored(output) and writer.bit_count <= old writer.bit_count + 16
   claim never panics
 
-  proof code_table.code_fits_length(@table_in(slot, previous), byte)
   writer.write_short(Group.of(@table_for(slot, previous).codes[byte]), edit output)
 }
 

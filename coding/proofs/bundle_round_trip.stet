@@ -99,8 +99,10 @@ proof fn padding_is_no_message(model: Model, wire: [u8], at: Int, before_kind: u
   require model.uses_starts(), is_padding(wire, at)
   claim not model.message_from(wire, at, before_kind).is_within(wire)
 
-  // The kind's code would start with 8 zeros, and such a code has at least 8 bits.
+  // The kind's code would start with 8 zeros.
   bits.same_top_bits(window_at(wire, at), 0, 8)
+
+  // Such a code has at least 8 bits.
   code_table.padding_is_no_code(model.table_at(model.kind_offset, 0, before_kind))
 }
 
