@@ -32,3 +32,68 @@ and the times are from a shared machine with four cores.
    of the packets. Every model decoded them correctly, so I saw no harm.
 6. **A budget below 0 or above 2^56 panics in the caller,** since it isn't a `Size`. So -1 doesn't give
    `BudgetTooSmall`, and `Int.max_value()` can't stand for "no limit".
+
+## 2027-01-08, a second review, at 0e80b1b
+
+**One bug, in training's time.** I found no wrong packet and no panic. The times are from a shared
+machine with four cores, AVX-512 and an L1 data cache of 48 KiB.
+
+### Bug: samples that repeat make training take up to two minutes, where seconds would do
+**Input.** A server's capture has each broadcast once for every client. Here a snapshot is a kind and
+40 floats, and goes to 32 clients. Build this with `stet build`, in a project that imports the package.
+
+```stet
+import net/packetcode { Trainer }
+import random
+
+fn main() {
+  var rng = random.new(1), trainer = Trainer.new()
+  for _ in 0..100_000 {
+    var packet: List<u8> = [1]
+    for _ in 0..40 { packet.put_le32(F32(100.0 * rng.normal()).bits()) }
+    for _ in 0..32 { trainer.add(packet) }
+  }
+
+  Console.print("{trainer.train(48 * 1024).context_count()}")
+}
+```
+
+**The right answer** is a model in about 3 s, which is what as many samples take if none repeats.
+The copies add nothing to learn, the budget fits the nearest cache, and no sample is long. README.md
+says that time grows with the contexts tried, but not that copies matter.
+
+**What it did.** It took 114 s, and 111 s on a second run, and the model was no better. Two copies of
+a few thousand samples are enough to show it. Sizes are means for 5,000 new packets.
+
+| Samples | 16 KiB | 32 KiB | 48 KiB | Encoded size at 48 KiB |
+|-|-|-|-|-|
+| 100,000 snapshots, 32 times each | 3.1 s | 3.2 s | **114 s** | 133.57 bytes |
+| The same, once each | | 0.2 s | 0.3 s | 133.57 bytes |
+| 3,200,000 snapshots, once each | 3.2 s | 3.1 s | 3.1 s | 133.56 bytes |
+| 3,000 snapshots, twice each | **3.2 s** | **14 s** | **40 s** | 134.98 bytes |
+| The same, once each | 0.04 s | 0.07 s | 0.09 s | 133.63 bytes |
+| 20,000 of bench/server.stet's packets, twice each | **6.5 s** | **22 s** | **44 s** | 29.49 bytes |
+| The same, once each | 0.14 s | 0.3 s | 1.4 s | 29.83 bytes |
+
+At 32 KiB or less, the longest that I saw was 23 s.
+
+### What else I tried, where the first review didn't
+- Every merge of 26 trainings, on 13 kinds of traffic at 4 and 6 KiB, in a copy with checks added.
+  Each was the cheapest of all pairs, to 0.01 bit by an estimate of my own. No float bound was too
+  high, even for the pairs that it ruled out.
+- Real earlier versions, from before the tuning (39ec3ab) and before tags (4f4dc97). On 300 drawn
+  trainings, their models, packets and answers to random datagrams had the same checksums as today's.
+  So did the later one's with starts. Each refused the newer formats as unknown.
+- A decoder of my own in Python, which read all four formats of file and 12,000 packets exactly.
+- A caller built for Python, JavaScript and WebAssembly. All gave the same models and tagged bundles.
+- Training again between samples, after refused bundles, after changing a copy of the trainer, and
+  after a limit on time or memory had stopped it. The model was always the same.
+- slow/limits.stet and slow/importers.sh, which the gate doesn't run. Both passed.
+
+### More gaps, for the owner to decide
+1. **A model of packets with a clock or a counter goes stale,** and README.md doesn't say so. I trained
+   at 16 KiB on five minutes of 15-byte packets with a time and a sequence number. They took 5.6 bytes,
+   and the same traffic a day later took 10.0. Measuring on part of the same capture could hide that.
+2. **One stray long sample costs tables too,** though README.md only warns of the time. Adding 1,200
+   bytes of noise to 100,000 of the demo's packets left 11 tables of 13 at 16 KiB, and new packets
+   took 11.05 bytes in place of 10.78.
