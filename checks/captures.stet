@@ -1,0 +1,50 @@
+// Makes up the odd parts of a real capture, and measures what a model makes of them.
+
+import packetcode { Model, Trainer }
+import random { Rng }
+
+pub fn snapshot(edit rng: Rng, floats: Size = 40) -> List<u8> {
+  var packet: List<u8> = [1]
+  for _ in 0..floats { packet.put_le32(F32(100.0 * rng.normal()).bits()) }
+  packet
+}
+
+pub fn snapshots(seed: Int, count: Size, floats: Size = 40) -> List<List<u8>> {
+  var rng = random.new(seed)
+  List.filled_by(count, _ => snapshot(edit rng, floats))
+}
+
+// Puts a sequence number after each packet's first byte.
+pub fn numbered(packets: [List<u8>]) -> List<List<u8>> {
+  List.filled_by(packets.size, number => {
+    concat([packets[number][..1], u16.wrap(number).le_bytes(), packets[number][1..]])
+  })
+}
+
+pub fn each_in_a_row(packets: [List<u8>], times: Size) -> List<List<u8>> {
+  packets.flat_map(packet => List.filled(times, packet))
+}
+
+pub fn all_over_again(packets: [List<u8>], times: Size) -> List<List<u8>> {
+  List.filled_by(times * packets.size, number => packets[number % packets.size])
+}
+
+pub fn trainer_of(samples: [List<u8>]) -> Trainer {
+  var trainer = Trainer.new()
+  for sample in samples { trainer.add(sample) }
+  trainer
+}
+
+// Checks the rules that hold for every packet, and returns the mean of their encoded sizes.
+pub fn mean_size(model: Model, packets: [List<u8>]) -> F64 {
+  var total = 0
+  for packet in packets {
+    var wire = List.filled(packet.size + 1, u8(0)), received = List.filled(packet.size, u8(0))
+    wire_size = model.encode(packet, edit wire)
+    size = model.decode(wire[..wire_size], edit received) catch e { panic("{e}") }
+    if received[..size] != packet { panic("a packet changed on its way") }
+    total += wire_size
+  }
+
+  F64(total) / F64(packets.size)
+}
