@@ -1,4 +1,8 @@
-import ../checks/captures { each_in_a_row, mean_size, numbered, snapshots, trainer_of }
+import random { Rng }
+
+import ../checks/captures {
+  all_over_again, each_in_a_row, mean_size, numbered, snapshots, trainer_of,
+}
 
 // Training's time grows with the square of the contexts, which a test can count exactly.
 test "snapshots that were each sent twice get no more contexts than they need" {
@@ -12,4 +16,40 @@ test "snapshots that were each sent twice get no more contexts than they need" {
   numbered_model = trainer_of(numbered(twice)).train(32 * 1024)
   expect numbered_model.context_count() <= 100
   expect mean_size(numbered_model, numbered(unseen)) <= 12.3
+}
+
+type Clients = Int where 2 <= it <= 40
+type Floats = Int where 3 <= it <= 5
+type Order = in_a_row | client_by_client | shuffled | to_some_clients
+
+fn broadcast(packets: [List<u8>], clients: Clients, order: Order, edit rng: Rng) -> List<List<u8>> {
+  match order {
+    :in_a_row => each_in_a_row(packets, clients)
+    :client_by_client => all_over_again(packets, clients)
+    :to_some_clients => packets.flat_map(packet => List.filled(1 + rng.below(clients), packet))
+    :shuffled => {
+      var all = each_in_a_row(packets, clients)
+      rng.shuffle(edit all)
+      all
+    }
+  }
+}
+
+test "however packets are broadcast, the model is about as small and as good as with one of each" (
+  seed: u32,
+  floats: Floats,
+  clients: Clients,
+  order: Order,
+  has_numbers: Bool,
+) {
+  var rng = random.new(seed)
+  var once = snapshots(seed, 300, floats), unseen = snapshots(Int(seed) + 1, 300, floats)
+  var captured = broadcast(once, clients, order, edit rng)
+  if has_numbers {
+    (once, unseen, captured) = (numbered(once), numbered(unseen), numbered(captured))
+  }
+
+  (plain, model) = (trainer_of(once).train(6 * 1024), trainer_of(captured).train(6 * 1024))
+  expect model.context_count() <= plain.context_count() + 32
+  expect mean_size(model, unseen) <= mean_size(plain, unseen) + 0.5
 }
