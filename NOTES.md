@@ -26,6 +26,10 @@
   bundles. It leaves out the allocator's overhead.
 - Every pair of clusters is a candidate for a merge, and merging stops once the tables fit.
 - The same samples, in the same order and with the same budget, always give the same model.
+- A bundle's messages are judged to be copies one at a time, by their own kinds. Every copy still
+  counts for the bytes up to the kind, and for the sizes of a bundle's messages.
+- In a kind that has copies, the samples that repeat by chance are thinned by as much, to keep their
+  share. So are the common ones, if some other packet is seen at least half as often as they need be.
 - Training with no samples succeeds, and its model adds a byte to every packet.
 - A packet that's too short to have a kind is still encoded. An empty one takes one byte.
 - `decode` accepts any bytes that have one meaning, even if `encode` would have written them shorter.

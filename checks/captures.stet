@@ -14,11 +14,13 @@ pub fn snapshots(seed: Int, count: Size, floats: Size = 40) -> List<List<u8>> {
   List.filled_by(count, _ => snapshot(edit rng, floats))
 }
 
-// Puts a sequence number after each packet's first byte.
+// Puts a sequence number after the packet's first byte.
+pub fn with_number(packet: [u8], number: Int) -> List<u8> {
+  concat([packet[..1], u16.wrap(number).le_bytes(), packet[1..]])
+}
+
 pub fn numbered(packets: [List<u8>]) -> List<List<u8>> {
-  List.filled_by(packets.size, number => {
-    concat([packets[number][..1], u16.wrap(number).le_bytes(), packets[number][1..]])
-  })
+  List.filled_by(packets.size, number => with_number(packets[number], number))
 }
 
 pub fn each_in_a_row(packets: [List<u8>], times: Size) -> List<List<u8>> {

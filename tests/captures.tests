@@ -1,7 +1,7 @@
 import random { Rng }
 
 import ../checks/captures {
-  all_over_again, each_in_a_row, mean_size, numbered, snapshots, trainer_of,
+  all_over_again, each_in_a_row, mean_size, numbered, snapshots, trainer_of, with_number,
 }
 
 // Training's time grows with the square of the contexts, which a test can count exactly.
@@ -46,7 +46,9 @@ test "however packets are broadcast, the model is about as small and as good as 
   var once = snapshots(seed, 300, floats), unseen = snapshots(Int(seed) + 1, 300, floats)
   var captured = broadcast(once, clients, order, edit rng)
   if has_numbers {
-    (once, unseen, captured) = (numbered(once), numbered(unseen), numbered(captured))
+    captured = numbered(captured)
+    for edit packet in once { packet = with_number(packet, rng.below(captured.size)) }
+    for edit packet in unseen { packet = with_number(packet, rng.below(captured.size)) }
   }
 
   (plain, model) = (trainer_of(once).train(6 * 1024), trainer_of(captured).train(6 * 1024))

@@ -8,11 +8,11 @@ import ./pairs { Pair, Tally }
 const block_size = 1 << 15
 
 // Whole bodies that aren't empty, end to end. One that's over block_size has a block to itself.
-type Block { bytes: List<u8> = [], starts: List<u16> = [] }
+pub type Block { bytes: List<u8> = [], starts: List<u16> = [] }
   claim every start in @starts { start < @bytes.size }
   claim every number in 1..@starts.size { @starts[number - 1] < @starts[number] }
 
-pub type Bodies { kind: u8, blocks: List<Block> = [], empty_count: Size = 0 }
+pub type Bodies { kind: u8, pub readonly blocks: List<Block> = [], empty_count: Size = 0 }
 
 pub fn Bodies.new(kind: u8) -> Bodies { Bodies { kind } }
 
@@ -45,6 +45,36 @@ pub fn Bodies.add(edit self, body: [u8]) {
   edit open = @blocks[@blocks.size - 1]
   open.starts.push(u16(open.bytes.size))
   open.bytes.extend(body)
+}
+
+pub fn Bodies.size(self) -> Size {
+  proved require @count() <= 1 << 56
+  claim result == @count()
+
+  @empty_count + @blocks.sum(block => block.starts.size)
+}
+
+// The result has no empty bodies.
+pub fn Bodies.filter(self, is_kept: fn([u8]) -> Bool) -> Bodies {
+  proved require @count() <= 1 << 56
+  claim result.count() <= @count()
+
+  var kept = Bodies.new(@kind)
+  for done, block in @blocks {
+    spec passed = @blocks[..done].sum(earlier => earlier.starts.size)
+
+    invariant kept.count() <= passed
+
+    prove passed + block.size() <= @count()
+    for number in 0..block.size() {
+      invariant kept.count() <= passed + number
+
+      body = block.body(number)
+      if is_kept(body) { kept.add(body) }
+    }
+  }
+
+  kept
 }
 
 // How many bodies have a byte at each position, up to a limit.
@@ -185,6 +215,14 @@ pub fn Bodies.tally_columns_from(self, first: Size, edit tally: Tally) {
     longer.truncate(kept)
     position += 1
   }
+}
+
+pub inline fn Block.size(self) -> Size { @starts.size }
+
+pub inline fn Block.body(self, number: Size) -> [u8] {
+  proved require number < @size()
+
+  @bytes[@starts[number]..@end_of(number)]
 }
 
 inline fn Block.end_of(self, number: Size) -> Size {

@@ -8,7 +8,7 @@ import parallel
 import ../coding/context_map { Field }
 import ./counting { add_count, total_count }
 import ./pairs { Pair, PairCount, Tally }
-import ./samples { Layout, Samples }
+import ./samples { Layout, Sifted }
 
 // A field, and the bits that it's expected to save on as much traffic as was sampled.
 data Offer { field: Field, saving: F64 }
@@ -36,14 +36,14 @@ pub spec fn Survey.slot_count(self) -> Int { @slots.size }
 // Slots are taken in batches, which share a tally.
 const batch_size = 8
 
-pub fn Survey.of(all: Samples, layout: Layout) -> Survey {
-  proved require layout.kind_offset == all.kind_offset
+pub fn Survey.of(sifted: Sifted, layout: Layout) -> Survey {
+  proved require layout.kind_offset == sifted.all.kind_offset
   claim result.slot_count() == layout.slots.size
 
   slot_count = layout.slots.size
   batches = parallel.filled_by(slot_count.ceil_div(batch_size), batch => {
     first = batch * batch_size
-    examine_batch(all, layout, first, min(slot_count - first, batch_size))
+    examine_batch(sifted, layout, first, min(slot_count - first, batch_size))
   })
 
   var slots = List<Findings>()
@@ -56,15 +56,15 @@ pub fn Survey.of(all: Samples, layout: Layout) -> Survey {
   Survey { slots }
 }
 
-fn examine_batch(all: Samples, layout: Layout, first: Size, size: Size) -> List<Findings> {
-  proved require layout.kind_offset == all.kind_offset, first + size <= layout.slots.size
+fn examine_batch(sifted: Sifted, layout: Layout, first: Size, size: Size) -> List<Findings> {
+  proved require layout.kind_offset == sifted.all.kind_offset, first + size <= layout.slots.size
   claim result.size == size
   claim never panics except [add_count]
   claim terminates
 
   var tally = Tally.new()
   List.filled_by(size, number => {
-    counts = all.count(layout, first + number, edit tally)
+    counts = sifted.count(layout, first + number, edit tally)
     examine(counts, edit tally)
   })
 }

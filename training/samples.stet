@@ -1,8 +1,11 @@
 // Keeps the samples' bytes by kind, and decides which positions get their own slots.
 
+import parallel
+
 import ../coding/context_map { Row, UsualSizes, max_slots, usual_sizes_size }
 import ../coding/starts { are_valid, message_at }
 import ./bodies { Bodies }
+import ./copies
 import ./counting { add_count }
 import ./pairs { Pair, PairCount, Tally }
 
@@ -57,6 +60,32 @@ pub fn Samples.fewest_slots(self, uses_starts: Bool = false) -> Size {
   @header.size + 1 + Int(uses_starts)
 }
 
+// The samples, and what's to be learned from each kind of them.
+pub type Sifted { pub readonly all: read Samples, kinds: List<Lesson> } where kinds.size == 256
+
+// `originals` is none unless the kind has copies.
+type Lesson { originals: Bodies? }
+  claim if @originals is some(bodies) { bodies.count() <= 1 << 56 }
+
+pub fn Samples.sift(self) -> Sifted {
+  claim result.all.kind_offset == @kind_offset
+
+  Sifted { all: self, kinds: parallel.filled_by(256, kind => @lesson(u8(kind))) }
+}
+
+fn Samples.lesson(self, kind: u8) -> Lesson {
+  claim never panics except [add_count]
+  claim terminates
+
+  Lesson { originals: copies.originals(@kinds[kind], @header[@kind_offset].size) }
+}
+
+fn Sifted.bodies(self, kind: u8) -> read Bodies {
+  claim result.count() <= 1 << 56
+
+  @kinds[kind].originals else @all.kinds[kind]
+}
+
 // The bytes that a slot codes. A row's last slot has all the columns that are left.
 pub type Extent =
   | header(Size)
@@ -82,20 +111,20 @@ spec fn is_complete(kind_offset: u8, rows: [Row; 256], slots: [Extent]) -> Bool 
     }
 }
 
-pub fn Samples.lay_out(self, slot_limit: Size, uses_starts: Bool = false) -> Layout {
-  require @fewest_slots(uses_starts) <= slot_limit <= max_slots
-  claim result.kind_offset == @kind_offset
+pub fn Sifted.lay_out(self, slot_limit: Size, uses_starts: Bool = false) -> Layout {
+  require @all.fewest_slots(uses_starts) <= slot_limit <= max_slots
+  claim result.kind_offset == @all.kind_offset
   claim result.usual_sizes.size == if uses_starts { usual_sizes_size } else { 0 }
-  claim @fewest_slots(uses_starts) <= result.slots.size <= slot_limit
+  claim @all.fewest_slots(uses_starts) <= result.slots.size <= slot_limit
   claim never panics
   claim terminates
 
-  var slots = List.filled_by(@header.size, position => Extent.header(position))
+  var slots = List.filled_by(@all.header.size, position => Extent.header(position))
   var rows = [Row { first: u16(slots.size), last: u16(slots.size) }; 256]
   slots.push(:kinds_without_rows)
-  sizes = @row_sizes(slot_limit - @fewest_slots(uses_starts))
+  sizes = @row_sizes(slot_limit - @all.fewest_slots(uses_starts))
   for kind, row_size in sizes {
-    invariant slots.size == @fewest_slots() + sizes[..kind].sum()
+    invariant slots.size == @all.fewest_slots() + sizes[..kind].sum()
 
     if row_size == 0 { continue }
     rows[kind] = Row { first: u16(slots.size), last: u16(slots.size + row_size - 1) }
@@ -104,31 +133,31 @@ pub fn Samples.lay_out(self, slot_limit: Size, uses_starts: Bool = false) -> Lay
   }
 
   if uses_starts { slots.push(:sizes) }
-  usual_sizes: List<u8> = if uses_starts { @kinds.map(kind => kind.usual_size()) } else { [] }
-  Layout { kind_offset: @kind_offset, rows, slots, usual_sizes }
+  usual_sizes: List<u8> = if uses_starts { @all.kinds.map(kind => kind.usual_size()) } else { [] }
+  Layout { kind_offset: @all.kind_offset, rows, slots, usual_sizes }
 }
 
 // Counts a slot's bytes, by kind, then by position and then by sample. The order of the counts
 // decides how sums of floats are rounded, so another order could give another model.
-pub fn Samples.count(self, layout: Layout, slot: Size, edit tally: Tally) -> List<PairCount> {
-  require layout.kind_offset == @kind_offset, slot < layout.slots.size
+pub fn Sifted.count(self, layout: Layout, slot: Size, edit tally: Tally) -> List<PairCount> {
+  require layout.kind_offset == @all.kind_offset, slot < layout.slots.size
   claim never panics except [add_count]
   claim terminates
 
   match layout.slots[slot] {
     :header(position) => {
-      for pair in @header[position] { tally.add(pair) }
+      for pair in @all.header[position] { tally.add(pair) }
     }
     :kinds_without_rows => {
       for kind, row in layout.rows {
-        if row.first == slot { @kinds[kind].tally_columns_from(0, edit tally) }
+        if row.first == slot { @bodies(u8(kind)).tally_columns_from(0, edit tally) }
       }
     }
-    :column(kind, position) => @kinds[kind].tally_column(position, edit tally)
-    :columns_from(kind, position) => @kinds[kind].tally_columns_from(position, edit tally)
+    :column(kind, position) => @bodies(kind).tally_column(position, edit tally)
+    :columns_from(kind, position) => @bodies(kind).tally_columns_from(position, edit tally)
     :sizes => {
       for kind, usual_size in layout.usual_sizes {
-        @kinds[kind].tally_sizes(usual_size, edit tally)
+        @all.kinds[kind].tally_sizes(usual_size, edit tally)
       }
     }
   }
@@ -138,11 +167,11 @@ pub fn Samples.count(self, layout: Layout, slot: Size, edit tally: Tally) -> Lis
 
 // Shares out slots among the kinds, by how many samples reach each position. Early positions count
 // for more, or one busy kind of long packet could take every slot.
-fn Samples.row_sizes(self, slot_count: Size) -> [Size; 256] {
+fn Sifted.row_sizes(self, slot_count: Size) -> [Size; 256] {
   claim result.sum() <= slot_count
   claim never panics
 
-  columns = @kinds.map(kind => kind.column_sizes(slot_count))
+  columns = List.filled_by(256, kind => @bodies(u8(kind)).column_sizes(slot_count))
   var sizes: [Size; 256] = [0; 256]
   var bids = columns.map(own => bid(own, 0))
   for given in 0..min(slot_count, columns.sum(own => own.size)) {

@@ -9,21 +9,26 @@ fn samples_of(kind_offset: u8, packets: [List<u8>]) -> Samples {
   samples
 }
 
+// Has every byte be learned from.
+fn Samples.unsifted(self) -> Sifted {
+  Sifted { all: self, kinds: List.filled(256, Lesson { originals: none }) }
+}
+
 test "with room, every position of every kind has its own slot" {
   samples = samples_of(0, [[7, 1, 2], [9, 3], [7, 1]])
-  layout = samples.lay_out(100)
+  layout = samples.sift().lay_out(100)
   expect layout.slots.size == 5
   expect layout.rows[7] == Row { first: 2, last: 3 } and layout.rows[9] == Row { first: 4, last: 4 }
   expect layout.rows[8] == Row { first: 1, last: 1 }
 
   var tally = Tally.new()
-  expect samples.count(layout, 2, edit tally)
+  expect samples.sift().count(layout, 2, edit tally)
     == [PairCount { pair: Pair { previous: 7, byte: 1 }, count: 2 }]
 }
 
 test "a busy kind of long packet leaves slots for a rarer short one" {
   long = List.filled(1000, u8(1))
-  layout = samples_of(0, [long, long, long, [2, 0, 0, 0, 0]]).lay_out(30)
+  layout = samples_of(0, [long, long, long, [2, 0, 0, 0, 0]]).sift().lay_out(30)
   expect layout.rows[2].last - layout.rows[2].first == 3
 }
 
@@ -32,7 +37,8 @@ type Offset = u8 where it <= 3
 fn expect_counted_plainly(packets: [List<u8>], kind_offset: u8, extra_slots: Size) {
   samples = samples_of(kind_offset, packets)
   slot_limit = samples.fewest_slots() + extra_slots
-  layout = samples.lay_out(slot_limit)
+  sifted = samples.unsifted()
+  layout = sifted.lay_out(slot_limit)
   expect layout.slots.size <= slot_limit
 
   // The order matters too: the header by position, and the rest by kind and then by position.
@@ -56,7 +62,7 @@ fn expect_counted_plainly(packets: [List<u8>], kind_offset: u8, extra_slots: Siz
   }
 
   for slot, counts in expected {
-    expect samples.count(layout, slot, edit tally)
+    expect sifted.count(layout, slot, edit tally)
       == counts.map((pair, count) => PairCount { pair, count })
   }
 }
@@ -121,11 +127,11 @@ test "the last slot counts each size's parts, less the kind's commonest" {
     (9, 300),
   ]
   samples = samples_of(0, sizes.map(((kind, size)) => List.filled(1 + size, kind)))
-  layout = samples.lay_out(each(3, 100), uses_starts: true)
+  layout = samples.sift().lay_out(each(3, 100), uses_starts: true)
   expect layout.usual_sizes[6..10] == [0, 5, 0, 255]
 
   var tally = Tally.new()
-  counts = samples.count(layout, layout.slots.size - 1, edit tally)
+  counts = samples.sift().count(layout, layout.slots.size - 1, edit tally)
   expect counts
       .map(entry => (Int(entry.pair.previous), Int(entry.pair.byte), Int(entry.count)))
       .sorted()
@@ -148,7 +154,7 @@ test "a long sample takes little more than its own size, to keep or to lay out" 
   allocated = sim.bytes_allocated(() => {
     samples.add(long)
     samples.add([1, 2])
-    expect samples.lay_out(100).slots.size == 100
+    expect samples.sift().lay_out(100).slots.size == 100
   })
 
   expect allocated < long.size + long.size / 10
@@ -180,6 +186,7 @@ test "samples of any sizes take what the README says, and a layout only grows wi
   expect adding <= with_headers + kind_count * growth_room
 
   slot_limit = samples.fewest_slots() + extra_slots
-  laying_out = sim.bytes_allocated(() => { _ = samples.lay_out(slot_limit) })
+  sifted = samples.sift()
+  laying_out = sim.bytes_allocated(() => { _ = sifted.lay_out(slot_limit) })
   expect laying_out <= 16 * 1024 + 256 * slot_limit
 }

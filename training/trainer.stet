@@ -74,9 +74,10 @@ pub fn Trainer.train(self, budget: Size = default_budget) -> Model fails BudgetT
   // More slots, with a context each, may take a quarter of the spare room.
   spare = budget - @smallest_size(uses_starts)
   slot_limit = @samples.fewest_slots(uses_starts) + spare / 4 / (slot_size + 1)
-  layout = @samples.lay_out(min(slot_limit, max_slots), uses_starts)
+  sifted = @samples.sift()
+  layout = sifted.lay_out(min(slot_limit, max_slots), uses_starts)
   room = budget - layout.usual_sizes.size
-  survey = Survey.of(@samples, layout)
+  survey = Survey.of(sifted, layout)
 
   // The choice with the most contexts takes longer than all the rest. They run beside it, from the
   // smallest, so that the two largest don't need all their memory at once.

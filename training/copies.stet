@@ -1,0 +1,162 @@
+// Leaves out the samples that are only copies of another, as a broadcast is once for every client.
+//
+// A copy makes noise look predictable, since each of its bytes follows the same byte again. The
+// trainer would then cluster thousands of contexts that are of no use to a new packet.
+
+import xxh
+
+import ./bodies { Bodies }
+import ./counting { add_count }
+
+// A kind is first judged by so many of its groups, which is quick.
+const judged_groups = 1024
+
+// Fewer copies than this share of a kind don't mislead the trainer.
+const least_share = 1.0 / 32.0
+
+// Returns a kind's bodies without the copies, or none if it has too few of those to matter.
+// `message_count` covers every kind.
+pub fn originals(all: Bodies, message_count: Size) -> Bodies? {
+  proved require all.count() <= 1 << 56
+  claim if result is some(kept) { kept.count() <= all.count() }
+  claim never panics except [add_count]
+  claim terminates
+
+  // A fixed command is sent more often than its kind has different packets, and a broadcast isn't.
+  // That says little of a rare kind, so the other kinds count for something too.
+  common_count = (F64(all.size()) + F64(message_count) / 16.0).sqrt()
+  judged = Census.of(all, judged_groups, common_count)
+  if judged.copy_count() <= least_share * F64(all.size()) { return none }
+  thin(all, Census.of(all, all.size(), common_count), common_count)
+}
+
+// Keeps one body of each broadcast.
+fn thin(all: Bodies, take census: Census, common_count: F64) -> Bodies {
+  proved require all.count() <= 1 << 56
+  claim result.count() <= all.count()
+
+  // What repeats by chance was broadcast too, so it's thinned to keep its share of the kind. So are
+  // common packets if they don't stand out, as in a list of phrases that get steadily rarer.
+  clients = census.mean_broadcast_count()
+  common_stand_out = census.groups.all(
+    (_, group) => group.cause != :broadcast or F64(group.count()) < common_count / 2.0
+  )
+
+  all.filter(body => {
+    key = key_of(body)
+    edit group = census.groups.get(key) else return true  // It isn't known to be a copy.
+    step = match group.cause {
+      :broadcast => group.count()
+      :common => if common_stand_out { 1 } else { clients }
+      :chance => clients
+    }
+
+    // Always keeping the first copy would teach only some of the sequence numbers.
+    group.turn +%= 1
+    (key +% group.turn) % u64(step) == 0
+  })
+}
+
+// The bytes that a copy shares with its original. A sequence number may be at either end.
+inline fn shared_part(body: [u8]) -> [u8] {
+  margin = min(body.size / 4, 8)
+  body[margin..body.size - margin]
+}
+
+inline fn key_of(body: [u8]) -> u64 { xxh.xxh64(shared_part(body), u64(body.size)) }
+
+// Why a body would be seen more than once.
+type Cause = broadcast | common | chance
+
+// The bodies that have one key.
+data Group { first: [u8], repeats: Size = 0, cause: Cause = :chance, turn: u64 = 0 }
+
+fn Group.count(self) -> Int { 1 + @repeats }
+
+// Each of the groups stands for `scale` of the kind's.
+data Census { groups: Map<u64, Group>, scale: F64 }
+
+// Shorter bodies often repeat by chance, and have few slots to mislead.
+const shortest_copy = 8
+
+// A body that's expected this often among its kind's different ones may have repeated by chance.
+const chance_repeats = 1.0 / 64.0
+
+// If there are too many groups, this keeps those with the lowest keys, wherever their bodies are.
+fn Census.of(all: Bodies, group_limit: Size, common_count: F64) -> Census {
+  var groups = Map<u64, Group>(), last_key = u64.max_value(), scale = 1.0
+  for block in all.blocks {
+    for number in 0..block.size() {
+      body = block.body(number)
+      key = key_of(body)
+      if key > last_key { continue }
+      if edit groups.get(key) is some(group) {
+        add_count(edit group.repeats, 1)
+        continue
+      }
+
+      groups[key] = Group { first: body }
+      if groups.size > group_limit {
+        (last_key, scale) = (last_key / 2, scale * 2.0)
+        groups.retain((kept, _) => kept <= last_key)
+      }
+    }
+  }
+
+  if groups.all((_, group) => group.repeats == 0) { return Census { groups, scale } }
+
+  var columns = Columns {}
+  for _, group in groups { columns.add(shared_part(group.first)) }
+  different = scale * F64(groups.size)
+  for _, edit group in groups {
+    expected = different * columns.chance_of(shared_part(group.first))
+    if group.first.size >= shortest_copy and expected < chance_repeats {
+      group.cause = if F64(group.count()) < common_count { :broadcast } else { :common }
+    }
+  }
+
+  Census { groups, scale }
+}
+
+fn Census.copy_count(self) -> F64 {
+  var count = 0.0
+  for _, group in @groups {
+    if group.cause == :broadcast { count += F64(group.repeats) }
+  }
+
+  @scale * count
+}
+
+fn Census.mean_broadcast_count(self) -> Size {
+  claim result > 0
+
+  broadcasts = @scale * F64(@groups.count((_, group) => group.cause == :broadcast))
+  (1.0 + @copy_count() / broadcasts).round().to_int_clamped(1, 1 << 56)
+}
+
+// Later positions share the first ones' columns, so that a huge body takes no more memory.
+const column_count = 64
+
+// How often each byte is at each position. The totals start at 1, so that no byte is certain.
+data Columns {
+  counts: List<[F32; 256]> = List.filled(column_count, [0.0; 256]),
+  totals: [F32; column_count] = [1.0; column_count],
+} where counts.size == column_count
+
+fn Columns.add(edit self, bytes: [u8]) {
+  for position, byte in bytes {
+    @counts[position % column_count][byte] += 1.0
+    @totals[position % column_count] += 1.0
+  }
+}
+
+// How likely these bytes are, if each is drawn from its column by itself.
+fn Columns.chance_of(self, bytes: [u8]) -> F64 {
+  var chance = 1.0
+  for position, byte in bytes {
+    column = position % column_count
+    chance *= F64(@counts[column][byte] / @totals[column])
+  }
+
+  chance
+}
