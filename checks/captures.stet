@@ -23,6 +23,11 @@ pub fn numbered(packets: [List<u8>]) -> List<List<u8>> {
   List.filled_by(packets.size, number => with_number(packets[number], number))
 }
 
+pub fn stray(kind: u8, size: Size, seed: Int = 1) -> List<u8> {
+  var rng = random.new(seed)
+  concat([[kind], rng.bytes(size - 1)])
+}
+
 pub fn each_in_a_row(packets: [List<u8>], times: Size) -> List<List<u8>> {
   packets.flat_map(packet => List.filled(times, packet))
 }

@@ -1,8 +1,9 @@
 import random { Rng }
 
 import ../checks/captures {
-  all_over_again, each_in_a_row, mean_size, numbered, snapshots, trainer_of, with_number,
+  all_over_again, each_in_a_row, mean_size, numbered, snapshots, stray, trainer_of, with_number,
 }
+import ../demo/traffic
 
 // Training's time grows with the square of the contexts, which a test can count exactly.
 test "snapshots that were each sent twice get no more contexts than they need" {
@@ -54,4 +55,13 @@ test "however packets are broadcast, the model is about as small and as good as 
   (plain, model) = (trainer_of(once).train(6 * 1024), trainer_of(captured).train(6 * 1024))
   expect model.context_count() <= plain.context_count() + 32
   expect mean_size(model, unseen) <= mean_size(plain, unseen) + 0.5
+}
+
+test "1,200 bytes of noise don't spoil a model of the demo's packets" {
+  var trainer = trainer_of(traffic.capture(seed: 1, count: 20_000))
+  unseen = traffic.capture(seed: 2, count: 2000)
+  without = mean_size(trainer.train(16 * 1024), unseen)
+
+  trainer.add(stray(each(2, 200), 1200))
+  expect mean_size(trainer.train(16 * 1024), unseen) <= 1.005 * without
 }
