@@ -30,6 +30,8 @@
   counts for the bytes up to the kind, and for the sizes of a bundle's messages.
 - In a kind that has copies, the samples that repeat by chance are thinned by as much, to keep their
   share. So are the common ones, if some other packet is seen at least half as often as they need be.
+- A bundle's messages are judged to be strays singly too, but a bundle is one sample toward the 2,500
+  that allow a stray. A stray's kind and size are still counted.
 - Training with no samples succeeds, and its model adds a byte to every packet.
 - A packet that's too short to have a kind is still encoded. An empty one takes one byte.
 - `decode` accepts any bytes that have one meaning, even if `encode` would have written them shorter.

@@ -187,10 +187,11 @@ fn Block.copy_column(self, position: Size, edit found: [Pair]) -> Size {
   count
 }
 
-// Counts the bytes from a position on, a whole column at a time.
-pub fn Bodies.tally_columns_from(self, first: Size, edit tally: Tally) {
+// Counts the bytes from `first` up to `reach`, a whole column at a time.
+pub fn Bodies.tally_columns(self, first: Size, reach: Size, edit tally: Tally) {
   claim never panics except [add_count]
 
+  if first >= reach { return }
   if first == 0 { @tally_column(0, edit tally) }
   var position = max(first, 1), longer = List<[u8]>()
   for block in @blocks {
@@ -200,12 +201,15 @@ pub fn Bodies.tally_columns_from(self, first: Size, edit tally: Tally) {
     }
   }
 
-  while not longer.is_empty() {
+  while position < reach and not longer.is_empty() {
     invariant position >= 1 and every body in longer { position < body.size }
-    decreases (1 << 56) - position  // No body is longer than that.
+    decreases reach - position
 
     var kept: Size = 0
     for number in 0..longer.size {
+      invariant kept <= number
+        and every at, body in longer { position + Int(at < kept) < body.size }
+
       body = longer[number]
       tally.add(Pair { previous: body[position - 1], byte: body[position] })
       longer[kept] = body

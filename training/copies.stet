@@ -63,7 +63,8 @@ inline fn shared_part(body: [u8]) -> [u8] {
   body[margin..body.size - margin]
 }
 
-inline fn key_of(body: [u8]) -> u64 { xxh.xxh64(shared_part(body), u64(body.size)) }
+// A body and its copies have the same key.
+pub inline fn key_of(body: [u8]) -> u64 { xxh.xxh64(shared_part(body), u64(body.size)) }
 
 // Why a body would be seen more than once.
 type Cause = broadcast | common | chance

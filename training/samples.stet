@@ -8,6 +8,7 @@ import ./bodies { Bodies }
 import ./copies
 import ./counting { add_count }
 import ./pairs { Pair, PairCount, Tally }
+import ./strays
 
 // `header` has the bytes at each position up to and including the kind. A bundle's later kinds are
 // there too, as if each had followed the header.
@@ -15,10 +16,11 @@ pub type Samples {
   pub readonly kind_offset: u8,
   header: List<List<Pair>>,
   kinds: List<Bodies>,
-  pub readonly has_starts: Bool = false,
+  start_count: Size = 0,
 } where header.size == Int(kind_offset) + 1 and kinds.size == 256
   // Every message's kind has a place in the header, so counting the messages can't overflow.
   claim every kind in @kinds { kind.count() <= @header[@kind_offset].size }
+  claim @start_count <= @header[@kind_offset].size
 
 pub fn Samples.new(kind_offset: u8) -> Samples {
   Samples {
@@ -50,9 +52,11 @@ pub fn Samples.add_bundle(edit self, packet: [u8], starts: [Int]) {
     before_kind = packet[..@kind_offset].last() else 0
     @header[@kind_offset].push(Pair { previous: before_kind, byte: message[0] })
     @kinds[message[0]].add(message[1..])
-    @has_starts = true
+    @start_count += 1
   }
 }
+
+pub fn Samples.has_starts(self) -> Bool { @start_count > 0 }
 
 // One for each position of the header, and one that's shared by the kinds that have none. A model
 // that makes use of starts needs another, for sizes.
@@ -63,8 +67,8 @@ pub fn Samples.fewest_slots(self, uses_starts: Bool = false) -> Size {
 // The samples, and what's to be learned from each kind of them.
 pub type Sifted { pub readonly all: read Samples, kinds: List<Lesson> } where kinds.size == 256
 
-// `originals` is none unless the kind has copies.
-type Lesson { originals: Bodies? }
+// `originals` is none unless the kind has copies. Only strays have bytes from `reach` on.
+type Lesson { originals: Bodies?, reach: Size }
   claim if @originals is some(bodies) { bodies.count() <= 1 << 56 }
 
 pub fn Samples.sift(self) -> Sifted {
@@ -77,7 +81,11 @@ fn Samples.lesson(self, kind: u8) -> Lesson {
   claim never panics except [add_count]
   claim terminates
 
-  Lesson { originals: copies.originals(@kinds[kind], @header[@kind_offset].size) }
+  message_count = @header[@kind_offset].size
+  Lesson {
+    originals: copies.originals(@kinds[kind], message_count),
+    reach: strays.reach(@kinds[kind], sample_count: message_count - @start_count),
+  }
 }
 
 fn Sifted.bodies(self, kind: u8) -> read Bodies {
@@ -150,11 +158,11 @@ pub fn Sifted.count(self, layout: Layout, slot: Size, edit tally: Tally) -> List
     }
     :kinds_without_rows => {
       for kind, row in layout.rows {
-        if row.first == slot { @bodies(u8(kind)).tally_columns_from(0, edit tally) }
+        if row.first == slot { @tally_columns_from(u8(kind), 0, edit tally) }
       }
     }
     :column(kind, position) => @bodies(kind).tally_column(position, edit tally)
-    :columns_from(kind, position) => @bodies(kind).tally_columns_from(position, edit tally)
+    :columns_from(kind, position) => @tally_columns_from(kind, position, edit tally)
     :sizes => {
       for kind, usual_size in layout.usual_sizes {
         @all.kinds[kind].tally_sizes(usual_size, edit tally)
@@ -165,13 +173,18 @@ pub fn Sifted.count(self, layout: Layout, slot: Size, edit tally: Tally) -> List
   tally.drain()
 }
 
+fn Sifted.tally_columns_from(self, kind: u8, first: Size, edit tally: Tally) {
+  @bodies(kind).tally_columns(first, @kinds[kind].reach, edit tally)
+}
+
 // Shares out slots among the kinds, by how many samples reach each position. Early positions count
 // for more, or one busy kind of long packet could take every slot.
 fn Sifted.row_sizes(self, slot_count: Size) -> [Size; 256] {
   claim result.sum() <= slot_count
   claim never panics
 
-  columns = List.filled_by(256, kind => @bodies(u8(kind)).column_sizes(slot_count))
+  columns =
+    List.filled_by(256, kind => @bodies(u8(kind)).column_sizes(min(slot_count, @kinds[kind].reach)))
   var sizes: [Size; 256] = [0; 256]
   var bids = columns.map(own => bid(own, 0))
   for given in 0..min(slot_count, columns.sum(own => own.size)) {

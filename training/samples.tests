@@ -11,7 +11,7 @@ fn samples_of(kind_offset: u8, packets: [List<u8>]) -> Samples {
 
 // Has every byte be learned from.
 fn Samples.unsifted(self) -> Sifted {
-  Sifted { all: self, kinds: List.filled(256, Lesson { originals: none }) }
+  Sifted { all: self, kinds: List.filled(256, Lesson { originals: none, reach: 1 << 56 }) }
 }
 
 test "with room, every position of every kind has its own slot" {
@@ -30,6 +30,21 @@ test "a busy kind of long packet leaves slots for a rarer short one" {
   long = List.filled(1000, u8(1))
   layout = samples_of(0, [long, long, long, [2, 0, 0, 0, 0]]).sift().lay_out(30)
   expect layout.rows[2].last - layout.rows[2].first == 3
+}
+
+test "a stray's late bytes get no slots, and aren't counted in any" {
+  kind: u8 = each(7, 9)
+  samples = samples_of(0, List.filled(2500, [7, 1, 2]) + [List.filled(100, kind)])
+  sifted = samples.sift()
+  layout = sifted.lay_out(each(2, 3, 100))
+  expect layout.slots.size <= 4
+
+  var tally = Tally.new(), counted = 0
+  for slot in 1..layout.slots.size {
+    counted += sifted.count(layout, slot, edit tally).sum(entry => entry.count)
+  }
+
+  expect counted == if kind == 7 { 5002 } else { 5000 }
 }
 
 type Offset = u8 where it <= 3
@@ -110,7 +125,7 @@ test "a bundle's messages are kept as if each came alone after the header, which
 
   expect whole.kinds == singly.kinds
   expect whole.header == firsts.header[..kind_offset] + [singly.header[kind_offset]]
-  expect whole.has_starts == bundles.any(bundle => not bundle.later.is_empty())
+  expect whole.has_starts() == bundles.any(bundle => not bundle.later.is_empty())
 }
 
 test "the last slot counts each size's parts, less the kind's commonest" {

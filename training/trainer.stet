@@ -69,7 +69,7 @@ pub fn Trainer.train(self, budget: Size = default_budget) -> Model fails BudgetT
   if budget < minimum { fail BudgetTooSmall { minimum } }
 
   // A budget that's too small for the sizes has only one table, so starts couldn't help.
-  uses_starts = @samples.has_starts and budget >= @smallest_size(uses_starts: true)
+  uses_starts = @samples.has_starts() and budget >= @smallest_size(uses_starts: true)
 
   // More slots, with a context each, may take a quarter of the spare room.
   spare = budget - @smallest_size(uses_starts)
