@@ -84,6 +84,22 @@ test "the smallest budget is the same with a tag" {
   expect encoded(model, update) == [63, 160, 85, 152, 192]
 }
 
+test "a budget may be any integer, with a tag or without" {
+  trainer = trainer_of_updates()
+  for budget in [-1, Int.min_value()] {
+    expect trainer.train(budget) fails BudgetTooSmall { minimum: 2186 }
+    expect trainer.train_tagged(5, budget) fails BudgetTooSmall { minimum: 2186 }
+    expect trainer.train_tagged(64, budget) fails InvalidTag { tag: 64 }
+  }
+
+  for budget in [(1 << 56) + 1, Int.max_value()] {
+    saved = trainer.train(budget).to_bytes()
+    expect saved.size == 3405 and saved.ends_with([77, 154, 12, 183])
+    expect trainer.train(budget) == trainer.train(16_384)
+    expect trainer.train_tagged(5, budget) == trainer.train_tagged(5, 16_384)
+  }
+}
+
 test "a bundle has the tag too, with its starts or without" {
   trained = trainer_of_orders().train_tagged(9, 32_768)
   for model in [trained, reloaded(trained)] {
