@@ -43,6 +43,25 @@ test "a budget that can't hold one table is refused" {
   expect trained([[1, 2]], 2186, 255) fails BudgetTooSmall { minimum: 3461 }
 }
 
+test "any integer is either refused as too small or gives a model within it" (
+  samples: Packets,
+  budget: Int,
+  kind_offset: Offset,
+  tag: Tag,
+) {
+  var learner = Trainer.new(kind_offset)
+  for sample in samples { learner.add(sample) }
+
+  minimum = smallest_budget + 5 * Int(kind_offset)
+  if budget < minimum {
+    expect learner.train(budget) fails BudgetTooSmall { minimum }
+    expect learner.train_tagged(tag, budget) fails BudgetTooSmall { minimum }
+  } else {
+    expect learner.train(budget).memory_size() <= budget
+    expect learner.train_tagged(tag, budget).memory_size() <= budget
+  }
+}
+
 test "with no samples, every packet is stored" {
   expect encoded(trained([]), "hello") == concat([[0], "hello"])
 }
