@@ -20,6 +20,8 @@
 9. With the same model, giving starts never makes an encoded packet longer.
 10. If two models have different tags, or only one has a tag, neither ever decodes a packet that the
     other encoded to wrong bytes.
+11. No budget that I can pass crashes my program. Training fails for the budget exactly when it's
+    under the minimum.
 
 ## Other rules
 - The budget covers the whole model, with its map from contexts to tables and what it learns about

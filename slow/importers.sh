@@ -21,14 +21,14 @@ fn collect(edit trainer: Trainer, packet: [u8], starts: [Int]) {
   trainer.add_bundle(packet, starts)
 }
 
-fn fitted(trainer: Trainer, budget: Size) -> Model {
+fn fitted(trainer: Trainer, budget: Int) -> Model {
   claim if succeeds { result.memory_size() <= budget }
   claim if budget >= 2186 + 5 * 255 { succeeds }
 
   trainer.train(budget)
 }
 
-fn tagged(trainer: Trainer, tag: Int, budget: Size) -> Model {
+fn tagged(trainer: Trainer, tag: Int, budget: Int) -> Model {
   claim if succeeds { result.memory_size() <= budget and result.tag is some(own) and own == tag }
   claim if budget >= 2186 + 5 * 255 { succeeds == (1 <= tag <= 63) }
 

@@ -17,7 +17,7 @@ fn main() {
   var rng = random.new(1), trainer = Trainer.new(kind_offset: 255)
   packet = rng.bytes(70_000)
   trainer.add(packet)
-  model = trainer.train(budget: 1 << 56)
+  model = trainer.train(budget: Int.max_value())
   if model.context_count() != 65_536 or model.table_count() != 256 {
     panic("a limit wasn't reached")
   }

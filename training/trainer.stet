@@ -61,22 +61,25 @@ pub fn Trainer.add_bundle(edit self, packet: [u8], starts: [Int]) fails InvalidS
 }
 
 // Returns a model of the samples so far, which takes at most `budget` bytes of memory.
-pub fn Trainer.train(self, budget: Size = default_budget) -> Model fails BudgetTooSmall {
+pub fn Trainer.train(self, budget: Int = default_budget) -> Model fails BudgetTooSmall {
   claim fails == (budget < 2186 + 5 * @samples.kind_offset)
   claim if succeeds { result.memory_size() <= budget }
 
   minimum = @smallest_size(uses_starts: false)
   if budget < minimum { fail BudgetTooSmall { minimum } }
 
+  // No model comes near the largest size, so a budget beyond that gives the same one.
+  usable: Size = min(budget, 1 << 56)
+
   // A budget that's too small for the sizes has only one table, so starts couldn't help.
-  uses_starts = @samples.has_starts() and budget >= @smallest_size(uses_starts: true)
+  uses_starts = @samples.has_starts() and usable >= @smallest_size(uses_starts: true)
 
   // More slots, with a context each, may take a quarter of the spare room.
-  spare = budget - @smallest_size(uses_starts)
+  spare = usable - @smallest_size(uses_starts)
   slot_limit = @samples.fewest_slots(uses_starts) + spare / 4 / (slot_size + 1)
   sifted = @samples.sift()
   layout = sifted.lay_out(min(slot_limit, max_slots), uses_starts)
-  room = budget - layout.usual_sizes.size
+  room = usable - layout.usual_sizes.size
   survey = Survey.of(sifted, layout)
 
   // The choice with the most contexts takes longer than all the rest. They run beside it, from the
@@ -98,7 +101,7 @@ pub fn Trainer.train(self, budget: Size = default_budget) -> Model fails BudgetT
 
 // Returns the model that `train` does, with a tag from 1 to 63. Its coded packets start with the
 // tag, and it refuses those of a model that has another tag or none.
-pub fn Trainer.train_tagged(self, tag: Int, budget: Size = default_budget) -> Model
+pub fn Trainer.train_tagged(self, tag: Int, budget: Int = default_budget) -> Model
     fails InvalidTag | BudgetTooSmall {
   claim (fails InvalidTag) == not (1 <= tag <= 63)
   claim succeeds == (1 <= tag <= 63 and budget >= 2186 + 5 * @samples.kind_offset)
