@@ -7,9 +7,13 @@ import ./pairs { Pair, Tally }
 // With blocks, nothing has to be moved as the samples grow, and little room is spare.
 const block_size = 1 << 15
 
+// A pass over the samples mostly waits for memory, so it asks for bytes this far ahead.
+const read_ahead = 2048
+
 // Whole bodies that aren't empty, end to end. One that's over block_size has a block to itself.
-pub type Block { bytes: List<u8> = [], starts: List<u16> = [] }
-  claim every start in @starts { start < @bytes.size }
+// `shortest` is the least of their sizes.
+pub type Block { bytes: List<u8> = [], starts: List<u16> = [], shortest: Size = 0 }
+  claim every start in @starts { start < @bytes.size and start + @shortest <= @bytes.size }
   claim every number in 1..@starts.size { @starts[number - 1] < @starts[number] }
 
 pub type Bodies { kind: u8, pub readonly blocks: List<Block> = [], empty_count: Size = 0 }
@@ -39,10 +43,15 @@ pub fn Bodies.add(edit self, body: [u8]) {
 
   // The lists that are used again would keep the room for such a body.
   if body.size > block_size {
-    return @blocks.insert(@blocks.size - 1, Block { bytes: copy body, starts: [0] })
+    return @blocks.insert(@blocks.size - 1, Block {
+      bytes: copy body,
+      starts: [0],
+      shortest: body.size,
+    })
   }
 
   edit open = @blocks[@blocks.size - 1]
+  open.shortest = if open.starts.is_empty() { body.size } else { min(open.shortest, body.size) }
   open.starts.push(u16(open.bytes.size))
   open.bytes.extend(body)
 }
@@ -158,6 +167,8 @@ pub fn Bodies.tally_column(self, position: Size, edit tally: Tally) {
       for start in block.starts {
         tally.add(Pair { previous: @kind, byte: block.bytes[start] })
       }
+    } else if position < block.shortest {
+      for start in block.starts { tally.add(block.pair_at(start + position)) }
     } else if position < block.bytes.size {
       if found.size < block.starts.size {
         found.grow_to(block.starts.size, Pair { previous: 0, byte: 0 })
@@ -179,8 +190,7 @@ fn Block.copy_column(self, position: Size, edit found: [Pair]) -> Size {
 
   var count: Size = 0
   @each_span((start, end) => {
-    at = min(start + position, @bytes.size - 1)
-    found[count] = Pair { previous: @bytes[at - 1], byte: @bytes[at] }
+    found[count] = @pair_at(min(start + position, @bytes.size - 1))
     count += Int(start + position < end)
   })
 
@@ -226,7 +236,16 @@ pub inline fn Block.size(self) -> Size { @starts.size }
 pub inline fn Block.body(self, number: Size) -> [u8] {
   proved require number < @size()
 
+  @bytes.prefetch(@starts[number] + read_ahead)
   @bytes[@starts[number]..@end_of(number)]
+}
+
+inline fn Block.pair_at(self, at: Size) -> Pair {
+  proved require 1 <= at < @bytes.size
+
+  @bytes.prefetch(at + read_ahead)
+  both = @bytes.load_le16(at - 1)
+  Pair { previous: u8.wrap(both), byte: u8(both >> 8) }
 }
 
 inline fn Block.end_of(self, number: Size) -> Size {

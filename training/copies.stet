@@ -3,7 +3,7 @@
 // A copy makes noise look predictable, since each of its bytes follows the same byte again. The
 // trainer would then cluster thousands of contexts that are of no use to a new packet.
 
-import xxh
+import splitmix
 
 import ./bodies { Bodies }
 import ./counting { add_count }
@@ -63,8 +63,16 @@ inline fn shared_part(body: [u8]) -> [u8] {
   body[margin..body.size - margin]
 }
 
-// A body and its copies have the same key.
-pub inline fn key_of(body: [u8]) -> u64 { xxh.xxh64(shared_part(body), u64(body.size)) }
+// A body and its copies have the same key. Every sample is hashed, and xxh took longer.
+pub inline fn key_of(body: [u8]) -> u64 {
+  shared = shared_part(body)
+  var key = u64(body.size)
+  for at in 0..shared.size - 8 by 8 {
+    key = key *% splitmix.increment +% splitmix.mix(shared.load_le64(at))
+  }
+
+  splitmix.mix(key *% splitmix.increment +% shared.last_items(8).load_le64_padded())
+}
 
 // Why a body would be seen more than once.
 type Cause = broadcast | common | chance
