@@ -1,3 +1,4 @@
+import packetcode { Trainer }
 import random { Rng }
 
 import ../checks/captures {
@@ -95,4 +96,14 @@ test "no one long sample, of any kind and wherever it comes, takes room from the
   expect model.context_count() <= plain.context_count() + 8
   expect mean_size(model, unseen) <= 1.005 * mean_size(plain, unseen)
   _ = mean_size(model, [long])
+}
+
+test "a broadcast message is found in different bundles, after a header that's each client's own" {
+  var rng = random.new(1), trainer = Trainer.new(kind_offset: 2)
+  for message in each_in_a_row(snapshots(seed: 1, count: 600, floats: 3), 4) {
+    own = concat([rng.bytes(2), [9], rng.bytes(rng.below(4))])
+    trainer.add_bundle(own + message, [own.size])
+  }
+
+  expect trainer.train(16 * 1024).context_count() <= 100
 }

@@ -1,0 +1,128 @@
+// Trains on captures with copies and strays at their full sizes, which needs an optimized build.
+// With the argument `timed`, each training also has to take 10 s at most. test/captures.sh leaves
+// that out, since it shares the machine, and goes by the number of contexts that made training
+// slow.
+
+import packetcode { Model, Trainer }
+import random
+
+import ../bench/server_traffic { Server }
+import ../demo/traffic
+import ./captures {
+  all_over_again, each_in_a_row, mean_size, numbered, snapshots, stray, trainer_of,
+}
+
+fn trained(trainer: Trainer, kibibytes: Size) -> Model {
+  start = Clock.monotonic()
+  model = trainer.train(kibibytes * 1024)
+  took = Clock.monotonic() - start
+  Console.print("  {kibibytes} KiB: {model.context_count()} contexts in {took.ms()} ms")
+  if took > 10s and Env.args().any(arg => arg == "timed") { panic("training took too long") }
+  if model.context_count() > 5000 { panic("a model has contexts that it can't need") }
+  if model.memory_size() > kibibytes * 1024 { panic("a model is over its budget") }
+  model
+}
+
+fn check_size(model: Model, packets: [List<u8>], limit: F64) {
+  size = mean_size(model, packets)
+  Console.print("    {size.to_fixed(2)} bytes, of at most {limit.to_fixed(2)}")
+  if size > limit { panic("packets are too large") }
+}
+
+fn broadcast_snapshots() {
+  Console.print("100,000 snapshots, 32 times each")
+  var trainer = Trainer.new()
+  for packet in snapshots(seed: 1, count: 100_000) {
+    for _ in 0..32 { trainer.add(packet) }
+  }
+
+  (once, unseen) = (snapshots(seed: 1, count: 3000), snapshots(seed: 2, count: 5000))
+  check_size(trained(trainer, 48), unseen, 134.5)
+
+  Console.print("3,000 snapshots twice: in a row, all over again, and numbered")
+  for kibibytes in [32, 48] {
+    check_size(trained(trainer_of(each_in_a_row(once, 2)), kibibytes), unseen, 135.5)
+    check_size(trained(trainer_of(all_over_again(once, 2)), kibibytes), unseen, 135.5)
+    model = trained(trainer_of(numbered(each_in_a_row(once, 2))), kibibytes)
+    check_size(model, numbered(unseen), 137.0)
+  }
+}
+
+fn server_packets(seed: Int, count: Size) -> List<List<u8>> {
+  var server = Server.new(seed)
+  List.filled_by(count, _ => server.next_bundle().packet)
+}
+
+fn broadcast_server() {
+  Console.print("20,000 of the server's packets, once, twice and 32 times each")
+  (once, unseen) = (server_packets(seed: 1, count: 20_000), server_packets(seed: 2, count: 5000))
+  for kibibytes in [16, 32, 48] {
+    plain = mean_size(trained(trainer_of(once), kibibytes), unseen)
+    for times in [2, 32] {
+      check_size(trained(trainer_of(each_in_a_row(once, times)), kibibytes), unseen, 1.01 * plain)
+    }
+  }
+}
+
+fn stray_in_demo() {
+  Console.print("100,000 of the demo's packets, alone and with a stray of two kinds")
+  usual = trainer_of(traffic.capture(seed: 1, count: 100_000))
+  unseen = traffic.capture(seed: 2, count: 5000)
+  for kibibytes in [16, 32] {
+    plain = mean_size(trained(usual, kibibytes), unseen)
+    for kind in [u8(2), 200] {
+      var trainer = copy usual
+      trainer.add(stray(kind, 1200))
+      check_size(trained(trainer, kibibytes), unseen, 1.005 * plain)
+    }
+  }
+}
+
+fn short_packets(count: Size) -> List<List<u8>> {
+  List.filled_by(count, tick => [1, u8(tick % 256), 0, 0, 100, 0, u8(tick % 3), 0])
+}
+
+fn huge_stray() {
+  Console.print("a million short packets, and one of 65,507 bytes")
+  long: List<List<u8>> = [stray(1, 65_507)]
+  trainer = trainer_of(short_packets(1_000_000) + long)
+  for kibibytes in [32, 1024] {
+    model = trained(trainer, kibibytes)
+    check_size(model, short_packets(5000), 2.70)
+    check_size(model, long, 65_508.0)
+  }
+}
+
+fn fixed_commands() {
+  Console.print("16 commands, alone and among broadcasts of their kind")
+  commands = List.filled_by(16, number => {
+    concat([[1], List.filled_by(8, at => u8((2 * at + 1) * (number + 1)))])
+  })
+
+  sent = all_over_again(commands, 1000)
+  model = trained(trainer_of(sent), 32)
+  if commands.any(command => mean_size(model, [command]) > 3.0) { panic("a command is too large") }
+
+  broadcasts = each_in_a_row(snapshots(seed: 1, count: 3000), 32)
+  check_size(trained(trainer_of(sent + broadcasts), 32), commands, 3.1)
+}
+
+fn regularly_long() {
+  Console.print("100,000 short packets, and 1,000 long ones")
+  var rng = random.new(1)
+  long = List.filled_by(1100, _ => {
+    concat([[2], List.filled_by(1199, at => u8.wrap(7 * at + rng.below(2)))])
+  })
+
+  trainer = trainer_of(all_over_again(short_packets(1000), 100) + long[..1000])
+  check_size(trained(trainer, 128), long[1000..], 300.0)
+}
+
+fn main() {
+  broadcast_snapshots()
+  broadcast_server()
+  stray_in_demo()
+  huge_stray()
+  fixed_commands()
+  regularly_long()
+}
