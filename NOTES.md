@@ -1,11 +1,7 @@
 # Notes
 
 ## Open questions about the spec
-- **Should a packet that doesn't compress carry the tag?** It's taken not to. Such a packet is stored
-  as a zero and then its own bytes, so a tag would make it grow by two, against rule 2 and SPEC.md,
-  and it wouldn't fit in the output that `encode` asks for. So a tagged model stores it just as an
-  untagged one does, and every model decodes it, to the right bytes. Rule 10 still holds, but such a
-  packet doesn't show that the two ends have different models.
+None.
 
 ## Rules that must always hold
 1. A packet decodes to exactly what was sent, whichever other packets were lost or reordered.
@@ -56,6 +52,7 @@
 - A tag is from 1 to 63. Any other is refused, even if the budget is too small as well. A tag changes
   nothing about what's learned, the model's memory or the smallest budget.
 - A tagged model writes its tag and then what it would have without one, unless the packet is stored.
+  A packet that doesn't compress carries no tag, so that it grows by just one byte.
 - A tagged model refuses a packet as another model's if its first byte is neither the tag nor zero,
   however small the output is. It decodes what follows its tag as an untagged model would, even a
   stored packet. No bytes at all, or the tag alone, are malformed.
