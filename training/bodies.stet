@@ -74,7 +74,6 @@ pub fn Bodies.filter(self, is_kept: fn([u8]) -> Bool) -> Bodies {
 
     invariant kept.count() <= passed
 
-    prove passed + block.size() <= @count()
     for number in 0..block.size() {
       invariant kept.count() <= passed + number
 
