@@ -12,7 +12,7 @@ import ./counting { add_count }
 const judged_groups = 1024
 
 // Fewer copies than this share of a kind don't mislead the trainer.
-const least_share = 1.0 / 32.0
+const least_share = 1.0 / 16.0
 
 // Returns a kind's bodies without the copies, or none if it has too few of those to matter.
 // `message_count` covers every kind.
@@ -114,11 +114,11 @@ fn Census.of(all: Bodies, group_limit: Size, common_count: F64) -> Census {
 
   if groups.all((_, group) => group.repeats == 0) { return Census { groups, scale } }
 
-  var columns = Columns {}
-  for _, group in groups { columns.add(shared_part(group.first)) }
+  var habits = Habits {}
+  for _, group in groups { habits.add(shared_part(group.first)) }
   different = scale * F64(groups.size)
   for _, edit group in groups {
-    expected = different * columns.chance_of(shared_part(group.first))
+    expected = different * habits.chance_of(shared_part(group.first))
     if group.first.size >= shortest_copy and expected < chance_repeats {
       group.cause = if F64(group.count()) < common_count { :broadcast } else { :common }
     }
@@ -146,25 +146,40 @@ fn Census.mean_broadcast_count(self) -> Size {
 // Later positions share the first ones' columns, so that a huge body takes no more memory.
 const column_count = 64
 
-// How often each byte is at each position. The totals start at 1, so that no byte is certain.
-data Columns {
-  counts: List<[F32; 256]> = List.filled(column_count, [0.0; 256]),
-  totals: [F32; column_count] = [1.0; column_count],
-} where counts.size == column_count
+// How often each byte is seen in some context. The total starts at 1, so that no byte is certain.
+data Spread { counts: [F32; 256] = [0.0; 256], total: F32 = 1.0 }
 
-fn Columns.add(edit self, bytes: [u8]) {
+inline fn Spread.add(edit self, byte: u8) {
+  @counts[byte] += 1.0
+  @total += 1.0
+}
+
+// The bytes at each position, and those after each preceding byte.
+data Habits {
+  columns: List<Spread> = List.filled(column_count, Spread {}),
+  followers: List<Spread> = List.filled(256, Spread {}),
+} where columns.size == column_count and followers.size == 256
+
+fn Habits.add(edit self, bytes: [u8]) {
   for position, byte in bytes {
-    @counts[position % column_count][byte] += 1.0
-    @totals[position % column_count] += 1.0
+    @columns[position % column_count].add(byte)
+    if position > 0 { @followers[bytes[position - 1]].add(byte) }
   }
 }
 
-// How likely these bytes are, if each is drawn from its column by itself.
-fn Columns.chance_of(self, bytes: [u8]) -> F64 {
+// How likely some bytes that were added are. Each goes by its position or, as suits text, by the
+// preceding byte. There it's left out of its own count, or any rare pair would look likely.
+fn Habits.chance_of(self, bytes: [u8]) -> F64 {
   var chance = 1.0
   for position, byte in bytes {
-    column = position % column_count
-    chance *= F64(@counts[column][byte] / @totals[column])
+    column = @columns[position % column_count]
+    var own = column.counts[byte] / column.total
+    if position > 0 {
+      after = @followers[bytes[position - 1]]
+      own = max(own, (after.counts[byte] - 1.0) / after.total)
+    }
+
+    chance *= F64(own)
   }
 
   chance

@@ -1,6 +1,7 @@
 import random
 
 import ../checks/captures { all_over_again, each_in_a_row }
+import ../demo/traffic
 
 fn noise(seed: Int, count: Size, size: Size = 20) -> List<List<u8>> {
   var rng = random.new(seed)
@@ -69,6 +70,11 @@ test "short bodies aren't copies, and nor are those that repeat by chance" {
   // There are only 1,024 of these.
   flags = noise(1, 4000).map(body => body.map(byte => byte & 1))
   expect sifted(flags) is none
+}
+
+test "chat that's made of a few words isn't taken for broadcasts" {
+  chats = traffic.capture(seed: 1, count: 100_000).filter(packet => packet[0] == 0x20)
+  expect sifted(chats.map(packet => copy packet[1..]), other_kinds: 98_000) is none
 }
 
 test "what repeats by chance keeps its share of a kind that's broadcast" {
