@@ -24,8 +24,9 @@ None.
   bundles. It leaves out the allocator's overhead.
 - Every pair of clusters is a candidate for a merge, and merging stops once the tables fit.
 - The same samples, in the same order and with the same budget, always give the same model.
-- A bundle's messages are judged to be copies one at a time, by their own kinds. Every copy still
-  counts for the bytes up to the kind, and for the sizes of a bundle's messages.
+- A bundle's messages are judged to be copies one at a time, by their own kinds, and each counts as a
+  sample in deciding what's common. Every copy still counts for the bytes up to the kind, and for the
+  sizes of a bundle's messages.
 - In a kind that has copies, the samples that repeat by chance are thinned by as much, to keep their
   share. So are the common ones, if some other packet is seen at least half as often as they need be.
 - A bundle's messages are judged to be strays singly too, but a bundle is one sample toward the 2,500
