@@ -14,6 +14,28 @@ pub fn snapshots(seed: Int, count: Size, floats: Size = 40) -> List<List<u8>> {
   List.filled_by(count, _ => snapshot(edit rng, floats))
 }
 
+// Each byte is one of the four from `lowest` up.
+pub fn narrow_bytes(edit rng: Rng, size: Size, lowest: u8) -> List<u8> {
+  List.filled_by(size, _ => lowest + u8(rng.below(4)))
+}
+
+pub fn update(edit rng: Rng) -> List<u8> {
+  concat([[1], rng.bytes(8), narrow_bytes(edit rng, 16, 0)])
+}
+
+pub fn input(edit rng: Rng) -> List<u8> { concat([[2], narrow_bytes(edit rng, 6, 100)]) }
+
+// Each tick has one update, which goes to every client, and then some inputs.
+pub fn ticks(seed: Int, count: Size, clients: Size, inputs: Size) -> List<List<u8>> {
+  var rng = random.new(seed), packets = List<List<u8>>()
+  for _ in 0..count {
+    packets.grow_by(clients, update(edit rng))
+    for _ in 0..inputs { packets.push(input(edit rng)) }
+  }
+
+  packets
+}
+
 // Puts a sequence number after the packet's first byte.
 pub fn with_number(packet: [u8], number: Int) -> List<u8> {
   concat([packet[..1], u16.wrap(number).le_bytes(), packet[1..]])

@@ -2,7 +2,8 @@ import packetcode { Trainer }
 import random { Rng }
 
 import ../checks/captures {
-  all_over_again, each_in_a_row, mean_size, numbered, snapshots, stray, trainer_of, with_number,
+  all_over_again, each_in_a_row, mean_size, numbered, snapshots, stray, ticks, trainer_of,
+  with_number,
 }
 import ../demo/traffic
 
@@ -56,6 +57,11 @@ test "however packets are broadcast, the model is about as small and as good as 
   (plain, model) = (trainer_of(once).train(6 * 1024), trainer_of(captured).train(6 * 1024))
   expect model.context_count() <= plain.context_count() + 32
   expect mean_size(model, unseen) <= mean_size(plain, unseen) + 0.5
+}
+
+test "updates that go to 32 clients are coded as well as the inputs beside them" {
+  model = trainer_of(ticks(seed: 1, count: 300, clients: 32, inputs: 32)).train(4 * 1024)
+  expect mean_size(model, ticks(seed: 2, count: 100, clients: 32, inputs: 32)) <= 8.70
 }
 
 test "1,200 bytes of noise don't spoil a model of the demo's packets" {
