@@ -2,8 +2,8 @@ import packetcode { Trainer }
 import random { Rng }
 
 import ../checks/captures {
-  all_over_again, each_in_a_row, mean_size, numbered, snapshots, stray, ticks, trainer_of,
-  with_number,
+  all_over_again, each_in_a_row, mean_size, narrow_bytes, numbered, snapshots, stray, ticks,
+  trainer_of, with_number,
 }
 import ../demo/traffic
 
@@ -62,6 +62,41 @@ test "however packets are broadcast, the model is about as small and as good as 
 test "updates that go to 32 clients are coded as well as the inputs beside them" {
   model = trainer_of(ticks(seed: 1, count: 300, clients: 32, inputs: 32)).train(4 * 1024)
   expect mean_size(model, ticks(seed: 2, count: 100, clients: 32, inputs: 32)) <= 8.70
+}
+
+type Audience = Int where 1 <= it <= 16
+type BodySize = Int where 1 <= it <= 24
+data Stream { audience: Audience, size: BodySize, has_own_kind: Bool }
+
+// Each stream has bytes of its own. Its clients get the same packet, or each a different one.
+fn mix_of(streams: [Stream], seed: Int, are_copies: Bool) -> List<List<u8>> {
+  var rng = random.new(seed), packets = List<List<u8>>(), packet = List<u8>()
+  for _ in 0..100 {
+    for number, stream in streams {
+      kind = if stream.has_own_kind { u8(1 + number) } else { 0 }
+      for client in 0..stream.audience {
+        if client == 0 or not are_copies {
+          packet = concat([[kind], narrow_bytes(edit rng, stream.size, u8(8 + 4 * number))])
+        }
+
+        packets.push(packet)
+      }
+    }
+  }
+
+  packets
+}
+
+test "whichever packets are broadcast, scarce tables go where they would if none were copies" (
+  seed: u32,
+  streams: [Stream; 3],
+) {
+  plain = trainer_of(mix_of(streams, seed, are_copies: false)).train(4 * 1024)
+  model = trainer_of(mix_of(streams, seed, are_copies: true)).train(4 * 1024)
+  unseen = mix_of(streams, Int(seed) + 1, are_copies: true)
+
+  // Tables that are as good in bits can round a stream's packets to different numbers of bytes.
+  expect mean_size(model, unseen) <= mean_size(plain, unseen) + 0.7
 }
 
 test "1,200 bytes of noise don't spoil a model of the demo's packets" {

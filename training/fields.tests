@@ -1,5 +1,7 @@
 import random
 
+import ./samples { Samples }
+
 const no_bits = Field { shift: 0, mask: 0 }
 const all_bits = Field { shift: 0, mask: 255 }
 
@@ -116,4 +118,31 @@ test "they are for a slot with many pairs too" {
   var tally = Tally.new()
   counts = slot_of(3000, (previous, noise) => previous +% (noise & 7))
   expect best_of_each_width(counts, edit tally) == plain_offers(counts, edit tally)
+}
+
+type Kind = u8 where it <= 3
+type BodySize = Int where 12 <= it <= 20
+type Clients = Int where 1 <= it <= 9
+
+test "every byte that was sent counts toward its slot's tables, however many clients it went to" (
+  streams: [(Kind, BodySize, Clients); 4],
+  extra_slots: u8,
+) {
+  var rng = random.new(1), packets = List<List<u8>>(), all = Samples.new(0)
+  for (kind, size, clients) in streams {
+    for _ in 0..40 { packets.grow_by(clients, concat([[kind], rng.bytes(size)])) }
+  }
+
+  for packet in packets { all.add(packet) }
+  sifted = all.sift()
+  layout = sifted.lay_out(all.fewest_slots() + extra_slots)
+  var expected = List<[Size; 256]>.filled(layout.slots.size, [0; 256])
+  for packet in packets {
+    row = layout.rows[packet[0]]
+    expected[0][packet[0]] += 1
+    for at, byte in packet[1..] { expected[min(row.first + at, Int(row.last))][byte] += 1 }
+  }
+
+  survey = Survey.of(sifted, layout)
+  for slot, counts in expected { expect survey.slot_counts(slot) == counts }
 }
