@@ -18,6 +18,8 @@ None.
     other encoded to wrong bytes.
 11. No budget that I can pass crashes my program. Training fails for the budget exactly when it's
     under the minimum.
+12. Within README.md's limits on copies, if every packet of a capture goes to the same number of
+    clients, the model is about as good as with one of each, whatever its kinds' sizes and contents.
 
 ## Other rules
 - The budget covers the whole model, with its map from contexts to tables and what it learns about
@@ -25,10 +27,12 @@ None.
 - Every pair of clusters is a candidate for a merge, and merging stops once the tables fit.
 - The same samples, in the same order and with the same budget, always give the same model.
 - A bundle's messages are judged to be copies one at a time, by their own kinds, and each counts as a
-  sample in deciding what's common. Every copy still counts for the bytes up to the kind, and for the
-  sizes of a bundle's messages.
+  sample in deciding what's common.
 - In a kind that has copies, the samples that repeat by chance are thinned by as much, to keep their
   share. So are the common ones, if some other packet is seen at least half as often as they need be.
+- A copy counts as if it were just like the one that's kept, so its own sequence number isn't learned.
+- If a kind's broadcasts go to different numbers of clients, each counts for a number between its own
+  and their mean. That's halfway in a kind of 512 different packets, and nearer its own with more.
 - A bundle's messages are judged to be strays singly too, but a bundle is one sample toward the 2,500
   that allow a stray. A stray's kind and size are still counted.
 - Training with no samples succeeds, and its model adds a byte to every packet.

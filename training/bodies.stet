@@ -63,12 +63,17 @@ pub fn Bodies.size(self) -> Size {
   @empty_count + @blocks.sum(block => block.starts.size)
 }
 
-// The result has no empty bodies.
-pub fn Bodies.filter(self, is_kept: fn([u8]) -> Bool) -> Bodies {
-  proved require @count() <= 1 << 56
-  claim result.count() <= @count()
+// One of the originals, and how many samples it stands for besides itself.
+data Copied { body: [u8], copies: Size where it > 0 }
 
-  var kept = Bodies.new(@kind)
+pub type Thinned { pub readonly originals: Bodies, copied: List<Copied> }
+
+// Keeps each body that stands for any samples, unless it's empty.
+pub fn Bodies.thin(self, stands_for: fn([u8]) -> Size) -> Thinned {
+  proved require @count() <= 1 << 56
+  claim result.originals.count() <= @count()
+
+  var kept = Bodies.new(@kind), copied = List<Copied>()
   for done, block in @blocks {
     spec passed = @blocks[..done].sum(earlier => earlier.starts.size)
 
@@ -78,11 +83,25 @@ pub fn Bodies.filter(self, is_kept: fn([u8]) -> Bool) -> Bodies {
       invariant kept.count() <= passed + number
 
       body = block.body(number)
-      if is_kept(body) { kept.add(body) }
+      samples = stands_for(body)
+      if samples > 0 { kept.add(body) }
+      if samples > 1 { copied.push(Copied { body, copies: samples - 1 }) }
     }
   }
 
-  kept
+  Thinned { originals: kept, copied }
+}
+
+// Counts the copies' bytes from `first` up to `reach`, as if each were just like its original.
+pub fn Thinned.tally_copies(self, first: Size, reach: Size, edit tally: Tally) {
+  claim never panics except [add_count]
+
+  for entry in @copied {
+    for position in first..min(reach, entry.body.size) {
+      previous = if position == 0 { @originals.kind } else { entry.body[position - 1] }
+      tally.add(Pair { previous, byte: entry.body[position] }, entry.copies)
+    }
+  }
 }
 
 // How many bodies have a byte at each position, up to a limit.

@@ -1,11 +1,12 @@
-// Leaves out the samples that are only copies of another, as a broadcast is once for every client.
+// Sets apart the samples that are only copies of another, as a broadcast is once for every client.
 //
 // A copy makes noise look predictable, since each of its bytes follows the same byte again. The
-// trainer would then cluster thousands of contexts that are of no use to a new packet.
+// trainer would then cluster thousands of contexts that are of no use to a new packet. But every
+// copy is sent, so each still counts toward how much its bytes matter.
 
 import splitmix
 
-import ./bodies { Bodies }
+import ./bodies { Bodies, Thinned }
 import ./counting { add_count }
 
 // A kind is first judged by so many of its groups, which is quick.
@@ -14,11 +15,11 @@ const judged_groups = 1024
 // Fewer copies than this share of a kind don't mislead the trainer.
 const least_share = 1.0 / 16.0
 
-// Returns a kind's bodies without the copies, or none if it has too few of those to matter.
+// Sets a kind's copies apart, or returns none if it has too few of those to matter.
 // `message_count` covers every kind.
-pub fn originals(all: Bodies, message_count: Size) -> Bodies? {
+pub fn find(all: Bodies, message_count: Size) -> Thinned? {
   proved require all.count() <= 1 << 56
-  claim if result is some(kept) { kept.count() <= all.count() }
+  claim if result is some(found) { found.originals.count() <= all.count() }
   claim never panics except [add_count]
   claim terminates
 
@@ -30,10 +31,10 @@ pub fn originals(all: Bodies, message_count: Size) -> Bodies? {
   thin(all, Census.of(all, all.size(), common_count), common_count)
 }
 
-// Keeps one body of each broadcast.
-fn thin(all: Bodies, take census: Census, common_count: F64) -> Bodies {
+// Keeps one body of each broadcast, which stands for the rest.
+fn thin(all: Bodies, take census: Census, common_count: F64) -> Thinned {
   proved require all.count() <= 1 << 56
-  claim result.count() <= all.count()
+  claim result.originals.count() <= all.count()
 
   // What repeats by chance was broadcast too, so it's thinned to keep its share of the kind. So are
   // common packets if they don't stand out, as in a list of phrases that get steadily rarer.
@@ -42,9 +43,10 @@ fn thin(all: Bodies, take census: Census, common_count: F64) -> Bodies {
     (_, group) => group.cause != :broadcast or F64(group.count()) < common_count / 2.0
   )
 
-  all.filter(body => {
+  audience = Audience.of(census)
+  all.thin(body => {
     key = key_of(body)
-    edit group = census.groups.get(key) else return true  // It isn't known to be a copy.
+    edit group = census.groups.get(key) else return 1  // It isn't known to be a copy.
     step = match group.cause {
       :broadcast => group.count()
       :common => if common_stand_out { 1 } else { clients }
@@ -53,8 +55,29 @@ fn thin(all: Bodies, take census: Census, common_count: F64) -> Bodies {
 
     // Always keeping the first copy would teach only some of the sequence numbers.
     group.turn +%= 1
-    (key +% group.turn) % u64(step) == 0
+    if (key +% group.turn) % u64(step) != 0 { return 0 }
+    if group.has_copies() { audience.evened_out(step) } else { step }
   })
+}
+
+// Among a few broadcasts, the noise in those that had the most clients would pass for common bytes.
+// So each one's count is drawn toward the `mean` of those that have copies, unless `trust` is
+// near 1.
+data Audience { mean: F64, trust: F64 }
+
+// With so many groups in its kind, a broadcast's own count matters as much as the mean.
+const trusted_groups = 512
+
+fn Audience.of(census: Census) -> Audience {
+  copied = census.groups.count((_, group) => group.has_copies())
+  Audience {
+    mean: 1.0 + census.copy_count() / F64(copied),
+    trust: F64(census.groups.size) / F64(census.groups.size + trusted_groups),
+  }
+}
+
+fn Audience.evened_out(self, count: Size) -> Size {
+  (@mean + @trust * (F64(count) - @mean)).round().to_int_clamped(1, 1 << 56)
 }
 
 // The bytes that a copy shares with its original. A sequence number may be at either end.
@@ -81,6 +104,8 @@ type Cause = broadcast | common | chance
 data Group { first: [u8], repeats: Size = 0, cause: Cause = :chance, turn: u64 = 0 }
 
 fn Group.count(self) -> Int { 1 + @repeats }
+
+fn Group.has_copies(self) -> Bool { @cause == :broadcast and @repeats > 0 }
 
 // Each of the groups stands for `scale` of the kind's.
 data Census { groups: Map<u64, Group>, scale: F64 }

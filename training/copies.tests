@@ -8,11 +8,11 @@ fn noise(seed: Int, count: Size, size: Size = 20) -> List<List<u8>> {
   List.filled_by(count, _ => rng.bytes(size))
 }
 
-// Returns the bodies that are learned from, if that isn't all of them.
+// Returns the bodies that are taken as originals, if that isn't all of them.
 fn sifted(packets: [List<u8>], other_kinds: Size = 0) -> List<List<u8>>? {
   var all = Bodies.new(1)
   for body in packets { all.add(body) }
-  kept = try originals(all, packets.size + other_kinds)
+  kept = (try find(all, packets.size + other_kinds)).originals
   kept.blocks.flat_map(block => List.filled_by(block.size(), number => copy block.body(number)))
 }
 

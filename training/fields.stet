@@ -1,16 +1,17 @@
 // Chooses which bits of the preceding byte each slot looks at.
 //
 // Each bit doubles a slot's contexts. Often only one or two say anything, such as the sign of a
-// small number, and looking at the rest would fill the cache with the samples' noise.
+// small number, and looking at the rest would fill the cache with the samples' noise. Copies would
+// make noise look predictable, so the bits are judged on the originals alone.
 
 import parallel
 
 import ../coding/context_map { Field }
 import ./counting { add_count, total_count }
 import ./pairs { Pair, PairCount, Tally }
-import ./samples { Layout, Sifted }
+import ./samples { Layout, Sifted, SlotCounts }
 
-// A field, and the bits that it's expected to save on as much traffic as was sampled.
+// A field, and the bits that it's expected to save on as many bytes as the slot's originals have.
 data Offer { field: Field, saving: F64 }
 
 // A context has to save at least the byte that it takes.
@@ -26,8 +27,9 @@ const prior_weight = 16.0
 data SmallCount { pair: Pair, count: u16 }
 
 // A slot's best field of each width from 0 to 8. Its counts only tell apart the bits of the
-// preceding byte that could be chosen, which for most slots is none.
-type Findings { offers: [Offer; 9], counts: List<SmallCount> }
+// preceding byte that could be chosen, which for most slots is none. They include the copies, and
+// `weight` is how many bytes were sent for each original one.
+type Findings { offers: [Offer; 9], weight: F64, counts: List<SmallCount> }
 
 pub type Survey { slots: List<Findings> }
 
@@ -69,11 +71,13 @@ fn examine_batch(sifted: Sifted, layout: Layout, first: Size, size: Size) -> Lis
   })
 }
 
-fn examine(take counts: List<PairCount>, edit tally: Tally) -> Findings {
+fn examine(take slot: SlotCounts, edit tally: Tally) -> Findings {
   claim never panics except [add_count]
   claim terminates
 
-  offers = best_of_each_width(counts, edit tally)
+  SlotCounts { originals, copies } = take slot
+  offers = best_of_each_width(originals, edit tally)
+  weight = if copies.is_empty() { 1.0 } else { 1.0 + byte_total(copies) / byte_total(originals) }
 
   // A higher price never chooses a wider field.
   widest = best_at_price(offers, lowest_price)
@@ -82,6 +86,8 @@ fn examine(take counts: List<PairCount>, edit tally: Tally) -> Findings {
     if offer.field.mask <= widest.mask { useful_bits |= offer.field.mask << offer.field.shift }
   }
 
+  var counts = originals
+  counts.append(copies)
   narrow(edit counts, Field { shift: 0, mask: useful_bits }, edit tally)
   var kept = List<SmallCount>(), room: Size = 0
   for entry in counts { add_count(edit room, entry.count.ceil_div(0xffff)) }
@@ -92,8 +98,10 @@ fn examine(take counts: List<PairCount>, edit tally: Tally) -> Findings {
     }
   }
 
-  Findings { offers, counts: kept }
+  Findings { offers, weight, counts: kept }
 }
+
+fn byte_total(counts: [PairCount]) -> F64 { F64(total_count(pairs.byte_counts(counts))) }
 
 // How often each byte occurs in each of a slot's contexts, for a field that `choose` gave it.
 pub fn Survey.context_counts(self, slot: Size, field: Field) -> List<[Size; 256]> {
@@ -125,12 +133,18 @@ pub fn Survey.choose(self, context_limit: Size) -> List<Field> {
   // Raises the price of a context, in bits, until the slots ask for few enough of them.
   var price = lowest_price
   for _ in 0..price_steps {
-    fields = @slots.map(slot => best_at_price(slot.offers, price))
+    fields = @slots.map(slot => slot.field_at(price))
     if fields.sum(field => field.context_count()) <= context_limit { return fields }
     price *= 1.1
   }
 
   List.filled(@slots.size, Field { shift: 0, mask: 0 })
+}
+
+// Copies help to pay for a context, but one that saves next to nothing on the originals may be
+// noise.
+fn Findings.field_at(self, price: F64) -> Field {
+  best_at_price(@offers, max(price / @weight, lowest_price))
 }
 
 fn best_at_price(offers: [Offer; 9], price: F64) -> Field {

@@ -17,7 +17,7 @@ fn slot_of(samples: Size, next: fn(u8, u8) -> u8) -> List<PairCount> {
 
 fn survey_of(slots: [List<PairCount>]) -> Survey {
   var tally = Tally.new()
-  Survey { slots: slots.map(counts => examine(counts, edit tally)) }
+  Survey { slots: slots.map(counts => examine(SlotCounts { originals: counts }, edit tally)) }
 }
 
 fn choose(slots: [List<PairCount>], context_limit: Size) -> List<Field> {
@@ -125,11 +125,13 @@ type BodySize = Int where 12 <= it <= 20
 type Clients = Int where 1 <= it <= 9
 
 test "every byte that was sent counts toward its slot's tables, however many clients it went to" (
-  streams: [(Kind, BodySize, Clients); 4],
+  streams: [(Kind, BodySize, Bool); 4],
+  clients_by_kind: [Clients; 4],
   extra_slots: u8,
 ) {
   var rng = random.new(1), packets = List<List<u8>>(), all = Samples.new(0)
-  for (kind, size, clients) in streams {
+  for (kind, size, is_broadcast) in streams {
+    clients = if is_broadcast { clients_by_kind[kind] } else { 1 }
     for _ in 0..40 { packets.grow_by(clients, concat([[kind], rng.bytes(size)])) }
   }
 

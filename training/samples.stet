@@ -4,7 +4,7 @@ import parallel
 
 import ../coding/context_map { Row, UsualSizes, max_slots, usual_sizes_size }
 import ../coding/starts { are_valid, message_at }
-import ./bodies { Bodies }
+import ./bodies { Bodies, Thinned }
 import ./copies
 import ./counting { add_count }
 import ./pairs { Pair, PairCount, Tally }
@@ -67,9 +67,9 @@ pub fn Samples.fewest_slots(self, uses_starts: Bool = false) -> Size {
 // The samples, and what's to be learned from each kind of them.
 pub type Sifted { pub readonly all: read Samples, kinds: List<Lesson> } where kinds.size == 256
 
-// `originals` is none unless the kind has copies. Only strays have bytes from `reach` on.
-type Lesson { originals: Bodies?, reach: Size }
-  claim if @originals is some(bodies) { bodies.count() <= 1 << 56 }
+// `thinned` is none unless the kind has copies. Only strays have bytes from `reach` on.
+type Lesson { thinned: Thinned?, reach: Size }
+  claim if @thinned is some(found) { found.originals.count() <= 1 << 56 }
 
 pub fn Samples.sift(self) -> Sifted {
   claim result.all.kind_offset == @kind_offset
@@ -83,15 +83,15 @@ fn Samples.lesson(self, kind: u8) -> Lesson {
 
   message_count = @header[@kind_offset].size
   Lesson {
-    originals: copies.originals(@kinds[kind], message_count),
+    thinned: copies.find(@kinds[kind], message_count),
     reach: strays.reach(@kinds[kind], sample_count: message_count - @start_count),
   }
 }
 
-fn Sifted.bodies(self, kind: u8) -> read Bodies {
+fn Sifted.originals(self, kind: u8) -> read Bodies {
   claim result.count() <= 1 << 56
 
-  @kinds[kind].originals else @all.kinds[kind]
+  if @kinds[kind].thinned is some(found) { found.originals } else { @all.kinds[kind] }
 }
 
 // The bytes that a slot codes. A row's last slot has all the columns that are left.
@@ -145,9 +145,13 @@ pub fn Sifted.lay_out(self, slot_limit: Size, uses_starts: Bool = false) -> Layo
   Layout { kind_offset: @all.kind_offset, rows, slots, usual_sizes }
 }
 
+// A slot's bytes. The originals show what can be predicted, and with the copies they're what's
+// sent.
+pub data SlotCounts { originals: List<PairCount>, copies: List<PairCount> = [] }
+
 // Counts a slot's bytes, by kind, then by position and then by sample. The order of the counts
 // decides how sums of floats are rounded, so another order could give another model.
-pub fn Sifted.count(self, layout: Layout, slot: Size, edit tally: Tally) -> List<PairCount> {
+pub fn Sifted.count(self, layout: Layout, slot: Size, edit tally: Tally) -> SlotCounts {
   require layout.kind_offset == @all.kind_offset, slot < layout.slots.size
   claim never panics except [add_count]
   claim terminates
@@ -161,7 +165,7 @@ pub fn Sifted.count(self, layout: Layout, slot: Size, edit tally: Tally) -> List
         if row.first == slot { @tally_columns_from(u8(kind), 0, edit tally) }
       }
     }
-    :column(kind, position) => @bodies(kind).tally_column(position, edit tally)
+    :column(kind, position) => @originals(kind).tally_column(position, edit tally)
     :columns_from(kind, position) => @tally_columns_from(kind, position, edit tally)
     :sizes => {
       for kind, usual_size in layout.usual_sizes {
@@ -170,11 +174,23 @@ pub fn Sifted.count(self, layout: Layout, slot: Size, edit tally: Tally) -> List
     }
   }
 
-  tally.drain()
+  originals = tally.drain()
+  @tally_copies(layout, slot, edit tally)
+  SlotCounts { originals, copies: tally.drain() }
+}
+
+fn Sifted.tally_copies(self, layout: Layout, slot: Size, edit tally: Tally) {
+  for kind, row in layout.rows {
+    if row.first <= slot <= row.last and @kinds[kind].thinned is some(found) {
+      position = slot - row.first
+      reach = if slot == row.last { @kinds[kind].reach } else { position + 1 }
+      found.tally_copies(position, reach, edit tally)
+    }
+  }
 }
 
 fn Sifted.tally_columns_from(self, kind: u8, first: Size, edit tally: Tally) {
-  @bodies(kind).tally_columns(first, @kinds[kind].reach, edit tally)
+  @originals(kind).tally_columns(first, @kinds[kind].reach, edit tally)
 }
 
 // Shares out slots among the kinds, by how many samples reach each position. Early positions count
@@ -184,7 +200,7 @@ fn Sifted.row_sizes(self, slot_count: Size) -> [Size; 256] {
   claim never panics
 
   columns =
-    List.filled_by(256, kind => @bodies(u8(kind)).column_sizes(min(slot_count, @kinds[kind].reach)))
+    List.filled_by(256, kind => @all.kinds[kind].column_sizes(min(slot_count, @kinds[kind].reach)))
   var sizes: [Size; 256] = [0; 256]
   var bids = columns.map(own => bid(own, 0))
   for given in 0..min(slot_count, columns.sum(own => own.size)) {

@@ -11,7 +11,7 @@ fn samples_of(kind_offset: u8, packets: [List<u8>]) -> Samples {
 
 // Has every byte be learned from.
 fn Samples.unsifted(self) -> Sifted {
-  Sifted { all: self, kinds: List.filled(256, Lesson { originals: none, reach: 1 << 56 }) }
+  Sifted { all: self, kinds: List.filled(256, Lesson { thinned: none, reach: 1 << 56 }) }
 }
 
 test "with room, every position of every kind has its own slot" {
@@ -22,7 +22,7 @@ test "with room, every position of every kind has its own slot" {
   expect layout.rows[8] == Row { first: 1, last: 1 }
 
   var tally = Tally.new()
-  expect samples.sift().count(layout, 2, edit tally)
+  expect samples.sift().count(layout, 2, edit tally).originals
     == [PairCount { pair: Pair { previous: 7, byte: 1 }, count: 2 }]
 }
 
@@ -41,7 +41,7 @@ test "a stray's late bytes get no slots, and aren't counted in any" {
 
   var tally = Tally.new(), counted = 0
   for slot in 1..layout.slots.size {
-    counted += sifted.count(layout, slot, edit tally).sum(entry => entry.count)
+    counted += sifted.count(layout, slot, edit tally).originals.sum(entry => entry.count)
   }
 
   expect counted == if kind == 7 { 5002 } else { 5000 }
@@ -78,7 +78,7 @@ fn expect_counted_plainly(packets: [List<u8>], kind_offset: u8, extra_slots: Siz
 
   for slot, counts in expected {
     expect sifted.count(layout, slot, edit tally)
-      == counts.map((pair, count) => PairCount { pair, count })
+      == SlotCounts { originals: counts.map((pair, count) => PairCount { pair, count }) }
   }
 }
 
@@ -146,7 +146,7 @@ test "the last slot counts each size's parts, less the kind's commonest" {
   expect layout.usual_sizes[6..10] == [0, 5, 0, 255]
 
   var tally = Tally.new()
-  counts = samples.sift().count(layout, layout.slots.size - 1, edit tally)
+  counts = samples.sift().count(layout, layout.slots.size - 1, edit tally).originals
   expect counts
       .map(entry => (Int(entry.pair.previous), Int(entry.pair.byte), Int(entry.count)))
       .sorted()
