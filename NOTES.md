@@ -33,6 +33,8 @@ None.
 - A copy counts as if it were just like the one that's kept, so its own sequence number isn't learned.
 - If a kind's broadcasts go to different numbers of clients, each counts for a number between its own
   and their mean. That's halfway in a kind of 512 different packets, and nearer its own with more.
+- Fixed commands that share a kind with broadcasts get the codes that suit the whole mix, so they take
+  more than they would with a kind of their own.
 - A bundle's messages are judged to be strays singly too, but a bundle is one sample toward the 2,500
   that allow a stray. A stray's kind and size are still counted.
 - Training with no samples succeeds, and its model adds a byte to every packet.

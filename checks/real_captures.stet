@@ -104,7 +104,11 @@ fn fixed_commands() {
   if commands.any(command => mean_size(model, [command]) > 3.0) { panic("a command is too large") }
 
   broadcasts = each_in_a_row(snapshots(seed: 1, count: 3000), 32)
-  check_size(trained(trainer_of(sent + broadcasts), 32), commands, 3.1)
+  shared = trained(trainer_of(sent + broadcasts), 32)
+  check_size(shared, sent + snapshots(seed: 2, count: broadcasts.size), 115.5)
+
+  // The commands' contexts have snapshots too, and on this mix it pays to leave those some room.
+  check_size(shared, commands, 4.25)
 }
 
 fn regularly_long() {

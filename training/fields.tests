@@ -148,3 +148,23 @@ test "every byte that was sent counts toward its slot's tables, however many cli
   survey = Survey.of(sifted, layout)
   for slot, counts in expected { expect survey.slot_counts(slot) == counts }
 }
+
+test "a broadcast's noise doesn't look common in the contexts that other packets need" {
+  noise = slot_of(300, (_, byte) => byte | 128)
+  var tally = Tally.new()
+  findings = examine(
+    SlotCounts {
+      originals: slot_of(20_000, (previous, _) => previous / 2) + noise,
+      copies: noise.map(entry => PairCount { ..entry, count: 31 * entry.count }),
+    },
+    edit tally,
+  )
+
+  survey = Survey { slots: [findings] }
+  contexts = survey.context_counts(0, survey.choose(256)[0])
+  expect contexts.size == 128
+  expect contexts.sum(counts => counts[128..].sum()) == 32 * 300
+
+  // Just a few pairs were in two broadcasts.
+  expect contexts.sum(counts => counts[128..].count(count => count >= 32)) <= 8
+}
