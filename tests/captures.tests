@@ -3,7 +3,7 @@ import random { Rng }
 
 import ../checks/captures {
   all_over_again, each_in_a_row, mean_size, narrow_bytes, numbered, snapshots, stray, ticks,
-  trainer_of, with_number,
+  trainer_of, update, with_number,
 }
 import ../demo/traffic
 
@@ -97,6 +97,15 @@ test "whichever packets are broadcast, scarce tables go where they would if none
 
   // Tables that are as good in bits can round a stream's packets to different numbers of bytes.
   expect mean_size(model, unseen) <= mean_size(plain, unseen) + 0.7
+}
+
+test "a short kind that's broadcast like the rest gets no contexts for its noise" {
+  var rng = random.new(1)
+  once = List.filled_by(600, number => {
+    if number % 2 == 0 { update(edit rng) } else { concat([[2], rng.bytes(3)]) }
+  })
+
+  expect trainer_of(each_in_a_row(once, 8)).train(16 * 1024).context_count() <= 100
 }
 
 test "1,200 bytes of noise don't spoil a model of the demo's packets" {
