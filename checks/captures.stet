@@ -58,8 +58,8 @@ pub fn all_over_again(packets: [List<u8>], times: Size) -> List<List<u8>> {
   List.filled_by(times * packets.size, number => packets[number % packets.size])
 }
 
-pub fn trainer_of(samples: [List<u8>]) -> Trainer {
-  var trainer = Trainer.new()
+pub fn trainer_of(samples: [List<u8>], kind_offset: u8 = 0) -> Trainer {
+  var trainer = Trainer.new(kind_offset)
   for sample in samples { trainer.add(sample) }
   trainer
 }

@@ -108,6 +108,59 @@ test "a short kind that's broadcast like the rest gets no contexts for its noise
   expect trainer_of(each_in_a_row(once, 8)).train(16 * 1024).context_count() <= 100
 }
 
+type Contents = noise | narrow | flags | rising | noisy_ends | often_fixed
+type HeaderSize = u8 where it <= 3
+
+fn body_of(contents: Contents, size: BodySize, edit rng: Rng) -> List<u8> {
+  if contents == :often_fixed and rng.chance(0.5) { return List.filled(size, 9) }
+  var body = rng.bytes(size), previous = u8(0)
+  for at, edit byte in body {
+    byte = match contents {
+      :noise | :often_fixed => byte
+      :narrow => 100 + byte % 16
+      :flags => byte % 2
+      :rising => (previous + byte % 2) % 8
+      :noisy_ends => if at < size / 4 or at >= size - size / 4 { byte } else { 0 }
+    }
+
+    previous = byte
+  }
+
+  body
+}
+
+// The kinds take turns with updates, whose copies can always be found. A header is noise.
+fn game_of(kinds: [(Contents, BodySize)], header_size: HeaderSize, seed: Int) -> List<List<u8>> {
+  var rng = random.new(seed), packets = List<List<u8>>()
+  for _ in 0..150 {
+    packets.push(rng.bytes(header_size) + update(edit rng))
+    for number, (contents, size) in kinds {
+      packets.push(concat([
+        rng.bytes(header_size),
+        [u8(2 + number)],
+        body_of(contents, size, edit rng),
+      ]))
+    }
+  }
+
+  packets
+}
+
+test "if every packet goes to as many clients, any kinds are coded about as well as with one of each" (
+  seed: u32,
+  kinds: [(Contents, BodySize); 2],
+  header_size: HeaderSize,
+  clients: Audience,
+  spare: u8,
+) {
+  (once, unseen) = (game_of(kinds, header_size, seed), game_of(kinds, header_size, Int(seed) + 1))
+  budget = 4 * 1024 + 32 * Int(spare)
+  plain = trainer_of(once, header_size).train(budget)
+  model = trainer_of(each_in_a_row(once, clients), header_size).train(budget)
+  expect model.context_count() <= plain.context_count() + 32
+  expect mean_size(model, unseen) <= 1.02 * mean_size(plain, unseen)
+}
+
 test "1,200 bytes of noise don't spoil a model of the demo's packets" {
   var trainer = trainer_of(traffic.capture(seed: 1, count: 20_000))
   unseen = traffic.capture(seed: 2, count: 2000)
