@@ -29,7 +29,10 @@ None.
 - A bundle's messages are judged to be copies one at a time, by their own kinds, and each counts as a
   sample in deciding what's common.
 - In a kind that has copies, the samples that repeat by chance are thinned by as much, to keep their
-  share. So are the common ones, if some other packet is seen at least half as often as they need be.
+  share. So are the common ones, if some other packet is seen at least half as often as they need be,
+  or if their count is a multiple of the kind's usual number of clients. What's kept counts for the rest.
+- Bytes that aren't copies, such as a header's or a short body's, are judged as a broadcast's if over
+  two thirds of their counts are multiples of the median number of clients of a kind that has copies.
 - A copy counts as if it were just like the one that's kept, so its own sequence number isn't learned.
 - If a kind's broadcasts go to different numbers of clients, each counts for a number between its own
   and their mean. That's halfway in a kind of 512 different packets, and nearer its own with more.

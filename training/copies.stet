@@ -15,11 +15,14 @@ const judged_groups = 1024
 // Fewer copies than this share of a kind don't mislead the trainer.
 const least_share = 1.0 / 16.0
 
+// A kind that has copies, and how many clients its broadcasts usually go to.
+pub data Broadcasts { bodies: Thinned, usual_clients: Size where it > 0 }
+
 // Sets a kind's copies apart, or returns none if it has too few of those to matter.
 // `message_count` covers every kind.
-pub fn find(all: Bodies, message_count: Size) -> Thinned? {
+pub fn find(all: Bodies, message_count: Size) -> Broadcasts? {
   proved require all.count() <= 1 << 56
-  claim if result is some(found) { found.originals.count() <= all.count() }
+  claim if result is some(found) { found.bodies.originals.count() <= all.count() }
   claim never panics except [add_count]
   claim terminates
 
@@ -32,24 +35,27 @@ pub fn find(all: Bodies, message_count: Size) -> Thinned? {
 }
 
 // Keeps one body of each broadcast, which stands for the rest.
-fn thin(all: Bodies, take census: Census, common_count: F64) -> Thinned {
+fn thin(all: Bodies, take census: Census, common_count: F64) -> Broadcasts {
   proved require all.count() <= 1 << 56
-  claim result.originals.count() <= all.count()
+  claim result.bodies.originals.count() <= all.count()
 
   // What repeats by chance was broadcast too, so it's thinned to keep its share of the kind. So are
-  // common packets if they don't stand out, as in a list of phrases that get steadily rarer.
+  // common packets if they don't stand out, as in a list of phrases that get steadily rarer, or if
+  // every client could have had them equally often.
   clients = census.mean_broadcast_count()
   common_stand_out = census.groups.all(
     (_, group) => group.cause != :broadcast or F64(group.count()) < common_count / 2.0
   )
 
   audience = Audience.of(census)
-  all.thin(body => {
+  usual_clients = census.median_broadcast_count()
+  bodies = all.thin(body => {
     key = key_of(body)
     edit group = census.groups.get(key) else return 1  // It isn't known to be a copy.
     step = match group.cause {
       :broadcast => group.count()
-      :common => if common_stand_out { 1 } else { clients }
+      :common if not common_stand_out => clients
+      :common => if group.count() % usual_clients == 0 { usual_clients } else { 1 }
       :chance => clients
     }
 
@@ -58,6 +64,8 @@ fn thin(all: Bodies, take census: Census, common_count: F64) -> Thinned {
     if (key +% group.turn) % u64(step) != 0 { return 0 }
     if group.has_copies() { audience.evened_out(step) } else { step }
   })
+
+  Broadcasts { bodies, usual_clients }
 }
 
 // Among a few broadcasts, the noise in those that had the most clients would pass for common bytes.
@@ -166,6 +174,18 @@ fn Census.mean_broadcast_count(self) -> Size {
 
   broadcasts = @scale * F64(@groups.count((_, group) => group.cause == :broadcast))
   (1.0 + @copy_count() / broadcasts).round().to_int_clamped(1, 1 << 56)
+}
+
+fn Census.median_broadcast_count(self) -> Size {
+  claim result > 0
+
+  var repeats = List<Size>()
+  for _, group in @groups {
+    if group.cause == :broadcast { repeats.push(group.repeats) }
+  }
+
+  repeats.sort()
+  1 + (repeats.get(repeats.size / 2) else 0)
 }
 
 // Later positions share the first ones' columns, so that a huge body takes no more memory.

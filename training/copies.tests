@@ -12,7 +12,7 @@ fn noise(seed: Int, count: Size, size: Size = 20) -> List<List<u8>> {
 fn sifted(packets: [List<u8>], other_kinds: Size = 0) -> List<List<u8>>? {
   var all = Bodies.new(1)
   for body in packets { all.add(body) }
-  kept = (try find(all, packets.size + other_kinds)).originals
+  kept = (try find(all, packets.size + other_kinds)).bodies.originals
   kept.blocks.flat_map(block => List.filled_by(block.size(), number => copy block.body(number)))
 }
 
@@ -51,8 +51,13 @@ test "a body is common once it's seen as often as its kind has different ones" {
 }
 
 test "common bodies are all kept, among broadcasts of their kind" {
-  (commands, once) = (all_over_again(noise(1, 4, 8), 300), noise(2, 500))
+  (commands, once) = (all_over_again(noise(1, 4, 8), 301), noise(2, 500))
   expect sifted(commands + each_in_a_row(once, 10)) == commands + once
+}
+
+test "if every client could have had them equally often, one client's are kept" {
+  once = all_over_again(noise(1, 4, 8), 30) + noise(2, 500)
+  expect sifted(each_in_a_row(once, 10)) == once
 }
 
 test "phrases that get steadily rarer leave the common ones their share" {

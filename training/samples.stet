@@ -4,8 +4,8 @@ import parallel
 
 import ../coding/context_map { Row, UsualSizes, max_slots, usual_sizes_size }
 import ../coding/starts { are_valid, message_at }
-import ./bodies { Bodies, Thinned }
-import ./copies
+import ./bodies { Bodies }
+import ./copies { Broadcasts }
 import ./counting { add_count }
 import ./pairs { Pair, PairCount, Tally }
 import ./strays
@@ -67,9 +67,9 @@ pub fn Samples.fewest_slots(self, uses_starts: Bool = false) -> Size {
 // The samples, and what's to be learned from each kind of them.
 pub type Sifted { pub readonly all: read Samples, kinds: List<Lesson> } where kinds.size == 256
 
-// `thinned` is none unless the kind has copies. Only strays have bytes from `reach` on.
-type Lesson { thinned: Thinned?, reach: Size }
-  claim if @thinned is some(found) { found.originals.count() <= 1 << 56 }
+// `broadcasts` is none unless the kind has copies. Only strays have bytes from `reach` on.
+type Lesson { broadcasts: Broadcasts?, reach: Size }
+  claim if @broadcasts is some(found) { found.bodies.originals.count() <= 1 << 56 }
 
 pub fn Samples.sift(self) -> Sifted {
   claim result.all.kind_offset == @kind_offset
@@ -83,7 +83,7 @@ fn Samples.lesson(self, kind: u8) -> Lesson {
 
   message_count = @header[@kind_offset].size
   Lesson {
-    thinned: copies.find(@kinds[kind], message_count),
+    broadcasts: copies.find(@kinds[kind], message_count),
     reach: strays.reach(@kinds[kind], sample_count: message_count - @start_count),
   }
 }
@@ -91,7 +91,7 @@ fn Samples.lesson(self, kind: u8) -> Lesson {
 fn Sifted.originals(self, kind: u8) -> read Bodies {
   claim result.count() <= 1 << 56
 
-  if @kinds[kind].thinned is some(found) { found.originals } else { @all.kinds[kind] }
+  if @kinds[kind].broadcasts is some(found) { found.bodies.originals } else { @all.kinds[kind] }
 }
 
 // The bytes that a slot codes. A row's last slot has all the columns that are left.
@@ -176,15 +176,43 @@ pub fn Sifted.count(self, layout: Layout, slot: Size, edit tally: Tally) -> Slot
 
   originals = tally.drain()
   @tally_copies(layout, slot, edit tally)
-  SlotCounts { originals, copies: tally.drain() }
+  copied = tally.drain()
+  if copied.is_empty() { return @allow_for_clients(originals) }
+  SlotCounts { originals, copies: copied }
+}
+
+// Headers and short or ordinary bodies are never copies, but may be broadcast like the rest. If
+// over two thirds of a slot's counts are multiples of some kind's clients, it's taken to have had
+// as many.
+fn Sifted.allow_for_clients(self, take counts: List<PairCount>) -> SlotCounts {
+  var clients: Size = 1
+  for lesson in @kinds {
+    usual = lesson.broadcasts?.usual_clients else 1
+    if usual > clients and 3 * counts.count(entry => entry.count % usual == 0) > 2 * counts.size {
+      clients = usual
+    }
+  }
+
+  var slot = SlotCounts { originals: counts }
+  if clients == 1 { return slot }
+  for edit entry in slot.originals {
+    kept = entry.count.ceil_div(clients)
+    if kept < entry.count {
+      slot.copies.push(PairCount { ..entry, count: entry.count - kept })
+    }
+
+    entry.count = kept
+  }
+
+  slot
 }
 
 fn Sifted.tally_copies(self, layout: Layout, slot: Size, edit tally: Tally) {
   for kind, row in layout.rows {
-    if row.first <= slot <= row.last and @kinds[kind].thinned is some(found) {
+    if row.first <= slot <= row.last and @kinds[kind].broadcasts is some(found) {
       position = slot - row.first
       reach = if slot == row.last { @kinds[kind].reach } else { position + 1 }
-      found.tally_copies(position, reach, edit tally)
+      found.bodies.tally_copies(position, reach, edit tally)
     }
   }
 }

@@ -11,7 +11,7 @@ fn samples_of(kind_offset: u8, packets: [List<u8>]) -> Samples {
 
 // Has every byte be learned from.
 fn Samples.unsifted(self) -> Sifted {
-  Sifted { all: self, kinds: List.filled(256, Lesson { thinned: none, reach: 1 << 56 }) }
+  Sifted { all: self, kinds: List.filled(256, Lesson { broadcasts: none, reach: 1 << 56 }) }
 }
 
 test "with room, every position of every kind has its own slot" {
@@ -45,6 +45,24 @@ test "a stray's late bytes get no slots, and aren't counted in any" {
   }
 
   expect counted == if kind == 7 { 5002 } else { 5000 }
+}
+
+test "a short kind is allowed for as a broadcast only if it repeats as often as one that's found" {
+  (clients, times) = (each(1, 5), each(1, 3, 5))
+  var rng = random.new(1), packets = List<List<u8>>(), tally = Tally.new()
+  for _ in 0..100 {
+    packets.grow_by(times, concat([[7], rng.bytes(1)]))
+    packets.grow_by(clients, concat([[9], rng.bytes(20)]))
+  }
+
+  // A capture may end partway through a broadcast.
+  samples = samples_of(0, packets + [[7, 0]])
+  sifted = samples.sift()
+  layout = sifted.lay_out(100)
+  slot = sifted.count(layout, layout.rows[7].first, edit tally)
+  expect slot.copies.sum(entry => entry.count)
+    == if times == clients { 100 * (times - 1) } else { 0 }
+  expect (slot.originals + slot.copies).sum(entry => entry.count) == 100 * times + 1
 }
 
 type Offset = u8 where it <= 3
