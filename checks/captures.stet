@@ -65,11 +65,16 @@ pub fn trainer_of(samples: [List<u8>], kind_offset: u8 = 0) -> Trainer {
 }
 
 // Checks the rules that hold for every packet, and returns the mean of their encoded sizes.
-pub fn mean_size(model: Model, packets: [List<u8>]) -> F64 {
+pub fn mean_size(model: Model, packets: [List<u8>], starts: [Int] = []) -> F64 {
   var total = 0
   for packet in packets {
     var wire = List.filled(packet.size + 1, u8(0)), received = List.filled(packet.size, u8(0))
-    wire_size = model.encode(packet, edit wire)
+    wire_size = if starts.is_empty() {
+      model.encode(packet, edit wire)
+    } else {
+      model.encode_bundle(packet, starts, edit wire) catch e { panic("{e}") }
+    }
+
     size = model.decode(wire[..wire_size], edit received) catch e { panic("{e}") }
     if received[..size] != packet { panic("a packet changed on its way") }
     total += wire_size

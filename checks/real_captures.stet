@@ -9,7 +9,8 @@ import random
 import ../bench/server_traffic { Server }
 import ../demo/traffic
 import ./captures {
-  all_over_again, each_in_a_row, mean_size, numbered, snapshots, stray, trainer_of,
+  all_over_again, each_in_a_row, input, mean_size, numbered, snapshots, stray, ticks, trainer_of,
+  update, with_number,
 }
 
 fn trained(trainer: Trainer, kibibytes: Size) -> Model {
@@ -23,8 +24,8 @@ fn trained(trainer: Trainer, kibibytes: Size) -> Model {
   model
 }
 
-fn check_size(model: Model, packets: [List<u8>], limit: F64) {
-  size = mean_size(model, packets)
+fn check_size(model: Model, packets: [List<u8>], limit: F64, starts: [Int] = []) {
+  size = mean_size(model, packets, starts)
   Console.print("    {size.to_fixed(2)} bytes, of at most {limit.to_fixed(2)}")
   if size > limit { panic("packets are too large") }
 }
@@ -62,6 +63,88 @@ fn broadcast_server() {
       check_size(trained(trainer_of(each_in_a_row(once, times)), kibibytes), unseen, 1.01 * plain)
     }
   }
+}
+
+// Each limit is a budget in KiB and a mean size.
+fn updates_and_inputs(clients: Size, inputs: Size, limits: [(Size, F64)]) {
+  Console.print(
+    "3,000 ticks, with {clients} copies of an update to {inputs.with_noun("input", "inputs")}"
+  )
+  trainer = trainer_of(ticks(seed: 1, count: 3000, clients, inputs))
+  unseen = ticks(seed: 2, count: 1000, clients, inputs)
+  for (kibibytes, limit) in limits { check_size(trained(trainer, kibibytes), unseen, limit) }
+}
+
+fn shuffled_ticks(seed: Int, count: Size) -> List<List<u8>> {
+  var rng = random.new(seed), packets = ticks(seed, count, clients: 32, inputs: 32)
+  rng.shuffle(edit packets)
+  for place, edit packet in packets {
+    if packet[0] == 1 { packet = with_number(packet, place) }
+  }
+
+  packets
+}
+
+fn numbered_updates() {
+  Console.print("3,000 ticks, shuffled, with each copy of an update numbered")
+  model = trained(trainer_of(shuffled_ticks(seed: 1, count: 3000)), 4)
+  check_size(model, shuffled_ticks(seed: 2, count: 1000), 9.90)
+}
+
+fn bundled_ticks(seed: Int, count: Size) -> List<List<u8>> {
+  var rng = random.new(seed)
+  updates = List.filled_by(count, _ => update(edit rng))
+  each_in_a_row(updates, 32).map(message => input(edit rng) + message)
+}
+
+fn bundled_updates() {
+  Console.print("3,000 ticks, with each copy of an update bundled after an input")
+  starts = [7]
+  var trainer = Trainer.new()
+  for packet in bundled_ticks(seed: 1, count: 3000) { trainer.add_bundle(packet, starts) }
+  unseen = bundled_ticks(seed: 2, count: 1000)
+  check_size(trained(trainer, 4), unseen, 17.60, starts)
+  check_size(trained(trainer, 5), unseen, 16.20, starts)
+}
+
+fn all_broadcast(title: Str, once: [List<u8>], unseen: [List<u8>], budgets: [Size]) {
+  Console.print("{title}, once and 32 times each")
+  (alone, copied) = (trainer_of(once), trainer_of(each_in_a_row(once, 32)))
+  for kibibytes in budgets {
+    plain = mean_size(trained(alone, kibibytes), unseen)
+    check_size(trained(copied, kibibytes), unseen, 1.01 * plain)
+  }
+}
+
+fn broadcast_demo() {
+  (once, unseen) = (traffic.capture(seed: 1, count: 20_000), traffic.capture(seed: 2, count: 5000))
+  all_broadcast("20,000 of the demo's packets", once, unseen, [8, 16, 32])
+}
+
+fn server_messages(seed: Int, count: Size) -> List<List<u8>> {
+  var server = Server.new(seed), messages = List<List<u8>>()
+  while messages.size < count {
+    bundle = server.next_bundle()
+    for message in bundle.messages() { messages.push(message) }
+  }
+
+  messages.truncate(count)
+  messages
+}
+
+fn with_five_kinds_broadcast(messages: [List<u8>]) -> List<List<u8>> {
+  messages.flat_map(message => List.filled(if 6 <= message[0] <= 10 { 32 } else { 1 }, message))
+}
+
+fn broadcast_messages() {
+  (once, unseen) = (server_messages(seed: 1, count: 20_000), server_messages(seed: 2, count: 5000))
+  all_broadcast("20,000 of the server's messages", once, unseen, [8, 16, 32, 48])
+
+  Console.print("those messages, with just kinds 6 to 10 sent 32 times each")
+  (trainer, sent) = (trainer_of(with_five_kinds_broadcast(once)), with_five_kinds_broadcast(unseen))
+  check_size(trained(trainer, 8), sent, 21.80)
+  check_size(trained(trainer, 16), sent, 20.15)
+  check_size(trained(trainer, 48), sent, 19.40)
 }
 
 fn stray_in_demo() {
@@ -125,6 +208,13 @@ fn regularly_long() {
 fn main() {
   broadcast_snapshots()
   broadcast_server()
+  updates_and_inputs(clients: 32, inputs: 32, limits: [(4, 8.70), (5, 7.95), (16, 7.95)])
+  updates_and_inputs(clients: 32, inputs: 1, limits: [(4, 13.15), (16, 12.90)])
+  updates_and_inputs(clients: 2, inputs: 200, limits: [(4, 2.34), (16, 2.31)])
+  numbered_updates()
+  bundled_updates()
+  broadcast_demo()
+  broadcast_messages()
   stray_in_demo()
   huge_stray()
   fixed_commands()
