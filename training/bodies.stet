@@ -68,8 +68,8 @@ data Copied { body: [u8], copies: Size where it > 0 }
 
 pub type Thinned { pub readonly originals: Bodies, copied: List<Copied> }
 
-// Keeps each body that stands for any samples, unless it's empty.
-pub fn Bodies.thin(self, stands_for: fn([u8]) -> Size) -> Thinned {
+// `copies_of` returns none for a body that's left out. No empty body is kept.
+pub fn Bodies.thin(self, copies_of: fn([u8]) -> Size?) -> Thinned {
   proved require @count() <= 1 << 56
   claim result.originals.count() <= @count()
 
@@ -83,9 +83,9 @@ pub fn Bodies.thin(self, stands_for: fn([u8]) -> Size) -> Thinned {
       invariant kept.count() <= passed + number
 
       body = block.body(number)
-      samples = stands_for(body)
-      if samples > 0 { kept.add(body) }
-      if samples > 1 { copied.push(Copied { body, copies: samples - 1 }) }
+      copies = copies_of(body) else continue
+      kept.add(body)
+      if copies > 0 { copied.push(Copied { body, copies }) }
     }
   }
 

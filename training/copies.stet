@@ -16,7 +16,7 @@ const judged_groups = 1024
 const least_share = 1.0 / 16.0
 
 // A kind that has copies, and how many clients its broadcasts usually go to.
-pub data Broadcasts { bodies: Thinned, usual_clients: Size where it > 0 }
+pub data Broadcasts { bodies: Thinned, usual_clients: Int where it > 0 }
 
 // Sets a kind's copies apart, or returns none if it has too few of those to matter.
 // `message_count` covers every kind.
@@ -48,10 +48,10 @@ fn thin(all: Bodies, take census: Census, common_count: F64) -> Broadcasts {
   )
 
   audience = Audience.of(census)
-  usual_clients = census.median_broadcast_count()
+  usual_clients = 1 + census.median_copies()
   bodies = all.thin(body => {
     key = key_of(body)
-    edit group = census.groups.get(key) else return 1  // It isn't known to be a copy.
+    edit group = census.groups.get(key) else return 0  // It isn't known to be a copy.
     step = match group.cause {
       :broadcast => group.count()
       :common if not common_stand_out => clients
@@ -61,16 +61,16 @@ fn thin(all: Bodies, take census: Census, common_count: F64) -> Broadcasts {
 
     // Always keeping the first copy would teach only some of the sequence numbers.
     group.turn +%= 1
-    if (key +% group.turn) % u64(step) != 0 { return 0 }
-    if group.has_copies() { audience.evened_out(step) } else { step }
+    if (key +% group.turn) % u64(step) != 0 { return none }
+    if group.has_copies() { audience.evened_out(group.repeats) } else { step - 1 }
   })
 
   Broadcasts { bodies, usual_clients }
 }
 
 // Among a few broadcasts, the noise in those that had the most clients would pass for common bytes.
-// So each one's count is drawn toward the `mean` of those that have copies, unless `trust` is
-// near 1.
+// So each one's number of copies is drawn toward the `mean` of those that have any. `trust` is how
+// much of its difference from that is kept.
 data Audience { mean: F64, trust: F64 }
 
 // With so many groups in its kind, a broadcast's own count matters as much as the mean.
@@ -79,13 +79,13 @@ const trusted_groups = 512
 fn Audience.of(census: Census) -> Audience {
   copied = census.groups.count((_, group) => group.has_copies())
   Audience {
-    mean: 1.0 + census.copy_count() / F64(copied),
+    mean: census.copy_count() / F64(copied),
     trust: F64(census.groups.size) / F64(census.groups.size + trusted_groups),
   }
 }
 
-fn Audience.evened_out(self, count: Size) -> Size {
-  (@mean + @trust * (F64(count) - @mean)).round().to_int_clamped(1, 1 << 56)
+fn Audience.evened_out(self, copies: Size) -> Size {
+  (@mean + @trust * (F64(copies) - @mean)).round().to_int_clamped(0, 1 << 56)
 }
 
 // The bytes that a copy shares with its original. A sequence number may be at either end.
@@ -176,16 +176,14 @@ fn Census.mean_broadcast_count(self) -> Size {
   (1.0 + @copy_count() / broadcasts).round().to_int_clamped(1, 1 << 56)
 }
 
-fn Census.median_broadcast_count(self) -> Size {
-  claim result > 0
-
+fn Census.median_copies(self) -> Size {
   var repeats = List<Size>()
   for _, group in @groups {
     if group.cause == :broadcast { repeats.push(group.repeats) }
   }
 
   repeats.sort()
-  1 + (repeats.get(repeats.size / 2) else 0)
+  repeats.get(repeats.size / 2) else 0
 }
 
 // Later positions share the first ones' columns, so that a huge body takes no more memory.

@@ -185,7 +185,7 @@ pub fn Sifted.count(self, layout: Layout, slot: Size, edit tally: Tally) -> Slot
 // over two thirds of a slot's counts are multiples of some kind's clients, it's taken to have had
 // as many.
 fn Sifted.allow_for_clients(self, take counts: List<PairCount>) -> SlotCounts {
-  var clients: Size = 1
+  var clients = 1
   for lesson in @kinds {
     usual = lesson.broadcasts?.usual_clients else 1
     if usual > clients and 3 * counts.count(entry => entry.count % usual == 0) > 2 * counts.size {
