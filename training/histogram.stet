@@ -168,8 +168,10 @@ fn Summary.estimate(self) -> Int {
 type LogTable { units: List<Int> }
   claim every count, units in @units { units == log_units(count) }
 
+// A broadcast's copies multiply its counts. Noise takes several times as long to cluster if its
+// counts are beyond this table, since few of its merges can be ruled out by a bound.
 fn LogTable.new() -> LogTable {
-  LogTable { units: List.filled_by(4096, count => compute_weighted_log(count)) }
+  LogTable { units: List.filled_by(1 << 16, count => compute_weighted_log(count)) }
 }
 
 const small_logs = LogTable.new()
