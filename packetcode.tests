@@ -105,7 +105,7 @@ test "the kind can come after a sequence number" {
 
 test "a huge budget gives no more tables than a byte can number" {
   samples = List.filled_by(150, kind => concat([[u8(kind), u8(kind), u8(255 - kind)]]))
-  codec = trained(samples, 1 << 56)
+  codec = trained(samples, Size.largest())
   expect codec.table_count() == 256
   for packet in samples { expect_round_trip(codec, packet) }
 }

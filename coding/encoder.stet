@@ -151,7 +151,7 @@ inline fn Model.write_after_first(
   spec message = progress.1
   spec done = progress.2
   require not bytes.is_empty(), output.size >= 8
-  proved require 0 <= done, done + bytes.size <= message.size <= 1 << 56
+  proved require 0 <= done, done + bytes.size <= message.size <= Size.largest()
   proved require bytes == message[done..done + bytes.size]
   proved require every at in 0..bytes.size - 1 {
     slot_after(at) == @slot_at(@kind_offset + 1 + done + at, message[0])

@@ -92,7 +92,7 @@ test "a budget may be any integer, with a tag or without" {
     expect trainer.train_tagged(64, budget) fails InvalidTag { tag: 64 }
   }
 
-  for budget in [(1 << 56) + 1, Int.max_value()] {
+  for budget in [Size.largest() + 1, Int.max_value()] {
     saved = trainer.train(budget).to_bytes()
     expect saved.size == 3405 and saved.ends_with([77, 154, 12, 183])
     expect trainer.train(budget) == trainer.train(16_384)

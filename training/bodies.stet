@@ -17,13 +17,15 @@ pub type Block { bytes: List<u8> = [], starts: List<u16> = [], shortest: Size = 
   claim every number in 1..@starts.size { @starts[number - 1] < @starts[number] }
 
 pub type Bodies { kind: u8, pub readonly blocks: List<Block> = [], empty_count: Size = 0 }
+  // Empty bodies take no memory, so nothing else says that their number fits in a Size.
+  claim @count() <= Size.largest()
 
 pub fn Bodies.new(kind: u8) -> Bodies { Bodies { kind } }
 
 pub spec fn Bodies.count(self) -> Int { @empty_count + @blocks.sum(block => block.starts.size) }
 
 pub fn Bodies.add(edit self, body: [u8]) {
-  proved require @count() < 1 << 56
+  proved require @count() < Size.largest()
   claim @count() == (old self).count() + 1
 
   if body.is_empty() {
@@ -57,7 +59,6 @@ pub fn Bodies.add(edit self, body: [u8]) {
 }
 
 pub fn Bodies.size(self) -> Size {
-  proved require @count() <= 1 << 56
   claim result == @count()
 
   @empty_count + @blocks.sum(block => block.starts.size)
@@ -70,7 +71,6 @@ pub type Thinned { pub readonly originals: Bodies, copied: List<Copied> }
 
 // `copies_of` returns none for a body that's left out. No empty body is kept.
 pub fn Bodies.thin(self, copies_of: fn([u8]) -> Size?) -> Thinned {
-  proved require @count() <= 1 << 56
   claim result.originals.count() <= @count()
 
   var kept = Bodies.new(@kind), copied = List<Copied>()
@@ -106,7 +106,6 @@ pub fn Thinned.tally_copies(self, first: Size, reach: Size, edit tally: Tally) {
 
 // How many bodies have a byte at each position, up to a limit.
 pub fn Bodies.column_sizes(self, limit: Size) -> List<Size> {
-  proved require @count() <= 1 << 56
   claim every size in result { size > 0 }
   claim never panics
 
@@ -124,7 +123,6 @@ pub fn Bodies.column_sizes(self, limit: Size) -> List<Size> {
 
 // How many bodies have each size. One that's over the limit counts as that long.
 fn Bodies.count_by_size(self, limit: Size) -> List<Size> {
-  proved require @count() <= 1 << 56
   claim result.sum() == @count() and result.last() != 0 and result.size <= limit + 1
   claim never panics
 
@@ -149,7 +147,6 @@ fn Bodies.count_by_size(self, limit: Size) -> List<Size> {
 
 // The commonest first part of a body's size.
 pub fn Bodies.usual_size(self) -> u8 {
-  proved require @count() <= 1 << 56
   claim never panics
 
   u8(@count_by_size(full_part).find_max_by(count => count) else 0)

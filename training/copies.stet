@@ -21,7 +21,6 @@ pub data Broadcasts { bodies: Thinned, usual_clients: Int where it > 0 }
 // Sets a kind's copies apart, or returns none if it has too few of those to matter.
 // `message_count` covers every kind.
 pub fn find(all: Bodies, message_count: Size) -> Broadcasts? {
-  proved require all.count() <= 1 << 56
   claim if result is some(found) { found.bodies.originals.count() <= all.count() }
   claim never panics except [add_count]
   claim terminates
@@ -36,7 +35,6 @@ pub fn find(all: Bodies, message_count: Size) -> Broadcasts? {
 
 // Keeps one body of each broadcast, which stands for the rest.
 fn thin(all: Bodies, take census: Census, common_count: F64) -> Broadcasts {
-  proved require all.count() <= 1 << 56
   claim result.bodies.originals.count() <= all.count()
 
   // What repeats by chance was broadcast too, so it's thinned to keep its share of the kind. So are
@@ -85,7 +83,7 @@ fn Audience.of(census: Census) -> Audience {
 }
 
 fn Audience.evened_out(self, copies: Size) -> Size {
-  (@mean + @trust * (F64(copies) - @mean)).round().to_int_clamped(0, 1 << 56)
+  (@mean + @trust * (F64(copies) - @mean)).round().to_int_clamped(0, Size.largest())
 }
 
 // The bytes that a copy shares with its original. A sequence number may be at either end.
@@ -173,7 +171,7 @@ fn Census.mean_broadcast_count(self) -> Size {
   claim result > 0
 
   broadcasts = @scale * F64(@groups.count((_, group) => group.cause == :broadcast))
-  (1.0 + @copy_count() / broadcasts).round().to_int_clamped(1, 1 << 56)
+  (1.0 + @copy_count() / broadcasts).round().to_int_clamped(1, Size.largest())
 }
 
 fn Census.median_copies(self) -> Size {

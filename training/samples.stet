@@ -69,7 +69,6 @@ pub type Sifted { pub readonly all: read Samples, kinds: List<Lesson> } where ki
 
 // `broadcasts` is none unless the kind has copies. Only strays have bytes from `reach` on.
 type Lesson { broadcasts: Broadcasts?, reach: Size }
-  claim if @broadcasts is some(found) { found.bodies.originals.count() <= 1 << 56 }
 
 pub fn Samples.sift(self) -> Sifted {
   claim result.all.kind_offset == @kind_offset
@@ -89,8 +88,6 @@ fn Samples.lesson(self, kind: u8) -> Lesson {
 }
 
 fn Sifted.originals(self, kind: u8) -> read Bodies {
-  claim result.count() <= 1 << 56
-
   if @kinds[kind].broadcasts is some(found) { found.bodies.originals } else { @all.kinds[kind] }
 }
 

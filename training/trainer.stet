@@ -69,7 +69,7 @@ pub fn Trainer.train(self, budget: Int = default_budget) -> Model fails BudgetTo
   if budget < minimum { fail BudgetTooSmall { minimum } }
 
   // No model comes near the largest size, so a budget beyond that gives the same one.
-  usable: Size = min(budget, 1 << 56)
+  usable: Size = min(budget, Size.largest())
 
   // A budget that's too small for the sizes has only one table, so starts couldn't help.
   uses_starts = @samples.has_starts() and usable >= @smallest_size(uses_starts: true)

@@ -4,7 +4,7 @@ part of histogram
 
 // The proofs know nothing about logarithms, except that a count of 0 adds nothing.
 spec fn log_units(count: Int) -> Int {
-  if 0 < count <= 1 << 56 { rounded_units(count) else 0 } else { 0 }
+  if 0 < count <= Size.largest() { rounded_units(count) else 0 } else { 0 }
 }
 
 spec data Sums { total: Int, largest: Int, log_sum: Int }
