@@ -4,7 +4,7 @@
 // samples, and its noise would be counted with the bytes of real packets.
 
 import ./bodies { Bodies }
-import ./copies { key_of }
+import ./body_keys { key_of }
 import ./counting { add_count }
 
 // A kind's strays are at most 1 in so many samples, with at most so many different bodies.
