@@ -16,7 +16,11 @@ pub type Block { bytes: List<u8> = [], starts: List<u16> = [], shortest: Size = 
   claim every start in @starts { start < @bytes.size and start + @shortest <= @bytes.size }
   claim every number in 1..@starts.size { @starts[number - 1] < @starts[number] }
 
-pub type Bodies { kind: u8, pub readonly blocks: List<Block> = [], empty_count: Size = 0 }
+pub type Bodies {
+  pub readonly kind: u8,
+  pub readonly blocks: List<Block> = [],
+  empty_count: Size = 0,
+}
   // Empty bodies take no memory, so nothing else says that their number fits in a Size.
   claim @count() <= Size.largest()
 
@@ -62,46 +66,6 @@ pub fn Bodies.size(self) -> Size {
   claim result == @count()
 
   @empty_count + @blocks.sum(block => block.starts.size)
-}
-
-// One of the originals, and how many samples it stands for besides itself.
-data Copied { body: [u8], copies: Size where it > 0 }
-
-pub type Thinned { pub readonly originals: Bodies, copied: List<Copied> }
-
-// `copies_of` returns none for a body that's left out. No empty body is kept.
-pub fn Bodies.thin(self, copies_of: fn([u8]) -> Size?) -> Thinned {
-  claim result.originals.count() <= @count()
-
-  var kept = Bodies.new(@kind), copied = List<Copied>()
-  for done, block in @blocks {
-    spec passed = @blocks[..done].sum(earlier => earlier.starts.size)
-
-    invariant kept.count() <= passed
-
-    for number in 0..block.size() {
-      invariant kept.count() <= passed + number
-
-      body = block.body(number)
-      copies = copies_of(body) else continue
-      kept.add(body)
-      if copies > 0 { copied.push(Copied { body, copies }) }
-    }
-  }
-
-  Thinned { originals: kept, copied }
-}
-
-// Counts the copies' bytes from `first` up to `reach`, as if each were just like its original.
-pub fn Thinned.tally_copies(self, first: Size, reach: Size, edit tally: Tally) {
-  claim never panics except [add_count]
-
-  for entry in @copied {
-    for position in first..min(reach, entry.body.size) {
-      previous = if position == 0 { @originals.kind } else { entry.body[position - 1] }
-      tally.add(Pair { previous, byte: entry.body[position] }, entry.copies)
-    }
-  }
 }
 
 // How many bodies have a byte at each position, up to a limit.

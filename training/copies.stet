@@ -1,13 +1,16 @@
-// Sets apart the samples that are only copies of another, as a broadcast is once for every client.
+// Deals with the samples that are only copies of another, as a broadcast is once for every client.
 //
 // A copy makes noise look predictable, since each of its bytes follows the same byte again. The
 // trainer would then cluster thousands of contexts that are of no use to a new packet. But every
 // copy is sent, so each still counts toward how much its bytes matter.
+//
+// Every number of bodies or clients here includes the original, unless it's a number of copies.
 
-import ./bodies { Bodies, Thinned }
+import ./bodies { Bodies }
 import ./body_keys { key_of }
-import ./census { Census }
+import ./census { Census, Group }
 import ./counting { add_count }
+import ./pairs { Pair, Tally }
 
 // A kind is first judged by so many of its groups, which is quick.
 const judged_groups = 1024
@@ -15,13 +18,21 @@ const judged_groups = 1024
 // Fewer copies than this share of a kind don't mislead the trainer.
 const least_share = 1.0 / 16.0
 
-// A kind that has copies, and how many clients its broadcasts usually go to.
-pub data Broadcasts { bodies: Thinned, usual_clients: Int where it > 0 }
+pub type Clients = Size where it > 0
+
+// A kind without its copies. `weighted` has those of the originals that count for more than one.
+pub type Thinned {
+  pub readonly originals: Bodies,
+  weighted: List<Weighted>,
+  pub readonly median_clients: Clients,
+}
+
+data Weighted { body: [u8], weight: Size where it > 1 }
 
 // Sets a kind's copies apart, or returns none if it has too few of those to matter.
 // `message_count` covers every kind.
-pub fn find(all: Bodies, message_count: Size) -> Broadcasts? {
-  claim if result is some(found) { found.bodies.originals.count() <= all.count() }
+pub fn find(all: Bodies, message_count: Size) -> Thinned? {
+  claim if result is some(found) { found.originals.count() <= all.count() }
   claim never panics except [add_count]
   claim terminates
 
@@ -30,77 +41,127 @@ pub fn find(all: Bodies, message_count: Size) -> Broadcasts? {
   common_count = (F64(all.size()) + F64(message_count) / 16.0).sqrt()
   judged = Census.of(all, judged_groups, common_count)
   if judged.copy_count() <= least_share * F64(all.size()) { return none }
-  thin(all, Census.of(all, all.size(), common_count), common_count)
+
+  whole = Census.of(all, all.size(), common_count)
+  thin(all, whole, Thinning.of(whole, common_count))
 }
 
-// Keeps one body of each broadcast, which stands for the rest.
-fn thin(all: Bodies, census: Census, common_count: F64) -> Broadcasts {
-  claim result.bodies.originals.count() <= all.count()
+// Empty bodies aren't kept, since they have no bytes to learn.
+fn thin(all: Bodies, whole: Census, thinning: Thinning) -> Thinned {
+  claim result.originals.count() <= all.count()
 
-  // What repeats by chance was broadcast too, so it's thinned to keep its share of the kind. So are
-  // common packets if they don't stand out, as in a list of phrases that get steadily rarer, or if
-  // every client could have had them equally often.
-  clients = mean_broadcast_count(census)
-  common_stand_out = census.groups.all(
+  var originals = Bodies.new(all.kind), weighted = List<Weighted>()
+  var turns = List.filled(whole.groups.size, u64(0))
+  for done, block in all.blocks {
+    spec passed = all.blocks[..done].sum(earlier => earlier.size())
+
+    invariant originals.count() <= passed
+
+    for number in 0..block.size() {
+      invariant originals.count() <= passed + number
+
+      body = block.body(number)
+      key = key_of(body)
+      if whole.groups.position(key) is some(place) {
+        group = whole.groups.value_at(place)
+        turns[place] +%= 1
+        if not is_kept(key, turns[place], thinning.step(group)) { continue }
+
+        weight = thinning.weight(group)
+        if weight > 1 { weighted.push(Weighted { body, weight }) }
+      }
+
+      originals.add(body)
+    }
+  }
+
+  Thinned { originals, weighted, median_clients: thinning.audience.median }
+}
+
+// Keeps one of every `step` of a group's bodies. The key decides which, since always keeping the
+// first would teach only some of the sequence numbers.
+inline fn is_kept(key: u64, turn: u64, step: Clients) -> Bool { (key +% turn) % u64(step) == 0 }
+
+// Counts the copies' bytes from `first` up to `end`, as if each were just like its original.
+pub fn Thinned.tally_copies(self, first: Size, end: Size, edit tally: Tally) {
+  claim never panics except [add_count]
+
+  for entry in @weighted {
+    for position in first..min(end, entry.body.size) {
+      previous = if position == 0 { @originals.kind } else { entry.body[position - 1] }
+      tally.add(Pair { previous, byte: entry.body[position] }, entry.weight - 1)
+    }
+  }
+}
+
+// Says how many of a group's bodies are kept, and what each of those counts for. Common packets
+// don't stand out from the broadcasts in, say, a list of phrases that get steadily rarer.
+data Thinning { audience: Audience, common_stand_out: Bool }
+
+fn Thinning.of(whole: Census, common_count: F64) -> Thinning {
+  common_stand_out = whole.groups.all(
     (_, group) => group.cause != :broadcast or F64(group.count) < common_count / 2.0
   )
 
-  audience = Audience.of(census)
-  usual_clients = 1 + median_copies(census)
-  var turns = List.filled(census.groups.size, u64(0))
-  bodies = all.thin(body => {
-    key = key_of(body)
-    place = census.groups.position(key) else return 0  // It isn't known to be a copy.
-    group = census.groups.value_at(place)
-    step = match group.cause {
-      :broadcast => group.count
-      :common if not common_stand_out => clients
-      :common => if group.count % usual_clients == 0 { usual_clients } else { 1 }
-      :chance => clients
-    }
-
-    // Always keeping the first copy would teach only some of the sequence numbers.
-    turns[place] +%= 1
-    if (key +% turns[place]) % u64(step) != 0 { return none }
-    if group.copies() > 0 { audience.evened_out(group.copies()) } else { step - 1 }
-  })
-
-  Broadcasts { bodies, usual_clients }
+  Thinning { audience: Audience.of(whole), common_stand_out }
 }
 
-// Among a few broadcasts, the noise in those that had the most clients would pass for common bytes.
-// So each one's number of copies is drawn toward the `mean` of those that have any. `trust` is how
-// much of its difference from that is kept.
-data Audience { mean: F64, trust: F64 }
+// One body is kept in every so many, which leaves just one of a broadcast. What repeats by chance
+// was broadcast too, so it's thinned to keep its share of the kind. So are common packets if they
+// don't stand out, or if every client could have had them equally often.
+fn Thinning.step(self, group: Group) -> Clients {
+  match group.cause {
+    :broadcast => group.count
+    :chance => @audience.mean
+    :common if not @common_stand_out => @audience.mean
+    :common => if group.count % @audience.median == 0 { @audience.median } else { 1 }
+  }
+}
+
+// How many samples a body that's kept counts for.
+fn Thinning.weight(self, group: Group) -> Clients {
+  if group.copies() > 0 { @audience.evened_out(group) } else { @step(group) }
+}
+
+// How many clients a kind's broadcasts go to. That can vary, and each use needs its own measure.
+// A packet that's seen once, and isn't ordinary, counts as a broadcast to one client.
+data Audience {
+  // Thinning shrinks the broadcasts by this much in all, so others keep their share if they do too.
+  mean: Clients,
+
+  // Some broadcast had just this many, as none need have had the mean. So it's the one to divide a
+  // count by, to see if every client could have had an equal part.
+  median: Clients,
+
+  // This leaves out the broadcasts with no copies, since those aren't evened out toward it.
+  mean_copies: F64,
+
+  // How much of its difference from `mean_copies` a broadcast keeps.
+  trust: F64,
+}
 
 // With so many groups in its kind, a broadcast's own count matters as much as the mean.
 const trusted_groups = 512
 
-fn Audience.of(census: Census) -> Audience {
-  copied = census.groups.count((_, group) => group.copies() > 0)
+fn Audience.of(whole: Census) -> Audience {
+  var counts = List<Clients>()
+  for _, group in whole.groups {
+    if group.cause == :broadcast { counts.push(group.count) }
+  }
+
+  counts.sort()
+  copy_count = whole.copy_count()
   Audience {
-    mean: census.copy_count() / F64(copied),
-    trust: F64(census.groups.size) / F64(census.groups.size + trusted_groups),
+    mean: (1.0 + copy_count / F64(counts.size)).round().to_int_clamped(1, Size.largest()),
+    median: counts.get(counts.size / 2) else 1,
+    mean_copies: copy_count / F64(counts.count(count => count > 1)),
+    trust: F64(whole.groups.size) / F64(whole.groups.size + trusted_groups),
   }
 }
 
-fn Audience.evened_out(self, copies: Size) -> Size {
-  (@mean + @trust * (F64(copies) - @mean)).round().to_int_clamped(0, Size.largest())
-}
-
-fn mean_broadcast_count(census: Census) -> Size {
-  claim result > 0
-
-  broadcasts = F64(census.groups.count((_, group) => group.cause == :broadcast))
-  (1.0 + census.copy_count() / broadcasts).round().to_int_clamped(1, Size.largest())
-}
-
-fn median_copies(census: Census) -> Size {
-  var repeats = List<Size>()
-  for _, group in census.groups {
-    if group.cause == :broadcast { repeats.push(group.copies()) }
-  }
-
-  repeats.sort()
-  repeats.get(repeats.size / 2) else 0
+// Among a few broadcasts, the noise in those that had the most clients would pass for common bytes.
+// So each one's number of copies is drawn toward the mean.
+fn Audience.evened_out(self, broadcast: Group) -> Clients {
+  copies = @mean_copies + @trust * (F64(broadcast.copies()) - @mean_copies)
+  (1.0 + copies.round()).to_int_clamped(1, Size.largest())
 }

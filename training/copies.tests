@@ -12,7 +12,7 @@ fn noise(seed: Int, count: Size, size: Size = 20) -> List<List<u8>> {
 fn sifted(packets: [List<u8>], other_kinds: Size = 0) -> List<List<u8>>? {
   var all = Bodies.new(1)
   for body in packets { all.add(body) }
-  kept = (try find(all, packets.size + other_kinds)).bodies.originals
+  kept = (try find(all, packets.size + other_kinds)).originals
   kept.blocks.flat_map(block => List.filled_by(block.size(), number => copy block.body(number)))
 }
 

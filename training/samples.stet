@@ -5,7 +5,7 @@ import parallel
 import ../coding/context_map { Row, UsualSizes, max_slots, usual_sizes_size }
 import ../coding/starts { are_valid, message_at }
 import ./bodies { Bodies }
-import ./copies { Broadcasts }
+import ./copies { Thinned }
 import ./counting { add_count }
 import ./pairs { Pair, PairCount, Tally }
 import ./strays
@@ -67,8 +67,8 @@ pub fn Samples.fewest_slots(self, uses_starts: Bool = false) -> Size {
 // The samples, and what's to be learned from each kind of them.
 pub type Sifted { pub readonly all: read Samples, kinds: List<Lesson> } where kinds.size == 256
 
-// `broadcasts` is none unless the kind has copies. Only strays have bytes from `reach` on.
-type Lesson { broadcasts: Broadcasts?, reach: Size }
+// `thinned` is none unless the kind has copies. Only strays have bytes from `reach` on.
+type Lesson { thinned: Thinned?, reach: Size }
 
 pub fn Samples.sift(self) -> Sifted {
   claim result.all.kind_offset == @kind_offset
@@ -82,13 +82,13 @@ fn Samples.lesson(self, kind: u8) -> Lesson {
 
   message_count = @header[@kind_offset].size
   Lesson {
-    broadcasts: copies.find(@kinds[kind], message_count),
+    thinned: copies.find(@kinds[kind], message_count),
     reach: strays.reach(@kinds[kind], sample_count: message_count - @start_count),
   }
 }
 
 fn Sifted.originals(self, kind: u8) -> read Bodies {
-  if @kinds[kind].broadcasts is some(found) { found.bodies.originals } else { @all.kinds[kind] }
+  if @kinds[kind].thinned is some(found) { found.originals } else { @all.kinds[kind] }
 }
 
 // The bytes that a slot codes. A row's last slot has all the columns that are left.
@@ -184,7 +184,7 @@ pub fn Sifted.count(self, layout: Layout, slot: Size, edit tally: Tally) -> Slot
 fn Sifted.allow_for_clients(self, take counts: List<PairCount>) -> SlotCounts {
   var clients = 1
   for lesson in @kinds {
-    usual = lesson.broadcasts?.usual_clients else 1
+    usual = lesson.thinned?.median_clients else 1
     if usual > clients and 3 * counts.count(entry => entry.count % usual == 0) > 2 * counts.size {
       clients = usual
     }
@@ -206,10 +206,10 @@ fn Sifted.allow_for_clients(self, take counts: List<PairCount>) -> SlotCounts {
 
 fn Sifted.tally_copies(self, layout: Layout, slot: Size, edit tally: Tally) {
   for kind, row in layout.rows {
-    if row.first <= slot <= row.last and @kinds[kind].broadcasts is some(found) {
+    if row.first <= slot <= row.last and @kinds[kind].thinned is some(found) {
       position = slot - row.first
       reach = if slot == row.last { @kinds[kind].reach } else { position + 1 }
-      found.bodies.tally_copies(position, reach, edit tally)
+      found.tally_copies(position, reach, edit tally)
     }
   }
 }

@@ -11,7 +11,7 @@ fn samples_of(kind_offset: u8, packets: [List<u8>]) -> Samples {
 
 // Has every byte be learned from.
 fn Samples.unsifted(self) -> Sifted {
-  Sifted { all: self, kinds: List.filled(256, Lesson { broadcasts: none, reach: Size.largest() }) }
+  Sifted { all: self, kinds: List.filled(256, Lesson { thinned: none, reach: Size.largest() }) }
 }
 
 test "with room, every position of every kind has its own slot" {
