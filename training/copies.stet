@@ -2,15 +2,22 @@
 //
 // A copy makes noise look predictable, since each of its bytes follows the same byte again. The
 // trainer would then cluster thousands of contexts that are of no use to a new packet. But every
-// copy is sent, so each still counts toward how much its bytes matter.
+// copy is sent, so each still counts toward how much its bytes matter. There are three steps:
+//
+//   1. `find` takes a census of a kind. If that shows enough copies, it thins the kind to its
+//      originals, and gives each a weight.
+//   2. `SlotCounts.of` keeps a slot's originals apart from their copies, so that fields.stet can
+//      judge what's predictable by the originals alone.
+//   3. `SlotCounts.weight` and `SlotCounts.sent` bring the copies back, to share out the contexts
+//      and to make the tables.
 //
 // Every number of bodies or clients here includes the original, unless it's a number of copies.
 
 import ./bodies { Bodies }
 import ./body_keys { key_of }
 import ./census { Census, Group }
-import ./counting { add_count }
-import ./pairs { Pair, Tally }
+import ./counting { add_count, total_count }
+import ./pairs { Pair, PairCount, Tally }
 
 // A kind is first judged by so many of its groups, which is quick.
 const judged_groups = 1024
@@ -164,4 +171,84 @@ fn Audience.of(whole: Census) -> Audience {
 fn Audience.evened_out(self, broadcast: Group) -> Clients {
   copies = @mean_copies + @trust * (F64(broadcast.copies()) - @mean_copies)
   (1.0 + copies.round()).to_int_clamped(1, Size.largest())
+}
+
+// A slot's bytes. The originals show what can be predicted, and with the copies they're what's
+// sent.
+pub data SlotCounts { originals: List<PairCount>, copies: List<PairCount> = [] }
+
+// `found` has the copies that thinning set apart from `kept`. There are none for headers, or for
+// short or ordinary bodies, but those may be broadcast like the rest. So such a slot is split by
+// the number of clients that it seems to have had.
+pub fn SlotCounts.of(
+  take kept: List<PairCount>,
+  take found: List<PairCount>,
+  known_clients: [Clients],
+) -> SlotCounts {
+  if not found.is_empty() { return SlotCounts { originals: kept, copies: found } }
+  split_by_clients(kept, seeming_clients(kept, known_clients))
+}
+
+// The largest of the known numbers that over two thirds of the counts are multiples of.
+fn seeming_clients(counts: [PairCount], known_clients: [Clients]) -> Clients {
+  var largest: Clients = 1
+  for known in known_clients {
+    if known > largest and 3 * counts.count(entry => entry.count % known == 0) > 2 * counts.size {
+      largest = known
+    }
+  }
+
+  largest
+}
+
+// Takes one client's share of each count to be the originals.
+fn split_by_clients(take counts: List<PairCount>, clients: Clients) -> SlotCounts {
+  var slot = SlotCounts { originals: counts }
+  if clients == 1 { return slot }
+  for edit entry in slot.originals {
+    share = entry.count.ceil_div(clients)
+    if share < entry.count {
+      slot.copies.push(PairCount { ..entry, count: entry.count - share })
+    }
+
+    entry.count = share
+  }
+
+  slot
+}
+
+// How many bytes were sent for each original one.
+pub fn SlotCounts.weight(self) -> F64 {
+  if @copies.is_empty() { return 1.0 }
+  1.0 + byte_total(@copies) / byte_total(@originals)
+}
+
+fn byte_total(counts: [PairCount]) -> F64 { F64(total_count(pairs.byte_counts(counts))) }
+
+// The counts of all that was sent. A pair may be listed twice.
+pub fn SlotCounts.sent(take self, edit tally: Tally) -> List<PairCount> {
+  // Some pairs have copies and others don't.
+  if 0 < @copies.size < @originals.size { @spread_lone_copies(edit tally) }
+  @originals + @copies
+}
+
+// Fixed commands may need hundreds of contexts, and then a broadcast of their kind leaves a few
+// bytes of noise in each. With their copies, those would look common and take the commands' tables.
+// So if only one original has a pair, its copies are dealt out among the contexts of all such
+// pairs.
+fn SlotCounts.spread_lone_copies(edit self, edit tally: Tally) {
+  repeated = Set.of(@originals.filter(entry => entry.count > 1).map(entry => entry.pair))
+  var lone = List<PairCount>(), turn: Size = 0
+  for entry in @copies {
+    if repeated.has(entry.pair) { tally.add(entry.pair, entry.count) } else { lone.push(entry) }
+  }
+
+  for entry in lone {
+    for _ in 0..entry.count {
+      turn = (turn + 1) % lone.size
+      tally.add(Pair { ..entry.pair, previous: lone[turn].pair.previous })
+    }
+  }
+
+  tally.drain_into(edit @copies)
 }

@@ -7,9 +7,10 @@
 import parallel
 
 import ../coding/context_map { Field }
+import ./copies { SlotCounts }
 import ./counting { add_count, total_count }
 import ./pairs { Pair, PairCount, Tally }
-import ./samples { Layout, Sifted, SlotCounts }
+import ./samples { Layout, Sifted }
 
 // A field, and the bits that it's expected to save on as many bytes as the slot's originals have.
 data Offer { field: Field, saving: F64 }
@@ -76,7 +77,7 @@ fn examine(take slot: SlotCounts, edit tally: Tally) -> Findings {
   claim terminates
 
   offers = best_of_each_width(slot.originals, edit tally)
-  weight = weight_of(slot)
+  weight = slot.weight()
 
   // A higher price never chooses a wider field.
   widest = best_at_price(offers, lowest_price)
@@ -98,42 +99,11 @@ fn examine(take slot: SlotCounts, edit tally: Tally) -> Findings {
   Findings { offers, weight, counts: kept }
 }
 
-fn weight_of(slot: SlotCounts) -> F64 {
-  if slot.copies.is_empty() { return 1.0 }
-  1.0 + byte_total(slot.copies) / byte_total(slot.originals)
-}
-
-fn byte_total(counts: [PairCount]) -> F64 { F64(total_count(pairs.byte_counts(counts))) }
-
 // Adds the copies to the originals, keeping just a field of each preceding byte.
 fn sent_counts(take slot: SlotCounts, field: Field, edit tally: Tally) -> List<PairCount> {
   narrow(edit slot.originals, field, edit tally)
   narrow(edit slot.copies, field, edit tally)
-
-  // Some pairs have copies and others don't.
-  if 0 < slot.copies.size < slot.originals.size { spread_lone_copies(edit slot, edit tally) }
-  slot.originals + slot.copies
-}
-
-// Fixed commands may need hundreds of contexts, and then a broadcast of their kind leaves a few
-// bytes of noise in each. With their copies, those would look common and take the commands' tables.
-// So if only one original has a pair, its copies are dealt out among the contexts of all such
-// pairs.
-fn spread_lone_copies(edit slot: SlotCounts, edit tally: Tally) {
-  repeated = Set.of(slot.originals.filter(entry => entry.count > 1).map(entry => entry.pair))
-  var lone = List<PairCount>(), turn: Size = 0
-  for entry in slot.copies {
-    if repeated.has(entry.pair) { tally.add(entry.pair, entry.count) } else { lone.push(entry) }
-  }
-
-  for entry in lone {
-    for _ in 0..entry.count {
-      turn = (turn + 1) % lone.size
-      tally.add(Pair { ..entry.pair, previous: lone[turn].pair.previous })
-    }
-  }
-
-  tally.drain_into(edit slot.copies)
+  slot.sent(edit tally)
 }
 
 // How often each byte occurs in each of a slot's contexts, for a field that `choose` gave it.

@@ -5,9 +5,9 @@ import parallel
 import ../coding/context_map { Row, UsualSizes, max_slots, usual_sizes_size }
 import ../coding/starts { are_valid, message_at }
 import ./bodies { Bodies }
-import ./copies { Thinned }
+import ./copies { Clients, SlotCounts, Thinned }
 import ./counting { add_count }
-import ./pairs { Pair, PairCount, Tally }
+import ./pairs { Pair, Tally }
 import ./strays
 
 // `header` has the bytes at each position up to and including the kind. A bundle's later kinds are
@@ -87,6 +87,11 @@ fn Samples.lesson(self, kind: u8) -> Lesson {
   }
 }
 
+// The median number of clients of each kind that has copies.
+fn Sifted.known_clients(self) -> List<Clients> {
+  @kinds.filter_map(lesson => lesson.thinned?.median_clients)
+}
+
 fn Sifted.originals(self, kind: u8) -> read Bodies {
   if @kinds[kind].thinned is some(found) { found.originals } else { @all.kinds[kind] }
 }
@@ -142,10 +147,6 @@ pub fn Sifted.lay_out(self, slot_limit: Size, uses_starts: Bool = false) -> Layo
   Layout { kind_offset: @all.kind_offset, rows, slots, usual_sizes }
 }
 
-// A slot's bytes. The originals show what can be predicted, and with the copies they're what's
-// sent.
-pub data SlotCounts { originals: List<PairCount>, copies: List<PairCount> = [] }
-
 // Counts a slot's bytes, by kind, then by position and then by sample. The order of the counts
 // decides how sums of floats are rounded, so another order could give another model.
 pub fn Sifted.count(self, layout: Layout, slot: Size, edit tally: Tally) -> SlotCounts {
@@ -173,35 +174,7 @@ pub fn Sifted.count(self, layout: Layout, slot: Size, edit tally: Tally) -> Slot
 
   originals = tally.drain()
   @tally_copies(layout, slot, edit tally)
-  copied = tally.drain()
-  if copied.is_empty() { return @allow_for_clients(originals) }
-  SlotCounts { originals, copies: copied }
-}
-
-// Headers and short or ordinary bodies are never copies, but may be broadcast like the rest. If
-// over two thirds of a slot's counts are multiples of some kind's clients, it's taken to have had
-// as many.
-fn Sifted.allow_for_clients(self, take counts: List<PairCount>) -> SlotCounts {
-  var clients = 1
-  for lesson in @kinds {
-    usual = lesson.thinned?.median_clients else 1
-    if usual > clients and 3 * counts.count(entry => entry.count % usual == 0) > 2 * counts.size {
-      clients = usual
-    }
-  }
-
-  var slot = SlotCounts { originals: counts }
-  if clients == 1 { return slot }
-  for edit entry in slot.originals {
-    kept = entry.count.ceil_div(clients)
-    if kept < entry.count {
-      slot.copies.push(PairCount { ..entry, count: entry.count - kept })
-    }
-
-    entry.count = kept
-  }
-
-  slot
+  SlotCounts.of(originals, found: tally.drain(), known_clients: @known_clients())
 }
 
 fn Sifted.tally_copies(self, layout: Layout, slot: Size, edit tally: Tally) {

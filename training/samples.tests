@@ -2,6 +2,7 @@ import random
 import sim
 
 import ../tests/helpers { measured_size }
+import ./pairs { PairCount }
 
 fn samples_of(kind_offset: u8, packets: [List<u8>]) -> Samples {
   var samples = Samples.new(kind_offset)
