@@ -9,8 +9,10 @@ import parallel
 import ../coding/context_map { Field }
 import ./copies { SlotCounts }
 import ./counting { add_count, total_count }
+import ./layout { Layout }
 import ./pairs { Pair, PairCount, Tally }
-import ./samples { Layout, Sifted }
+import ./sifting { Sifted }
+import ./slot_bytes
 
 // A field, and the bits that it's expected to save on as many bytes as the slot's originals have.
 data Offer { field: Field, saving: F64 }
@@ -67,7 +69,7 @@ fn examine_batch(sifted: Sifted, layout: Layout, first: Size, size: Size) -> Lis
 
   var tally = Tally.new()
   List.filled_by(size, number => {
-    counts = sifted.count(layout, first + number, edit tally)
+    counts = slot_bytes.count(sifted, layout, first + number, edit tally)
     examine(counts, edit tally)
   })
 }

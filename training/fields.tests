@@ -1,5 +1,6 @@
 import random
 
+import ./layout { fewest_slots }
 import ./samples { Samples }
 
 const no_bits = Field { shift: 0, mask: 0 }
@@ -136,8 +137,8 @@ test "every byte that was sent counts toward its slot's tables, however many cli
   }
 
   for packet in packets { all.add(packet) }
-  sifted = all.sift()
-  layout = sifted.lay_out(all.fewest_slots() + extra_slots)
+  sifted = Sifted.of(all)
+  layout = Layout.of(sifted, fewest_slots(kind_offset: 0) + extra_slots)
   var expected = List<[Size; 256]>.filled(layout.slots.size, [0; 256])
   for packet in packets {
     row = layout.rows[packet[0]]

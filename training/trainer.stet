@@ -17,8 +17,10 @@ import ./counting { add_count }
 import ./fields { Survey }
 import ./histogram { Histogram, Summary }
 import ./huffman
+import ./layout { Layout, fewest_slots }
 import ./pool { Pool }
-import ./samples { Layout, Samples }
+import ./samples { Samples }
+import ./sifting { Sifted }
 
 // Half of a typical L1 data cache, which leaves room for the packets and the caller's own data.
 pub const default_budget = 16 * 1024
@@ -76,9 +78,9 @@ pub fn Trainer.train(self, budget: Int = default_budget) -> Model fails BudgetTo
 
   // More slots, with a context each, may take a quarter of the spare room.
   spare = usable - @smallest_size(uses_starts)
-  slot_limit = @samples.fewest_slots(uses_starts) + spare / 4 / (slot_size + 1)
-  sifted = @samples.sift()
-  layout = sifted.lay_out(min(slot_limit, max_slots), uses_starts)
+  slot_limit = fewest_slots(@samples.kind_offset, uses_starts) + spare / 4 / (slot_size + 1)
+  sifted = Sifted.of(@samples)
+  layout = Layout.of(sifted, min(slot_limit, max_slots), uses_starts)
   room = usable - layout.usual_sizes.size
   survey = Survey.of(sifted, layout)
 
@@ -113,7 +115,7 @@ pub fn Trainer.train_tagged(self, tag: Int, budget: Int = default_budget) -> Mod
 }
 
 fn Trainer.smallest_size(self, uses_starts: Bool) -> Int {
-  slots = @samples.fewest_slots(uses_starts)
+  slots = fewest_slots(@samples.kind_offset, uses_starts)
   memory_for(slots, slots, 1) + if uses_starts { usual_sizes_size } else { 0 }
 }
 
