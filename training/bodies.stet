@@ -136,8 +136,43 @@ pub fn Bodies.tally_sizes(self, usual_size: u8, edit tally: Tally) {
   }
 }
 
+// Counts the bytes from `first` up to `end`, a whole column at a time.
+pub fn Bodies.tally_columns(self, first: Size, end: Size, edit tally: Tally) {
+  claim never panics except [add_count]
+
+  if first >= end { return }
+  if end == first + 1 { return @tally_column(first, edit tally) }
+  if first == 0 { @tally_column(0, edit tally) }
+  var position = max(first, 1), longer = List<[u8]>()
+  for block in @blocks {
+    for number, start in block.starts {
+      body_end = block.end_of(number)
+      if start + position < body_end { longer.push(block.bytes[start..body_end]) }
+    }
+  }
+
+  while position < end and not longer.is_empty() {
+    invariant position >= 1 and every body in longer { position < body.size }
+    decreases end - position
+
+    var kept: Size = 0
+    for number in 0..longer.size {
+      invariant kept <= number
+        and every at, body in longer { position + Int(at < kept) < body.size }
+
+      body = longer[number]
+      tally.add(Pair { previous: body[position - 1], byte: body[position] })
+      longer[kept] = body
+      kept += Int(position + 1 < body.size)
+    }
+
+    longer.truncate(kept)
+    position += 1
+  }
+}
+
 // Counts the bytes at one position.
-pub fn Bodies.tally_column(self, position: Size, edit tally: Tally) {
+fn Bodies.tally_column(self, position: Size, edit tally: Tally) {
   claim never panics except [add_count]
 
   var found = List<Pair>()
@@ -174,40 +209,6 @@ fn Block.copy_column(self, position: Size, edit found: [Pair]) -> Size {
   })
 
   count
-}
-
-// Counts the bytes from `first` up to `reach`, a whole column at a time.
-pub fn Bodies.tally_columns(self, first: Size, reach: Size, edit tally: Tally) {
-  claim never panics except [add_count]
-
-  if first >= reach { return }
-  if first == 0 { @tally_column(0, edit tally) }
-  var position = max(first, 1), longer = List<[u8]>()
-  for block in @blocks {
-    for number, start in block.starts {
-      end = block.end_of(number)
-      if start + position < end { longer.push(block.bytes[start..end]) }
-    }
-  }
-
-  while position < reach and not longer.is_empty() {
-    invariant position >= 1 and every body in longer { position < body.size }
-    decreases reach - position
-
-    var kept: Size = 0
-    for number in 0..longer.size {
-      invariant kept <= number
-        and every at, body in longer { position + Int(at < kept) < body.size }
-
-      body = longer[number]
-      tally.add(Pair { previous: body[position - 1], byte: body[position] })
-      longer[kept] = body
-      kept += Int(position + 1 < body.size)
-    }
-
-    longer.truncate(kept)
-    position += 1
-  }
 }
 
 pub inline fn Block.size(self) -> Size { @starts.size }

@@ -3,13 +3,11 @@
 import ../coding/context_map { Row, UsualSizes, max_slots, usual_sizes_size }
 import ./sifting { Sifted }
 
-// The bytes that a slot codes. A row's last slot has all the columns that are left.
-pub type Extent =
-  | header(Size)
-  | kinds_without_rows
-  | column(u8, Size)
-  | columns_from(u8, Size)
-  | sizes
+// The bytes that a slot codes.
+pub type Extent = header(Size) | bodies(List<Span>) | sizes
+
+// The positions of a kind's bodies from `first` up to `end`.
+pub data Span { kind: u8, first: Size, end: Size }
 
 pub type Layout {
   pub readonly kind_offset: u8,
@@ -44,15 +42,18 @@ pub fn Layout.of(sifted: Sifted, slot_limit: Size, uses_starts: Bool = false) ->
 
   var slots = List.filled_by(sifted.all.header.size, position => Extent.header(position))
   var rows = [Row { first: u16(slots.size), last: u16(slots.size) }; 256]
-  slots.push(:kinds_without_rows)
   sizes = row_sizes(sifted, slot_limit - fewest_slots(sifted.all.kind_offset, uses_starts))
+  slots.push(:bodies(spans_without_rows(sifted, sizes)))
   for kind, row_size in sizes {
     invariant slots.size == fewest_slots(sifted.all.kind_offset) + sizes[..kind].sum()
 
     if row_size == 0 { continue }
     rows[kind] = Row { first: u16(slots.size), last: u16(slots.size + row_size - 1) }
-    for position in 0..row_size - 1 { slots.push(:column(u8(kind), position)) }
-    slots.push(:columns_from(u8(kind), row_size - 1))
+    for first in 0..row_size {
+      // A row's last slot has all the positions that are left.
+      end = if first == row_size - 1 { sifted.reach(u8(kind)) } else { first + 1 }
+      slots.push(:bodies([Span { kind: u8(kind), first, end }]))
+    }
   }
 
   if uses_starts { slots.push(:sizes) }
@@ -63,6 +64,17 @@ pub fn Layout.of(sifted: Sifted, slot_limit: Size, uses_starts: Bool = false) ->
   }
 
   Layout { kind_offset: sifted.all.kind_offset, rows, slots, usual_sizes }
+}
+
+// The kinds that have no row share one slot, for all of their positions.
+fn spans_without_rows(sifted: Sifted, sizes: [Size; 256]) -> List<Span> {
+  var spans = List<Span>()
+  for kind, row_size in sizes {
+    end = sifted.reach(u8(kind))
+    if row_size == 0 and end > 0 { spans.push(Span { kind: u8(kind), first: 0, end }) }
+  }
+
+  spans
 }
 
 // Shares out slots among the kinds, by how many samples reach each position. Early positions count

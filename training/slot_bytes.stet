@@ -2,7 +2,7 @@
 
 import ./copies { SlotCounts }
 import ./counting { add_count }
-import ./layout { Layout }
+import ./layout { Extent, Layout }
 import ./pairs { Tally }
 import ./sifting { Sifted }
 
@@ -13,39 +13,37 @@ pub fn count(sifted: Sifted, layout: Layout, slot: Size, edit tally: Tally) -> S
   claim never panics except [add_count]
   claim terminates
 
-  match layout.slots[slot] {
+  extent = layout.slots[slot]
+  tally_originals(sifted, layout, extent, edit tally)
+  originals = tally.drain()
+  tally_copies(sifted, extent, edit tally)
+  SlotCounts.of(originals, found: tally.drain(), known_clients: sifted.known_clients())
+}
+
+fn tally_originals(sifted: Sifted, layout: Layout, extent: Extent, edit tally: Tally) {
+  match extent {
     :header(position) => {
       for pair in sifted.all.header[position] { tally.add(pair) }
     }
-    :kinds_without_rows => {
-      for kind, row in layout.rows {
-        if row.first == slot { tally_columns_from(sifted, u8(kind), 0, edit tally) }
+    :bodies(spans) => {
+      for span in spans {
+        sifted.originals(span.kind).tally_columns(span.first, span.end, edit tally)
       }
     }
-    :column(kind, position) => sifted.originals(kind).tally_column(position, edit tally)
-    :columns_from(kind, position) => tally_columns_from(sifted, kind, position, edit tally)
     :sizes => {
       for kind, usual_size in layout.usual_sizes {
         sifted.all.kinds[kind].tally_sizes(usual_size, edit tally)
       }
     }
   }
-
-  originals = tally.drain()
-  tally_copies(sifted, layout, slot, edit tally)
-  SlotCounts.of(originals, found: tally.drain(), known_clients: sifted.known_clients())
 }
 
-fn tally_copies(sifted: Sifted, layout: Layout, slot: Size, edit tally: Tally) {
-  for kind, row in layout.rows {
-    if row.first <= slot <= row.last and sifted.thinned(u8(kind)) is some(found) {
-      position = slot - row.first
-      reach = if slot == row.last { sifted.reach(u8(kind)) } else { position + 1 }
-      found.tally_copies(position, reach, edit tally)
+// Only bodies are ever found to be copies.
+fn tally_copies(sifted: Sifted, extent: Extent, edit tally: Tally) {
+  :bodies(spans) = extent else return
+  for span in spans {
+    if sifted.thinned(span.kind) is some(found) {
+      found.tally_copies(span.first, span.end, edit tally)
     }
   }
-}
-
-fn tally_columns_from(sifted: Sifted, kind: u8, first: Size, edit tally: Tally) {
-  sifted.originals(kind).tally_columns(first, sifted.reach(kind), edit tally)
 }
