@@ -6,18 +6,17 @@
 
 import parallel
 
-import ../coding/code_table { CodeTable, table_size }
-import ../coding/context_map {
-  ContextMap, Field, Slot, max_contexts, max_slots, max_tables, slot_size, usual_sizes_size,
-}
+import ../coding/code_table { CodeTable }
+import ../coding/context_map { ContextMap, Field, Slot, max_contexts, max_slots, max_tables }
 import ../coding/model { Model, Tag, memory_for, with_tag }
 import ../coding/starts { InvalidStarts, are_valid, check_starts }
+import ./budgeting { Shares }
 import ./clustering { Clusters }
 import ./counting { add_count }
 import ./fields { Survey }
 import ./histogram { Histogram, Summary }
 import ./huffman
-import ./layout { Layout, fewest_slots }
+import ./layout { Layout }
 import ./pool { Pool }
 import ./samples { Samples }
 import ./sifting { Sifted }
@@ -67,29 +66,20 @@ pub fn Trainer.train(self, budget: Int = default_budget) -> Model fails BudgetTo
   claim fails == (budget < 2186 + 5 * @samples.kind_offset)
   claim if succeeds { result.memory_size() <= budget }
 
-  minimum = @smallest_size(uses_starts: false)
+  minimum = budgeting.minimum(@samples.kind_offset)
   if budget < minimum { fail BudgetTooSmall { minimum } }
 
-  // No model comes near the largest size, so a budget beyond that gives the same one.
-  usable: Size = min(budget, Size.largest())
-
-  // A budget that's too small for the sizes has only one table, so starts couldn't help.
-  uses_starts = @samples.has_starts() and usable >= @smallest_size(uses_starts: true)
-
-  // More slots, with a context each, may take a quarter of the spare room.
-  spare = usable - @smallest_size(uses_starts)
-  slot_limit = fewest_slots(@samples.kind_offset, uses_starts) + spare / 4 / (slot_size + 1)
+  shares = Shares.of(budget, @samples)
   sifted = Sifted.of(@samples)
-  layout = Layout.of(sifted, min(slot_limit, max_slots), uses_starts)
-  room = usable - layout.usual_sizes.size
+  layout = Layout.of(sifted, shares.slot_limit, shares.uses_starts)
   survey = Survey.of(sifted, layout)
 
   // The choice with the most contexts takes longer than all the rest. They run beside it, from the
   // smallest, so that the two largest don't need all their memory at once.
-  all = choices(survey, layout.slots.size, room, spare)
+  all = shares.choices(survey, layout.slots.size)
   (largest, smaller) = parallel.both_complete(
-    () => fit(layout, survey, all[0], room),
-    () => all[1..].reversed().map(chosen => fit(layout, survey, chosen, room)),
+    () => fit(layout, survey, all[0], shares),
+    () => all[1..].reversed().map(chosen => fit(layout, survey, chosen, shares)),
   )
 
   // Of two that are as good, this keeps the one with fewer contexts.
@@ -114,60 +104,17 @@ pub fn Trainer.train_tagged(self, tag: Int, budget: Int = default_budget) -> Mod
   with_tag(@train(budget), valid)
 }
 
-fn Trainer.smallest_size(self, uses_starts: Bool) -> Int {
-  slots = fewest_slots(@samples.kind_offset, uses_starts)
-  memory_for(slots, slots, 1) + if uses_starts { usual_sizes_size } else { 0 }
-}
-
-// More contexts may take up to half of the spare room, and the tables get what's left. Which is the
-// better use depends on the traffic, so this keeps halving the contexts while that could free a
-// table.
-fn choices(survey: Survey, slot_count: Size, budget: Size, spare: Size) -> List<List<Field>> {
-  proved require slot_count == survey.slot_count(), slot_count <= max_slots
-  proved require memory_for(slot_count, slot_count, 1) + spare / 2 <= budget
-  claim not result.is_empty()
-    and every chosen in result { is_affordable(chosen, slot_count, budget) }
-  claim never panics
-  claim terminates
-
-  var all = List<List<Field>>(), context_limit = min(slot_count + spare / 2, max_contexts)
-  most_tables = table_room(budget, slot_count, slot_count)
-  loop {
-    invariant slot_count <= context_limit <= min(slot_count + spare / 2, max_contexts)
-    decreases context_limit
-
-    chosen = survey.choose(context_limit)
-    context_count = chosen.sum(field => field.context_count())
-    all.push(chosen)
-    if table_room(budget, slot_count, context_count) == most_tables { return all }
-    context_limit = (slot_count + context_count) / 2
-  }
-}
-
-// Whether each slot has a field, and their contexts can be numbered and leave room for a table.
-spec fn is_affordable(chosen: [Field], slot_count: Size, budget: Size) -> Bool {
-  context_count = chosen.sum(field => field.context_count())
-  (chosen.size == slot_count and 0 <= context_count <= max_contexts)
-    and memory_for(slot_count, context_count, 1) <= budget
-}
-
-// How many tables fit beside so many slots and contexts.
-fn table_room(budget: Size, slots: Size, contexts: Size) -> Int {
-  min((budget - memory_for(slots, contexts, 0)) / table_size, max_tables)
-}
-
 // A model, and the bits that its codes spend on the samples.
 data Attempt { model: Model, sample_bits: i128 }
 
-// Clusters the contexts that the chosen fields give, until their tables fit in the budget. Any
-// usual sizes have been taken out of that already.
-fn fit(layout: Layout, survey: Survey, chosen: [Field], budget: Size) -> Attempt {
+// Clusters the contexts that the chosen fields give, until their tables fit.
+fn fit(layout: Layout, survey: Survey, chosen: [Field], shares: Shares) -> Attempt {
   proved require survey.slot_count() == layout.slots.size, layout.slots.size <= max_slots
-  proved require is_affordable(chosen, layout.slots.size, budget)
-  claim result.model.memory_size() <= budget + layout.usual_sizes.size
+  proved require shares.affords(chosen, layout.slots.size)
+  claim result.model.memory_size() <= shares.room + layout.usual_sizes.size
 
   Contexts { slots, sources, histograms } = gather(survey, chosen)
-  clusters = clustering.cluster(histograms, table_room(budget, slots.size, sources.size))
+  clusters = clustering.cluster(histograms, shares.table_limit(slots.size, sources.size))
   tables = parallel.map(clusters.histograms, merged => table_for(merged.counts))
   finish(layout, survey, slots, sources, clusters, tables)
 }
