@@ -4,7 +4,7 @@ import random
 
 import ./bench/server_traffic { Server }
 import ./demo/traffic
-import ./tests/helpers { decoded, encoded }
+import ./support/helpers { decoded, encoded }
 
 const smallest_budget = 2186
 

@@ -7,10 +7,10 @@ import parallel
 import random
 
 import ../bench/server_traffic { Server }
+import ../support/hard_cases
 import ../training/pool { Pool }
 import ../training/rough_log { log_error, log_scale, scaled_log }
 import ../training/shelf { section_count }
-import ./hard_cases
 
 fn main() {
   Console.print(

@@ -8,7 +8,7 @@ import random
 
 import ../bench/server_traffic { Server }
 import ../demo/traffic
-import ./captures {
+import ../support/packets as captures {
   all_over_again, each_in_a_row, input, mean_size, numbered, snapshots, stray, ticks, trainer_of,
   update, with_number,
 }

@@ -2,7 +2,8 @@ import random
 import sim
 
 import ../demo/traffic
-import ../tests/helpers { decoded, encoded, encoded_bundle, measured_size }
+import ../support/helpers { decoded, encoded, encoded_bundle }
+import ../support/memory { measured_size }
 import ../training/huffman
 import ../training/trainer { Trainer }
 import ./code_table { Length, Lengths }

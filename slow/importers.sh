@@ -6,11 +6,11 @@ set -eu
 # The README's examples.
 for number in 1 2 3; do
   awk -v wanted="$number" '/^```/ { inside = /stet/ && ++seen == wanted; next } inside' README.md |
-    checks/release_importer.sh
+    support/release_importer.sh
 done
 
 # One that relies on what the README says is proved about adding samples and training.
-checks/release_importer.sh <<'END'
+support/release_importer.sh <<'END'
 import net/packetcode { Model, Trainer }
 
 fn collect(edit trainer: Trainer, packet: [u8], starts: [Int]) {

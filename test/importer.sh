@@ -4,7 +4,7 @@
 # assume more, and has proofs/found/.
 set -eu
 
-checks/release_importer.sh <<'END'
+support/release_importer.sh <<'END'
 import net/packetcode { Model }
 
 fn relay(model: Model, datagram: [u8], edit packet: [u8; 1200], edit wire: [u8; 1201]) -> Size? {

@@ -1,7 +1,7 @@
 import packetcode { BudgetTooSmall, InvalidStarts, Model, Trainer }
 import random
 
-import ./helpers { decoded, encoded, encoded_bundle }
+import ../support/helpers { decoded, encoded, encoded_bundle }
 
 const a: List<u8> = [1, 10, 20, 30]
 const b: List<u8> = [2, 200, 201, 202, 203, 204, 205, 206]

@@ -1,11 +1,11 @@
 import packetcode { Trainer }
 import random { Rng }
 
-import ../checks/captures {
+import ../demo/traffic
+import ../support/packets as captures {
   all_over_again, each_in_a_row, mean_size, narrow_bytes, numbered, snapshots, stray, ticks,
   trainer_of, update, with_number,
 }
-import ../demo/traffic
 
 // Training's time grows with the square of the contexts, which a test can count exactly.
 test "snapshots that were each sent twice get no more contexts than they need" {

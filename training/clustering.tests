@@ -1,7 +1,7 @@
 import random
 
-import ../checks/hard_cases
-import ../tests/helpers { merged, random_counts }
+import ../support/hard_cases
+import ../support/histograms { merged, random_counts }
 
 fn pool_of(histograms: [Histogram]) -> Pool {
   var all = Pool.new()

@@ -1,7 +1,7 @@
 import random
 
-import ../checks/captures { all_over_again, each_in_a_row }
 import ../demo/traffic
+import ../support/packets as captures { all_over_again, each_in_a_row }
 
 fn noise(seed: Int, count: Size, size: Size = 20) -> List<List<u8>> {
   var rng = random.new(seed)

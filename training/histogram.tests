@@ -1,4 +1,4 @@
-import ../tests/helpers { merged }
+import ../support/histograms { merged }
 
 fn histogram_of(seen: [(u8, u16)]) -> Histogram {
   var counts: [Size; 256] = [0; 256]

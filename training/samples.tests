@@ -1,7 +1,7 @@
 import random
 import sim
 
-import ../tests/helpers { measured_size }
+import ../support/memory { measured_size }
 import ./layout { Layout, fewest_slots }
 import ./sifting { Sifted }
 

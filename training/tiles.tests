@@ -1,7 +1,7 @@
 import random
 
-import ../checks/hard_cases
-import ../tests/helpers { random_counts }
+import ../support/hard_cases
+import ../support/histograms { random_counts }
 
 test "the rough logarithm is as close as the tolerance assumes" {
   scale = each(F32(1.0 / 4096.0), 1.0, 262_144.0)
