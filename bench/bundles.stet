@@ -3,7 +3,8 @@
 
 import packetcode { Model, Trainer }
 
-import ./server_traffic { Bundle, Server, max_packet_size }
+import ../support/bundle { Bundle }
+import ./server_traffic { Server, max_packet_size }
 
 const sample_count = 1_000_000
 const pool_size = 200_000

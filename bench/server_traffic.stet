@@ -3,6 +3,8 @@
 
 import random { Rng }
 
+import ../support/bundle { Bundle }
+
 const kind_count = 50
 pub const max_packet_size = 1200
 
@@ -70,17 +72,10 @@ pub fn Server.next(edit self, edit packet: List<u8>) {
   }
 }
 
-pub data Bundle { packet: List<u8>, starts: List<Int> }
-
 pub fn Server.next_bundle(edit self) -> Bundle {
   var packet = List<u8>()
   @next(edit packet)
   Bundle { packet: copy packet[..], starts: @starts }
-}
-
-pub fn Bundle.messages(self) -> List<[u8]> {
-  ends = @starts + [@packet.size]
-  List.filled_by(ends.size, number => @packet[(ends.get(number - 1) else 0)..ends[number]])
 }
 
 fn Server.add_message(edit self, edit packet: List<u8>) {

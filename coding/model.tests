@@ -2,6 +2,7 @@ import random
 import sim
 
 import ../demo/traffic
+import ../support/bundle { Bundle }
 import ../support/helpers { decoded, encoded, encoded_bundle }
 import ../support/memory { measured_size }
 import ../training/huffman
@@ -369,11 +370,7 @@ test "a packet is only bundled if that's shorter" {
 
 // Returns whether the packet was bundled.
 fn expect_bundles_plainly(model: Model, header: [u8], messages: [List<u8>]) -> Bool {
-  var packet = concat([header, messages[0]]), starts = List<Int>()
-  for message in messages[1..] {
-    starts.push(packet.size)
-    packet.extend(message)
-  }
+  Bundle { packet, starts } = Bundle.of(messages, header)
 
   // A tag has no part in choosing the form.
   form = plain_bundled_form(model, header, messages)

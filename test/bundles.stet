@@ -4,7 +4,8 @@
 import packetcode { Model, Trainer }
 import random
 
-import ../bench/server_traffic { Bundle, Server }
+import ../bench/server_traffic { Server }
+import ../support/bundle { Bundle }
 
 // Returns the bundle's encoded size.
 fn round_trip(model: Model, bundle: Bundle) -> Size {

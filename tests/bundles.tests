@@ -1,28 +1,17 @@
 import packetcode { BudgetTooSmall, InvalidStarts, Model, Trainer }
 import random
 
+import ../support/bundle { Bundle }
 import ../support/helpers { decoded, encoded, encoded_bundle }
 
 const a: List<u8> = [1, 10, 20, 30]
 const b: List<u8> = [2, 200, 201, 202, 203, 204, 205, 206]
 const c: List<u8> = [3, 7]
 
-data Bundle { packet: List<u8>, starts: List<Int> }
-
-fn bundle_of(messages: [List<u8>], header: [u8] = []) -> Bundle {
-  var packet = concat([header, messages[0]]), starts = List<Int>()
-  for message in messages[1..] {
-    starts.push(packet.size)
-    packet.extend(message)
-  }
-
-  Bundle { packet, starts }
-}
-
 fn trainer_of_orders(header: [u8] = []) -> Trainer {
   var trainer = Trainer.new(u8(header.size))
   for order in [[a, b, c], [a, c, b], [b, a, c], [b, c, a], [c, a, b], [c, b, a]] {
-    Bundle { packet, starts } = bundle_of(order, header)
+    Bundle { packet, starts } = Bundle.of(order, header)
     for _ in 0..500 { trainer.add_bundle(packet, starts) }
   }
 
@@ -30,7 +19,7 @@ fn trainer_of_orders(header: [u8] = []) -> Trainer {
 }
 
 fn twenty_rounds(header: [u8] = []) -> Bundle {
-  bundle_of(List.filled_by(60, number => [a, b, c][number % 3]), header)
+  Bundle.of(List.filled_by(60, number => [a, b, c][number % 3]), header)
 }
 
 // Checks the rules that hold for every bundle, and returns its encoded size.
@@ -66,12 +55,12 @@ test "starts in the middle of messages cost nothing" {
 
 test "messages may be cut short, unknown, huge or random" {
   model = trainer_of_orders().train(32_768)
-  odd = bundle_of([a[..3], [99], b + List.filled(100_000, u8(0)), c])
+  odd = Bundle.of([a[..3], [99], b + List.filled(100_000, u8(0)), c])
   expect odd.starts == [3, 4, 100_012] and odd.packet.size == 100_014
   _ = sent_size(model, odd)
 
   var rng = random.new(1)
-  expect sent_size(model, bundle_of(List.filled_by(120, _ => rng.bytes(10)))) <= 1201
+  expect sent_size(model, Bundle.of(List.filled_by(120, _ => rng.bytes(10)))) <= 1201
 }
 
 test "a model that makes use of starts has a new format, and loads again" {
@@ -99,15 +88,15 @@ test "a kind that was only sampled alone does as well anywhere in a bundle" {
   model = trainer.train(32_768)
 
   // Each of the 41 messages takes a bit for each byte and for its size, and 2 more for its kind.
-  size = sent_size(model, bundle_of([a] + List.filled(40, alone)))
+  size = sent_size(model, Bundle.of([a] + List.filled(40, alone)))
   expect size <= (2 + 4 + 40 * 7 + 41 * 3).ceil_div(8)
-  expect sent_size(model, bundle_of(List.filled(40, alone) + [a])) == size
+  expect sent_size(model, Bundle.of(List.filled(40, alone) + [a])) == size
 }
 
 test "a kind's messages may differ in size" {
   var rng = random.new(1), trainer = Trainer.new()
   bundles = List.filled_by(600, _ => {
-    bundle_of(List.filled_by(4, _ => concat([[5], List.filled(rng.between(20, 27), u8(8))])))
+    Bundle.of(List.filled_by(4, _ => concat([[5], List.filled(rng.between(20, 27), u8(8))])))
   })
 
   for bundle in bundles[..500] { trainer.add_bundle(bundle.packet, bundle.starts) }

@@ -1,6 +1,7 @@
 import random
 import sim
 
+import ../support/bundle { Bundle }
 import ../support/memory { measured_size }
 import ./layout { Layout, fewest_slots }
 import ./sifting { Sifted }
@@ -15,34 +16,26 @@ pub type Offset = u8 where it <= 3
 
 type Short = List<u8> where it.size <= 20
 type Message = Short where not it.is_empty()
-type Bundle { header: [u8; 3], first: Message, later: List<Message> }
-
-fn add_whole(edit samples: Samples, bundle: Bundle) {
-  var packet = concat([bundle.header[..samples.kind_offset], bundle.first]), starts = List<Int>()
-  for message in bundle.later {
-    starts.push(packet.size)
-    packet.extend(message)
-  }
-
-  samples.add_bundle(packet, starts)
-}
+type Parts { header: [u8; 3], first: Message, later: List<Message> }
 
 test "a bundle's messages are kept as if each came alone after the header, which is kept once" (
-  bundles: List<Bundle>,
+  bundles: List<Parts>,
   kind_offset: Offset,
 ) {
   var whole = Samples.new(kind_offset), singly = Samples.new(kind_offset)
   var firsts = Samples.new(kind_offset)
-  for bundle in bundles {
-    add_whole(edit whole, bundle)
-    header = bundle.header[..kind_offset]
-    firsts.add(concat([header, bundle.first]))
-    for message in [bundle.first] + bundle.later { singly.add(concat([header, message])) }
+  for parts in bundles {
+    header = parts.header[..kind_offset]
+    messages: List<List<u8>> = [parts.first] + parts.later
+    Bundle { packet, starts } = Bundle.of(messages, header)
+    whole.add_bundle(packet, starts)
+    firsts.add(concat([header, parts.first]))
+    for message in messages { singly.add(concat([header, message])) }
   }
 
   expect whole.kinds == singly.kinds
   expect whole.header == firsts.header[..kind_offset] + [singly.header[kind_offset]]
-  expect whole.has_starts() == bundles.any(bundle => not bundle.later.is_empty())
+  expect whole.has_starts() == bundles.any(parts => not parts.later.is_empty())
 }
 
 test "a long sample takes little more than its own size, to keep or to lay out" {
