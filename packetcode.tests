@@ -2,7 +2,7 @@ import crc
 import parallel
 import random
 
-import ./bench/server_traffic { Server }
+import ./bench/server_traffic
 import ./demo/traffic
 import ./support/helpers { decoded, encoded }
 
@@ -137,12 +137,7 @@ test "threads that share a loaded model decode whichever packets arrive, in any 
 
 // The checksums come from the first version, whose models and packets have to go on working.
 test "a server's traffic gives the same model and the same encoded packets as ever" {
-  var server = Server.new(seed: 1), packet = List<u8>()
-  packets = List.filled_by(3000, _ => {
-    server.next(edit packet)
-    copy packet
-  })
-
+  packets = server_traffic.capture(seed: 1, count: 3000)
   codec = trained(packets[..2000], 8192)
   saved = codec.to_bytes()
   sent = packets[2000..].flat_map(unseen => encoded(codec, unseen))

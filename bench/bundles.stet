@@ -20,7 +20,7 @@ table Way        | title: Str {
 fn each_sent(way: Way, seed: Int, count: Size, visit: fn(Bundle)) {
   var server = Server.new(seed)
   for _ in 0..count {
-    bundle = server.next_bundle()
+    bundle = server.next()
     match way {
       :without_starts => visit(Bundle { ..bundle, starts: [] })
       :with_starts => visit(bundle)

@@ -13,12 +13,7 @@ const rounds = 100
 fn main() {
   exports = trained_models([16 * 1024, 32 * 1024])
 
-  var server = Server.new(seed: 2), packet = List<u8>()
-  pool = List.filled_by(pool_size, _ => {
-    server.next(edit packet)
-    copy packet
-  })
-
+  pool = server_traffic.capture(seed: 2, count: pool_size)
   for exported in exports {
     model = Model.from_bytes(exported)
     Console.print(
@@ -34,7 +29,11 @@ fn trained_models(budgets: [Size]) -> List<List<u8>> {
   // Samples are made in batches, so that only adding them is timed.
   var batch = List.filled(1000, List<u8>()), adding = 0s
   for _ in 0..sample_count / batch.size {
-    for edit packet in batch { server.next(edit packet) }
+    for edit packet in batch {
+      packet.clear()
+      packet.extend(server.next().packet)
+    }
+
     start = Clock.monotonic()
     for packet in batch { trainer.add(packet) }
     adding += Clock.monotonic() - start

@@ -21,7 +21,7 @@ pub type Server {
   layouts: List<List<Part>>,
   shares: List<F64>,
   rng: Rng,
-  pub readonly starts: List<Int> = [],  // Where the last packet's second and later messages begin.
+  latest: Bundle = Bundle { packet: [] },
 }
 
 // Every server has the same layouts, and the seed decides which packets it sends.
@@ -54,35 +54,41 @@ fn random_layout(edit rng: Rng) -> List<Part> {
   parts
 }
 
-// Replaces what's in `packet` with the next one.
-pub fn Server.next(edit self, edit packet: List<u8>) {
-  packet.clear()
-  @starts.clear()
+// Lends the next packet, with its starts. Its lists are used again for the one after.
+pub fn Server.next(edit self) -> edit Bundle {
+  @latest.packet.clear()
+  @latest.starts.clear()
   match @rng.below(2000) {
-    0 => packet.append(@rng.bytes(@rng.between(8, max_packet_size)))
+    0 => @latest.packet.append(@rng.bytes(@rng.between(8, max_packet_size)))
     1 => {
       size = @rng.between(200, max_packet_size)
-      while packet.size < size { @add_message(edit packet) }
-      packet.truncate(size)
+      while @latest.packet.size < size { @add_message() }
+      @latest.packet.truncate(size)
     }
     else => {
       messages = if @rng.chance(1.0 / 3.0) { @rng.between(2, 4) } else { 1 }
-      for _ in 0..messages { @add_message(edit packet) }
+      for _ in 0..messages { @add_message() }
     }
   }
+
+  @latest
 }
 
-pub fn Server.next_bundle(edit self) -> Bundle {
-  var packet = List<u8>()
-  @next(edit packet)
-  Bundle { packet: copy packet[..], starts: @starts }
+pub fn Server.bundles(edit self, count: Size) -> List<Bundle> {
+  List.filled_by(count, _ => copy @next())
 }
 
-fn Server.add_message(edit self, edit packet: List<u8>) {
+// A new server's first packets, without their starts.
+pub fn capture(seed: Int, count: Size) -> List<List<u8>> {
+  var server = Server.new(seed)
+  List.filled_by(count, _ => copy server.next().packet)
+}
+
+fn Server.add_message(edit self) {
   kind = @rng.weighted(@shares) else panic("the shares are positive")
-  if not packet.is_empty() { @starts.push(packet.size) }
-  packet.push(u8(kind + 1))
-  for part in @layouts[kind] { add_part(edit packet, part, edit @rng) }
+  if not @latest.packet.is_empty() { @latest.starts.push(@latest.packet.size) }
+  @latest.packet.push(u8(kind + 1))
+  for part in @layouts[kind] { add_part(edit @latest.packet, part, edit @rng) }
 }
 
 fn add_part(edit packet: List<u8>, part: Part, edit rng: Rng) {

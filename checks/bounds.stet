@@ -2,12 +2,12 @@
 // at a time. test/vectors.sh builds it for each kind of processor, and compares what it prints.
 
 import crc
-import packetcode { Trainer }
 import parallel
 import random
 
-import ../bench/server_traffic { Server }
+import ../bench/server_traffic
 import ../support/hard_cases
+import ../support/packets { trainer_of }
 import ../training/pool { Pool }
 import ../training/rough_log { log_error, log_scale, scaled_log }
 import ../training/shelf { section_count }
@@ -75,12 +75,7 @@ fn check_family(seed: Int) -> u64 {
 }
 
 fn model_checksums() -> List<u32> {
-  var server = Server.new(seed: 1), trainer = Trainer.new(), packet = List<u8>()
-  for _ in 0..20_000 {
-    server.next(edit packet)
-    trainer.add(packet)
-  }
-
+  trainer = trainer_of(server_traffic.capture(seed: 1, count: 20_000))
   [4, 16, 32].map(kibibytes => {
     saved = trainer.train(kibibytes * 1024).to_bytes()
     saved.load_le32(saved.size - 4)

@@ -49,14 +49,10 @@ fn broadcast_snapshots() {
   }
 }
 
-fn server_packets(seed: Int, count: Size) -> List<List<u8>> {
-  var server = Server.new(seed)
-  List.filled_by(count, _ => server.next_bundle().packet)
-}
-
 fn broadcast_server() {
   Console.print("20,000 of the server's packets, once, twice and 32 times each")
-  (once, unseen) = (server_packets(seed: 1, count: 20_000), server_packets(seed: 2, count: 5000))
+  once = server_traffic.capture(seed: 1, count: 20_000)
+  unseen = server_traffic.capture(seed: 2, count: 5000)
   for kibibytes in [16, 32, 48] {
     plain = mean_size(trained(trainer_of(once), kibibytes), unseen)
     for times in [2, 32] {
@@ -124,8 +120,7 @@ fn broadcast_demo() {
 fn server_messages(seed: Int, count: Size) -> List<List<u8>> {
   var server = Server.new(seed), messages = List<List<u8>>()
   while messages.size < count {
-    bundle = server.next_bundle()
-    for message in bundle.messages() { messages.push(message) }
+    for message in server.next().messages() { messages.push(message) }
   }
 
   messages.truncate(count)

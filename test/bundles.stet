@@ -22,12 +22,12 @@ fn round_trip(model: Model, bundle: Bundle) -> Size {
 fn compare_with_single_messages() {
   var server = Server.new(seed: 1), bundled = Trainer.new(), singly = Trainer.new()
   for _ in 0..100_000 {
-    bundle = server.next_bundle()
+    bundle = server.next()
     bundled.add_bundle(bundle.packet, bundle.starts)
     for message in bundle.messages() { singly.add(message) }
   }
 
-  unseen = List.filled_by(20_000, _ => server.next_bundle())
+  unseen = server.bundles(20_000)
   for budget in [16 * 1024, 32 * 1024] {
     (model, single_model) = (bundled.train(budget), singly.train(budget))
     var size = 0, single_size = 0
