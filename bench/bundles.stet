@@ -4,7 +4,8 @@
 import packetcode { Model, Trainer }
 
 import ../support/bundle { Bundle }
-import ./server_traffic { Server, max_packet_size }
+import ./measuring { measure }
+import ./server_traffic { Server }
 
 const sample_count = 1_000_000
 const pool_size = 200_000
@@ -47,41 +48,22 @@ fn main() {
       Console.print(
         "{way.title} at {kibibytes} KiB: {model.context_count()} contexts, {model.table_count()} tables, trained in {took} ms"
       )
-      measure(model, pool)
+      report(model, pool)
     }
   }
 }
 
 // The figures are for each of the server's packets, even if its messages were sent singly.
-fn measure(model: Model, pool: [Bundle]) {
-  var wire = [u8(0); max_packet_size + 1], received = [u8(0); max_packet_size]
-  var datagrams = List<List<u8>>()
-  for sent in pool {
-    datagram = copy wire[..model.encode_bundle(sent.packet, sent.starts, edit wire)]
-    if received[..model.decode(datagram, edit received)] != sent.packet {
-      panic("a packet changed")
-    }
+fn report(model: Model, pool: [Bundle]) {
+  found = measure(model, pool, rounds, (sent, edit wire) => {
+    model.encode_bundle(sent.packet, sent.starts, edit wire) catch e { panic("{e}") }
+  })
 
-    datagrams.push(datagram)
-  }
-
-  var encoded_size = 0, decoded_size = 0
-  start = Clock.monotonic()
-  for _ in 0..rounds {
-    for sent in pool {
-      encoded_size += model.encode_bundle(sent.packet, sent.starts, edit wire)
-    }
-  }
-
-  middle = Clock.monotonic()
-  for _ in 0..rounds {
-    for datagram in datagrams { decoded_size += model.decode(datagram, edit received) }
-  }
-
-  end = Clock.monotonic()
-  Console.print("  a mean packet of {mean(decoded_size)} bytes takes {mean(encoded_size)}")
   Console.print(
-    "  {mean(1000 * (middle - start).micros())} ns to encode and {mean(1000 * (end - middle).micros())} to decode"
+    "  a mean packet of {mean(found.decoded_size)} bytes takes {mean(found.encoded_size)}"
+  )
+  Console.print(
+    "  {mean(1000 * found.encoding.micros())} ns to encode and {mean(1000 * found.decoding.micros())} to decode"
   )
 }
 

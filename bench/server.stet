@@ -4,7 +4,9 @@
 import crc
 import packetcode { Model, Trainer }
 
-import ./server_traffic { Server, max_packet_size }
+import ../support/bundle { Bundle }
+import ./measuring { measure }
+import ./server_traffic { Server }
 
 const sample_count = 1_000_000
 const pool_size = 200_000
@@ -13,13 +15,13 @@ const rounds = 100
 fn main() {
   exports = trained_models([16 * 1024, 32 * 1024])
 
-  pool = server_traffic.capture(seed: 2, count: pool_size)
+  pool = server_traffic.capture(seed: 2, count: pool_size).map(packet => Bundle { packet })
   for exported in exports {
     model = Model.from_bytes(exported)
     Console.print(
       "{model.context_count()} contexts, {model.table_count()} tables, checksum {crc.crc32(0, exported[..exported.size - 4])}"
     )
-    measure(model, pool)
+    report(model, pool)
   }
 }
 
@@ -48,30 +50,13 @@ fn trained_models(budgets: [Size]) -> List<List<u8>> {
   })
 }
 
-fn measure(model: Model, pool: [List<u8>]) {
-  var wire = [u8(0); max_packet_size + 1], received = [u8(0); max_packet_size], checksum = u32(0)
-  datagrams = pool.map(packet => {
-    datagram = copy wire[..model.encode(packet, edit wire)]
-    if received[..model.decode(datagram, edit received)] != packet { panic("a packet changed") }
-    checksum = crc.crc32(checksum, datagram)
-    datagram
-  })
-
-  var encoded_size = 0, decoded_size = 0
-  start = Clock.monotonic()
-  for _ in 0..rounds {
-    for packet in pool { encoded_size += model.encode(packet, edit wire) }
-  }
-
-  middle = Clock.monotonic()
-  for _ in 0..rounds {
-    for datagram in datagrams { decoded_size += model.decode(datagram, edit received) }
-  }
-
-  end = Clock.monotonic()
-  Console.print("{decoded_size} bytes were sent as {encoded_size}, checksum {checksum}")
+fn report(model: Model, pool: [Bundle]) {
+  found = measure(model, pool, rounds, (sent, edit wire) => model.encode(sent.packet, edit wire))
+  Console.print(
+    "{found.decoded_size} bytes were sent as {found.encoded_size}, checksum {found.checksum}"
+  )
   Log.line(
-    "a packet takes {each_ns(middle - start)} ns to encode and {each_ns(end - middle)} to decode"
+    "a packet takes {each_ns(found.encoding)} ns to encode and {each_ns(found.decoding)} to decode"
   )
 }
 
