@@ -4,7 +4,7 @@ import random
 
 import ./bench/server_traffic
 import ./demo/traffic
-import ./support/helpers { decoded, encoded }
+import ./support/sending { decoded, encoded, round_trip }
 
 const smallest_budget = 2186
 
@@ -12,12 +12,6 @@ fn trained(samples: [List<u8>], budget: Size = 16_384, kind_offset: u8 = 0) -> M
   var learner = Trainer.new(kind_offset)
   for sample in samples { learner.add(sample) }
   learner.train(budget)
-}
-
-fn expect_round_trip(codec: Model, packet: [u8]) {
-  wire = encoded(codec, packet)
-  expect wire.size <= packet.size + 1
-  expect decoded(codec, wire, packet.size) == packet
 }
 
 type Offset = u8 where it <= 4
@@ -33,8 +27,8 @@ test "any samples give a model within the budget, which codes any packet" (
   budget = smallest_budget + 5 * Int(kind_offset) + spare
   codec = trained(samples + samples + samples, budget, kind_offset)
   expect codec.memory_size() <= budget
-  for packet in samples { expect_round_trip(codec, packet) }
-  expect_round_trip(codec, unseen)
+  for packet in samples { _ = round_trip(codec, packet) }
+  _ = round_trip(codec, unseen)
 }
 
 test "a budget that can't hold one table is refused" {
@@ -73,7 +67,7 @@ test "every unseen byte can be coded at every position" {
     for byte in 0..256 {
       var packet = copy sample
       packet[position] = u8(byte)
-      expect_round_trip(codec, packet)
+      _ = round_trip(codec, packet)
 
       // One surprise doesn't spoil the rest of a known kind of packet.
       if position > 0 { expect encoded(codec, packet).size <= 7 }
@@ -107,7 +101,7 @@ test "a huge budget gives no more tables than a byte can number" {
   samples = List.filled_by(150, kind => concat([[u8(kind), u8(kind), u8(255 - kind)]]))
   codec = trained(samples, Size.largest())
   expect codec.table_count() == 256
-  for packet in samples { expect_round_trip(codec, packet) }
+  for packet in samples { _ = round_trip(codec, packet) }
 }
 
 test "contexts give way to a table that saves more" {

@@ -8,10 +8,12 @@ import random
 
 import ../bench/server_traffic { Server }
 import ../demo/traffic
+import ../support/bundle { Bundle }
 import ../support/packets as captures {
-  all_over_again, each_in_a_row, input, mean_size, numbered, snapshots, stray, ticks, trainer_of,
-  update, with_number,
+  all_over_again, each_in_a_row, input, numbered, snapshots, stray, ticks, trainer_of, update,
+  with_number,
 }
+import ../support/sending { bundle_round_trip, mean_round_trip_size, round_trip }
 
 fn trained(trainer: Trainer, kibibytes: Size) -> Model {
   start = Clock.monotonic()
@@ -24,8 +26,11 @@ fn trained(trainer: Trainer, kibibytes: Size) -> Model {
   model
 }
 
-fn check_size(model: Model, packets: [List<u8>], limit: F64, starts: [Int] = []) {
-  size = mean_size(model, packets, starts)
+fn check_size(model: Model, packets: [List<u8>], limit: F64) {
+  check_mean(mean_round_trip_size(model, packets), limit)
+}
+
+fn check_mean(size: F64, limit: F64) {
   Console.print("    {size.to_fixed(2)} bytes, of at most {limit.to_fixed(2)}")
   if size > limit { panic("packets are too large") }
 }
@@ -54,7 +59,7 @@ fn broadcast_server() {
   once = server_traffic.capture(seed: 1, count: 20_000)
   unseen = server_traffic.capture(seed: 2, count: 5000)
   for kibibytes in [16, 32, 48] {
-    plain = mean_size(trained(trainer_of(once), kibibytes), unseen)
+    plain = mean_round_trip_size(trained(trainer_of(once), kibibytes), unseen)
     for times in [2, 32] {
       check_size(trained(trainer_of(each_in_a_row(once, times)), kibibytes), unseen, 1.01 * plain)
     }
@@ -87,27 +92,28 @@ fn numbered_updates() {
   check_size(model, shuffled_ticks(seed: 2, count: 1000), 9.90)
 }
 
-fn bundled_ticks(seed: Int, count: Size) -> List<List<u8>> {
+fn bundled_ticks(seed: Int, count: Size) -> List<Bundle> {
   var rng = random.new(seed)
   updates = List.filled_by(count, _ => update(edit rng))
-  each_in_a_row(updates, 32).map(message => input(edit rng) + message)
+  each_in_a_row(updates, 32).map(message => Bundle.of([input(edit rng), message]))
 }
 
 fn bundled_updates() {
   Console.print("3,000 ticks, with each copy of an update bundled after an input")
-  starts = [7]
   var trainer = Trainer.new()
-  for packet in bundled_ticks(seed: 1, count: 3000) { trainer.add_bundle(packet, starts) }
+  for sent in bundled_ticks(seed: 1, count: 3000) { trainer.add_bundle(sent.packet, sent.starts) }
   unseen = bundled_ticks(seed: 2, count: 1000)
-  check_size(trained(trainer, 4), unseen, 17.60, starts)
-  check_size(trained(trainer, 5), unseen, 16.20, starts)
+  for (kibibytes, limit) in [(4, 17.60), (5, 16.20)] {
+    model = trained(trainer, kibibytes)
+    check_mean(F64(unseen.sum(sent => bundle_round_trip(model, sent))) / F64(unseen.size), limit)
+  }
 }
 
 fn all_broadcast(title: Str, once: [List<u8>], unseen: [List<u8>], budgets: [Size]) {
   Console.print("{title}, once and 32 times each")
   (alone, copied) = (trainer_of(once), trainer_of(each_in_a_row(once, 32)))
   for kibibytes in budgets {
-    plain = mean_size(trained(alone, kibibytes), unseen)
+    plain = mean_round_trip_size(trained(alone, kibibytes), unseen)
     check_size(trained(copied, kibibytes), unseen, 1.01 * plain)
   }
 }
@@ -147,7 +153,7 @@ fn stray_in_demo() {
   usual = trainer_of(traffic.capture(seed: 1, count: 100_000))
   unseen = traffic.capture(seed: 2, count: 5000)
   for kibibytes in [16, 32] {
-    plain = mean_size(trained(usual, kibibytes), unseen)
+    plain = mean_round_trip_size(trained(usual, kibibytes), unseen)
     for kind in [u8(2), 200] {
       var trainer = copy usual
       trainer.add(stray(kind, 1200))
@@ -179,7 +185,7 @@ fn fixed_commands() {
 
   sent = all_over_again(commands, 1000)
   model = trained(trainer_of(sent), 32)
-  if commands.any(command => mean_size(model, [command]) > 3.0) { panic("a command is too large") }
+  if commands.any(command => round_trip(model, command) > 3) { panic("a command is too large") }
 
   broadcasts = each_in_a_row(snapshots(seed: 1, count: 3000), 32)
   shared = trained(trainer_of(sent + broadcasts), 32)

@@ -3,8 +3,8 @@ import sim
 
 import ../demo/traffic
 import ../support/bundle { Bundle }
-import ../support/helpers { decoded, encoded, encoded_bundle }
 import ../support/memory { measured_size }
+import ../support/sending { decoded, encoded, encoded_bundle }
 import ../training/huffman
 import ../training/trainer { Trainer }
 import ./code_table { Length, Lengths }

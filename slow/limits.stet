@@ -4,13 +4,7 @@
 import packetcode { Model, Trainer }
 import random
 
-fn check(model: Model, packet: [u8]) {
-  var wire = List.filled(packet.size + 1, u8(0)), received = List.filled(packet.size, u8(0))
-  wire_size = model.encode(packet, edit wire)
-  size = Model.from_bytes(model.to_bytes()).decode(wire[..wire_size], edit received)
-  if received[..size] != packet { panic("a packet changed on its way") }
-  if wire_size > packet.size / 4 { panic("the only sample compresses badly") }
-}
+import ../support/sending { round_trip_between }
 
 fn main() {
   // Each position wants a slot, and there are more than can be numbered.
@@ -22,5 +16,6 @@ fn main() {
     panic("a limit wasn't reached")
   }
 
-  check(model, packet)
+  wire_size = round_trip_between(model, Model.from_bytes(model.to_bytes()), packet)
+  if wire_size > packet.size / 4 { panic("the only sample compresses badly") }
 }

@@ -1,6 +1,6 @@
-// Makes up the odd parts of a real capture, and measures what a model makes of them.
+// Makes up packets for tests and scripts, with the broadcasts and strays that a real capture has.
 
-import packetcode { Model, Trainer }
+import packetcode { Trainer }
 import random { Rng }
 
 pub fn snapshot(edit rng: Rng, floats: Size = 40) -> List<u8> {
@@ -62,23 +62,4 @@ pub fn trainer_of(samples: [List<u8>], kind_offset: u8 = 0) -> Trainer {
   var trainer = Trainer.new(kind_offset)
   for sample in samples { trainer.add(sample) }
   trainer
-}
-
-// Checks the rules that hold for every packet, and returns the mean of their encoded sizes.
-pub fn mean_size(model: Model, packets: [List<u8>], starts: [Int] = []) -> F64 {
-  var total = 0
-  for packet in packets {
-    var wire = List.filled(packet.size + 1, u8(0)), received = List.filled(packet.size, u8(0))
-    wire_size = if starts.is_empty() {
-      model.encode(packet, edit wire)
-    } else {
-      model.encode_bundle(packet, starts, edit wire) catch e { panic("{e}") }
-    }
-
-    size = model.decode(wire[..wire_size], edit received) catch e { panic("{e}") }
-    if received[..size] != packet { panic("a packet changed on its way") }
-    total += wire_size
-  }
-
-  F64(total) / F64(packets.size)
 }

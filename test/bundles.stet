@@ -6,18 +6,7 @@ import random
 
 import ../bench/server_traffic { Server }
 import ../support/bundle { Bundle }
-
-// Returns the bundle's encoded size.
-fn round_trip(model: Model, bundle: Bundle) -> Size {
-  Bundle { packet, starts } = bundle
-  var wire = List.filled(packet.size + 1, u8(0)), received = List.filled(packet.size, u8(0))
-  plain_size = model.encode(packet, edit wire)
-  wire_size = model.encode_bundle(packet, starts, edit wire)
-  if wire_size > plain_size { panic("starts made a packet longer") }
-  size = model.decode(wire[..wire_size], edit received)
-  if received[..size] != packet { panic("a bundle changed on its way") }
-  wire_size
-}
+import ../support/sending { bundle_round_trip }
 
 fn compare_with_single_messages() {
   var server = Server.new(seed: 1), bundled = Trainer.new(), singly = Trainer.new()
@@ -32,9 +21,9 @@ fn compare_with_single_messages() {
     (model, single_model) = (bundled.train(budget), singly.train(budget))
     var size = 0, single_size = 0
     for bundle in unseen {
-      size += round_trip(model, bundle)
+      size += bundle_round_trip(model, bundle)
       for packet in bundle.messages() {
-        single_size += round_trip(single_model, Bundle { packet, starts: [] })
+        single_size += bundle_round_trip(single_model, Bundle { packet })
       }
     }
 
@@ -64,10 +53,12 @@ fn send_huge_bundles() {
   for trained in [trainer.train(8 * 1024), trainer.train_tagged(63, 8 * 1024)] {
     model = Model.from_bytes(trained.to_bytes())
     for bundle in samples {
-      if round_trip(model, bundle) > bundle.packet.size / 4 { panic("a sample compresses badly") }
+      if bundle_round_trip(model, bundle) > bundle.packet.size / 4 {
+        panic("a sample compresses badly")
+      }
     }
 
-    if round_trip(model, noise) != noise.packet.size + 1 { panic("noise wasn't stored") }
+    if bundle_round_trip(model, noise) != noise.packet.size + 1 { panic("noise wasn't stored") }
   }
 }
 

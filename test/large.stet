@@ -3,6 +3,8 @@
 import packetcode { Model, Trainer }
 import random { Rng }
 
+import ../support/sending { round_trip_between }
+
 // Every byte depends on the kind, the position and the whole preceding byte, so the trainer wants
 // more contexts than any budget here has room for.
 fn chained_packet(edit rng: Rng, kinds: Size, size: Size) -> List<u8> {
@@ -15,15 +17,6 @@ fn chained_packet(edit rng: Rng, kinds: Size, size: Size) -> List<u8> {
   packet
 }
 
-// Returns the packet's encoded size.
-fn round_trip(sender: Model, receiver: Model, packet: [u8]) -> Size {
-  var wire = List.filled(packet.size + 1, u8(0)), received = List.filled(packet.size, u8(0))
-  wire_size = sender.encode(packet, edit wire)
-  size = receiver.decode(wire[..wire_size], edit received)
-  if received[..size] != packet { panic("a packet changed on its way") }
-  wire_size
-}
-
 // Returns the model's count of contexts, and the percentage of their size that new packets take.
 fn run(kinds: Size, size: Size, budget: Size) -> (Size, Int) {
   var rng = random.new(kinds), trainer = Trainer.new()
@@ -32,12 +25,12 @@ fn run(kinds: Size, size: Size, budget: Size) -> (Size, Int) {
   receiver = Model.from_bytes(sender.to_bytes())
   if sender.memory_size() > budget { panic("a model is over its budget") }
 
-  _ = round_trip(sender, receiver, chained_packet(edit rng, kinds, 1 << 20))
-  _ = round_trip(sender, receiver, rng.bytes(1 << 20))
+  _ = round_trip_between(sender, receiver, chained_packet(edit rng, kinds, 1 << 20))
+  _ = round_trip_between(sender, receiver, rng.bytes(1 << 20))
 
   var sent = 0
   for _ in 0..10_000 {
-    sent += round_trip(sender, receiver, chained_packet(edit rng, kinds, size))
+    sent += round_trip_between(sender, receiver, chained_packet(edit rng, kinds, size))
   }
 
   percent = sent / (100 * size)

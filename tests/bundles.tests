@@ -2,7 +2,7 @@ import packetcode { BudgetTooSmall, InvalidStarts, Model, Trainer }
 import random
 
 import ../support/bundle { Bundle }
-import ../support/helpers { decoded, encoded, encoded_bundle }
+import ../support/sending { bundle_round_trip, decoded, encoded, encoded_bundle }
 
 const a: List<u8> = [1, 10, 20, 30]
 const b: List<u8> = [2, 200, 201, 202, 203, 204, 205, 206]
@@ -22,18 +22,10 @@ fn twenty_rounds(header: [u8] = []) -> Bundle {
   Bundle.of(List.filled_by(60, number => [a, b, c][number % 3]), header)
 }
 
-// Checks the rules that hold for every bundle, and returns its encoded size.
-fn sent_size(model: Model, bundle: Bundle) -> Size {
-  wire = encoded_bundle(model, bundle.packet, bundle.starts)
-  expect decoded(model, wire, bundle.packet.size) == bundle.packet
-  expect wire.size <= encoded(model, bundle.packet).size <= bundle.packet.size + 1
-  wire.size
-}
-
 test "a bundle far longer than any sample is coded by its messages' kinds" {
   (model, bundle) = (trainer_of_orders().train(32_768), twenty_rounds())
   expect bundle.packet.size == 280 and bundle.starts.size == 59
-  expect sent_size(model, bundle) <= 60
+  expect bundle_round_trip(model, bundle) <= 60
 
   wire = encoded_bundle(model, bundle.packet, bundle.starts)
   expect decoded(model, wire, 279) fails :output_too_small
@@ -42,25 +34,28 @@ test "a bundle far longer than any sample is coded by its messages' kinds" {
 test "a bundle has its header once, and its starts come after the first kind" {
   header: List<u8> = [9, 9, 9, 9]
   (model, bundle) = (trainer_of_orders(header).train(32_768), twenty_rounds(header))
-  expect bundle.packet.size == 284 and sent_size(model, bundle) <= 60
+  expect bundle.packet.size == 284 and bundle_round_trip(model, bundle) <= 60
   expect encoded_bundle(model, bundle.packet, [4]) fails InvalidStarts { index: 0 }
-  _ = sent_size(model, Bundle { ..bundle, starts: [5] })
+  _ = bundle_round_trip(model, Bundle { ..bundle, starts: [5] })
 }
 
 test "starts in the middle of messages cost nothing" {
   model = trainer_of_orders().train(32_768)
   wrong: List<List<Int>> = [[5], [13], List.filled_by(13, at => at + 1)]
-  for starts in wrong { _ = sent_size(model, Bundle { packet: a + b + c, starts }) }
+  for starts in wrong {
+    expect bundle_round_trip(model, Bundle { packet: a + b + c, starts })
+      <= encoded(model, a + b + c).size
+  }
 }
 
 test "messages may be cut short, unknown, huge or random" {
   model = trainer_of_orders().train(32_768)
   odd = Bundle.of([a[..3], [99], b + List.filled(100_000, u8(0)), c])
   expect odd.starts == [3, 4, 100_012] and odd.packet.size == 100_014
-  _ = sent_size(model, odd)
+  _ = bundle_round_trip(model, odd)
 
   var rng = random.new(1)
-  expect sent_size(model, Bundle.of(List.filled_by(120, _ => rng.bytes(10)))) <= 1201
+  expect bundle_round_trip(model, Bundle.of(List.filled_by(120, _ => rng.bytes(10)))) <= 1201
 }
 
 test "a model that makes use of starts has a new format, and loads again" {
@@ -77,7 +72,7 @@ test "the smallest budget is the same with starts, which are used once there's r
   for (budget, version) in [(2186, 1), (2446, 1), (2447, 2), (4096, 2)] {
     model = trainer.train(budget)
     expect model.memory_size() <= budget and model.to_bytes()[3] == version
-    _ = sent_size(model, twenty_rounds())
+    _ = bundle_round_trip(model, twenty_rounds())
   }
 }
 
@@ -88,9 +83,9 @@ test "a kind that was only sampled alone does as well anywhere in a bundle" {
   model = trainer.train(32_768)
 
   // Each of the 41 messages takes a bit for each byte and for its size, and 2 more for its kind.
-  size = sent_size(model, Bundle.of([a] + List.filled(40, alone)))
+  size = bundle_round_trip(model, Bundle.of([a] + List.filled(40, alone)))
   expect size <= (2 + 4 + 40 * 7 + 41 * 3).ceil_div(8)
-  expect sent_size(model, Bundle.of(List.filled(40, alone) + [a])) == size
+  expect bundle_round_trip(model, Bundle.of(List.filled(40, alone) + [a])) == size
 }
 
 test "a kind's messages may differ in size" {
@@ -102,7 +97,7 @@ test "a kind's messages may differ in size" {
   for bundle in bundles[..500] { trainer.add_bundle(bundle.packet, bundle.starts) }
   model = trainer.train(16_384)
   for bundle in bundles[500..] {
-    expect sent_size(model, bundle) <= (2 + bundle.packet.size + 4 * 4).ceil_div(8)
+    expect bundle_round_trip(model, bundle) <= (2 + bundle.packet.size + 4 * 4).ceil_div(8)
   }
 }
 
@@ -134,8 +129,8 @@ test "any bundles give a model within the budget, which codes any bundle" (
   budget = 2186 + 5 * Int(kind_offset) + spare
   model = trainer.train(budget)
   expect model.memory_size() <= budget and Model.from_bytes(model.to_bytes()) == model
-  for bundle in bundles { _ = sent_size(model, bundle) }
-  _ = sent_size(model, marked_bundle(unseen, kind_offset))
+  for bundle in bundles { _ = bundle_round_trip(model, bundle) }
+  _ = bundle_round_trip(model, marked_bundle(unseen, kind_offset))
 }
 
 test "starts that don't rise, or aren't between the kind and the end, are refused" {

@@ -3,9 +3,10 @@ import random { Rng }
 
 import ../demo/traffic
 import ../support/packets as captures {
-  all_over_again, each_in_a_row, mean_size, narrow_bytes, numbered, snapshots, stray, ticks,
-  trainer_of, update, with_number,
+  all_over_again, each_in_a_row, narrow_bytes, numbered, snapshots, stray, ticks, trainer_of,
+  update, with_number,
 }
+import ../support/sending { mean_round_trip_size, round_trip }
 
 // Training's time grows with the square of the contexts, which a test can count exactly.
 test "snapshots that were each sent twice get no more contexts than they need" {
@@ -14,11 +15,11 @@ test "snapshots that were each sent twice get no more contexts than they need" {
 
   model = trainer_of(twice).train(32 * 1024)
   expect model.context_count() <= 100
-  expect mean_size(model, unseen) <= 10.8
+  expect mean_round_trip_size(model, unseen) <= 10.8
 
   numbered_model = trainer_of(numbered(twice)).train(32 * 1024)
   expect numbered_model.context_count() <= 100
-  expect mean_size(numbered_model, numbered(unseen)) <= 12.3
+  expect mean_round_trip_size(numbered_model, numbered(unseen)) <= 12.3
 }
 
 type Clients = Int where 2 <= it <= 40
@@ -56,12 +57,12 @@ test "however packets are broadcast, the model is about as small and as good as 
 
   (plain, model) = (trainer_of(once).train(6 * 1024), trainer_of(captured).train(6 * 1024))
   expect model.context_count() <= plain.context_count() + 32
-  expect mean_size(model, unseen) <= mean_size(plain, unseen) + 0.5
+  expect mean_round_trip_size(model, unseen) <= mean_round_trip_size(plain, unseen) + 0.5
 }
 
 test "updates that go to 32 clients are coded as well as the inputs beside them" {
   model = trainer_of(ticks(seed: 1, count: 300, clients: 32, inputs: 32)).train(4 * 1024)
-  expect mean_size(model, ticks(seed: 2, count: 100, clients: 32, inputs: 32)) <= 8.70
+  expect mean_round_trip_size(model, ticks(seed: 2, count: 100, clients: 32, inputs: 32)) <= 8.70
 }
 
 type Audience = Int where 1 <= it <= 16
@@ -96,7 +97,7 @@ test "whichever packets are broadcast, scarce tables go where they would if none
   unseen = mix_of(streams, Int(seed) + 1, are_copies: true)
 
   // Tables that are as good in bits can round a stream's packets to different numbers of bytes.
-  expect mean_size(model, unseen) <= mean_size(plain, unseen) + 0.7
+  expect mean_round_trip_size(model, unseen) <= mean_round_trip_size(plain, unseen) + 0.7
 }
 
 test "a short kind that's broadcast like the rest gets no contexts for its noise" {
@@ -158,16 +159,16 @@ test "if every packet goes to as many clients, any kinds are coded about as well
   plain = trainer_of(once, header_size).train(budget)
   model = trainer_of(each_in_a_row(once, clients), header_size).train(budget)
   expect model.context_count() <= plain.context_count() + 32
-  expect mean_size(model, unseen) <= 1.02 * mean_size(plain, unseen)
+  expect mean_round_trip_size(model, unseen) <= 1.02 * mean_round_trip_size(plain, unseen)
 }
 
 test "1,200 bytes of noise don't spoil a model of the demo's packets" {
   var trainer = trainer_of(traffic.capture(seed: 1, count: 20_000))
   unseen = traffic.capture(seed: 2, count: 2000)
-  without = mean_size(trainer.train(16 * 1024), unseen)
+  without = mean_round_trip_size(trainer.train(16 * 1024), unseen)
 
   trainer.add(stray(each(2, 200), 1200))
-  expect mean_size(trainer.train(16 * 1024), unseen) <= 1.005 * without
+  expect mean_round_trip_size(trainer.train(16 * 1024), unseen) <= 1.005 * without
 }
 
 type StraySize = Int where 120 <= it <= 3000
@@ -197,8 +198,8 @@ test "no one long sample, of any kind and wherever it comes, takes room from the
   for _ in 0..times { samples.insert(place % 5000, long) }
   model = trainer_of(samples).train(budget)
   expect model.context_count() <= plain.context_count() + 8
-  expect mean_size(model, unseen) <= 1.005 * mean_size(plain, unseen)
-  _ = mean_size(model, [long])
+  expect mean_round_trip_size(model, unseen) <= 1.005 * mean_round_trip_size(plain, unseen)
+  _ = round_trip(model, long)
 }
 
 test "a broadcast message is found in different bundles, after a header that's each client's own" {

@@ -3,8 +3,8 @@
 
 import packetcode { Model, Trainer }
 
-import ../support/helpers { decoded, encoded, encoded_bundle }
 import ../support/packets { each_in_a_row, trainer_of }
+import ../support/sending { decoded, encoded, encoded_bundle }
 
 fn state(n: Int) -> List<u8> {
   noise = u64((n + 1).pow(3)) *% 0x9E37_79B9_7F4A_7C15

@@ -1,7 +1,7 @@
 import packetcode { BudgetTooSmall, InvalidTag, Model, Tag, Trainer }
 import random
 
-import ../support/helpers { decoded, encoded, encoded_bundle }
+import ../support/sending { decoded, encoded, encoded_bundle }
 
 const update: List<u8> = [1, 42, 0, 0, 100, 0, 2, 0]
 
