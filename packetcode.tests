@@ -4,14 +4,13 @@ import random
 
 import ./bench/server_traffic
 import ./demo/traffic
+import ./support/packets { trainer_of }
 import ./support/sending { decoded, encoded, round_trip }
 
 const smallest_budget = 2186
 
 fn trained(samples: [List<u8>], budget: Size = 16_384, kind_offset: u8 = 0) -> Model {
-  var learner = Trainer.new(kind_offset)
-  for sample in samples { learner.add(sample) }
-  learner.train(budget)
+  trainer_of(samples, kind_offset).train(budget)
 }
 
 type Offset = u8 where it <= 4
@@ -43,9 +42,7 @@ test "any integer is either refused as too small or gives a model within it" (
   kind_offset: Offset,
   tag: Tag,
 ) {
-  var learner = Trainer.new(kind_offset)
-  for sample in samples { learner.add(sample) }
-
+  learner = trainer_of(samples, kind_offset)
   minimum = smallest_budget + 5 * Int(kind_offset)
   if budget < minimum {
     expect learner.train(budget) fails BudgetTooSmall { minimum }

@@ -10,8 +10,8 @@ import ../bench/server_traffic { Server }
 import ../demo/traffic
 import ../support/bundle { Bundle }
 import ../support/packets as captures {
-  all_over_again, each_in_a_row, input, numbered, snapshots, stray, ticks, trainer_of, update,
-  with_number,
+  all_over_again, each_in_a_row, input, numbered, snapshots, statuses, stray, ticks, trainer_of,
+  update, with_number,
 }
 import ../support/sending { bundle_round_trip, mean_round_trip_size, round_trip }
 
@@ -162,17 +162,13 @@ fn stray_in_demo() {
   }
 }
 
-fn short_packets(count: Size) -> List<List<u8>> {
-  List.filled_by(count, tick => [1, u8(tick % 256), 0, 0, 100, 0, u8(tick % 3), 0])
-}
-
 fn huge_stray() {
   Console.print("a million short packets, and one of 65,507 bytes")
   long: List<List<u8>> = [stray(1, 65_507)]
-  trainer = trainer_of(short_packets(1_000_000) + long)
+  trainer = trainer_of(statuses(1_000_000) + long)
   for kibibytes in [32, 1024] {
     model = trained(trainer, kibibytes)
-    check_size(model, short_packets(5000), 2.70)
+    check_size(model, statuses(5000), 2.70)
     check_size(model, long, 65_508.0)
   }
 }
@@ -202,7 +198,7 @@ fn regularly_long() {
     concat([[2], List.filled_by(1199, at => u8.wrap(7 * at + rng.below(2)))])
   })
 
-  trainer = trainer_of(all_over_again(short_packets(1000), 100) + long[..1000])
+  trainer = trainer_of(all_over_again(statuses(1000), 100) + long[..1000])
   check_size(trained(trainer, 128), long[1000..], 300.0)
 }
 

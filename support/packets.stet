@@ -3,6 +3,11 @@
 import packetcode { Trainer }
 import random { Rng }
 
+// README.md's examples train on these.
+pub fn statuses(count: Size, health: u8 = 100) -> List<List<u8>> {
+  List.filled_by(count, tick => [1, u8(tick % 256), 0, 0, health, 0, u8(tick % 3), 0])
+}
+
 pub fn snapshot(edit rng: Rng, floats: Size = 40) -> List<u8> {
   var packet: List<u8> = [1]
   for _ in 0..floats { packet.put_le32(F32(100.0 * rng.normal()).bits()) }

@@ -2,25 +2,9 @@ import packetcode { BudgetTooSmall, InvalidStarts, Model, Trainer }
 import random
 
 import ../support/bundle { Bundle }
+import ../support/examples { a, b, c, is_status_model, status, trainer_of_orders, twenty_rounds }
+import ../support/packets { statuses }
 import ../support/sending { bundle_round_trip, decoded, encoded, encoded_bundle }
-
-const a: List<u8> = [1, 10, 20, 30]
-const b: List<u8> = [2, 200, 201, 202, 203, 204, 205, 206]
-const c: List<u8> = [3, 7]
-
-fn trainer_of_orders(header: [u8] = []) -> Trainer {
-  var trainer = Trainer.new(u8(header.size))
-  for order in [[a, b, c], [a, c, b], [b, a, c], [b, c, a], [c, a, b], [c, b, a]] {
-    Bundle { packet, starts } = Bundle.of(order, header)
-    for _ in 0..500 { trainer.add_bundle(packet, starts) }
-  }
-
-  trainer
-}
-
-fn twenty_rounds(header: [u8] = []) -> Bundle {
-  Bundle.of(List.filled_by(60, number => [a, b, c][number % 3]), header)
-}
 
 test "a bundle far longer than any sample is coded by its messages' kinds" {
   (model, bundle) = (trainer_of_orders().train(32_768), twenty_rounds())
@@ -157,20 +141,15 @@ test "starts that don't rise, or aren't between the kind and the end, are refuse
 
 test "a model that was given no starts is as it always was, and ignores valid ones" {
   var trainer = Trainer.new()
-  for tick in 0..1000 {
-    trainer.add_bundle([1, u8(tick % 256), 0, 0, 100, 0, u8(tick % 3), 0], [])
-  }
-
+  for packet in statuses(1000) { trainer.add_bundle(packet, []) }
   trained = trainer.train(16_384)
-  saved = trained.to_bytes()
-  expect saved.size == 3405 and saved.ends_with([77, 154, 12, 183])
+  expect is_status_model(trained)
 
-  packet: List<u8> = [1, 42, 0, 0, 100, 0, 2, 0]
-  for model in [trained, Model.from_bytes(saved)] {
-    expect encoded(model, packet) == [202, 189, 128]
-    expect encoded_bundle(model, packet, []) == [202, 189, 128]
-    expect encoded_bundle(model, packet, [4]) == [202, 189, 128]
-    expect encoded_bundle(model, packet, [8]) fails InvalidStarts { index: 0 }
+  for model in [trained, Model.from_bytes(trained.to_bytes())] {
+    expect encoded(model, status) == [202, 189, 128]
+    expect encoded_bundle(model, status, []) == [202, 189, 128]
+    expect encoded_bundle(model, status, [4]) == [202, 189, 128]
+    expect encoded_bundle(model, status, [8]) fails InvalidStarts { index: 0 }
     expect decoded(model, [64, 0], 99) fails :malformed
   }
 }

@@ -1,31 +1,10 @@
 import packetcode { BudgetTooSmall, InvalidTag, Model, Tag, Trainer }
 import random
 
+import ../support/examples {
+  a, b, c, is_status_model, status, trainer_of_orders, trainer_of_statuses,
+}
 import ../support/sending { decoded, encoded, encoded_bundle }
-
-const update: List<u8> = [1, 42, 0, 0, 100, 0, 2, 0]
-
-const a: List<u8> = [1, 10, 20, 30]
-const b: List<u8> = [2, 200, 201, 202, 203, 204, 205, 206]
-const c: List<u8> = [3, 7]
-
-fn trainer_of_updates(fifth_byte: u8 = 100) -> Trainer {
-  var trainer = Trainer.new()
-  for tick in 0..1000 {
-    trainer.add([1, u8(tick % 256), 0, 0, fifth_byte, 0, u8(tick % 3), 0])
-  }
-
-  trainer
-}
-
-fn trainer_of_orders() -> Trainer {
-  var trainer = Trainer.new()
-  for (x, y, z) in [(a, b, c), (a, c, b), (b, a, c), (b, c, a), (c, a, b), (c, b, a)] {
-    for _ in 0..500 { trainer.add_bundle(x + y + z, [x.size, x.size + y.size]) }
-  }
-
-  trainer
-}
 
 // Earlier versions of the package only load files that start in those two ways.
 fn reloaded(model: Model) -> Model {
@@ -35,18 +14,18 @@ fn reloaded(model: Model) -> Model {
 }
 
 test "a tagged model, trained or loaded, writes its tag first and takes it off again" {
-  trained = trainer_of_updates().train_tagged(5, 16_384)
+  trained = trainer_of_statuses().train_tagged(5, 16_384)
   for model in [trained, reloaded(trained)] {
     expect model.tag == 5
-    expect encoded(model, update) == [5, 202, 189, 128]
-    expect decoded(model, [5, 202, 189, 128], 8) == update
+    expect encoded(model, status) == [5, 202, 189, 128]
+    expect decoded(model, [5, 202, 189, 128], 8) == status
     expect decoded(model, [5, 202, 189, 128], 7) fails :output_too_small
     expect decoded(model, [], 8) fails :malformed
   }
 }
 
 test "a retrained model refuses the packet that it would misread without tags" {
-  trainer = trainer_of_updates(fifth_byte: 50)
+  trainer = trainer_of_statuses(health: 50)
   expect decoded(trainer.train(16_384), [202, 189, 128], 8) == [1, 42, 0, 0, 50, 0, 2, 0]
 
   room = each(0, 8)
@@ -56,36 +35,35 @@ test "a retrained model refuses the packet that it would misread without tags" {
 }
 
 test "a model with no tag is as it always was, and it and a tagged one refuse each other" {
-  trainer = trainer_of_updates()
+  trainer = trainer_of_statuses()
   model = trainer.train(16_384)
-  saved = model.to_bytes()
-  expect saved.size == 3405 and saved.ends_with([77, 154, 12, 183])
-  expect model.tag is none and Model.from_bytes(saved).tag is none
-  expect encoded(model, update) == [202, 189, 128]
+  expect is_status_model(model)
+  expect model.tag is none and Model.from_bytes(model.to_bytes()).tag is none
+  expect encoded(model, status) == [202, 189, 128]
   expect decoded(model, [5, 202, 189, 128], 8) fails :malformed
   expect decoded(trainer.train_tagged(5, 16_384), [202, 189, 128], 8) fails :other_model
 }
 
 test "a tag has to be from 1 to 63, whatever the budget" {
-  trainer = trainer_of_updates()
+  trainer = trainer_of_statuses()
   for tag in [0, 64, -1, 255, 256 + 5, Int.min_value(), Int.max_value()] {
     expect trainer.train_tagged(tag, 16_384) fails InvalidTag { tag }
     expect trainer.train_tagged(tag, 0) fails InvalidTag { tag }
   }
 
-  expect encoded(trainer.train_tagged(1, 16_384), update) == [1, 202, 189, 128]
+  expect encoded(trainer.train_tagged(1, 16_384), status) == [1, 202, 189, 128]
 }
 
 test "the smallest budget is the same with a tag" {
-  trainer = trainer_of_updates()
+  trainer = trainer_of_statuses()
   expect trainer.train_tagged(63, 2185) fails BudgetTooSmall { minimum: 2186 }
   model = trainer.train_tagged(63, 2186)
   expect model.memory_size() <= 2186
-  expect encoded(model, update) == [63, 160, 85, 152, 192]
+  expect encoded(model, status) == [63, 160, 85, 152, 192]
 }
 
 test "a budget may be any integer, with a tag or without" {
-  trainer = trainer_of_updates()
+  trainer = trainer_of_statuses()
   for budget in [-1, Int.min_value()] {
     expect trainer.train(budget) fails BudgetTooSmall { minimum: 2186 }
     expect trainer.train_tagged(5, budget) fails BudgetTooSmall { minimum: 2186 }
@@ -93,8 +71,7 @@ test "a budget may be any integer, with a tag or without" {
   }
 
   for budget in [Size.largest() + 1, Int.max_value()] {
-    saved = trainer.train(budget).to_bytes()
-    expect saved.size == 3405 and saved.ends_with([77, 154, 12, 183])
+    expect is_status_model(trainer.train(budget))
     expect trainer.train(budget) == trainer.train(16_384)
     expect trainer.train_tagged(5, budget) == trainer.train_tagged(5, 16_384)
   }
