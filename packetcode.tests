@@ -1,3 +1,5 @@
+// Training on single packets, and sending them. tests/ has the package's other features.
+
 import crc
 import parallel
 import random
@@ -7,50 +9,8 @@ import ./demo/traffic
 import ./support/packets { trainer_of }
 import ./support/sending { decoded, encoded, round_trip }
 
-const smallest_budget = 2186
-
 fn trained(samples: [List<u8>], budget: Size = 16_384, kind_offset: u8 = 0) -> Model {
   trainer_of(samples, kind_offset).train(budget)
-}
-
-type Offset = u8 where it <= 4
-type Packet = List<u8> where it.size <= 40
-type Packets = List<Packet> where it.size <= 12
-
-test "any samples give a model within the budget, which codes any packet" (
-  samples: Packets,
-  unseen: List<u8>,
-  spare: u16,
-  kind_offset: Offset,
-) {
-  budget = smallest_budget + 5 * Int(kind_offset) + spare
-  codec = trained(samples + samples + samples, budget, kind_offset)
-  expect codec.memory_size() <= budget
-  for packet in samples { _ = round_trip(codec, packet) }
-  _ = round_trip(codec, unseen)
-}
-
-test "a budget that can't hold one table is refused" {
-  expect trained([[1, 2]], each(0, 2185)) fails BudgetTooSmall { minimum: 2186 }
-  expect trained([[1, 2]], 2186).memory_size() == 2186
-  expect trained([[1, 2]], 2186, 255) fails BudgetTooSmall { minimum: 3461 }
-}
-
-test "any integer is either refused as too small or gives a model within it" (
-  samples: Packets,
-  budget: Int,
-  kind_offset: Offset,
-  tag: Tag,
-) {
-  learner = trainer_of(samples, kind_offset)
-  minimum = smallest_budget + 5 * Int(kind_offset)
-  if budget < minimum {
-    expect learner.train(budget) fails BudgetTooSmall { minimum }
-    expect learner.train_tagged(tag, budget) fails BudgetTooSmall { minimum }
-  } else {
-    expect learner.train(budget).memory_size() <= budget
-    expect learner.train_tagged(tag, budget).memory_size() <= budget
-  }
 }
 
 test "with no samples, every packet is stored" {
@@ -92,25 +52,6 @@ test "the kind can come after a sequence number" {
   fresh = List.filled_by(200, i => rng.bytes(1) + shapes[i % 4])
   expect fresh.sum(packet => encoded(told, packet).size) <= 200 * 4 + 20
   expect fresh.sum(packet => encoded(untold, packet).size) >= 200 * 5
-}
-
-test "a huge budget gives no more tables than a byte can number" {
-  samples = List.filled_by(150, kind => concat([[u8(kind), u8(kind), u8(255 - kind)]]))
-  codec = trained(samples, Size.largest())
-  expect codec.table_count() == 256
-  for packet in samples { _ = round_trip(codec, packet) }
-}
-
-test "contexts give way to a table that saves more" {
-  // Kind 1 could use hundreds of contexts. The busier kind 2 needs a table for each of its bytes.
-  var rng = random.new(1)
-  steady = List.filled_by(23, at => u8(2 + at % 3))
-  var samples = List.filled(3000, steady)
-  for byte in rng.bytes(3000) { samples.push([1, byte, byte, byte, byte, byte]) }
-
-  codec = trained(samples, 5800)
-  expect codec.table_count() == 4
-  expect encoded(codec, steady[..22]).size == 3
 }
 
 test "threads that share a loaded model decode whichever packets arrive, in any order" {

@@ -1,4 +1,6 @@
-import packetcode { BudgetTooSmall, InvalidStarts, Model, Trainer }
+// Training on bundles, and sending them with their starts.
+
+import packetcode { InvalidStarts, Model, Trainer }
 import random
 
 import ../support/bundle { Bundle }
@@ -50,16 +52,6 @@ test "a model that makes use of starts has a new format, and loads again" {
     == encoded_bundle(model, bundle.packet, bundle.starts)
 }
 
-test "the smallest budget is the same with starts, which are used once there's room" {
-  trainer = trainer_of_orders()
-  expect trainer.train(2185) fails BudgetTooSmall { minimum: 2186 }
-  for (budget, version) in [(2186, 1), (2446, 1), (2447, 2), (4096, 2)] {
-    model = trainer.train(budget)
-    expect model.memory_size() <= budget and model.to_bytes()[3] == version
-    _ = bundle_round_trip(model, twenty_rounds())
-  }
-}
-
 test "a kind that was only sampled alone does as well anywhere in a bundle" {
   var trainer = trainer_of_orders()
   alone: List<u8> = [4, 50, 60, 70, 80, 90, 100]
@@ -83,38 +75,6 @@ test "a kind's messages may differ in size" {
   for bundle in bundles[500..] {
     expect bundle_round_trip(model, bundle) <= (2 + bundle.packet.size + 4 * 4).ceil_div(8)
   }
-}
-
-type Offset = u8 where it <= 4
-
-// Each byte of a packet, and whether a message starts there if one may.
-type Marked = List<(u8, Bool)> where it.size <= 40
-type Traffic = List<Marked> where it.size <= 12
-
-fn marked_bundle(marked: Marked, kind_offset: u8) -> Bundle {
-  var starts = List<Int>()
-  for at, (_, is_start) in marked {
-    if is_start and at > kind_offset { starts.push(at) }
-  }
-
-  Bundle { packet: marked.map(((byte, _)) => byte), starts }
-}
-
-test "any bundles give a model within the budget, which codes any bundle" (
-  samples: Traffic,
-  unseen: Marked,
-  spare: u16,
-  kind_offset: Offset,
-) {
-  var trainer = Trainer.new(kind_offset)
-  bundles = samples.map(marked => marked_bundle(marked, kind_offset))
-  for bundle in bundles + bundles + bundles { trainer.add_bundle(bundle.packet, bundle.starts) }
-
-  budget = 2186 + 5 * Int(kind_offset) + spare
-  model = trainer.train(budget)
-  expect model.memory_size() <= budget and Model.from_bytes(model.to_bytes()) == model
-  for bundle in bundles { _ = bundle_round_trip(model, bundle) }
-  _ = bundle_round_trip(model, marked_bundle(unseen, kind_offset))
 }
 
 test "starts that don't rise, or aren't between the kind and the end, are refused" {

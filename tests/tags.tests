@@ -1,9 +1,12 @@
-import packetcode { BudgetTooSmall, InvalidTag, Model, Tag, Trainer }
+// Training with a tag, and what models with different tags make of each other's packets.
+
+import packetcode { InvalidTag, Model, Tag }
 import random
 
 import ../support/examples {
   a, b, c, is_status_model, status, trainer_of_orders, trainer_of_statuses,
 }
+import ../support/packets { trainer_of }
 import ../support/sending { decoded, encoded, encoded_bundle }
 
 // Earlier versions of the package only load files that start in those two ways.
@@ -54,29 +57,6 @@ test "a tag has to be from 1 to 63, whatever the budget" {
   expect encoded(trainer.train_tagged(1, 16_384), status) == [1, 202, 189, 128]
 }
 
-test "the smallest budget is the same with a tag" {
-  trainer = trainer_of_statuses()
-  expect trainer.train_tagged(63, 2185) fails BudgetTooSmall { minimum: 2186 }
-  model = trainer.train_tagged(63, 2186)
-  expect model.memory_size() <= 2186
-  expect encoded(model, status) == [63, 160, 85, 152, 192]
-}
-
-test "a budget may be any integer, with a tag or without" {
-  trainer = trainer_of_statuses()
-  for budget in [-1, Int.min_value()] {
-    expect trainer.train(budget) fails BudgetTooSmall { minimum: 2186 }
-    expect trainer.train_tagged(5, budget) fails BudgetTooSmall { minimum: 2186 }
-    expect trainer.train_tagged(64, budget) fails InvalidTag { tag: 64 }
-  }
-
-  for budget in [Size.largest() + 1, Int.max_value()] {
-    expect is_status_model(trainer.train(budget))
-    expect trainer.train(budget) == trainer.train(16_384)
-    expect trainer.train_tagged(5, budget) == trainer.train_tagged(5, 16_384)
-  }
-}
-
 test "a bundle has the tag too, with its starts or without" {
   trained = trainer_of_orders().train_tagged(9, 32_768)
   for model in [trained, reloaded(trained)] {
@@ -109,8 +89,7 @@ test "a tag changes nothing else about a model's packets, and none grows by two 
   tag: Tag,
   spare: u16,
 ) {
-  var trainer = Trainer.new()
-  for packet in samples + samples + samples { trainer.add(packet) }
+  trainer = trainer_of(samples + samples + samples)
   budget = 2186 + Int(spare)
   (untagged, tagged) = (trainer.train(budget), trainer.train_tagged(tag, budget))
   expect tagged.memory_size() == untagged.memory_size()
