@@ -9,6 +9,7 @@ import ../training/huffman
 import ../training/trainer { Trainer }
 import ./code_table { Length, Lengths }
 import ./context_map { Field, Row, Slot }
+import ./plain_coder { PlainCoder }
 
 fn table_of(escape: Length, first_bytes: [Length]) -> CodeTable {
   var lengths = Lengths { escape, bytes: [0; 256] }
@@ -79,141 +80,21 @@ fn random_model(seed: u32, uses_starts: Bool = false, tag: Tag? = none) -> Model
   assemble(map, tables, tag) else panic("the map is valid")
 }
 
-// The code for a byte that comes after `before`, as text.
-fn plain_code(model: Model, before: [u8], byte: u8) -> Text {
-  var index = before.size
-  if before.size > model.kind_offset {
-    row = model.rows[before[model.kind_offset]]
-    index = min(row.first + (before.size - model.kind_offset - 1), Int(row.last))
+fn Model.plain(self) -> PlainCoder {
+  map = ContextMap {
+    kind_offset: @kind_offset,
+    rows: @rows,
+    slots: @slots.map(slot => slot.unpack()),
+    contexts: @contexts,
+    usual_sizes: @usual_sizes,
   }
 
-  plain_slot_code(model, index, before.last() else 0, byte)
-}
-
-// The code for one part of the size of a kind's body.
-fn plain_size_code(model: Model, kind: u8, part: u8) -> Text {
-  difference = (256 + Int(part) - model.usual_sizes[kind]) % 256
-  plain_slot_code(model, model.slots.size - 1, kind, u8(difference))
-}
-
-fn plain_slot_code(model: Model, index: Size, previous: Int, byte: u8) -> Text {
-  slot = model.slots[index].unpack()
-  context = slot.first_context + previous / 2.pow(slot.field.shift) % (Int(slot.field.mask) + 1)
-  code = model.tables[model.contexts[context]].codes[byte]
-  Int(code.bits).to_radix(2, code.length)
-}
-
-// Follows the format's description, with the bits as text.
-fn plain_encode(model: Model, packet: [u8]) -> List<u8> {
-  var bits = "1"
-  for position, byte in packet { bits.add(plain_code(model, packet[..position], byte)) }
-  form = packed(bits)
-  if form.size > packet.size { concat([[0], packet]) } else { after_tag(model, form) }
-}
-
-fn after_tag(model: Model, form: [u8]) -> List<u8> {
-  if model.tag is some(tag) { concat([[tag], form]) } else { form }
-}
-
-fn packed(bits: Str) -> List<u8> {
-  padded = bits + "0".repeat((-bits.size).floor_mod(8))
-  padded.bytes.chunks(8).map(digits => u8(digits.parse_digits(2) else panic("they're binary")))
-}
-
-// The bundled form, whether or not it's the shortest. Each message is coded as if it came first.
-fn plain_bundled_form(model: Model, header: [u8], messages: [List<u8>]) -> List<u8> {
-  var bits = "01"
-  for position, byte in header { bits.add(plain_code(model, header[..position], byte)) }
-  for message in messages {
-    (kind, body) = (message[0], message[1..])
-    bits.add(plain_code(model, header, kind))
-    bits.add(plain_size_code(model, kind, 255).repeat(body.size / 255))
-    bits.add(plain_size_code(model, kind, u8(body.size % 255)))
-
-    var alone = concat([header, [kind]])
-    for byte in body {
-      bits.add(plain_code(model, alone, byte))
-      alone.push(byte)
-    }
-  }
-
-  packed(bits)
-}
-
-// Searches for the byte that the bits start with, and returns it with the length of its code. A
-// byte may be escaped even if it has a code.
-fn plain_next(model: Model, before: [u8], bits: Str) -> (u8, Size)? {
-  plain_search(List.filled_by(256, byte => plain_code(model, before, u8(byte))), bits)
-}
-
-fn plain_search(codes: [Text], bits: Str) -> (u8, Size)? {
-  escape = "0".repeat(codes[255].size - 8)  // No table here has a code for 255.
-  for byte, code in codes {
-    if bits.starts_with(code) { return (u8(byte), code.size) }
-    if bits.starts_with(escape + byte.to_radix(2, 8)) { return (u8(byte), escape.size + 8) }
-  }
-
-  none
-}
-
-fn plain_decode(model: Model, wire: [u8]) -> List<u8>? {
-  if wire.first() == 0 { return copy wire[1..] }
-  all_bits = wire.map(byte => Int(byte).to_radix(2, 8)).join("")
-  if all_bits.strip_prefix("01") is some(rest) and not model.usual_sizes.is_empty() {
-    return plain_decode_bundle(model, rest)
-  }
-
-  var bits = try all_bits.strip_prefix("1")
-  var packet = List<u8>()
-  while plain_next(model, packet, bits) is some((byte, length)) {
-    packet.push(byte)
-    bits = bits[length..]
-  }
-
-  if bits.size < 8 and not bits.has('1') { packet } else { none }
-}
-
-// Decodes bytes until there are so many, and returns the bits that are left.
-fn plain_fill(model: Model, edit bytes: List<u8>, size: Size, all_bits: Str) -> Text? {
-  var used = 0
-  while bytes.size < size {
-    (byte, length) = try plain_next(model, bytes, all_bits[used..])
-    bytes.push(byte)
-    used += length
-  }
-
-  all_bits[used..]
-}
-
-// Decodes each message as if it were alone after the header.
-fn plain_decode_bundle(model: Model, all_bits: Str) -> List<u8>? {
-  var header = List<u8>()
-  var bits = try plain_fill(model, edit header, model.kind_offset, all_bits)
-  var packet = copy header
-  while bits.size >= 8 or bits.has('1') {
-    var alone = copy header
-    bits = try plain_fill(model, edit alone, header.size + 1, bits)
-    kind = alone[header.size]
-    codes =
-      List.filled_by(256, byte => plain_slot_code(model, model.slots.size - 1, kind, u8(byte)))
-    var size = 0, part = 255
-    while part == 255 {
-      (difference, length) = try plain_search(codes, bits)
-      bits = copy bits[length..]
-      part = (Int(difference) + model.usual_sizes[kind]) % 256
-      size += part
-    }
-
-    bits = try plain_fill(model, edit alone, alone.size + size, bits)
-    packet.extend(alone[header.size..])
-  }
-
-  packet
+  PlainCoder { map, tables: @tables, tag: @tag }
 }
 
 fn expect_decodes_plainly(model: Model, form: [u8]) {
-  wire = after_tag(model, form)
-  if plain_decode(model, form) is some(packet) {
+  wire = model.plain().after_tag(form)
+  if model.plain().decode(form) is some(packet) {
     expect decoded(model, wire, 8 * wire.size) == packet
   } else {
     expect decoded(model, wire, 8 * wire.size) fails :malformed
@@ -240,7 +121,7 @@ test "any model's encoding matches the plain version, and decodes" (
   for mask in [u8(3), 7, 15, 255] {
     packet = bytes.map(byte => byte & mask)
     wire = encoded(model, packet)
-    expect wire == plain_encode(model, packet)
+    expect wire == model.plain().encode(packet)
     expect decoded(model, wire, packet.size) == packet
   }
 }
@@ -250,7 +131,7 @@ test "every size works, whatever the output's size and old contents" {
   var rng = random.new(1)
   for size in 0..70 {
     packet = List.filled_by(size, _ => u8(rng.below(6)))
-    expected = plain_encode(model, packet)
+    expected = model.plain().encode(packet)
     expect decoded(model, expected, size) == packet
     for spare in [1, 2, 7, 8, 9, 16, 200] {
       var output = List.filled(size + spare, u8(0xff))
@@ -268,7 +149,7 @@ test "the longest codes may come in a row, from any bit of a byte" {
     for escapes in 1..10 {
       packet = List.filled(zeros, u8(0)) + List.filled(escapes, u8(0xa5)) + List.filled(20, u8(0))
       wire = encoded(model, packet)
-      expect wire == plain_encode(model, packet) and wire.size < packet.size
+      expect wire == model.plain().encode(packet) and wire.size < packet.size
       expect decoded(model, wire, packet.size) == packet
     }
   }
@@ -294,7 +175,7 @@ test "a decoded packet needs just its own size, and nothing after it is written"
   model = random_model(seed)
   packet = packet_with_runs(edit rng, rng.below(1 << rng.below(10)))
   wire = encoded(model, packet)
-  expect wire == plain_encode(model, packet)
+  expect wire == model.plain().encode(packet)
 
   var output = List.filled(packet.size + 20, u8(0xee))
   expect model.decode(wire, edit output) == packet.size
@@ -352,7 +233,7 @@ test "the bundled form, worked by hand" {
 
   // A lone 0, then a 1 with its usual two bytes, and then a 0 with one more than usual.
   wire: List<u8> = [0b01_1_1_01_1_1, 0b1_1_01_01_00]
-  expect plain_bundled_form(model, [], [[0], [1, 0, 0], [0, 1]]) == wire
+  expect model.plain().bundled_form([], [[0], [1, 0, 0], [0, 1]]) == wire
   expect decoded(model, wire, 6) == [0, 1, 0, 0, 0, 1]
   expect decoded(model, wire, each(0..6)) fails :output_too_small
   expect decoded(small_model(), wire, 6) fails :malformed
@@ -373,10 +254,10 @@ fn expect_bundles_plainly(model: Model, header: [u8], messages: [List<u8>]) -> B
   Bundle { packet, starts } = Bundle.of(messages, header)
 
   // A tag has no part in choosing the form.
-  form = plain_bundled_form(model, header, messages)
-  untagged = plain_encode(Model { ..model, tag: none }, packet)
+  form = model.plain().bundled_form(header, messages)
+  untagged = Model { ..model, tag: none }.plain().encode(packet)
   is_bundled = not starts.is_empty() and form.size < untagged.size
-  (bundled, plain) = (after_tag(model, form), plain_encode(model, packet))
+  (bundled, plain) = (model.plain().after_tag(form), model.plain().encode(packet))
   for spare in [1, 8, 200] {
     var output = List.filled(packet.size + spare, u8(0xff))
     used = model.encode_bundle(packet, starts, edit output)
@@ -421,7 +302,7 @@ test "a bundle that's cut short or changed decodes as the plain version says" (s
   var rng = random.new(seed)
   model = random_model(seed, uses_starts: true)
   header = packet_with_runs(edit rng, model.kind_offset)
-  var wire = plain_bundled_form(model, header, random_messages(edit rng, 4))
+  var wire = model.plain().bundled_form(header, random_messages(edit rng, 4))
   expect_decodes_plainly(model, wire[..rng.below(wire.size)])
   wire[rng.below(wire.size)] = rng.choice([u8(0), 1, 0x40, 0x80, 0xff]) else never
   expect_decodes_plainly(model, wire)
