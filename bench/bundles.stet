@@ -23,10 +23,10 @@ fn each_sent(way: Way, seed: Int, count: Size, visit: fn(Bundle)) {
   for _ in 0..count {
     bundle = server.next()
     match way {
-      :without_starts => visit(Bundle { ..bundle, starts: [] })
+      :without_starts => visit(Bundle { packet: copy bundle.packet })
       :with_starts => visit(bundle)
       :singly => {
-        for message in bundle.messages() { visit(Bundle { packet: message, starts: [] }) }
+        for message in bundle.messages() { visit(Bundle { packet: message }) }
       }
     }
   }
