@@ -14,6 +14,9 @@ import ./samples { Samples }
 
 // The smallest budget that gives a model.
 pub fn minimum(kind_offset: u8, uses_starts: Bool = false) -> Int {
+  claim never panics
+  claim terminates
+
   slots = fewest_slots(kind_offset, uses_starts)
   memory_for(slots, slots, 1) + if uses_starts { usual_sizes_size } else { 0 }
 }

@@ -4,8 +4,8 @@
 // trainer would then cluster thousands of contexts that are of no use to a new packet. But every
 // copy is sent, so each still counts toward how much its bytes matter. There are three steps:
 //
-//   1. `find` takes a census of a kind. If that shows enough copies, it thins the kind to its
-//      originals, and gives each a weight.
+//   1. `find` takes a census of a kind (census.stet). If that shows enough copies, it thins the
+//      kind to its originals, and gives each a weight.
 //   2. `SlotCounts.of` keeps a slot's originals apart from their copies, so that fields.stet can
 //      judge what's predictable by the originals alone.
 //   3. `SlotCounts.weight` and `SlotCounts.sent` bring the copies back, to share out the contexts
